@@ -1,0 +1,57 @@
+// The 24 ways to turn a chunk. Each is made of quarter turns, so none is a mirror image.
+import ./space { Axis, Block, Point, highest, lowest, point }
+
+pub type Quarters = Int where 0 <= it <= 3
+
+// So many quarter turns about x, then about y, and then about z.
+pub data Turn { x: Quarters = 0, y: Quarters = 0, z: Quarters = 0 }
+
+pub const all_turns: List<Turn> = distinct_turns()
+
+// No two different turns take this point to the same place.
+const probe = point(1, 2, 3)
+
+fn distinct_turns() -> List<Turn> {
+  var turns = List<Turn>()
+  for n in 0..64 {
+    turn = Turn { z: n % 4, x: n / 4 % 4, y: n / 16 }
+    if not turns.any(known => known.move(probe) == turn.move(probe)) { turns.push(turn) }
+  }
+
+  turns
+}
+
+fn rotate(a: Int, b: Int, quarters: Quarters) -> (Int, Int) {
+  match quarters {
+    0 => (a, b)
+    1 => (-b, a)
+    2 => (-a, -b)
+    else => (b, -a)
+  }
+}
+
+pub fn Turn.move(self, from: Point) -> Point {
+  (tipped_y, tipped_z) = rotate(from.y, from.z, @x)
+  (z, rolled_x) = rotate(tipped_z, from.x, @y)
+  (x, y) = rotate(rolled_x, tipped_y, @z)
+  point(x, y, z)
+}
+
+pub fn Turn.move_block(self, block: Block) -> Block {
+  (a, b) = (@move(block.low), @move(block.high))
+  Block { low: lowest(a, b), high: highest(a, b) }
+}
+
+pub fn quarter_turn(axis: Axis) -> Turn {
+  match axis {
+    :x => Turn { x: 1 }
+    :y => Turn { y: 1 }
+    :z => Turn { z: 1 }
+  }
+}
+
+// The one turn that does the same as this one followed by `next`.
+pub fn Turn.then(self, next: Turn) -> Turn {
+  target = next.move(@move(probe))
+  all_turns.first_where(turn => turn.move(probe) == target) else panic("a turn is missing")
+}
