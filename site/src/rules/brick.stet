@@ -1,0 +1,29 @@
+import ./space { Block }
+
+pub const most_cells_across = 32
+
+pub table Material | kilos_per_cell: Int {
+  clay             | 2
+  stone            | 3
+  tile             | 1
+  door             | 1
+  window           | 1
+}
+
+// Which edges of a roof tile slope down. A tile fills its whole cells all the same.
+pub data Slope { front: Bool = false, back: Bool = false }
+
+// Anything that's laid in mortar counts as a brick, including a door or a roof tile.
+pub data Brick { id: Size, block: Block, material: Material, slope: Slope = Slope {} }
+  where is_on_plot(block)
+
+fn is_on_plot(block: Block) -> Bool {
+  block.low.x >= 0
+    and block.low.y >= 0
+    and block.low.z >= 0
+    and max(block.high.x, max(block.high.y, block.high.z)) <= most_cells_across
+}
+
+pub fn Brick.kilos(self) -> Int { @block.volume() * @material.kilos_per_cell }
+
+pub fn Brick.touches(self, other: Brick) -> Bool { @block.touches(other.block) }
