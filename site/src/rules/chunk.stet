@@ -1,0 +1,84 @@
+import ./brick { Brick }
+import ./space { Block }
+
+// Some bricks that are still mortared together.
+pub type Chunk { pub readonly bricks: List<Brick> }
+  claim not @bricks.is_empty()
+  claim is_joined(@bricks)
+
+// Each brick after the first lies face to face with an earlier one.
+spec fn is_joined(bricks: [Brick]) -> Bool {
+  every later in 1..bricks.size {
+    any earlier in 0..later { bricks[earlier].touches(bricks[later]) }
+  }
+}
+
+// A chunk can't fall apart in the post. However its bricks are divided in two, some brick on one
+// side lies face to face with a brick on the other.
+pub proof fn holds_together(chunk: Chunk, side: Set<Brick>) {
+  require any brick in chunk.bricks { side.has(brick) }
+  require any brick in chunk.bricks { not side.has(brick) }
+  claim any a in chunk.bricks {
+    any b in chunk.bricks { side.has(a) != side.has(b) and a.touches(b) }
+  }
+
+  first_side = side.has(chunk.bricks[0])
+  if chunk.bricks.find_where(brick => side.has(brick) != first_side) is some(later) {
+    prove any earlier in 0..later { chunk.bricks[earlier].touches(chunk.bricks[later]) }
+  }
+}
+
+// How many times a brick appears in these chunks.
+pub spec fn copies_in(chunks: [Chunk], brick: Brick) -> Int {
+  chunks.sum(chunk => chunk.bricks.count_of(brick))
+}
+
+// Sorts bricks into the chunks that they hold together in.
+pub fn chunks_of(bricks: [Brick]) -> List<Chunk> {
+  claim every brick: Brick { copies_in(result, brick) == bricks.count_of(brick) }
+
+  var chunks = List<Chunk>(), rest: List<Brick> = bricks
+  while not rest.is_empty() {
+    invariant every brick: Brick {
+      copies_in(chunks, brick) + rest.count_of(brick) == bricks.count_of(brick)
+    }
+
+    chunks.push(take_chunk(edit rest))
+  }
+
+  chunks
+}
+
+// Takes out the first brick, and all that are joined to it.
+fn take_chunk(edit rest: List<Brick>) -> Chunk {
+  require not rest.is_empty()
+  claim every brick: Brick {
+    result.bricks.count_of(brick) + rest.count_of(brick) == (old rest).count_of(brick)
+  }
+
+  var bricks: List<Brick> = [rest.remove(0)], searched: Size = 0
+  while searched < bricks.size {
+    invariant not bricks.is_empty() and is_joined(bricks)
+    invariant every brick: Brick {
+      bricks.count_of(brick) + rest.count_of(brick) == (old rest).count_of(brick)
+    }
+
+    match rest.find_where(brick => bricks[searched].touches(brick)) {
+      some(at) => bricks.push(rest.remove(at))
+      none => searched += 1
+    }
+  }
+
+  Chunk { bricks }
+}
+
+pub fn Chunk.has(self, id: Int) -> Bool { @bricks.any(brick => brick.id == id) }
+
+// No two chunks of a house share a brick, so the first one's id serves to name the chunk.
+pub fn Chunk.id(self) -> Int { @bricks[0].id }
+
+pub fn Chunk.kilos(self) -> Int { @bricks.sum(brick => brick.kilos()) }
+
+pub fn Chunk.volume(self) -> Int { @bricks.sum(brick => brick.block.volume()) }
+
+pub fn Chunk.bounds(self) -> Block { space.bounds(@bricks.map(brick => brick.block)) }
