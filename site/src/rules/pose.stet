@@ -1,0 +1,31 @@
+import ./brick { Brick }
+import ./chunk { Chunk }
+import ./space { Block, Point, origin }
+import ./turn { Turn }
+
+const longest_shift = 100
+
+// How a chunk lies in a box. It's turned about the corner of the house's plot, and then shifted.
+pub data Pose { turn: Turn = Turn {}, shift: Point = origin } where is_short(shift)
+
+fn is_short(shift: Point) -> Bool {
+  -longest_shift <= shift.x <= longest_shift
+    and -longest_shift <= shift.y <= longest_shift
+    and -longest_shift <= shift.z <= longest_shift
+}
+
+pub fn Pose.place(self, brick: Brick) -> Block {
+  turned = @turn.move_block(brick.block)
+  Block { low: turned.low.plus(@shift), high: turned.high.plus(@shift) }
+}
+
+// The pose that turns a chunk, and puts the lowest corner of its bounds at `corner`.
+pub fn at_corner(chunk: Chunk, turn: Turn, corner: Point) -> Pose {
+  Pose { turn, shift: corner.minus(turn.move_block(chunk.bounds()).low) }
+}
+
+// A chunk keeps its shape in a box. Bricks that touched still do, and none is pushed into another.
+pub proof fn keeps_shape(pose: Pose, a: Brick, b: Brick) {
+  claim pose.place(a).touches(pose.place(b)) == a.touches(b)
+  claim pose.place(a).overlaps(pose.place(b)) == a.block.overlaps(b.block)
+}
