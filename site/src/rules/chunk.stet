@@ -37,7 +37,7 @@ pub spec fn copies_in(chunks: [Chunk], brick: Brick) -> Int {
 pub fn chunks_of(bricks: [Brick]) -> List<Chunk> {
   claim every brick: Brick { copies_in(result, brick) == bricks.count_of(brick) }
 
-  var chunks = List<Chunk>(), rest: List<Brick> = bricks
+  var chunks = List<Chunk>(), rest = bricks.sorted_by(brick => brick.id)
   while not rest.is_empty() {
     invariant every brick: Brick {
       copies_in(chunks, brick) + rest.count_of(brick) == bricks.count_of(brick)
@@ -74,7 +74,7 @@ fn take_chunk(edit rest: List<Brick>) -> Chunk {
 
 pub fn Chunk.has(self, id: Int) -> Bool { @bricks.any(brick => brick.id == id) }
 
-// No two chunks of a house share a brick, so the first one's id serves to name the chunk.
+// A chunk is named by its first brick, which has the lowest id of them all.
 pub fn Chunk.id(self) -> Int { @bricks[0].id }
 
 pub fn Chunk.kilos(self) -> Int { @bricks.sum(brick => brick.kilos()) }

@@ -1,0 +1,120 @@
+// A house part of the way through being packed. The player and the postmaster both work through
+// these functions, so neither can lose a brick or overfill a box.
+import ./brick { Brick }
+import ./chunk { Chunk, chunks_of, copies_in }
+import ./house { House }
+import ./parcel { BoxSize, Packed, Parcel }
+import ./pose { Pose }
+
+pub type Plan {
+  pub readonly house: Frozen<House>,
+  // The chunks that still stand on the plot, in the order of their ids.
+  pub readonly loose: List<Chunk>,
+  pub readonly parcels: List<Parcel>,
+}
+  // No brick is lost, doubled or made up.
+  claim every brick: Brick {
+    copies_in(@loose, brick) + @parcels.sum(parcel => parcel.copies_of(brick))
+      == @house.bricks.count_of(brick)
+  }
+  // Nobody pays to mail an empty box.
+  claim every parcel in @parcels { not parcel.items.is_empty() }
+
+pub fn Plan.new(house: House) -> Plan {
+  Plan { house: Frozen.of(house), loose: chunks_of(house.bricks), parcels: [] }
+}
+
+pub fn Plan.packed(self) -> List<Packed> { @parcels.flat_map(parcel => parcel.items) }
+
+pub fn Plan.loose_chunk_with(self, id: Int) -> Chunk? { @loose.first_where(chunk => chunk.has(id)) }
+
+// Breaks these bricks away from the loose chunks that they're in. Either side may fall to pieces.
+pub fn Plan.break_off(edit self, ids: [Int]) {
+  claim identical(@parcels, old @parcels)
+
+  var pieces = List<Chunk>()
+  for at, chunk in @loose {
+    invariant every brick: Brick { copies_in(pieces, brick) == copies_in(@loose[..at], brick) }
+
+    pieces.append(split(chunk, ids))
+  }
+
+  @loose = in_order(pieces)
+}
+
+fn split(chunk: Chunk, ids: [Int]) -> List<Chunk> {
+  claim every brick: Brick { copies_in(result, brick) == chunk.bricks.count_of(brick) }
+
+  if not ids.any(id => chunk.has(id)) { return [chunk] }
+  chunks_of(chunk.bricks.filter(brick => ids.has(brick.id)))
+    + chunks_of(chunk.bricks.filter(brick => not ids.has(brick.id)))
+}
+
+// Takes back the cuts between the loose chunks that have any of these bricks.
+pub fn Plan.rejoin(edit self, ids: [Int]) {
+  claim identical(@parcels, old @parcels)
+
+  var others = List<Chunk>(), bricks = List<Brick>()
+  for at, chunk in @loose {
+    invariant every brick: Brick {
+      copies_in(others, brick) + bricks.count_of(brick) == copies_in(@loose[..at], brick)
+    }
+
+    if ids.any(id => chunk.has(id)) { bricks.extend(chunk.bricks) } else { others.push(chunk) }
+  }
+
+  @loose = in_order(others + chunks_of(bricks))
+}
+
+fn in_order(chunks: [Chunk]) -> List<Chunk> {
+  claim every brick: Brick { copies_in(result, brick) == copies_in(chunks, brick) }
+
+  chunks.sorted_by(chunk => chunk.id())
+}
+
+// A box that already has something in it, by its position, or a new one.
+pub type Destination = parcel(Size) | new_box(BoxSize)
+
+pub fn Plan.parcel_at(self, destination: Destination) -> Parcel? {
+  match destination {
+    :parcel(index) => @parcels.get(index)
+    :new_box(size) => Parcel(size)
+  }
+}
+
+// Packs the loose chunk that has brick `id`. Returns false if there's none, or if it doesn't fit.
+pub fn Plan.pack(edit self, id: Int, destination: Destination, pose: Pose) -> Bool {
+  claim if not result { identical(self, old self) }
+  claim if result { @loose.size == old @loose.size - 1 }
+
+  at = @loose.find_where(chunk => chunk.has(id)) else return false
+  var parcel = @parcel_at(destination) else return false
+  if not parcel.add(Packed { chunk: @loose[at], pose }) { return false }
+  _ = @loose.remove(at)
+  match destination {
+    :parcel(index) => @parcels[index] = parcel
+    :new_box(_) => @parcels.push(parcel)
+  }
+
+  true
+}
+
+// Puts the chunk that has brick `id` back on the plot. If it was alone in its box, the box goes.
+pub fn Plan.unpack(edit self, id: Int) {
+  for index in 0..@parcels.size {
+    invariant identical(self, old self)
+
+    at = @parcels[index].items.find_where(item => item.chunk.has(id)) else continue
+    item = @parcels[index].remove(at)
+    if @parcels[index].items.is_empty() { _ = @parcels.remove(index) }
+    @loose = in_order(@loose + [item.chunk])
+    return
+  }
+}
+
+pub fn Plan.unpack_parcel(edit self, index: Size) {
+  require index < @parcels.size
+
+  parcel = @parcels.remove(index)
+  @loose = in_order(@loose + parcel.items.map(item => item.chunk))
+}
