@@ -1,4 +1,5 @@
 import ./brick { Brick }
+import ./house { Joint }
 import ./space { Block }
 
 // Some bricks that are still mortared together.
@@ -73,6 +74,8 @@ fn take_chunk(edit rest: List<Brick>) -> Chunk {
 }
 
 pub fn Chunk.has(self, id: Int) -> Bool { @bricks.any(brick => brick.id == id) }
+
+pub fn Chunk.spans(self, joint: Joint) -> Bool { @has(joint.first) and @has(joint.second) }
 
 // A chunk is named by its first brick, which has the lowest id of them all.
 pub fn Chunk.id(self) -> Int { @bricks[0].id }
