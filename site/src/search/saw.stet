@@ -1,0 +1,59 @@
+// Straight cuts. The saw never goes through a brick, so it steps round any that lie across its
+// line. A cut is given as the ids of the bricks that it takes off.
+import ../rules/brick { Brick }
+import ../rules/chunk { Chunk }
+import ../rules/house { Joint }
+import ../rules/plan { Plan }
+import ../rules/space { Axis }
+
+pub type End = low | high
+
+// The cut along one end of a brick, which takes off that brick and all else that's wholly on its
+// side. It's none if that would be the whole chunk.
+pub fn cut_along(chunk: Chunk, brick: Brick, axis: Axis, end: End) -> List<Int>? {
+  taken = chunk.bricks.filter(other => match end {
+    :low => other.block.low.along(axis) >= brick.block.low.along(axis)
+    :high => other.block.high.along(axis) <= brick.block.high.along(axis)
+  })
+
+  if taken.size == chunk.bricks.size { return none }
+  taken.map(other => Int(other.id)).sorted()
+}
+
+// Each way to saw a chunk, from the top down and then from side to side.
+pub fn cuts_of(chunk: Chunk) -> List<List<Int>> {
+  var cuts = List<List<Int>>()
+  for axis in Axis.all.reversed() {
+    for end in End.all {
+      for brick in one_for_each_line(chunk, axis, end) {
+        cut = cut_along(chunk, brick, axis, end) else continue
+        if not cuts.any(known => is_same_split(chunk, known, cut)) { cuts.push(cut) }
+      }
+    }
+  }
+
+  cuts
+}
+
+fn one_for_each_line(chunk: Chunk, axis: Axis, end: End) -> List<Brick> {
+  var by_line = Map<Int, Brick>()
+  for brick in chunk.bricks {
+    corner = if end == :low { brick.block.low } else { brick.block.high }
+    by_line[corner.along(axis)] = brick
+  }
+
+  by_line.keys().sorted().reversed().map(line => by_line[line])
+}
+
+fn is_same_split(chunk: Chunk, a: [Int], b: [Int]) -> Bool {
+  a == b or (a.size + b.size == chunk.bricks.size and not a.any(id => b.has(id)))
+}
+
+// The joints that are whole now, and that would break if these bricks were broken off.
+pub fn joints_broken_by(plan: Plan, ids: [Int]) -> List<Joint> {
+  taken = Set.of(ids)
+  plan.house.joints.filter(
+    joint => taken.has(joint.first) != taken.has(joint.second)
+      and plan.loose.any(it => it.spans(joint))
+  )
+}
