@@ -1,4 +1,5 @@
 import ./brick { Brick }
+import ./space { Block }
 
 // The mortar between two bricks that lie face to face, however large that face is.
 pub data Joint { first: Size, second: Size }
@@ -35,6 +36,8 @@ pub fn House.of(bricks: [Brick], joint_price: JointPrice) -> House? {
   if not are_apart(bricks) { return none }
   House { bricks, joints: find_joints(bricks), joint_price }
 }
+
+pub fn House.bounds(self) -> Block { space.bounds(@bricks.map(brick => brick.block)) }
 
 fn find_joints(bricks: [Brick]) -> List<Joint> {
   claim every joint: Joint {

@@ -7,7 +7,7 @@ pub table BoxSize | label: Str | inside: Point  | most_kilos: Int | postage: Int
   packet          | "Packet"   | point(3, 2, 2) | 14              | 9
   flat            | "Flat"     | point(5, 4, 1) | 30              | 14
   long            | "Long"     | point(7, 2, 2) | 32              | 17
-  crate           | "Crate"    | point(5, 4, 3) | 56              | 34
+  crate           | "Crate"    | point(5, 4, 3) | 56              | 40
 }
 
 pub fn BoxSize.room(self) -> Block { Block { low: origin, high: @inside } }

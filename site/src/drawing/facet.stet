@@ -1,0 +1,62 @@
+// The faces that a camera can see, flattened into its picture.
+import ./camera { Camera }
+import ./mesh { Border, Face }
+import ./shape { Color, Layer, Shape, ink, rgb }
+import ./vector { Spot }
+
+pub data Seam { from: Spot, to: Spot, border: Border }
+
+pub data Facet {
+  brick: Int,
+  nearness: F64,
+  // The face itself comes first, and then the details on it.
+  areas: List<(List<Spot>, Color)>,
+  seams: List<Seam>,
+  light: F64,
+  scale: F64,
+}
+
+const mortar_color = rgb(0xf3e8d2)
+
+pub fn facets_of(mesh: [Face], camera: Camera) -> List<Facet> {
+  var facets = List<Facet>()
+  for face in mesh {
+    if not camera.faces(face.normal) { continue }
+    var areas: List<(List<Spot>, Color)> = [
+      (face.corners.map(it => camera.project(it)), face.color),
+    ]
+    for patch in face.patches {
+      areas.push((patch.corners.map(it => camera.project(it)), patch.color))
+    }
+
+    facets.push(Facet {
+      brick: face.brick,
+      nearness: camera.nearness(face.cell_center),
+      areas,
+      seams: face.edges.map(edge => Seam {
+        from: camera.project(edge.from),
+        to: camera.project(edge.to),
+        border: edge.border,
+      }),
+      light: camera.light_on(face.normal),
+      scale: camera.scale,
+    })
+  }
+
+  facets
+}
+
+pub fn Facet.layer(self) -> Layer {
+  var shapes = @areas.map(((corners, color)) => Shape.polygon(corners, color.lit(@light)))
+  for seam in @seams {
+    (color, width) = match seam.border {
+      :air => (ink.faded(0.22), 0.02)
+      :mortar(_, _) => (mortar_color.lit(@light), 0.055)
+      :crack(_) => (ink, 0.1)
+    }
+
+    shapes.push(:line(seam.from, seam.to, color, width * @scale))
+  }
+
+  Layer { nearness: @nearness, shapes }
+}

@@ -1,0 +1,23 @@
+// The house on its old plot, where it's cut up.
+import ../rules/house { House }
+import ./camera { Camera, Orbit }
+import ./facet { Facet }
+import ./garden { lawn_around }
+import ./shape { Shape, back_to_front, picture_size }
+import ./vector { Vector, center_of }
+
+pub fn camera_for(house: House, orbit: Orbit) -> Camera {
+  plot = house.bounds()
+  span = max(2.0 * lawn_around(plot).reach_x, F64(plot.size().z) + 3.6)
+  Camera(
+    orbit,
+    Vector { ..center_of(plot), z: 0.34 * F64(plot.size().z) },
+    0.97 * picture_size / span,
+  )
+}
+
+pub fn picture(house: House, camera: Camera, facets: [Facet]) -> List<Shape> {
+  lawn = lawn_around(house.bounds())
+  lawn.ground(camera, house.bounds())
+    + back_to_front(facets.map(facet => facet.layer()) + lawn.bushes(camera))
+}
