@@ -50,5 +50,5 @@ pub fn Camera.faces(self, normal: Vector) -> Bool { normal.dot(@outward) > 0.001
 // The sun stays over the viewer's left shoulder, so no side of the house is ever in the dark.
 pub fn Camera.light_on(self, normal: Vector) -> F64 {
   sun = (@outward * 0.55 - @right * 0.5 + up * 0.6).unit()
-  0.74 + 0.36 * normal.dot(sun)
+  0.8 + 0.3 * normal.dot(sun)
 }

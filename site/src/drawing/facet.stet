@@ -46,6 +46,12 @@ pub fn facets_of(mesh: [Face], camera: Camera) -> List<Facet> {
   facets
 }
 
+// The brick that's in front at this spot.
+pub fn brick_at(facets: [Facet], spot: Spot) -> Int? {
+  under = facets.filter(facet => spot.is_within(facet.areas[0].0))
+  under.max_by(facet => facet.nearness.ordered_bits())?.brick
+}
+
 pub fn Facet.layer(self) -> Layer {
   var shapes = @areas.map(((corners, color)) => Shape.polygon(corners, color.lit(@light)))
   for seam in @seams {

@@ -2,12 +2,12 @@ import ./space { Block }
 
 pub const most_cells_across = 32
 
-pub table Material | kilos_per_cell: Int {
-  clay             | 2
-  stone            | 3
-  tile             | 1
-  door             | 1
-  window           | 1
+pub table Material | noun: Str   | kilos_per_cell: Int {
+  clay             | "brick"     | 2
+  stone            | "stone"     | 3
+  tile             | "roof tile" | 1
+  door             | "door"      | 1
+  window           | "window"    | 1
 }
 
 // Which edges of a roof tile slope down. A tile fills its whole cells all the same.

@@ -80,6 +80,8 @@ pub fn Chunk.spans(self, joint: Joint) -> Bool { @has(joint.first) and @has(join
 // A chunk is named by its first brick, which has the lowest id of them all.
 pub fn Chunk.id(self) -> Int { @bricks[0].id }
 
+pub fn Chunk.ids(self) -> List<Int> { @bricks.map(brick => Int(brick.id)) }
+
 pub fn Chunk.kilos(self) -> Int { @bricks.sum(brick => brick.kilos()) }
 
 pub fn Chunk.volume(self) -> Int { @bricks.sum(brick => brick.block.volume()) }
