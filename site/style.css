@@ -1,5 +1,141 @@
 @import "stet/look";
 
-/* The build works out the page's colors from this one. `stet doc PAGE-PARTS.look` has the other settings, and the classes. */
-@palette { color: #2a5bd7 }
-canvas { width: 500px; height: 380px; display: inline-block }
+@palette { color: #b93a2b; gray: warm }
+
+:root {
+  --font-heading: "Iowan Old Style", "Palatino Linotype", Georgia, "Liberation Serif", serif;
+  --radius: 8px;
+  --paper: #fffdf7;
+  --rule: #e0d3ba;
+  --airmail-red: #c4402f;
+  --airmail-blue: #28508f;
+  --sky: linear-gradient(#a9d8ef, #e9f5f3 85%);
+}
+
+body { background: #f3ead8 }
+
+/* The frame */
+
+.app { display: flex; flex-direction: column; height: 100dvh; min-height: 620px }
+
+.app::before {
+  content: "";
+  flex: none;
+  height: 7px;
+  background: repeating-linear-gradient(
+    -45deg,
+    var(--airmail-red) 0 16px,
+    var(--paper) 0 28px,
+    var(--airmail-blue) 0 44px,
+    var(--paper) 0 56px
+  );
+}
+
+.masthead { display: flex; flex-wrap: wrap; align-items: center; gap: 4px 28px; padding: 8px 16px }
+.masthead h1 { display: flex; align-items: center; gap: 8px; font-size: 1.55rem; white-space: nowrap }
+.masthead h1 svg { color: var(--airmail-red) }
+.masthead [role=tablist] { border: 0; box-shadow: none }
+.masthead .row { --gap: 2px; margin-left: auto }
+
+main { flex: 1; min-height: 0; padding: 0 16px 16px }
+
+.desk {
+  display: grid;
+  grid-template: minmax(0, 1fr) / minmax(0, 1fr) minmax(0, 1fr) 236px;
+  gap: 14px;
+  height: 100%;
+  margin: 0;
+  padding: 0;
+}
+
+/* Panels */
+
+.panel, .receipt {
+  display: flex;
+  flex-direction: column;
+  border: 1px solid var(--rule);
+  border-radius: 12px;
+  background: var(--paper);
+  box-shadow: 0 2px 8px rgb(90 60 20 / 0.08);
+}
+
+.panel { overflow: hidden }
+
+.panel > header {
+  display: flex;
+  flex-wrap: wrap;
+  align-items: center;
+  justify-content: space-between;
+  gap: 8px;
+  padding: 9px 12px;
+}
+
+h2 { display: flex; align-items: center; gap: 8px; font-size: 1.2rem }
+
+.step {
+  display: grid;
+  place-items: center;
+  width: 24px;
+  height: 24px;
+  border-radius: 50%;
+  background: var(--airmail-blue);
+  color: white;
+  font: bold 0.8rem var(--font-sans);
+}
+
+.stage { position: relative; flex: 1; min-height: 0; cursor: grab; touch-action: none; user-select: none }
+.stage:focus-visible { outline-offset: -3px }
+.stage.is-aimed { cursor: pointer }
+.stage canvas { position: absolute; inset: 0; width: 100%; height: 100% }
+.plot .stage { background: var(--sky) }
+
+.caption {
+  display: flex;
+  flex: none;
+  align-items: center;
+  justify-content: space-between;
+  gap: 10px;
+  height: 54px;
+  padding: 0 12px;
+  border-bottom: 1px solid var(--rule);
+}
+
+.caption p { color: var(--muted-foreground); font-size: 0.88rem; line-height: 1.3 }
+.caption p.is-aimed { color: var(--foreground); font-size: 1rem; font-weight: 600 }
+.caption button { flex: none }
+
+/* The bill */
+
+.receipt { gap: 16px; padding: 12px 14px 14px; overflow-y: auto }
+.letter { font: italic 1.05rem/1.35 var(--font-heading) }
+.letter cite { display: block; margin-top: 4px; color: var(--muted-foreground); text-align: right }
+.letter cite::before { content: "— " }
+
+.receipt dl { display: block }
+.receipt dl div { display: flex; justify-content: space-between; padding: 7px 0; border-top: 1px dashed var(--rule) }
+.receipt dt { color: var(--foreground); font-size: 1rem }
+.receipt dt small { display: block; color: var(--muted-foreground); font-weight: normal }
+.receipt dd { font-variant-numeric: tabular-nums; font-weight: 600 }
+.receipt dl .total { align-items: baseline; border-top: 2px solid var(--foreground) }
+.receipt .total dt { font-weight: 600 }
+.receipt .total dd { font: bold 1.9rem var(--font-heading) }
+
+.postmark {
+  display: grid;
+  flex: none;
+  place-content: center;
+  align-self: center;
+  width: 128px;
+  height: 128px;
+  border: 5px double;
+  border-radius: 50%;
+  color: var(--airmail-blue);
+  font-size: 0.66rem;
+  font-weight: bold;
+  letter-spacing: 0.1em;
+  text-align: center;
+  text-transform: uppercase;
+  rotate: -9deg;
+}
+
+.postmark b { font: bold 2.2rem/1.1 var(--font-heading); letter-spacing: 0 }

@@ -1,9 +1,89 @@
-import test_tabs { css, open_tab, role }
+import test_tabs { BrowserTab, css, open_blank_tab, open_tab }
+import ./helpers { bill, click_front, on_front, point_at_front }
 
 with test_tabs
 
-test "each house is drawn" {
+fn caption(tab: BrowserTab) -> Text { tab.texts(css(".plot .caption p"))[0] }
+
+// The cottage's roof has three joints with the front wall, four with the back, and two with each
+// side.
+test "the saw quotes a price for the roof, and then charges it" {
   tab = open_tab("/")
-  expect tab.count(css("canvas")) == 4
-  expect tab.color_at(role(:img, "Wren Cottage"), 250.0, 190.0).a == 255
+  expect bill(tab) == ["$0", "$0", "$0"]
+  point_at_front(tab, 1.0, 2.9)
+  expect caption(tab) == "Saw off 25 bricks: 11 joints, $22"
+  click_front(tab, 1.0, 2.9)
+  expect bill(tab) == ["$0", "$22", "$22"]
+  expect tab.texts(css(".receipt dt small")) == ["0 boxes", "11 joints at $2"]
+}
+
+test "a cut is drawn as a dark crack" {
+  tab = open_tab("/")
+  (x, y) = on_front(tab, 1.0, 3.0)
+  expect tab.color_at(css("#house canvas"), x, y).r > 180
+  click_front(tab, 1.0, 2.9)
+  expect tab.color_at(css("#house canvas"), x, y).r < 80
+}
+
+test "dragging walks round the house, and doesn't cut it" {
+  tab = open_tab("/")
+  (x, y) = on_front(tab, 2.5, 1.0)
+  door = tab.color_at(css("#house canvas"), x, y)
+  expect door.g > door.r
+  tab.point_at(css("#house"), x, y)
+  tab.pointer_down()
+  tab.point_at(css("#house"), x + 130.0, y)
+  tab.pointer_up()
+  expect tab.color_at(css("#house canvas"), x, y) != door
+  expect bill(tab) == ["$0", "$0", "$0"] and tab.is_disabled("Undo")
+}
+
+test "the chisel takes out the door, and rejoining puts it back" {
+  tab = open_tab("/")
+  tab.click("Chisel")
+  click_front(tab, 2.5, 1.0)
+
+  // The door has a brick and a window on each side, and a stone on top.
+  tab.click("Break off: 5 joints, $10")
+  expect bill(tab) == ["$0", "$10", "$10"]
+  tab.click("Rejoin")
+  click_front(tab, 2.5, 1.0)
+  expect bill(tab) == ["$0", "$0", "$0"]
+  tab.click("Undo")
+  expect bill(tab) == ["$0", "$10", "$10"]
+  tab.click("Redo")
+  expect bill(tab) == ["$0", "$0", "$0"]
+}
+
+test "chalk marks are wiped when another tool is chosen" {
+  tab = open_tab("/")
+  tab.click("Chisel")
+  click_front(tab, 2.5, 1.0)
+  expect tab.is_visible("Break off: 5 joints, $10")
+  tab.click("Saw")
+  expect not tab.is_visible("Break off: 5 joints, $10")
+}
+
+test "a finger sees the price at its first tap, and cuts at its second" {
+  tab = open_blank_tab()
+  tab.add_touch_screen()
+  tab.visit("/")
+  (x, y) = on_front(tab, 1.0, 2.9)
+  for total in ["$0", "$22"] {
+    tab.finger_down(css("#house"), x, y)
+    tab.finger_up()
+    expect bill(tab)[2] == total
+  }
+}
+
+test "the saw can be worked from the keyboard" {
+  tab = open_tab("/")
+  tab.focus(css("#house"))
+  tab.press("right")
+
+  // The first cut takes off the top of the chimney.
+  expect caption(tab) == "Saw off 1 brick: 1 joint, $2"
+  tab.press("enter")
+  tab.press("enter")
+  expect bill(tab) == ["$0", "$2", "$2"]
 }

@@ -52,17 +52,33 @@ pub fn brick_at(facets: [Facet], spot: Spot) -> Int? {
   under.max_by(facet => facet.nearness.ordered_bits())?.brick
 }
 
-pub fn Facet.layer(self) -> Layer {
-  var shapes = @areas.map(((corners, color)) => Shape.polygon(corners, color.lit(@light)))
-  for seam in @seams {
-    (color, width) = match seam.border {
-      :air => (ink.faded(0.22), 0.02)
-      :mortar(_, _) => (mortar_color.lit(@light), 0.055)
-      :crack(_) => (ink, 0.1)
-    }
+// Some bricks to tint, and to draw a bright line round.
+pub data Highlight { bricks: List<Int>, color: Color }
 
+pub fn Facet.layer(self, highlights: [Highlight] = []) -> Layer {
+  tint = highlights.last_where(it => it.bricks.has(@brick))?.color
+  var shapes = @areas.map(
+    ((corners, color)) => Shape.polygon(
+      corners,
+      (if tint is some(it) { color.mixed(it, 0.4) } else { color }).lit(@light),
+    )
+  )
+  for seam in @seams {
+    (color, width) = @stroke_for(seam.border, highlights)
     shapes.push(:line(seam.from, seam.to, color, width * @scale))
   }
 
   Layer { nearness: @nearness, shapes }
+}
+
+// A color, and a width in cells.
+fn Facet.stroke_for(self, border: Border, highlights: [Highlight]) -> (Color, F64) {
+  match border {
+    :air => (ink.faded(0.22), 0.02)
+    :crack(_) => (ink, 0.1)
+    :mortar(other, _) => {
+      edge = highlights.last_where(it => it.bricks.has(@brick) != it.bricks.has(other))
+      if edge is some(it) { (it.color, 0.14) } else { (mortar_color.lit(@light), 0.055) }
+    }
+  }
 }

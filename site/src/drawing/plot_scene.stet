@@ -1,10 +1,13 @@
 // The house on its old plot, where it's cut up.
 import ../rules/house { House }
 import ./camera { Camera, Orbit }
-import ./facet { Facet }
+import ./facet { Facet, Highlight }
 import ./garden { lawn_around }
-import ./shape { Shape, back_to_front, picture_size }
+import ./shape { Shape, back_to_front, picture_size, rgb }
 import ./vector { Vector, center_of }
+
+pub const aim_color = rgb(0xffd83d)
+pub const chalk = rgb(0x6fe3ff)
 
 pub fn camera_for(house: House, orbit: Orbit) -> Camera {
   plot = house.bounds()
@@ -16,8 +19,13 @@ pub fn camera_for(house: House, orbit: Orbit) -> Camera {
   )
 }
 
-pub fn picture(house: House, camera: Camera, facets: [Facet]) -> List<Shape> {
+pub fn picture(
+  house: House,
+  camera: Camera,
+  facets: [Facet],
+  highlights: [Highlight],
+) -> List<Shape> {
   lawn = lawn_around(house.bounds())
   lawn.ground(camera, house.bounds())
-    + back_to_front(facets.map(facet => facet.layer()) + lawn.bushes(camera))
+    + back_to_front(facets.map(facet => facet.layer(highlights)) + lawn.bushes(camera))
 }

@@ -1,0 +1,34 @@
+// Steps that the page tests share.
+import test_tabs { BrowserTab, css }
+import ./drawing/camera { Orbit }
+import ./drawing/plot_scene
+import ./drawing/shape { picture_size }
+import ./drawing/vector { Spot, vector }
+import ./rules/catalog { Job }
+
+// A spot in a picture, as pixels from the corner of the element that shows it.
+pub fn pixel_of(tab: BrowserTab, target: Str, spot: Spot) -> (F64, F64) {
+  box = tab.bounding_box(target)
+  scale = min(box.width, box.height) / picture_size
+  (box.width / 2.0 + spot.x * scale, box.height / 2.0 + spot.y * scale)
+}
+
+// Where a place on the cottage's front wall is, as it's first seen.
+pub fn on_front(tab: BrowserTab, x: F64, z: F64) -> (F64, F64) {
+  camera = plot_scene.camera_for(Job.cottage.house(), Orbit {})
+  pixel_of(tab, css("#house"), camera.project(vector(x, 0.0, z)))
+}
+
+pub fn point_at_front(tab: BrowserTab, x: F64, z: F64) {
+  (left, top) = on_front(tab, x, z)
+  tab.point_at(css("#house"), left, top)
+}
+
+pub fn click_front(tab: BrowserTab, x: F64, z: F64) {
+  point_at_front(tab, x, z)
+  tab.pointer_down()
+  tab.pointer_up()
+}
+
+// The postage, the mortar and the total.
+pub fn bill(tab: BrowserTab) -> List<Text> { tab.texts(css(".receipt dd")) }

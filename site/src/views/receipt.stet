@@ -1,0 +1,30 @@
+// The running bill, beside the postmaster's.
+import ../game
+
+pub view Receipt() {
+  live bill = game.bill
+
+  <section class="receipt" aria-label="The bill">
+    <p class="letter">
+      "Kindly send " <b>{game.job.title}</b> " on to {game.job.town}, every brick of it."
+      <cite>{game.job.owner}</cite>
+    </p>
+    <dl>
+      <div>
+        <dt>"Postage"<small>{game.plan.parcels.size.with_noun("box", "boxes")}</small></dt>
+        <dd>"${@bill.postage}"</dd>
+      </div>
+      <div>
+        <dt>
+          "Mortar"
+          <small>
+            "{@bill.broken_joints.with_noun("joint", "joints")} at ${game.plan.house.joint_price}"
+          </small>
+        </dt>
+        <dd>"${@bill.mortar}"</dd>
+      </div>
+      <div class="total"><dt>"Your bill"</dt><dd>"${@bill.total}"</dd></div>
+    </dl>
+    <p class="postmark">"To beat" <b>"${game.rival.bill().total}"</b> "Postmaster"</p>
+  </section>
+}

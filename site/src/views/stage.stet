@@ -1,0 +1,52 @@
+import extra/gestures
+import ../drawing/canvas { Canvas, spot_of }
+import ../drawing/shape { Shape }
+import ../drawing/vector { Spot }
+
+pub data Tap { spot: Spot, is_touch: Bool }
+
+// Where the pointer has got to, and how many pixels it has just moved.
+pub data Drag { spot: Spot, dx: F64, dy: F64 }
+
+// A picture that tells a tap from a drag. `on.hover` gets none once a mouse has left, or is
+// dragging.
+pub view Stage(
+  shapes: List<Shape>,
+  label: Str,
+  on.hover: Spot?,
+  on.press: Spot,
+  on.drag: Drag,
+  on.tap: Tap,
+  ...div,
+) {
+  var pointers = gestures.Pointers.new()
+
+  fn press(event: PointerEvent) {
+    if event.button != 0 { return }
+    @pointers.press(event)
+    on.press(spot_of(event))
+  }
+
+  fn move(event: PointerEvent) {
+    if @pointers.move(event) is some(motion) {
+      on.hover(none)
+      on.drag(Drag { spot: spot_of(event), dx: motion.dx, dy: motion.dy })
+    } else if not event.touch {
+      on.hover(spot_of(event))
+    }
+  }
+
+  <div
+    ...
+    class="stage"
+    on.pointerdown={press(event)}
+    on.pointermove={move(event)}
+    on.pointerup={
+      if @pointers.lift(event) { on.tap(Tap { spot: spot_of(event), is_touch: event.touch }) }
+    }
+    on.pointercancel={@pointers.cancel(event)}
+    on.pointerleave={if not event.touch { on.hover(none) }}
+  >
+    <Canvas shapes={shapes} role="img" aria-label={label}/>
+  </div>
+}
