@@ -1,5 +1,6 @@
 import ../rules/blueprint { little_wall }
 import ../rules/plan { loose_ids }
+import ../rules/space { Axis }
 
 test "the chisel breaks off the bricks that are still marked" {
   var shop = Workshop(Plan(little_wall()))
@@ -23,4 +24,85 @@ test "starting over can be undone and redone" {
   expect loose_ids(shop.plan) == [[0, 1, 2, 3], [4]]
   shop.redo()
   expect loose_ids(shop.plan) == [[0, 1, 2, 3, 4]]
+}
+
+// The wall's two ends are in a packet and a long box, and the packet is open.
+fn packed_shop() -> Workshop {
+  var shop = Workshop(Plan(little_wall()))
+  shop.cut([1, 4])
+  for (id, size) in [(1, BoxSize.packet), (0, BoxSize.long)] {
+    shop.open_box(:new_box(size))
+    shop.pick_up(id)
+    shop.pack()
+  }
+
+  shop.open_box(:parcel(0))
+  shop
+}
+
+test "a box that's emptied stays open, and the next box doesn't take its place" {
+  var shop = packed_shop()
+  expect shop.plan.parcels.map(parcel => parcel.size) == [:packet, :long]
+  shop.take_out(4)
+  expect shop.open == :new_box(:packet) and shop.can_pack()
+  shop.pack()
+  expect shop.open == :parcel(1) and shop.hand is none
+  shop.empty_box()
+  expect shop.open == :new_box(:packet) and loose_ids(shop.plan) == [[1, 4]]
+}
+
+test "a chunk that doesn't fit stays in the hand" {
+  var shop = Workshop(Plan(little_wall()))
+  shop.open_box(:new_box(:packet))
+  shop.pick_up(0)
+  shop.pack()
+  expect shop.hand is not none and shop.plan.parcels.is_empty() and not shop.can_undo()
+}
+
+type BrickId = Int where 0 <= it <= 4
+
+type Step =
+  | cut(BrickId)
+  | rejoin(BrickId, BrickId)
+  | mark(BrickId)
+  | pick_up(BrickId)
+  | take_out(BrickId)
+  | new_box(BoxSize)
+  | open(BrickId)
+  | turn(Axis)
+  | slide(i8, i8)
+  | raise(i8)
+  | pack
+  | empty_box
+  | undo
+  | redo
+  | start_over
+
+fn take_step(edit shop: Workshop, step: Step) {
+  match step {
+    :cut(id) => shop.cut([id])
+    :rejoin(a, b) => shop.rejoin([a, b])
+    :mark(id) => shop.toggle_mark(id)
+    :pick_up(id) => shop.pick_up(id)
+    :take_out(id) => shop.take_out(id)
+    :new_box(size) => shop.open_box(:new_box(size))
+    :open(index) => shop.open_box(:parcel(Size(index)))
+    :turn(axis) => shop.handle((edit hand, parcel) => hand.turn_about(axis, parcel))
+    :slide(x, y) => shop.handle((edit hand, parcel) => hand.slide_to(x, y, parcel))
+    :raise(by) => shop.handle((edit hand, parcel) => hand.raise(by, parcel))
+    :pack => shop.pack()
+    :empty_box => shop.empty_box()
+    :undo => shop.undo()
+    :redo => shop.redo()
+    :start_over => shop.start_over()
+  }
+}
+
+test "after any steps, the open box exists and the held chunk is a loose one" (steps: List<Step>) {
+  var shop = packed_shop()
+  for step in steps {
+    take_step(edit shop, step)
+    expect shop.plan.parcel_at(shop.open) is not none
+    if shop.hand is some(hand) { expect shop.plan.loose.has(hand.chunk) }
+  }
 }

@@ -1,0 +1,52 @@
+import ../rules/parcel { BoxSize, chunk_from }
+
+// A packet whose floor is taken at the front left by a brick that's two cells long.
+fn started_packet() -> Parcel {
+  var packet = Parcel(:packet)
+  expect packet.add(Hand { chunk: chunk_from("aa") }.item())
+  packet
+}
+
+test "a chunk that's slid over another rests on it, and stays between the walls" {
+  var hand = Hand { chunk: chunk_from("aa") }
+  hand.slide_to(9, -9, started_packet())
+  expect hand.corner == point(1, 0, 1)
+  hand.slide_to(1, 1, started_packet())
+  expect hand.corner == point(1, 1, 0)
+}
+
+test "a chunk that's turned finds the floor" {
+  var hand = Hand { chunk: chunk_from("aa") }
+  hand.turn_about(:z, started_packet())
+  expect hand.size() == point(1, 2, 1) and hand.corner == point(2, 0, 0)
+}
+
+test "the bricks that don't fit are named" {
+  var hand = Hand { chunk: chunk_from("abcd") }
+  expect hand.misplaced(started_packet()).sorted() == [0, 1, 3]
+  expect not hand.find_fit(started_packet())
+  hand.raise(1, started_packet())
+  expect hand.misplaced(started_packet()) == [3]
+}
+
+test "the buttons can reach all 24 turns" {
+  var hands: List<Hand> = [Hand { chunk: chunk_from("a") }], done = 0
+  while hands.get(done) is some(from) {
+    start = copy from
+    for axis in Axis.all {
+      var hand = start
+      hand.turn_about(axis, Parcel(:packet))
+      if not hands.any(known => known.turn == hand.turn) { hands.push(hand) }
+    }
+
+    done += 1
+  }
+
+  expect hands.size == 24
+}
+
+test "no brick is marked just when the box takes the chunk" (size: BoxSize, turns: List<Axis>) {
+  var hand = Hand { chunk: chunk_from("rrq rpp") }
+  for axis in turns { hand.turn_about(axis, Parcel(size)) }
+  expect hand.misplaced(Parcel(size)).is_empty() == (Parcel(size).misfit(hand.item()) is none)
+}
