@@ -1,3 +1,4 @@
+import ./shape { Color, Shape }
 import ./vector { Spot, Vector, spot, up, vector }
 
 // Where someone stands, in radians. At a yaw of 0 they face the front of the house.
@@ -35,6 +36,11 @@ pub fn Camera.new(orbit: Orbit, target: Vector, scale: F64) -> Camera {
 pub fn Camera.project(self, place: Vector) -> Spot {
   offset = place - @target
   spot(offset.dot(@right), -offset.dot(@upward)) * @scale
+}
+
+// `width` is in cells.
+pub fn Camera.line(self, from: Vector, to: Vector, color: Color, width: F64) -> Shape {
+  :line(@project(from), @project(to), color, width * @scale)
 }
 
 // The place at this height that's seen at `seen`.

@@ -1,6 +1,8 @@
 // The faces that a camera can see, flattened into its picture.
 import ./camera { Camera }
+import ./finish { Patch }
 import ./mesh { Border, Face }
+import ./placement { Placement, unmoved }
 import ./shape { Color, Layer, Shape, ink, rgb }
 import ./vector { Spot }
 
@@ -18,32 +20,27 @@ pub data Facet {
 
 const mortar_color = rgb(0xf3e8d2)
 
-pub fn facets_of(mesh: [Face], camera: Camera) -> List<Facet> {
-  var facets = List<Facet>()
-  for face in mesh {
-    if not camera.faces(face.normal) { continue }
-    var areas: List<(List<Spot>, Color)> = [
-      (face.corners.map(it => camera.project(it)), face.color),
-    ]
-    for patch in face.patches {
-      areas.push((patch.corners.map(it => camera.project(it)), patch.color))
-    }
+pub fn facets_of(mesh: [Face], camera: Camera, placement: Placement = unmoved) -> List<Facet> {
+  seen = mesh.filter(face => camera.faces(placement.rotate(face.normal)))
+  seen.map(face => flatten(face, camera, placement))
+}
 
-    facets.push(Facet {
-      brick: face.brick,
-      nearness: camera.nearness(face.cell_center),
-      areas,
-      seams: face.edges.map(edge => Seam {
-        from: camera.project(edge.from),
-        to: camera.project(edge.to),
-        border: edge.border,
-      }),
-      light: camera.light_on(face.normal),
-      scale: camera.scale,
-    })
+fn flatten(face: Face, camera: Camera, placement: Placement) -> Facet {
+  patches = [Patch { corners: face.corners, color: face.color }] + face.patches
+  Facet {
+    brick: face.brick,
+    nearness: camera.nearness(placement.move(face.cell_center)),
+    areas: patches.map(
+      patch => (patch.corners.map(it => camera.project(placement.move(it))), patch.color)
+    ),
+    seams: face.edges.map(edge => Seam {
+      from: camera.project(placement.move(edge.from)),
+      to: camera.project(placement.move(edge.to)),
+      border: edge.border,
+    }),
+    light: camera.light_on(placement.rotate(face.normal)),
+    scale: camera.scale,
   }
-
-  facets
 }
 
 // The brick that's in front at this spot.

@@ -1,0 +1,42 @@
+// The open box on the packing bench.
+import ../rules/chunk { Chunk }
+import ../rules/parcel { BoxSize }
+import ./camera { Camera, Orbit }
+import ./carton { Carton }
+import ./facet { Facet, Highlight }
+import ./garden { patch }
+import ./shape { Shape, back_to_front, ink, picture_size, rgb }
+import ./vector { Vector, center_of }
+
+pub const first_orbit = Orbit { yaw: 0.55, pitch: 0.55 }
+
+pub const fit_color = rgb(0x5fe08a)
+pub const misfit_color = rgb(0xff1f4b)
+
+// The view only draws back for a chunk that's far too large, and doesn't change as that's turned.
+pub fn camera_for(size: BoxSize, held: Chunk?, orbit: Orbit) -> Camera {
+  box_span = max(Vector.of(size.inside).length() + 1.4, 7.0)
+  held_span = if held is some(chunk) {
+    Vector.of(chunk.bounds().size()).length() * 1.35
+  } else {
+    0.0
+  }
+
+  span = max(box_span, held_span)
+  target = center_of(size.room()) + Vector { z: 0.2 + (span - box_span) * 0.3 }
+  Camera(orbit, target, picture_size / span)
+}
+
+pub fn picture(
+  size: BoxSize,
+  camera: Camera,
+  facets: [Facet],
+  highlights: [Highlight],
+) -> List<Shape> {
+  carton = Carton { size }
+  shadow = [0.12, 0.24, 0.36].map(margin => patch(camera, size.room(), margin, ink.faded(0.06)))
+  shadow
+    + carton.far_side(camera)
+    + back_to_front(facets.map(facet => facet.layer(highlights)))
+    + carton.near_side(camera)
+}

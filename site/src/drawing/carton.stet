@@ -1,0 +1,95 @@
+// A cardboard box.
+import ../rules/parcel { BoxSize }
+import ./camera { Camera }
+import ./shape { Color, Shape, rgb }
+import ./vector { Vector, up, vector }
+
+const cardboard = rgb(0xe2b97c)
+const crease = rgb(0x8a6230)
+
+// A rectangle of cardboard, given by a corner and two sides. Its normal points into the box.
+data Sheet { corner: Vector, across: Vector, upward: Vector, normal: Vector }
+
+// `corner` is the lowest corner of the inside.
+pub data Carton { size: BoxSize, corner: Vector = Vector {} }
+
+fn Carton.floor(self) -> Sheet {
+  inside = Vector.of(@size.inside)
+  Sheet {
+    corner: @corner,
+    across: Vector { x: inside.x },
+    upward: Vector { y: inside.y },
+    normal: up,
+  }
+}
+
+fn Carton.walls(self) -> List<Sheet> {
+  corners = @floor().corners()
+  List.filled_by(4, i => {
+    across = corners[(i + 1) % 4] - corners[i]
+    Sheet {
+      corner: corners[i],
+      across,
+      upward: up * F64(@size.inside.z),
+      normal: up.cross(across).unit(),
+    }
+  })
+}
+
+// The floor and the far walls, which are ruled in cells. They're painted before what's in the box.
+pub fn Carton.far_side(self, camera: Camera) -> List<Shape> {
+  var shapes = @floor().ruled(camera, cardboard.lit(0.88))
+  for wall in @walls() {
+    if not camera.faces(wall.normal) { continue }
+    shapes.append(wall.flap().plain(camera, cardboard.lit(0.97)))
+    shapes.append(wall.ruled(camera, cardboard))
+  }
+
+  shapes
+}
+
+// The near walls, which are left clear so that the inside can be seen.
+pub fn Carton.near_side(self, camera: Camera) -> List<Shape> {
+  near = @walls().filter(wall => not camera.faces(wall.normal))
+  near.flat_map(
+    wall => [wall.filled(camera, cardboard.faded(0.1))] + wall.outline(camera, crease.faded(0.75))
+  )
+}
+
+fn Sheet.flap(self) -> Sheet {
+  Sheet {
+    corner: @corner + @upward,
+    across: @across,
+    upward: up * 0.5 - @normal * 0.65,
+    normal: up,
+  }
+}
+
+fn Sheet.corners(self) -> List<Vector> {
+  [@corner, @corner + @across, @corner + @across + @upward, @corner + @upward]
+}
+
+fn Sheet.filled(self, camera: Camera, color: Color) -> Shape {
+  :polygon(@corners().map(corner => camera.project(corner)), color.lit(camera.light_on(@normal)))
+}
+
+fn Sheet.outline(self, camera: Camera, color: Color) -> List<Shape> {
+  corners = @corners()
+  List.filled_by(4, i => camera.line(corners[i], corners[(i + 1) % 4], color, 0.035))
+}
+
+fn Sheet.plain(self, camera: Camera, color: Color) -> List<Shape> {
+  [@filled(camera, color)] + @outline(camera, crease)
+}
+
+fn Sheet.ruled(self, camera: Camera, color: Color) -> List<Shape> {
+  var shapes = @plain(camera, color)
+  for (along, rule) in [(@across, @upward), (@upward, @across)] {
+    for i in 1..along.length().round().to_int_clamped() {
+      from = @corner + along.unit() * F64(i)
+      shapes.push(camera.line(from, from + rule, crease.faded(0.35), 0.02))
+    }
+  }
+
+  shapes
+}
