@@ -12,11 +12,11 @@
   --sky: linear-gradient(#a9d8ef, #e9f5f3 85%);
 }
 
-body { background: #f3ead8 }
+h1, h2, p { margin: 0 }
 
 /* The frame */
 
-.app { display: flex; flex-direction: column; height: 100dvh; min-height: 620px }
+.app { display: flex; flex-direction: column; height: 100dvh; min-height: 620px; background: #f3ead8 }
 
 .app::before {
   content: "";
@@ -102,7 +102,117 @@ h2 { display: flex; align-items: center; gap: 8px; font-size: 1.2rem }
 
 .caption p { color: var(--muted-foreground); font-size: 0.88rem; line-height: 1.3 }
 .caption p.is-aimed { color: var(--foreground); font-size: 1rem; font-weight: 600 }
-.caption button { flex: none }
+.caption button, .caption .row { flex: none }
+
+/* The shelves under the panels */
+
+.shelf { display: flex; flex: none; gap: 8px; height: 116px; padding: 10px 12px; overflow-x: auto }
+.shelf p { margin: auto }
+
+.chunk {
+  position: relative;
+  display: flex;
+  flex: none;
+  flex-direction: column;
+  gap: 0;
+  width: 88px;
+  padding: 2px 0 3px;
+  border: 1px solid var(--rule);
+  border-radius: 8px;
+  background: #f3f8fa;
+  font-size: 0.72rem;
+  text-align: center;
+}
+
+.chunk canvas { flex: 1; width: 100%; min-height: 0 }
+.chunk span { width: 100% }
+
+.chunk em {
+  position: absolute;
+  inset: 3px 3px auto auto;
+  padding: 0 5px;
+  border-radius: 4px;
+  background: var(--airmail-red);
+  color: white;
+  font-size: 0.68rem;
+  font-style: normal;
+}
+
+.chunk:hover { border-color: var(--airmail-blue) }
+.chunk[aria-pressed=true], .stamp[aria-pressed=true] { outline: 3px solid var(--foreground) }
+
+.stamp {
+  display: grid;
+  flex: 1;
+  place-content: center;
+  justify-items: center;
+  gap: 0;
+  min-width: 0;
+  padding: 0;
+  border: 4px dotted var(--paper);
+  border-radius: 0;
+  background: var(--ink);
+  background-clip: border-box;
+  color: white;
+  font-size: 0.8rem;
+  white-space: nowrap;
+  transition: opacity 0.15s;
+}
+
+.stamp b { font: bold 1.75rem/1.15 var(--font-heading) }
+.stamp small { color: inherit; font-size: 0.74rem }
+.stamp:hover { filter: brightness(1.12) }
+.stamp.is-too-small { opacity: 0.4 }
+.stamp-packet { --ink: #2f7d62 }
+.stamp-flat { --ink: var(--airmail-blue) }
+.stamp-long { --ink: #7b4a8c }
+.stamp-crate { --ink: #b5502a }
+
+/* The packing bench */
+
+.bench > header { flex-wrap: nowrap; min-height: 50px }
+.parcels { display: flex; gap: 4px; overflow-x: auto }
+.parcels button { flex: none; border-color: #c9a66b; background: #f6e3bf }
+.parcels [aria-pressed=true] { border-color: #6b4a20; background: #6b4a20; color: white }
+
+.worktop {
+  position: relative;
+  display: flex;
+  flex: 1;
+  flex-direction: column;
+  min-height: 0;
+  background: radial-gradient(circle at 50% 45%, #56806f, #35574b);
+}
+
+.scales {
+  position: absolute;
+  inset: 10px auto auto 12px;
+  display: flex;
+  align-items: center;
+  gap: 6px;
+  padding: 4px 10px;
+  border-radius: 20px;
+  background: var(--paper);
+  font-variant-numeric: tabular-nums;
+  pointer-events: none;
+}
+
+.gauge { width: 70px; height: 7px; border-radius: 4px; background: var(--rule); overflow: hidden }
+.gauge div { height: 100%; background: #2f7d62; transition: width 0.2s }
+.scales.is-over { color: var(--airmail-red); font-weight: 600 }
+.scales.is-over .gauge div { background: var(--airmail-red) }
+
+.turns {
+  position: absolute;
+  inset: auto 6px 10px;
+  display: flex;
+  flex-wrap: wrap;
+  justify-content: center;
+  gap: 5px;
+  pointer-events: none;
+}
+
+.turns button { background: var(--paper); pointer-events: auto }
 
 /* The bill */
 

@@ -1,8 +1,10 @@
 import icons { Icon }
 import widgets/tabs
+import widgets/toasts
 import widgets/tooltips
-import ./game
+import ./state/game
 import ./rules/catalog { Job }
+import ./views/bench { Bench }
 import ./views/plot { Plot }
 import ./views/receipt { Receipt }
 
@@ -42,9 +44,11 @@ view Page() {
     <main>
       <tabs.Panel id="jobs" class="desk">
         <Plot/>
+        <Bench/>
         <Receipt/>
       </tabs.Panel>
     </main>
+    <toasts.ToastList/>
     <tooltips.Tooltips/>
   </div>
 }

@@ -1,5 +1,5 @@
 // Steps that the page tests share.
-import test_tabs { BrowserTab, css }
+import test_tabs { BrowserTab, css, wait }
 import ./drawing/camera { Orbit }
 import ./drawing/plot_scene
 import ./drawing/shape { picture_size }
@@ -32,3 +32,17 @@ pub fn click_front(tab: BrowserTab, x: F64, z: F64) {
 
 // The postage, the mortar and the total.
 pub fn bill(tab: BrowserTab) -> List<Text> { tab.texts(css(".receipt dd")) }
+
+// Saws the cottage into its left end, its right end and its roof, which is their order on the
+// shelf. That breaks 19 joints.
+pub fn saw_in_three(tab: BrowserTab) {
+  click_front(tab, 1.0, 2.9)
+  click_front(tab, 1.9, 0.5)
+}
+
+pub fn pick_up(tab: BrowserTab, measures: Str) {
+  tab.click(css(".chunk", showing: measures))
+  wait(300ms)
+}
+
+pub fn new_box(tab: BrowserTab, name: Str) { tab.click(css(".stamp", showing: name)) }

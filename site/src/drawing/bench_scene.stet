@@ -3,15 +3,15 @@ import ../rules/chunk { Chunk }
 import ../rules/parcel { BoxSize }
 import ./camera { Camera, Orbit }
 import ./carton { Carton }
-import ./facet { Facet, Highlight }
+import ./facet { Facet, Highlight, layers_of }
 import ./garden { patch }
 import ./shape { Shape, back_to_front, ink, picture_size, rgb }
 import ./vector { Vector, center_of }
 
 pub const first_orbit = Orbit { yaw: 0.55, pitch: 0.55 }
 
-pub const fit_color = rgb(0x5fe08a)
-pub const misfit_color = rgb(0xff1f4b)
+pub const fit_color = rgb(0xc4ffd9)
+pub const misfit_color = rgb(0xff0a78)
 
 // The view only draws back for a chunk that's far too large, and doesn't change as that's turned.
 pub fn camera_for(size: BoxSize, held: Chunk?, orbit: Orbit) -> Camera {
@@ -37,6 +37,6 @@ pub fn picture(
   shadow = [0.12, 0.24, 0.36].map(margin => patch(camera, size.room(), margin, ink.faded(0.06)))
   shadow
     + carton.far_side(camera)
-    + back_to_front(facets.map(facet => facet.layer(highlights)))
+    + back_to_front(layers_of(facets, highlights: highlights))
     + carton.near_side(camera)
 }

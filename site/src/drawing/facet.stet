@@ -19,6 +19,7 @@ pub data Facet {
 }
 
 const mortar_color = rgb(0xf3e8d2)
+const ghost_color = rgb(0xf4f8ff).faded(0.2)
 
 pub fn facets_of(mesh: [Face], camera: Camera, placement: Placement = unmoved) -> List<Facet> {
   seen = mesh.filter(face => camera.faces(placement.rotate(face.normal)))
@@ -52,30 +53,39 @@ pub fn brick_at(facets: [Facet], spot: Spot) -> Int? {
 // Some bricks to tint, and to draw a bright line round.
 pub data Highlight { bricks: List<Int>, color: Color }
 
-pub fn Facet.layer(self, highlights: [Highlight] = []) -> Layer {
-  tint = highlights.last_where(it => it.bricks.has(@brick))?.color
-  var shapes = @areas.map(
-    ((corners, color)) => Shape.polygon(
-      corners,
-      (if tint is some(it) { color.mixed(it, 0.4) } else { color }).lit(@light),
-    )
-  )
-  for seam in @seams {
-    (color, width) = @stroke_for(seam.border, highlights)
-    shapes.push(:line(seam.from, seam.to, color, width * @scale))
+// A cell's lines go on top of all its faces, so that one face doesn't paint over another's edge.
+pub fn layers_of(facets: [Facet], highlights: [Highlight] = []) -> List<Layer> {
+  var layers = List<Layer>()
+  for facet in facets {
+    lines = facet.seams.map(seam => facet.line_for(seam, highlights))
+    layers.push(Layer { nearness: facet.nearness, shapes: facet.fills(highlights) })
+    layers.push(Layer { nearness: facet.nearness + 0.001, shapes: lines })
   }
 
-  Layer { nearness: @nearness, shapes }
+  layers
 }
 
-// A color, and a width in cells.
-fn Facet.stroke_for(self, border: Border, highlights: [Highlight]) -> (Color, F64) {
-  match border {
-    :air => (ink.faded(0.22), 0.02)
-    :crack(_) => (ink, 0.1)
+fn Facet.fills(self, highlights: [Highlight]) -> List<Shape> {
+  tint = highlights.last_where(it => it.bricks.has(@brick))?.color
+  @areas.map(
+    ((corners, color)) => Shape.polygon(corners, color.mixed(tint else color, 0.45).lit(@light))
+  )
+}
+
+fn Facet.line_for(self, seam: Seam, highlights: [Highlight]) -> Shape {
+  (color, width) = match seam.border {
+    :air => (ink.faded(0.2), 0.02)
+    :crack(_) => (ink, 0.075)
     :mortar(other, _) => {
-      edge = highlights.last_where(it => it.bricks.has(@brick) != it.bricks.has(other))
-      if edge is some(it) { (it.color, 0.14) } else { (mortar_color.lit(@light), 0.055) }
+      edge = highlights.last_where(it => it.bricks.has(@brick) != it.bricks.has(other))?.color
+      if edge is some(bright) { (bright, 0.13) } else { (mortar_color.lit(@light), 0.05) }
     }
   }
+
+  :line(seam.from, seam.to, color, width * @scale)
+}
+
+// A faint trace of a face whose brick is somewhere else.
+pub fn Facet.ghost(self) -> Layer {
+  Layer { nearness: @nearness, shapes: [:polygon(@areas[0].0, ghost_color.lit(@light * @light))] }
 }

@@ -1,8 +1,10 @@
 // The house on its old plot, where it's cut up.
+import ../rules/chunk { Chunk }
 import ../rules/house { House }
 import ./camera { Camera, Orbit }
-import ./facet { Facet, Highlight }
+import ./facet { Facet, Highlight, facets_of, layers_of }
 import ./garden { lawn_around }
+import ./mesh { mesh_of }
 import ./shape { Shape, back_to_front, picture_size, rgb }
 import ./vector { Vector, center_of }
 
@@ -19,13 +21,21 @@ pub fn camera_for(house: House, orbit: Orbit) -> Camera {
   )
 }
 
+// `gone` is what has been packed. A trace of it stays, to show where it stood.
 pub fn picture(
   house: House,
   camera: Camera,
   facets: [Facet],
+  gone: [Facet],
   highlights: [Highlight],
 ) -> List<Shape> {
   lawn = lawn_around(house.bounds())
-  lawn.ground(camera, house.bounds())
-    + back_to_front(facets.map(facet => facet.layer(highlights)) + lawn.bushes(camera))
+  layers = layers_of(facets, highlights: highlights) + gone.map(facet => facet.ghost())
+  lawn.ground(camera, house.bounds()) + back_to_front(layers + lawn.bushes(camera))
+}
+
+pub fn thumbnail(house: House, chunk: Chunk) -> List<Shape> {
+  span = max(Vector.of(chunk.bounds().size()).length(), 3.0)
+  camera = Camera(Orbit {}, center_of(chunk.bounds()), picture_size / span)
+  back_to_front(layers_of(facets_of(mesh_of(house, chunk), camera)))
 }

@@ -8,16 +8,18 @@ pub table Tool | label: Str | hint: Str {
   saw          | "Saw"      | "Point at a line of mortar and click to saw along it. Drag to walk round the house."
   chisel       | "Chisel"   | "Click bricks to chalk them, and then break them off together."
   rejoin       | "Rejoin"   | "Click a crack to take that cut back, free of charge."
+  lift         | "Pick up"  | "Click a chunk to take it to the box."
 }
 
-pub type Aim = cut(List<Int>) | mark(Int) | rejoin(Int, Int)
+pub type Aim = cut(List<Int>) | mark(Int) | rejoin(Int, Int) | lift(Int)
 
 pub fn aim_at(tool: Tool, plan: Plan, facets: [Facet], spot: Spot) -> Aim? {
   id = try facet.brick_at(facets, spot)
   if tool == :chisel { return :mark(id) }
+  chunk = try plan.loose_chunk_with(id)
+  if tool == :lift { return :lift(chunk.id()) }
 
   // Anywhere on a brick will do, so that nobody has to hit a thin line.
-  chunk = try plan.loose_chunk_with(id)
   seams = facets.filter(it => it.brick == id).flat_map(it => it.seams)
   for seam in seams.sorted_by(it => spot.distance_to_line(it.from, it.to).ordered_bits()) {
     match seam.border {
@@ -38,6 +40,7 @@ pub fn all_aims(tool: Tool, plan: Plan) -> List<Aim> {
   match tool {
     :saw => plan.loose.flat_map(saw.cuts_of).map(ids => Aim.cut(ids))
     :chisel => plan.loose.flat_map(chunk => chunk.ids()).sorted().map(id => Aim.mark(id))
+    :lift => plan.loose.map(chunk => Aim.lift(chunk.id()))
     :rejoin => {
       var aims = List<Aim>()
       for joint in plan.house.joints {
@@ -61,6 +64,7 @@ pub fn Aim.bricks(self, plan: Plan) -> List<Int> {
   match self {
     :cut(ids) => ids
     :mark(id) => [id]
+    :lift(id) => ids_with(plan, id)
     :rejoin(a, b) => ids_with(plan, a) + ids_with(plan, b)
   }
 }
@@ -72,6 +76,7 @@ pub fn Aim.describe(self, plan: Plan) -> Text {
     :cut(ids) => "Saw off {ids.size.with_noun("brick", "bricks")}: {quote(plan, ids)}"
     :mark(id) =>
       "This {plan.house.bricks[id].material.noun} weighs {plan.house.bricks[id].kilos()} kg"
+    :lift(id) => "Pick up this chunk of {ids_with(plan, id).size.with_noun("brick", "bricks")}"
     :rejoin(a, b) => {
       (one, other) = (ids_with(plan, a), ids_with(plan, b))
       count = plan.house.joints.count(

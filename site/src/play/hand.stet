@@ -32,11 +32,12 @@ pub fn Hand.settle(edit self, parcel: Parcel) {
   if best is some(corner) { @corner = corner } else { @slide_to(from.x, from.y, parcel) }
 }
 
-// Moves across the box, and drops to the lowest height that's free there.
+// Moves across the box, and drops to the lowest height that's free there. If none is, it's held
+// level with the rim.
 pub fn Hand.slide_to(edit self, x: Int, y: Int, parcel: Parcel) {
   slack = parcel.size.inside.minus(@size())
   @corner = point(within(x, slack.x), within(y, slack.y), 0)
-  while not @clashes(parcel).is_empty() { @corner.z += 1 }
+  while @corner.z < slack.z and not @clashes(parcel).is_empty() { @corner.z += 1 }
 }
 
 // A chunk that's too long for the box sticks out at both ends.
@@ -45,7 +46,7 @@ fn within(position: Int, slack: Int) -> Int {
 }
 
 pub fn Hand.raise(edit self, by: Int, parcel: Parcel) {
-  @corner.z = (@corner.z + by).clamp(0, parcel.size.inside.z)
+  @corner.z = (@corner.z + by).clamp(0, max(parcel.size.inside.z - @size().z, 0))
 }
 
 // Returns false, and stays as it is, if no turn or place will do.

@@ -91,7 +91,7 @@ pub fn Workshop.empty_box(edit self) {
   @change(it => it.unpack_parcel(index))
 }
 
-pub fn Workshop.start_over(edit self) { @change(it => it = Plan(it.house)) }
+pub fn Workshop.start_over(edit self) { @change(it => it = Plan(copy it.house)) }
 
 pub fn Workshop.can_undo(self) -> Bool { @history.can_undo() }
 pub fn Workshop.can_redo(self) -> Bool { @history.can_redo() }

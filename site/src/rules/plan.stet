@@ -20,8 +20,9 @@ pub type Plan {
   // Nobody pays to mail an empty box.
   claim every parcel in @parcels { not parcel.items.is_empty() }
 
-pub fn Plan.new(house: House) -> Plan {
-  Plan { house: Frozen.of(house), loose: chunks_of(house.bricks), parcels: [] }
+pub fn Plan.new(take house: House) -> Plan {
+  loose = chunks_of(house.bricks)
+  Plan { house: Frozen.of(house), loose, parcels: [] }
 }
 
 pub fn Plan.packed(self) -> List<Packed> { @parcels.flat_map(parcel => parcel.items) }

@@ -1,5 +1,5 @@
 // The running bill, beside the postmaster's.
-import ../game
+import ../state/game
 
 pub view Receipt() {
   live bill = game.bill

@@ -3,8 +3,6 @@ import ../drawing/canvas { Canvas, spot_of }
 import ../drawing/shape { Shape }
 import ../drawing/vector { Spot }
 
-pub data Tap { spot: Spot, is_touch: Bool }
-
 // Where the pointer has got to, and how many pixels it has just moved.
 pub data Drag { spot: Spot, dx: F64, dy: F64 }
 
@@ -16,7 +14,7 @@ pub view Stage(
   on.hover: Spot?,
   on.press: Spot,
   on.drag: Drag,
-  on.tap: Tap,
+  on.tap: Spot,
   ...div,
 ) {
   var pointers = gestures.Pointers.new()
@@ -41,9 +39,7 @@ pub view Stage(
     class="stage"
     on.pointerdown={press(event)}
     on.pointermove={move(event)}
-    on.pointerup={
-      if @pointers.lift(event) { on.tap(Tap { spot: spot_of(event), is_touch: event.touch }) }
-    }
+    on.pointerup={if @pointers.lift(event) { on.tap(spot_of(event)) }}
     on.pointercancel={@pointers.cancel(event)}
     on.pointerleave={if not event.touch { on.hover(none) }}
   >

@@ -1,5 +1,5 @@
 import test_tabs { BrowserTab, css, open_blank_tab, open_tab }
-import ./helpers { bill, click_front, on_front, point_at_front }
+import ../helpers { bill, click_front, on_front, point_at_front }
 
 with test_tabs
 
@@ -86,4 +86,12 @@ test "the saw can be worked from the keyboard" {
   tab.press("enter")
   tab.press("enter")
   expect bill(tab) == ["$0", "$2", "$2"]
+}
+
+test "a double click makes one cut" {
+  tab = open_tab("/")
+  click_front(tab, 1.0, 2.9)
+  tab.pointer_down()
+  tab.pointer_up()
+  expect bill(tab) == ["$0", "$22", "$22"]
 }

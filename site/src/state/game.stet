@@ -1,10 +1,10 @@
 // The page's state: which house is being moved, and how far that has got.
-import ./drawing/mesh { mesh_of }
-import ./play/workshop { Workshop }
-import ./rules/bill { bill_for }
-import ./rules/catalog { Job }
-import ./rules/plan { Plan }
-import ./search/rivals { rival_for }
+import ../drawing/mesh { mesh_of }
+import ../play/workshop { Workshop }
+import ../rules/bill { bill_for }
+import ../rules/catalog { Job }
+import ../rules/plan { Plan }
+import ../search/rivals { rival_for }
 
 pub var job = Job.cottage
 pub var shop = Workshop(Plan(Job.cottage.house()))
@@ -13,6 +13,7 @@ pub live plan = @shop.plan
 pub live bill = bill_for(@plan)
 pub live rival = rival_for(@job)
 pub live loose_mesh = @plan.loose.flat_map(chunk => mesh_of(@plan.house, chunk))
+pub live packed_mesh = @plan.packed().flat_map(item => mesh_of(@plan.house, item.chunk))
 
 pub fn choose(next: Job) {
   if next == @job { return }

@@ -1,0 +1,81 @@
+// The house on its plot: which tool is in use, and what it's aimed at.
+import ../drawing/camera { Orbit }
+import ../drawing/facet { Highlight, facets_of }
+import ../drawing/plot_scene
+import ../drawing/shape { white }
+import ../drawing/vector { Spot }
+import ../play/aim { Aim, Tool, aim_at, all_aims }
+import ./game
+
+// The aim is worked out afresh from this, so it can't outlive the chunk that it was about.
+type Pointing = nowhere | at(Spot) | nth(Int) | shelved(Int)
+
+pub var tool = Tool.saw
+var pointing = Pointing.nowhere
+var orbit = Orbit {}
+
+live camera = plot_scene.camera_for(game.plan.house, @orbit)
+live facets = facets_of(game.loose_mesh, @camera)
+live gone = facets_of(game.packed_mesh, @camera)
+live aims = all_aims(@tool, game.plan)
+
+pub live target: Aim? = match @pointing {
+  :nowhere => none
+  :at(spot) => aim_at(@tool, game.plan, @facets, spot)
+  :nth(n) => @aims.get(n)
+  :shelved(id) => game.plan.loose_chunk_with(id).map(chunk => Aim.lift(chunk.id()))
+}
+
+live highlights: List<Highlight> = [
+  Highlight { bricks: game.shop.hand?.chunk.ids() else [], color: white },
+  Highlight { bricks: game.shop.marked, color: plot_scene.chalk },
+  Highlight { bricks: @target?.bricks(game.plan) else [], color: plot_scene.aim_color },
+]
+
+pub live picture = plot_scene.picture(game.plan.house, @camera, @facets, @gone, @highlights)
+
+pub fn choose(next: Tool) {
+  @tool = next
+  @pointing = :nowhere
+  game.work(it => it.drop_everything())
+}
+
+pub fn hover(spot: Spot?) {
+  @pointing = if spot is some(it) { :at(it) } else { :nowhere }
+}
+
+pub fn hover_on_shelf(id: Int?) {
+  @pointing = if id is some(it) { :shelved(it) } else { :nowhere }
+}
+
+pub fn drag(dx: F64, dy: F64) { @orbit.drag(dx, dy) }
+
+// A cut is only made once its price has been shown. A finger can't hover, so that takes it two
+// taps.
+pub fn tap(spot: Spot) {
+  tapped = aim_at(@tool, game.plan, @facets, spot)
+  needs_preview = tapped != @target and tapped is some(:cut(_) | :rejoin(_, _))
+  @pointing = if needs_preview { :at(spot) } else { :nowhere }
+  if not needs_preview and tapped is some(aim) { use(aim) }
+}
+
+pub fn step(by: Int) {
+  if @aims.is_empty() { return }
+  from = if @pointing is :nth(n) { n } else if by > 0 { -1 } else { 0 }
+  @pointing = :nth((from + by).floor_mod(@aims.size))
+}
+
+pub fn use_target() {
+  aim = copy @target else return
+  if aim is not :mark(_) { @pointing = :nowhere }
+  use(aim)
+}
+
+fn use(aim: Aim) {
+  game.work(it => match aim {
+    :cut(ids) => it.cut(ids)
+    :mark(id) => it.toggle_mark(id)
+    :rejoin(a, b) => it.rejoin([a, b])
+    :lift(id) => it.pick_up(id)
+  })
+}

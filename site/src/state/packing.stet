@@ -1,0 +1,157 @@
+// The packing bench: what it shows, and what the pointer does there.
+import widgets/toasts
+import ../drawing/bench_scene
+import ../drawing/facet { Highlight, brick_at, facets_of }
+import ../drawing/mesh { mesh_of }
+import ../drawing/placement { Placement, eased }
+import ../drawing/plot_scene { aim_color }
+import ../drawing/vector { Spot, Vector, center_of }
+import ../play/hand { Hand }
+import ../rules/chunk { Chunk }
+import ../rules/parcel { Parcel }
+import ../rules/space { Axis, Point }
+import ./game
+
+// Where a drag of the held chunk began, and where its corner was then.
+data Grip { place: Vector, corner: Point }
+
+var orbit = bench_scene.first_orbit
+var hovered: Spot? = none
+var grip: Grip? = none
+
+// The held chunk's id and where it's drawn, which trails a little behind where it really is.
+var shown: (Int, Placement)? = none
+
+pub live parcel = game.shop.parcel()
+live hand = game.shop.hand
+pub live held: Chunk? = @hand?.chunk
+live camera = bench_scene.camera_for(@parcel.size, @held, @orbit)
+
+live packed_meshes = @parcel.items.map(item => (mesh_of(game.plan.house, item.chunk), item.pose))
+
+live packed_facets =
+  @packed_meshes.flat_map(((mesh, pose)) => facets_of(mesh, @camera, placement: Placement.of(pose)))
+
+live held_mesh = if @held is some(chunk) { mesh_of(game.plan.house, chunk) } else { [] }
+
+live held_facets = if @shown is some((id, placement)) and @held?.id() == id {
+  facets_of(@held_mesh, @camera, placement: placement)
+} else {
+  []
+}
+
+pub live hovered_chunk: Chunk? = if @hand is none and @hovered is some(spot) {
+  packed_chunk_at(spot)
+} else {
+  none
+}
+
+live highlights: List<Highlight> = match @hand {
+  some(it) if game.shop.can_pack() => [
+    Highlight { bricks: it.chunk.ids(), color: bench_scene.fit_color },
+  ]
+  some(it) => [Highlight { bricks: it.misplaced(@parcel), color: bench_scene.misfit_color }]
+  none => [Highlight { bricks: @hovered_chunk?.ids() else [], color: aim_color }]
+}
+
+pub live picture =
+  bench_scene.picture(@parcel.size, @camera, @packed_facets + @held_facets, @highlights)
+
+pub live caption: Text = match @hand {
+  some(it) => match @parcel.misfit(it.item()) {
+    none => "It fits."
+    some(:too_heavy) =>
+      "Too heavy by {@parcel.kilos() + it.chunk.kilos() - @parcel.size.most_kilos} kg."
+    some(:sticks_out) => "It sticks out."
+    some(:collides) => "It runs into another chunk."
+  }
+  none if @hovered_chunk is not none => "Click to take this chunk out."
+  none if game.plan.loose.is_empty() => "Every brick is packed. Mail it, or repack for less."
+  none => "Pick up a chunk from under the house, and turn it to fit."
+}
+
+fn packed_chunk_at(spot: Spot) -> Chunk? {
+  id = try brick_at(@packed_facets, spot)
+  @parcel.items.first_where(item => item.chunk.has(id))?.chunk
+}
+
+const glide_ms = 170.0
+
+task glide {
+  restart on @hand
+
+  now_held = copy @hand else {
+    @shown = none
+    return
+  }
+
+  (id, pivot) = (now_held.chunk.id(), center_of(now_held.chunk.bounds()))
+  to = Placement.of(now_held.item().pose)
+  from = if @shown is some((last_id, last)) and last_id == id {
+    copy last
+  } else {
+    to.shifted(Vector { z: 1.0 })
+  }
+
+  @shown = (id, from)
+  start = await Window.next_frame()
+  var share = 0.0
+  while share < 1.0 {
+    share = eased(await Window.next_frame(), start, start + glide_ms)
+    @shown = (id, from.toward(to, pivot, share))
+  }
+}
+
+fn is_on_held(spot: Spot) -> Bool { brick_at(@held_facets, spot) is not none }
+
+pub fn hover(spot: Spot?) { @hovered = spot }
+
+pub fn press(spot: Spot) {
+  @grip = none
+  if @hand is some(it) and is_on_held(spot) {
+    @grip = Grip { place: @camera.place_at(spot, 0.0), corner: it.corner }
+  }
+}
+
+pub fn drag(spot: Spot, dx: F64, dy: F64) {
+  from = copy @grip else {
+    @orbit.drag(dx, dy)
+    return
+  }
+
+  slide_to(Vector.of(from.corner) + @camera.place_at(spot, 0.0) - from.place)
+}
+
+fn slide_to(corner: Vector) {
+  (x, y) = (corner.x.round().to_int_clamped(), corner.y.round().to_int_clamped())
+  move((edit it, box) => it.slide_to(x, y, box))
+}
+
+pub fn tap(spot: Spot) {
+  @hovered = none
+  match copy @hand {
+    some(_) if is_on_held(spot) => pack()
+    some(it) => slide_to(@camera.place_at(spot, 0.0) - Vector.of(it.size()) / 2.0)
+    none => {
+      id = packed_chunk_at(spot)?.id() else return
+      game.work(shop => shop.take_out(id))
+    }
+  }
+}
+
+fn move(change: fn(edit Hand, Parcel)) { game.work(shop => shop.handle(change)) }
+
+pub fn turn(axis: Axis) { move((edit it, box) => it.turn_about(axis, box)) }
+
+pub fn raise(by: Int) { move((edit it, box) => it.raise(by, box)) }
+
+pub fn find_fit() {
+  move((edit it, box) => _ = it.find_fit(box))
+  if @hand is not none and not game.shop.can_pack() {
+    toasts.show("It won't go in this box any way round. Try another box, or cut it smaller.")
+  }
+}
+
+pub fn pack() { game.work(shop => shop.pack()) }
+
+pub fn put_back() { game.work(shop => shop.drop_everything()) }

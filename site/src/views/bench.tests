@@ -1,0 +1,123 @@
+import test_tabs { BrowserTab, css, open_tab, wait }
+import ../drawing/bench_scene
+import ../drawing/vector { vector }
+import ../helpers { bill, click_front, new_box, pick_up, pixel_of, saw_in_three }
+
+with test_tabs
+
+fn status(tab: BrowserTab) -> Text { tab.texts(css(".bench .caption p"))[0] }
+
+fn scales(tab: BrowserTab) -> Text { tab.texts(css(".scales"))[0] }
+
+// Where a place in an open crate is on the canvas.
+fn in_crate(tab: BrowserTab, x: F64, y: F64, z: F64) -> (F64, F64) {
+  view = bench_scene.camera_for(:crate, none, bench_scene.first_orbit)
+  pixel_of(tab, css("#box"), view.project(vector(x, y, z)))
+}
+
+fn point_in_crate(tab: BrowserTab, x: F64, y: F64, z: F64) {
+  (left, top) = in_crate(tab, x, y, z)
+  tab.point_at(css("#box"), left, top)
+}
+
+// Whether the door, which is the only green thing in the crate, covers this place.
+fn shows_door(tab: BrowserTab, x: F64, y: F64, z: F64) -> Bool {
+  wait(300ms)
+  (left, top) = in_crate(tab, x, y, z)
+  color = tab.color_at(css("#box canvas"), left, top)
+  color.a == 255 and color.g > color.r
+}
+
+fn hold_door(tab: BrowserTab) {
+  tab.click("Chisel")
+  click_front(tab, 2.5, 1.0)
+  tab.click("Break off: 5 joints, $10")
+  pick_up(tab, "1×1×2")
+}
+
+test "the whole cottage fits no box, and can't be packed" {
+  tab = open_tab("/")
+
+  // That's 37 cells of clay, 29 of tile, 4 of window, 2 of door and 1 of stone.
+  expect tab.texts(css(".chunk span")) == ["5×4×6, 112 kg"] and tab.is_visible("Fits no box")
+  pick_up(tab, "112 kg")
+  expect status(tab) == "Too heavy by 56 kg." and tab.is_disabled("Pack it")
+  tab.click("Find a fit")
+  expect tab.has_text(css(".toast"), "It won't go in this box any way round.")
+  tab.click("Put back")
+  expect scales(tab) == "0 of 56 kg" and bill(tab) == ["$0", "$0", "$0"]
+}
+
+test "the roof fits a crate only when it's the right way round" {
+  tab = open_tab("/")
+  saw_in_three(tab)
+  expect tab.texts(css(".chunk span")) == ["2×4×3, 30 kg", "4×4×3, 49 kg", "5×4×3, 33 kg"]
+  expect not tab.is_visible("Fits no box")
+  pick_up(tab, "33 kg")
+  expect status(tab) == "It fits." and tab.count(css(".stamp.is-too-small")) == 3
+  tab.click("Spin")
+  expect status(tab) == "It sticks out." and tab.is_disabled("Pack it")
+  tab.click("Tip")
+  tab.click("Find a fit")
+  expect bill(tab) == ["$0", "$38", "$38"]
+  tab.click("Pack it")
+  expect bill(tab) == ["$40", "$38", "$78"] and scales(tab) == "33 of 56 kg"
+  expect tab.texts(css(".chunk span")) == ["2×4×3, 30 kg", "4×4×3, 49 kg"]
+}
+
+test "a box counts what's in it against its weight limit" {
+  tab = open_tab("/")
+  saw_in_three(tab)
+  pick_up(tab, "33 kg")
+  tab.click("Pack it")
+  pick_up(tab, "30 kg")
+  expect status(tab) == "Too heavy by 7 kg." and scales(tab) == "63 of 56 kg"
+  new_box(tab, "New crate")
+  tab.click("Pack it")
+  expect tab.texts(css(".parcels button")) == ["1. Crate", "2. Crate"]
+  tab.click("1. Crate")
+  tab.click("Empty this box")
+  expect tab.texts(css(".parcels button")) == ["1. Crate"] and bill(tab) == ["$40", "$38", "$78"]
+  expect tab.texts(css(".chunk span")) == ["4×4×3, 49 kg", "5×4×3, 33 kg"]
+}
+
+test "a held chunk is dragged across the box, packed with a click, and taken out with another" {
+  tab = open_tab("/")
+  hold_door(tab)
+  expect shows_door(tab, 0.5, 0.0, 1.0) and not shows_door(tab, 3.5, 2.0, 1.0)
+  point_in_crate(tab, 0.5, 0.0, 1.0)
+  tab.pointer_down()
+  point_in_crate(tab, 3.5, 2.0, 1.0)
+  tab.pointer_up()
+  expect shows_door(tab, 3.5, 2.0, 1.0) and not shows_door(tab, 0.5, 0.0, 1.0)
+  for postage in ["$40", "$0"] {
+    tab.pointer_down()
+    tab.pointer_up()
+    expect bill(tab)[0] == postage and shows_door(tab, 3.5, 2.0, 1.0)
+  }
+}
+
+test "a chunk is drawn as it's raised and turned" {
+  tab = open_tab("/")
+  hold_door(tab)
+  tab.click("Raise")
+  expect shows_door(tab, 0.5, 0.0, 2.8) and not shows_door(tab, 0.5, 0.0, 0.4)
+  tab.click("Roll")
+  expect shows_door(tab, 1.7, 0.0, 0.5) and not shows_door(tab, 0.5, 0.0, 2.8)
+}
+
+test "undoing the cut that made the held chunk empties the hand" {
+  tab = open_tab("/")
+  hold_door(tab)
+  expect tab.is_visible("Pack it")
+  tab.click("Undo")
+  expect not tab.is_visible("Pack it") and not shows_door(tab, 0.5, 0.0, 1.0)
+}
+
+test "a chunk can be picked up from the house itself" {
+  tab = open_tab("/")
+  saw_in_three(tab)
+  tab.click("Pick up")
+  click_front(tab, 4.5, 0.5)
+  expect scales(tab) == "49 of 56 kg"
+}

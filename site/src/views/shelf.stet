@@ -1,0 +1,76 @@
+// The rows of buttons for choosing a chunk or a box.
+import ../drawing/canvas { Canvas }
+import ../drawing/plot_scene
+import ../state/game
+import ../rules/chunk { Chunk }
+import ../rules/parcel { BoxSize }
+import ../rules/space { Point }
+import ../search/fitting { can_hold }
+
+fn measures(size: Point) -> Text { "{size.x}×{size.y}×{size.z}" }
+
+pub view Chunks(on.hover: Int?) {
+  <div class="shelf chunks" role="group" aria-label="Chunks to pack" tabindex="-1">
+    for chunk in game.plan.loose key chunk.id() {
+      <ChunkButton
+        chunk={chunk}
+        on.pointerenter={on.hover(chunk.id())}
+        on.pointerleave={on.hover(none)}
+      />
+    }
+    if game.plan.loose.is_empty() { <p class="muted">"Nothing is left on the plot."</p> }
+  </div>
+}
+
+view ChunkButton(chunk: Chunk, ...button) {
+  live is_held = game.shop.hand?.chunk.id() == chunk.id()
+
+  fn toggle() {
+    id = chunk.id()
+    if @is_held {
+      game.work(shop => shop.drop_everything())
+    } else {
+      game.work(shop => shop.pick_up(id))
+    }
+  }
+
+  <button ... class="plain chunk" aria-pressed={@is_held} on.click={toggle()}>
+    <Canvas shapes={plot_scene.thumbnail(game.plan.house, chunk)} aria-hidden="true"/>
+    <span>"{measures(chunk.bounds().size())}, {chunk.kilos()} kg"</span>
+    if not BoxSize.all.any(size => can_hold(size, chunk)) { <em>"Fits no box"</em> }
+  </button>
+}
+
+// The boxes that have something in them.
+pub view Parcels() {
+  <div class="parcels" role="group" aria-label="Packed boxes">
+    for index, parcel in game.plan.parcels key index {
+      <button
+        class="small"
+        aria-pressed={game.shop.open == :parcel(index)}
+        on.click={game.work(shop => shop.open_box(:parcel(index)))}
+      >
+        "{index + 1}. {parcel.size.label}"
+      </button>
+    }
+  </div>
+}
+
+pub view BoxShop() {
+  live held: Chunk? = game.shop.hand?.chunk
+
+  <div class="shelf stamps" role="group" aria-label="Start a new box">
+    for size in BoxSize.all {
+      <button
+        class="plain stamp stamp-{size.name}"
+        class.is-too-small={@held is some(chunk) and not can_hold(size, chunk)}
+        aria-pressed={game.shop.open == :new_box(size)}
+        on.click={game.work(shop => shop.open_box(:new_box(size)))}
+      >
+        <span>"New {size.label.lower_ascii()}"</span>
+        <b>"${size.postage}"</b>
+        <small>"{measures(size.inside)}, {size.most_kilos} kg"</small>
+      </button>
+    }
+  </div>
+}
