@@ -1,13 +1,14 @@
 // A cardboard box.
 import ../rules/parcel { BoxSize }
+import ./airmail { airmail_red }
 import ./camera { Camera }
-import ./shape { Color, Shape, rgb }
+import ./shape { Color, Shape, rgb, white }
 import ./vector { Vector, up, vector }
 
 const cardboard = rgb(0xe2b97c)
 const crease = rgb(0x8a6230)
 
-// A rectangle of cardboard, given by a corner and two sides. Its normal points into the box.
+// A rectangle of cardboard, given by a corner and two sides. Its normal is the way that it faces.
 data Sheet { corner: Vector, across: Vector, upward: Vector, normal: Vector }
 
 // `corner` is the lowest corner of the inside.
@@ -54,6 +55,38 @@ pub fn Carton.near_side(self, camera: Camera) -> List<Shape> {
   near.flat_map(
     wall => [wall.filled(camera, cardboard.faded(0.1))] + wall.outline(camera, crease.faded(0.75))
   )
+}
+
+// The outside of the box once it's closed, tied with string and stamped.
+pub fn Carton.sealed(self, camera: Camera) -> List<Shape> {
+  lid = Sheet { ..@floor(), corner: @corner + up * F64(@size.inside.z) }
+  var shapes = List<Shape>()
+  for sheet in @walls().map(wall => Sheet { ..wall, normal: -wall.normal }) + [lid] {
+    if not camera.faces(sheet.normal) { continue }
+    shapes.append(sheet.plain(camera, cardboard))
+    shapes.push(sheet.string(camera, sheet.across, sheet.upward))
+  }
+
+  shapes.push(lid.string(camera, lid.upward, lid.across))
+  shapes.push(lid.sticker(0.1, 0.75).filled(camera, white))
+  shapes.push(lid.sticker(0.2, 0.55).filled(camera, airmail_red))
+  shapes
+}
+
+fn Sheet.string(self, camera: Camera, halfway_along: Vector, length: Vector) -> Shape {
+  from = @corner + halfway_along / 2.0
+  camera.line(from, from + length, white, 0.08)
+}
+
+// A square near the corner.
+fn Sheet.sticker(self, margin: F64, side: F64) -> Sheet {
+  (across, upward) = (@across.unit(), @upward.unit())
+  Sheet {
+    corner: @corner + (across + upward) * margin,
+    across: across * side,
+    upward: upward * side,
+    normal: @normal,
+  }
 }
 
 fn Sheet.flap(self) -> Sheet {

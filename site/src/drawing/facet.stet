@@ -19,6 +19,7 @@ pub data Facet {
 }
 
 const mortar_color = rgb(0xf3e8d2)
+const fresh_mortar_color = rgb(0xffd968)
 const ghost_color = rgb(0xf4f8ff).faded(0.2)
 
 pub fn facets_of(mesh: [Face], camera: Camera, placement: Placement = unmoved) -> List<Facet> {
@@ -76,6 +77,7 @@ fn Facet.line_for(self, seam: Seam, highlights: [Highlight]) -> Shape {
   (color, width) = match seam.border {
     :air => (ink.faded(0.2), 0.02)
     :crack(_) => (ink, 0.075)
+    :mended => (fresh_mortar_color, 0.09)
     :mortar(other, _) => {
       edge = highlights.last_where(it => it.bricks.has(@brick) != it.bricks.has(other))?.color
       if edge is some(bright) { (bright, 0.13) } else { (mortar_color.lit(@light), 0.05) }
@@ -83,6 +85,15 @@ fn Facet.line_for(self, seam: Seam, highlights: [Highlight]) -> Shape {
   }
 
   :line(seam.from, seam.to, color, width * @scale)
+}
+
+// The same facet, once the joints between all the bricks below this id have been mended.
+pub fn Facet.mended_below(take self, id: Int) -> Facet {
+  for edit seam in @seams {
+    if seam.border is :crack(other) and max(@brick, other) < id { seam.border = :mended }
+  }
+
+  self
 }
 
 // A faint trace of a face whose brick is somewhere else.

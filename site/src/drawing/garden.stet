@@ -2,7 +2,7 @@
 import math { tau }
 import ../rules/space { Block }
 import ./camera { Camera }
-import ./shape { Color, Layer, Shape, ink, rgb }
+import ./shape { Color, Layer, Shape, back_to_front, ink, rgb }
 import ./vector { Vector, center_of, spot, up, vector }
 
 const grass = rgb(0x93bd62)
@@ -58,6 +58,15 @@ pub fn patch(camera: Camera, block: Block, margin: F64, color: Color) -> Shape {
 
 pub fn Lawn.bushes(self, camera: Camera) -> List<Layer> {
   [0.03, 0.2, 0.27, 0.47, 0.54, 0.97].map(turns => bush(camera, @place(turns, 0.87)))
+}
+
+// The bushes that are farther than the middle of the lawn, and those that are nearer.
+pub fn Lawn.bushes_either_side(self, camera: Camera) -> (List<Shape>, List<Shape>) {
+  (bushes, middle) = (@bushes(camera), camera.nearness(@center))
+  (
+    back_to_front(bushes.filter(it => it.nearness < middle)),
+    back_to_front(bushes.filter(it => it.nearness >= middle)),
+  )
 }
 
 fn bush(camera: Camera, place: Vector) -> Layer {

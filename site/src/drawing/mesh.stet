@@ -12,8 +12,9 @@ import ./vector { Vector, vector }
 // One of the six sides of a cell.
 pub data Side { axis: Axis, end: End }
 
-// What's beyond an edge of a brick: the open air, mortar, or a joint that has been broken.
-pub type Border = air | mortar(brick: Int, side: Side) | crack(brick: Int)
+// What's beyond an edge of a brick: the open air, mortar, or a joint that has been broken or
+// mended.
+pub type Border = air | mortar(brick: Int, side: Side) | crack(brick: Int) | mended
 
 pub data Edge { from: Vector, to: Vector, border: Border }
 

@@ -33,6 +33,15 @@ pub type Shape =
   | line(from: Spot, to: Spot, color: Color, width: F64)
   | disc(center: Spot, radius: F64, color: Color)
 
+pub fn faded(shapes: [Shape], opacity: F64) -> List<Shape> {
+  if opacity <= 0.0 { return [] }
+  shapes.map(shape => match shape {
+    :polygon(corners, color) => Shape.polygon(corners, color.faded(opacity))
+    :line(from, to, color, width) => Shape.line(from, to, color.faded(opacity), width)
+    :disc(center, radius, color) => Shape.disc(center, radius, color.faded(opacity))
+  })
+}
+
 // Shapes that belong at one distance from the viewer.
 pub data Layer { nearness: F64, shapes: List<Shape> }
 

@@ -20,9 +20,13 @@ pub fn bill_for(plan: Plan) -> Bill {
   claim 0 <= result.broken_joints <= plan.house.joints.size
 
   postage = plan.parcels.sum(parcel => parcel.size.postage)
-  broken_joints = plan.house.joints.count(joint => is_broken(plan, joint))
+  broken_joints = broken_joints_of(plan).size
   mortar = broken_joints * plan.house.joint_price
   Bill { postage, broken_joints, mortar, total: postage + mortar }
+}
+
+pub fn broken_joints_of(plan: Plan) -> List<Joint> {
+  plan.house.joints.filter(joint => is_broken(plan, joint))
 }
 
 // A joint stays whole if one chunk has both its bricks. Sharing a box isn't enough.
