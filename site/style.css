@@ -12,6 +12,7 @@
   --sky: linear-gradient(#a9d8ef, #e9f5f3 85%);
 }
 
+h1, h2 { font-family: var(--font-heading) }
 h1, h2, p { margin: 0 }
 
 /* The frame */
@@ -48,6 +49,8 @@ main { flex: 1; min-height: 0; padding: 0 16px 16px }
   padding: 0;
 }
 
+.desk.is-mailed { grid-template-columns: minmax(0, 1fr) 340px }
+
 /* Panels */
 
 .panel, .receipt {
@@ -70,7 +73,7 @@ main { flex: 1; min-height: 0; padding: 0 16px 16px }
   padding: 9px 12px;
 }
 
-h2 { display: flex; align-items: center; gap: 8px; font-size: 1.2rem }
+h2 { display: flex; align-items: center; gap: 8px; font-size: 1.35rem }
 
 .step {
   display: grid;
@@ -87,7 +90,7 @@ h2 { display: flex; align-items: center; gap: 8px; font-size: 1.2rem }
 .stage:focus-visible { outline-offset: -3px }
 .stage.is-aimed { cursor: pointer }
 .stage canvas { position: absolute; inset: 0; width: 100%; height: 100% }
-.plot .stage { background: var(--sky) }
+.plot .stage, .arrival .stage { background: var(--sky) }
 
 .caption {
   display: flex;
@@ -197,6 +200,8 @@ h2 { display: flex; align-items: center; gap: 8px; font-size: 1.2rem }
   pointer-events: none;
 }
 
+.empty-box { position: absolute; inset: 10px 12px auto auto; background: var(--paper) }
+
 .gauge { width: 70px; height: 7px; border-radius: 4px; background: var(--rule); overflow: hidden }
 .gauge div { height: 100%; background: #2f7d62; transition: width 0.2s }
 .scales.is-over { color: var(--airmail-red); font-weight: 600 }
@@ -216,17 +221,17 @@ h2 { display: flex; align-items: center; gap: 8px; font-size: 1.2rem }
 
 /* The bill */
 
-.receipt { gap: 16px; padding: 12px 14px 14px; overflow-y: auto }
+.receipt { gap: 16px; padding: 12px 14px 14px; overflow: hidden auto; outline: none }
 .letter { font: italic 1.05rem/1.35 var(--font-heading) }
 .letter cite { display: block; margin-top: 4px; color: var(--muted-foreground); text-align: right }
 .letter cite::before { content: "— " }
 
 .receipt dl { display: block }
-.receipt dl div { display: flex; justify-content: space-between; padding: 7px 0; border-top: 1px dashed var(--rule) }
+.receipt dl div { display: flex; align-items: baseline; justify-content: space-between; padding: 7px 0; border-top: 1px dashed var(--rule) }
 .receipt dt { color: var(--foreground); font-size: 1rem }
 .receipt dt small { display: block; color: var(--muted-foreground); font-weight: normal }
-.receipt dd { font-variant-numeric: tabular-nums; font-weight: 600 }
-.receipt dl .total { align-items: baseline; border-top: 2px solid var(--foreground) }
+.receipt dd { font-size: 1rem; font-variant-numeric: tabular-nums; font-weight: 600 }
+.receipt dl .total { border-top: 2px solid var(--foreground) }
 .receipt .total dt { font-weight: 600 }
 .receipt .total dd { font: bold 1.9rem var(--font-heading) }
 
@@ -249,3 +254,31 @@ h2 { display: flex; align-items: center; gap: 8px; font-size: 1.2rem }
 }
 
 .postmark b { font: bold 2.2rem/1.1 var(--font-heading); letter-spacing: 0 }
+
+.receipt footer { display: grid; gap: 8px; margin-top: auto; text-align: center }
+.receipt footer .gauge { width: auto }
+.receipt .mail { height: 46px; font-size: 1.05rem }
+
+/* The delivery */
+
+.receipt .new { animation: slide-in 0.35s }
+
+.verdict {
+  margin: 12px 6px;
+  padding: 14px;
+  border: 5px double;
+  border-radius: 10px;
+  color: var(--airmail-blue);
+  font-size: 1.5rem;
+  line-height: 1.15;
+  text-align: center;
+  rotate: -2.5deg;
+  animation: thump 0.3s ease-in;
+}
+
+.verdict.is-won { color: #22704f }
+.bills { flex: none; --background: var(--paper); --row-background: var(--paper) }
+.bills tbody tr:last-child td { font-size: 1.15rem; font-weight: bold }
+
+@keyframes slide-in { from { opacity: 0; translate: 0 -8px } }
+@keyframes thump { from { opacity: 0; scale: 1.3 } }

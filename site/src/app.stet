@@ -4,11 +4,15 @@ import widgets/toasts
 import widgets/tooltips
 import ./state/game
 import ./rules/catalog { Job }
+import ./state/mailing
+import ./views/arrival { Arrival }
 import ./views/bench { Bench }
 import ./views/plot { Plot }
 import ./views/receipt { Receipt }
 
 view Page() {
+  live is_mailed = mailing.mailed is not none
+
   <div class="app light">
     <header class="masthead">
       <h1><Icon name={icons.house}/>"Mail Me a House"</h1>
@@ -17,7 +21,7 @@ view Page() {
         aria-label="Houses"
         items={Job.all}
         selected={game.job}
-        on.select={game.choose(value)}
+        on.select={mailing.move_on_to(value)}
       >
         view label(job) { {job.title} }
       </tabs.Tabs>
@@ -25,27 +29,32 @@ view Page() {
         <IconButton
           label="Undo"
           icon={icons.undo_2}
-          disabled={not game.shop.can_undo()}
+          disabled={@is_mailed or not game.shop.can_undo()}
           on.click={game.work(it => it.undo())}
         />
         <IconButton
           label="Redo"
           icon={icons.redo_2}
-          disabled={not game.shop.can_redo()}
+          disabled={@is_mailed or not game.shop.can_redo()}
           on.click={game.work(it => it.redo())}
         />
         <IconButton
           label="Start over"
           icon={icons.rotate_ccw}
+          disabled={@is_mailed}
           on.click={game.work(it => it.start_over())}
         />
       </div>
     </header>
     <main>
-      <tabs.Panel id="jobs" class="desk">
-        <Plot/>
-        <Bench/>
-        <Receipt/>
+      <tabs.Panel id="jobs" class="desk" class.is-mailed={@is_mailed}>
+        if mailing.mailed is some(shipment) {
+          <Arrival mailed={shipment}/>
+        } else {
+          <Plot/>
+          <Bench/>
+          <Receipt/>
+        }
       </tabs.Panel>
     </main>
     <toasts.ToastList/>

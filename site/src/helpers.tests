@@ -7,9 +7,9 @@ import ./drawing/vector { Spot, vector }
 import ./rules/catalog { Job }
 
 // A spot in a picture, as pixels from the corner of the element that shows it.
-pub fn pixel_of(tab: BrowserTab, target: Str, spot: Spot) -> (F64, F64) {
+pub fn pixel_of(tab: BrowserTab, target: Str, spot: Spot, width: F64 = picture_size) -> (F64, F64) {
   box = tab.bounding_box(target)
-  scale = min(box.width, box.height) / picture_size
+  scale = min(box.width / width, box.height / picture_size)
   (box.width / 2.0 + spot.x * scale, box.height / 2.0 + spot.y * scale)
 }
 
@@ -46,3 +46,13 @@ pub fn pick_up(tab: BrowserTab, measures: Str) {
 }
 
 pub fn new_box(tab: BrowserTab, name: Str) { tab.click(css(".stamp", showing: name)) }
+
+// This comes to $120 in postage and $38 in mortar. The roof is packed first.
+pub fn pack_in_three_crates(tab: BrowserTab) {
+  saw_in_three(tab)
+  for weight in ["33 kg", "30 kg", "49 kg"] {
+    new_box(tab, "New crate")
+    pick_up(tab, weight)
+    tab.click("Pack it")
+  }
+}

@@ -21,7 +21,7 @@ const silks: List<Color> = [
 pub fn parachute(camera: Camera, hook: Vector, radius_in_cells: F64) -> List<Shape> {
   radius = radius_in_cells * camera.scale
   foot = camera.project(hook)
-  middle = foot - spot(0.0, radius * 1.15)
+  middle = foot - spot(0.0, radius * 0.85)
   seams = List.filled_by(
     silks.size + 1,
     i => seam(middle, radius, -(pi * F64(i) / F64(silks.size)).cos()),

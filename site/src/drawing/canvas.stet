@@ -1,10 +1,10 @@
 import browser
 import math { tau }
-import ./shape { Color, Shape, picture_size }
+import ./shape { Color, Shape, picture_size, scale_to_fit }
 import ./vector { Spot, spot }
 
 // A canvas that shows a picture, and is painted again only when that or its own size changes.
-pub view Canvas(shapes: List<Shape>, ...canvas) {
+pub view Canvas(shapes: List<Shape>, width: F64 = picture_size, ...canvas) {
   var surface: HTMLCanvasElement? = none
   var resizes = 0
 
@@ -16,19 +16,19 @@ pub view Canvas(shapes: List<Shape>, ...canvas) {
   task repaint {
     restart on shapes, @surface, @resizes
 
-    if @surface is some(element) { paint(element, shapes) }
+    if @surface is some(element) { paint(element, shapes, width) }
   }
 
   <canvas ... on.mount={attach(element)}></canvas>
 }
 
 // Where a pointer is, in the picture's own units.
-pub fn spot_of(event: PointerEvent) -> Spot {
+pub fn spot_of(event: PointerEvent, picture_width: F64) -> Spot {
   from_middle = spot(event.x - event.width / 2.0, event.y - event.height / 2.0)
-  from_middle * (picture_size / max(min(event.width, event.height), 1.0))
+  from_middle / scale_to_fit(max(event.width, 1.0), max(event.height, 1.0), picture_width)
 }
 
-fn paint(canvas: HTMLCanvasElement, shapes: [Shape]) {
+fn paint(canvas: HTMLCanvasElement, shapes: [Shape], picture_width: F64) {
   pen = canvas.get_context("2d") else return
   width = (F64(canvas.client_width) * window.device_pixel_ratio).round()
   height = (F64(canvas.client_height) * window.device_pixel_ratio).round()
@@ -36,7 +36,7 @@ fn paint(canvas: HTMLCanvasElement, shapes: [Shape]) {
   // Setting the size also wipes the canvas.
   canvas.width = width.to_int_clamped(1, 8192)
   canvas.height = height.to_int_clamped(1, 8192)
-  scale = min(width, height) / picture_size
+  scale = scale_to_fit(width, height, picture_width)
   pen.set_transform(scale, 0, 0, scale, width / 2.0, height / 2.0)
   pen.line_cap = :round
   pen.line_join = :round

@@ -14,6 +14,10 @@ data Sheet { corner: Vector, across: Vector, upward: Vector, normal: Vector }
 // `corner` is the lowest corner of the inside.
 pub data Carton { size: BoxSize, corner: Vector = Vector {} }
 
+pub fn standing_at(size: BoxSize, middle: Vector) -> Carton {
+  Carton { size, corner: middle - Vector { ..Vector.of(size.inside), z: 0.0 } / 2.0 }
+}
+
 fn Carton.floor(self) -> Sheet {
   inside = Vector.of(@size.inside)
   Sheet {
@@ -67,10 +71,15 @@ pub fn Carton.sealed(self, camera: Camera) -> List<Shape> {
     shapes.push(sheet.string(camera, sheet.across, sheet.upward))
   }
 
-  shapes.push(lid.string(camera, lid.upward, lid.across))
-  shapes.push(lid.sticker(0.1, 0.75).filled(camera, white))
-  shapes.push(lid.sticker(0.2, 0.55).filled(camera, airmail_red))
-  shapes
+  shapes + [lid.string(camera, lid.upward, lid.across)] + lid.stamp(camera)
+}
+
+pub fn Carton.flattened(self, camera: Camera) -> List<Shape> {
+  @floor().plain(camera, cardboard) + @floor().stamp(camera)
+}
+
+fn Sheet.stamp(self, camera: Camera) -> List<Shape> {
+  [@sticker(0.1, 0.75).filled(camera, white), @sticker(0.2, 0.55).filled(camera, airmail_red)]
 }
 
 fn Sheet.string(self, camera: Camera, halfway_along: Vector, length: Vector) -> Shape {

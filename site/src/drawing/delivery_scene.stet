@@ -5,12 +5,12 @@ import ../rules/house { House }
 import ../rules/parcel { BoxSize }
 import ./airmail
 import ./camera { Camera, Orbit }
-import ./carton { Carton }
+import ./carton
 import ./facet { Facet, facets_of, layers_of }
 import ./garden { Lawn }
 import ./mesh { Face, mesh_of }
 import ./placement { Placement, eased, unmoved }
-import ./shape { Shape, back_to_front, picture_size }
+import ./shape { Layer, Shape, back_to_front, picture_size }
 import ./vector { Vector, center_of, up }
 
 pub const picture_width = 700.0
@@ -56,8 +56,8 @@ fn lawn_for(house: House) -> Lawn {
 pub fn camera_for(house: House, orbit: Orbit) -> Camera {
   lawn = lawn_for(house)
   height = F64(house.bounds().size().z)
-  scale = min(picture_width / (2.0 * lawn.reach_x), picture_size / (height + 6.0))
-  Camera(orbit, lawn.center + up * (0.42 * height), scale)
+  scale = min(picture_width / (2.0 * lawn.reach_x), picture_size / (height + 6.5))
+  Camera(orbit, lawn.center + up * (0.3 * height + 1.2), scale)
 }
 
 // One frame, sorted into what's on the plot and what's by the box. Those two are painted one after
@@ -71,10 +71,17 @@ pub fn Scene.picture(self, orbit: Orbit, seconds: F64) -> List<Shape> {
   frame = @frame(camera, progress)
   standing = layers_of(frame.plot.map(facet => facet.mended_below(progress.mended_below)))
   plot = back_to_front(standing + frame.missing.map(facet => facet.ghost()))
-  (far_bushes, near_bushes) = lawn.bushes_either_side(camera)
   things = if camera.outward.x >= 0.0 { frame.box + plot } else { plot + frame.box }
-  smoke = chimneys(house).flat_map(top => airmail.smoke(camera, top, seconds - @delivery.seconds()))
-  lawn.ground(camera, house.bounds()) + far_bushes + things + near_bushes + smoke
+
+  seconds_done = seconds - @delivery.seconds()
+  onlookers = lawn.bushes(camera) + [@owner(camera, seconds_done)]
+  middle = camera.nearness(lawn.center)
+  lawn.ground(camera, house.bounds())
+    + @pile(camera, progress.unpacked)
+    + back_to_front(onlookers.filter(layer => layer.nearness < middle))
+    + things
+    + back_to_front(onlookers.filter(layer => layer.nearness >= middle))
+    + chimneys(house).flat_map(top => airmail.smoke(camera, top, seconds_done))
 }
 
 fn chimneys(house: House) -> List<Vector> {
@@ -83,12 +90,32 @@ fn chimneys(house: House) -> List<Vector> {
   pots.map(brick => Vector { ..center_of(brick.block), z: F64(top) })
 }
 
+fn Scene.pad(self) -> Vector {
+  Vector { x: -pad_distance, y: center_of(@delivery.shipment.plan.house.bounds()).y }
+}
+
+// The empty boxes are flattened where they landed, each a little askew of the last.
+fn Scene.pile(self, camera: Camera, count: Int) -> List<Shape> {
+  var shapes = List<Shape>()
+  for index, arrival in @arrivals[..count] {
+    askew = Vector { x: (F64(index) * 2.4).sin(), y: (F64(index) * 1.7).sin() } * 0.35
+    shapes.append(carton.standing_at(arrival.size, @pad() + askew).flattened(camera))
+  }
+
+  shapes
+}
+
+// The owner waits on the lawn, and jumps for joy when the house is done.
+fn Scene.owner(self, camera: Camera, seconds_done: F64) -> Layer {
+  jump = if 0.0 < seconds_done < 3.0 { (seconds_done * 2.0 * pi).sin().abs() * 0.5 } else { 0.0 }
+  garden.person(camera, Vector { x: -1.2, y: -1.6, z: jump }, is_cheering: seconds_done >= 0.0)
+}
+
 fn Scene.frame(self, camera: Camera, progress: Progress) -> Frame {
   var frame = Frame {}
   for index, arrival in @arrivals {
     if index == progress.unpacked {
-      pad = Vector { x: -pad_distance, y: center_of(@delivery.shipment.plan.house.bounds()).y }
-      frame.add_arrival(camera, arrival, pad, progress.share)
+      frame.add_arrival(camera, arrival, @pad(), progress.share)
     } else {
       edit facets = if index < progress.unpacked { frame.plot } else { frame.missing }
       facets.append(arrival.pieces.flat_map(piece => facets_of(piece.mesh, camera)))
@@ -102,12 +129,12 @@ fn Frame.add_arrival(edit self, camera: Camera, arrival: Arrival, pad: Vector, s
   falling = 1.0 - min(share / landed, 1.0)
   drift = Vector { x: 1.2 * falling * (falling * 7.0).sin(), z: 16.0 * falling * falling }
   inside = Vector.of(arrival.size.inside)
-  carton = Carton { size: arrival.size, corner: pad + drift - Vector { ..inside, z: 0.0 } / 2.0 }
+  box = carton.standing_at(arrival.size, pad + drift)
 
   var in_box = List<Facet>()
   for index, piece in arrival.pieces {
     flown = flight_share(index, arrival.pieces.size, share)
-    facets = facets_of(piece.mesh, camera, placement: piece.placement(carton.corner, flown))
+    facets = facets_of(piece.mesh, camera, placement: piece.placement(box.corner, flown))
     if flown < 0.25 { in_box.append(facets) } else { @plot.append(facets) }
     if flown < 1.0 { @missing.append(facets_of(piece.mesh, camera)) }
   }
@@ -117,12 +144,12 @@ fn Frame.add_arrival(edit self, camera: Camera, arrival: Arrival, pad: Vector, s
   wrapping = 1.0 - eased(share, landed + 0.03, opened)
   hook = pad + drift + up * (inside.z + 3.0 * (1.0 - wrapping))
   if share > landed {
-    @box = shape.faded(carton.far_side(camera), opacity * (1.0 - wrapping))
+    @box = shape.faded(box.far_side(camera), opacity * (1.0 - wrapping))
       + back_to_front(layers_of(in_box))
-      + shape.faded(carton.near_side(camera), opacity)
+      + shape.faded(box.near_side(camera), opacity)
   }
 
-  sealed = carton.sealed(camera) + airmail.parachute(camera, hook, 1.0 + 0.3 * inside.x)
+  sealed = box.sealed(camera) + airmail.parachute(camera, hook, 1.0 + 0.3 * inside.x)
   @box.append(shape.faded(sealed, wrapping))
 }
 

@@ -2,7 +2,7 @@
 import math { tau }
 import ../rules/space { Block }
 import ./camera { Camera }
-import ./shape { Color, Layer, Shape, back_to_front, ink, rgb }
+import ./shape { Color, Layer, Shape, ink, rgb }
 import ./vector { Vector, center_of, spot, up, vector }
 
 const grass = rgb(0x93bd62)
@@ -60,15 +60,6 @@ pub fn Lawn.bushes(self, camera: Camera) -> List<Layer> {
   [0.03, 0.2, 0.27, 0.47, 0.54, 0.97].map(turns => bush(camera, @place(turns, 0.87)))
 }
 
-// The bushes that are farther than the middle of the lawn, and those that are nearer.
-pub fn Lawn.bushes_either_side(self, camera: Camera) -> (List<Shape>, List<Shape>) {
-  (bushes, middle) = (@bushes(camera), camera.nearness(@center))
-  (
-    back_to_front(bushes.filter(it => it.nearness < middle)),
-    back_to_front(bushes.filter(it => it.nearness >= middle)),
-  )
-}
-
 fn bush(camera: Camera, place: Vector) -> Layer {
   foot = camera.project(place)
   clumps = [(0.22, -0.2, 0.28, 0.85), (-0.24, -0.18, 0.26, 1.0), (0.0, -0.38, 0.32, 1.12)]
@@ -82,4 +73,29 @@ fn bush(camera: Camera, place: Vector) -> Layer {
       )
     ),
   }
+}
+
+pub fn person(camera: Camera, place: Vector, is_cheering: Bool = false) -> Layer {
+  (foot, scale) = (camera.project(place), camera.scale)
+  (coat, skin) = (rgb(0x7b4a8c), rgb(0xe0a982))
+  var shapes = List<Shape>()
+  for side in [-1.0, 1.0] {
+    hand = foot + spot(0.45 * side, if is_cheering { -1.5 } else { -0.65 }) * scale
+    shapes.push(
+      :line(
+        foot + spot(0.12 * side, -0.4) * scale,
+        foot + spot(0.13 * side, 0.0) * scale,
+        ink,
+        0.11 * scale,
+      )
+    )
+    shapes.push(:line(foot + spot(0.12 * side, -1.08) * scale, hand, coat, 0.12 * scale))
+    shapes.push(:disc(hand, 0.08 * scale, skin))
+  }
+
+  outline = [spot(-0.16, -1.15), spot(0.16, -1.15), spot(0.33, -0.35), spot(-0.33, -0.35)]
+  shapes.push(:polygon(outline.map(corner => foot + corner * scale), coat))
+  shapes.push(:disc(foot + spot(0.0, -1.4) * scale, 0.22 * scale, rgb(0xece8e0)))
+  shapes.push(:disc(foot + spot(0.0, -1.32) * scale, 0.18 * scale, skin))
+  Layer { nearness: camera.nearness(Vector { ..place, z: 0.0 }), shapes }
 }

@@ -1,8 +1,12 @@
 // A picture is a plain list of shapes, from the back to the front. Only canvas.stet paints them.
 import ./vector { Spot }
 
-// Every picture is this large, and is scaled to fit its canvas.
+// Every picture is this high, and most are this wide. Each is scaled to fit its canvas.
 pub const picture_size = 500.0
+
+pub fn scale_to_fit(width: F64, height: F64, picture_width: F64) -> F64 {
+  min(width / picture_width, height / picture_size)
+}
 
 pub data Color { red: F64, green: F64, blue: F64, alpha: F64 = 1.0 }
 

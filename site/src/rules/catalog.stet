@@ -9,6 +9,8 @@ pub table Job | title: Str     | owner: Str      | town: Str {
   chapel      | "Old Chapel"   | "Parson Tansy"  | "High Marrow"
 }
 
+pub fn Job.next(self) -> Job? { Job.all.get(Int(self) + 1) }
+
 pub fn Job.house(self) -> House {
   match self {
     :cottage => blueprint.read(cottage, joint_price: 2)

@@ -36,6 +36,11 @@ pub view Bench() {
         on.tap={packing.tap(value)}
       />
       <Scales/>
+      if not packing.parcel.items.is_empty() {
+        <button class="small empty-box" on.click={game.work(shop => shop.empty_box())}>
+          "Empty this box"
+        </button>
+      }
       if packing.held is not none { <Turns/> }
     </div>
     <div class="caption">
@@ -52,10 +57,6 @@ pub view Bench() {
             "Pack it"
           </button>
         </div>
-      } else if not packing.parcel.items.is_empty() {
-        <button class="ghost" on.click={game.work(shop => shop.empty_box())}>
-          "Empty this box"
-        </button>
       }
     </div>
     <BoxShop/>

@@ -121,3 +121,15 @@ test "a chunk can be picked up from the house itself" {
   click_front(tab, 4.5, 0.5)
   expect scales(tab) == "49 of 56 kg"
 }
+
+test "a double click on Pack it packs the chunk, and does nothing more" {
+  tab = open_tab("/")
+  hold_door(tab)
+  tab.point_at("Pack it", 20.0, 10.0)
+  for _ in 0..2 {
+    tab.pointer_down()
+    tab.pointer_up()
+  }
+
+  expect bill(tab) == ["$40", "$10", "$50"]
+}

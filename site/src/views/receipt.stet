@@ -1,8 +1,12 @@
 // The running bill, beside the postmaster's.
+import icons { Icon }
 import ../state/game
+import ../state/mailing
 
 pub view Receipt() {
   live bill = game.bill
+  live packed = game.plan.packed().sum(item => item.chunk.bricks.size)
+  live bricks = game.plan.house.bricks.size
 
   <section class="receipt" aria-label="The bill">
     <p class="letter">
@@ -26,5 +30,16 @@ pub view Receipt() {
       <div class="total"><dt>"Your bill"</dt><dd>"${@bill.total}"</dd></div>
     </dl>
     <p class="postmark">"To beat" <b>"${game.rival.bill().total}"</b> "Postmaster"</p>
+    <footer>
+      <div class="gauge"><div style.width="{100 * @packed / @bricks}%"></div></div>
+      <p class="muted">"{@packed} of {@bricks} bricks packed"</p>
+      <button
+        class="primary mail"
+        disabled={not game.plan.loose.is_empty()}
+        on.click={mailing.mail()}
+      >
+        <Icon name={icons.send}/>"Mail it"
+      </button>
+    </footer>
   </section>
 }

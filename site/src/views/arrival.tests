@@ -1,0 +1,85 @@
+import test_tabs { BrowserTab, css, open_tab, wait }
+import ../helpers { bill, pack_in_three_crates, pixel_of, saw_in_three }
+import ../drawing/vector { vector }
+import ../rules/catalog { Job }
+
+with test_tabs
+
+fn mailed_tab() -> BrowserTab {
+  tab = open_tab("/")
+  pack_in_three_crates(tab)
+  tab.set_frame_rate(5)
+  tab.click("Mail it")
+  tab
+}
+
+fn caption(tab: BrowserTab) -> Text { tab.texts(css(".arrival .caption p"))[0] }
+
+fn has_door(tab: BrowserTab) -> Bool {
+  camera = delivery_scene.camera_for(Job.cottage.house(), delivery_scene.first_orbit)
+  (x, y) =
+    pixel_of(tab, css("#new-plot"), camera.project(vector(2.5, 0.0, 1.5)), width: picture_width)
+  color = tab.color_at(css("#new-plot canvas"), x, y)
+  color.a == 255 and color.r < 70 and color.g > 90
+}
+
+test "nothing can be mailed while a brick is left behind" {
+  tab = open_tab("/")
+  saw_in_three(tab)
+  expect tab.is_disabled("Mail it") and tab.is_visible("0 of 35 bricks packed")
+  helpers.pick_up(tab, "33 kg")
+  tab.click("Pack it")
+  expect tab.is_disabled("Mail it") and tab.is_visible("10 of 35 bricks packed")
+}
+
+test "the parcels arrive one by one with the roof last, and then the joints are mended" {
+  tab = mailed_tab()
+  wait(1s)
+  expect bill(tab) == ["$0"] and not has_door(tab)
+  wait(2s)
+  expect bill(tab) == ["$40", "$40"]
+  wait(7s)
+  expect caption(tab) == "Parcel 3 of 3: 1 chunk, 33 kg" and has_door(tab)
+  expect bill(tab) == ["$40", "$40", "$40", "$120"]
+  wait(2500ms)
+  expect caption(tab) == "The mason is mending the joints."
+  wait(2s)
+  expect caption(tab) == "Wren Cottage is home, with its new mortar in gold."
+}
+
+test "the final bill stands beside the postmaster's, whose delivery can be watched too" {
+  tab = mailed_tab()
+  tab.click("Skip to the bill")
+  expect tab.is_visible("The postmaster does it for $29 less.")
+  rows = [
+    ["Packet, $9", "× 0", "× 1"],
+    ["Crate, $40", "× 3", "× 2"],
+    ["Postage", "$120", "$89"],
+    ["Joints, $2", "× 19", "× 20"],
+    ["Mortar", "$38", "$40"],
+    ["Total", "$158", "$129"],
+  ]
+  expect tab.texts(css(".bills td")).join("|") == rows.map(row => row.join("|")).join("|")
+  tab.click("Watch the postmaster's packing")
+  wait(11s)
+  expect bill(tab).last() == "$89"
+  tab.click("Skip to the bill")
+  expect tab.texts(css(".bills tr:last-child td")) == ["Total", "$158", "$129"]
+}
+
+test "the packing is still there after a delivery, and can be mailed again" {
+  tab = mailed_tab()
+  expect tab.is_disabled("Undo") and tab.is_disabled("Start over")
+  tab.click("Skip to the bill")
+  tab.click("Repack for less")
+  expect bill(tab) == ["$120", "$38", "$158"]
+  tab.click("Mail it")
+  expect bill(tab) == ["$0"]
+}
+
+test "choosing another house ends the delivery" {
+  tab = mailed_tab()
+  wait(2s)
+  tab.click("Toll Gate")
+  expect bill(tab) == ["$0", "$0", "$0"] and tab.is_visible("0 joints at $4")
+}
