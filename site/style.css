@@ -36,6 +36,8 @@ h1, h2, p { margin: 0 }
 .masthead h1 { display: flex; align-items: center; gap: 8px; font-size: 1.55rem; white-space: nowrap }
 .masthead h1 svg { color: var(--airmail-red) }
 .masthead [role=tablist] { border: 0; box-shadow: none }
+.job { display: flex; align-items: center; gap: 4px }
+.job svg { color: #a06d00; fill: #ffd83d }
 .masthead .row { --gap: 2px; margin-left: auto }
 
 main { flex: 1; min-height: 0; padding: 0 16px 16px }
@@ -255,6 +257,7 @@ h2 { display: flex; align-items: center; gap: 8px; font-size: 1.35rem }
 
 .postmark b { font: bold 2.2rem/1.1 var(--font-heading); letter-spacing: 0 }
 
+.best { display: flex; align-items: baseline; justify-content: space-between }
 .receipt footer { display: grid; gap: 8px; margin-top: auto; text-align: center }
 .receipt footer .gauge { width: auto }
 .receipt .mail { height: 46px; font-size: 1.05rem }

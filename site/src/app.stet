@@ -23,7 +23,13 @@ view Page() {
         selected={game.job}
         on.select={mailing.move_on_to(value)}
       >
-        view label(job) { {job.title} }
+        view label(job) {
+          is_beaten = game.beaten.has(job)
+          <span class="job" class.is-beaten={is_beaten}>
+            {job.title}
+            if is_beaten { <Icon name={icons.star} role="img" aria-label="beaten"/> }
+          </span>
+        }
       </tabs.Tabs>
       <div class="row">
         <IconButton

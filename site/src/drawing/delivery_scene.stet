@@ -74,7 +74,8 @@ pub fn Scene.picture(self, orbit: Orbit, seconds: F64) -> List<Shape> {
   things = if camera.outward.x >= 0.0 { frame.box + plot } else { plot + frame.box }
 
   seconds_done = seconds - @delivery.seconds()
-  onlookers = lawn.bushes(camera) + [@owner(camera, seconds_done)]
+  onlookers =
+    lawn.bushes(camera, [0.03, 0.26, 0.3, 0.34, 0.66, 0.97]) + [@owner(camera, seconds_done)]
   middle = camera.nearness(lawn.center)
   lawn.ground(camera, house.bounds())
     + @pile(camera, progress.unpacked)

@@ -56,8 +56,9 @@ pub fn patch(camera: Camera, block: Block, margin: F64, color: Color) -> Shape {
   :polygon(corners.map(((x, y)) => camera.project(vector(x, y, 0.0))), color)
 }
 
-pub fn Lawn.bushes(self, camera: Camera) -> List<Layer> {
-  [0.03, 0.2, 0.27, 0.47, 0.54, 0.97].map(turns => bush(camera, @place(turns, 0.87)))
+// Each bush is given by how far round the rim it stands, as a share of a whole turn.
+pub fn Lawn.bushes(self, camera: Camera, places: [F64]) -> List<Layer> {
+  places.map(turns => bush(camera, @place(turns, 0.87)))
 }
 
 fn bush(camera: Camera, place: Vector) -> Layer {

@@ -31,7 +31,8 @@ pub fn picture(
 ) -> List<Shape> {
   lawn = lawn_around(house.bounds())
   layers = layers_of(facets, highlights: highlights) + gone.map(facet => facet.ghost())
-  lawn.ground(camera, house.bounds()) + back_to_front(layers + lawn.bushes(camera))
+  lawn.ground(camera, house.bounds())
+    + back_to_front(layers + lawn.bushes(camera, [0.03, 0.2, 0.27, 0.47, 0.54, 0.97]))
 }
 
 pub fn thumbnail(house: House, chunk: Chunk) -> List<Shape> {

@@ -81,7 +81,7 @@ pub fn Workshop.pack(edit self) {
   item = @hand?.item() else return
   var next = copy @plan
   if not next.pack(item.chunk.id(), @open, item.pose) { return }
-  @change(it => it = copy next)
+  @replace_plan(next)
   if @open is :new_box(_) { @open = :parcel(Size(@plan.parcels.size - 1)) }
 }
 
@@ -91,7 +91,9 @@ pub fn Workshop.empty_box(edit self) {
   @change(it => it.unpack_parcel(index))
 }
 
-pub fn Workshop.start_over(edit self) { @change(it => it = Plan(copy it.house)) }
+pub fn Workshop.replace_plan(edit self, plan: Plan) { @change(it => it = plan) }
+
+pub fn Workshop.start_over(edit self) { @replace_plan(Plan(copy @plan.house)) }
 
 pub fn Workshop.can_undo(self) -> Bool { @history.can_undo() }
 pub fn Workshop.can_redo(self) -> Bool { @history.can_redo() }

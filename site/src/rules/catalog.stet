@@ -1,4 +1,5 @@
 // The houses that are waiting to be moved, from the smallest to the largest.
+import json { Json }
 import ./blueprint
 import ./house { House }
 
@@ -8,6 +9,8 @@ pub table Job | title: Str     | owner: Str      | town: Str {
   bakery      | "The Bakery"   | "Mr. Crumb"     | "Much Barley"
   chapel      | "Old Chapel"   | "Parson Tansy"  | "High Marrow"
 }
+
+pub Job is Json
 
 pub fn Job.next(self) -> Job? { Job.all.get(Int(self) + 1) }
 

@@ -1,3 +1,4 @@
+import json { Json }
 import ./brick { Brick }
 import ./chunk { Chunk }
 import ./pose { Pose }
@@ -9,6 +10,8 @@ pub table BoxSize | label: Str | inside: Point  | most_kilos: Int | postage: Int
   long            | "Long"     | point(7, 2, 2) | 32              | 17
   crate           | "Crate"    | point(5, 4, 3) | 56              | 40
 }
+
+pub BoxSize is Json
 
 pub fn BoxSize.room(self) -> Block { Block { low: origin, high: @inside } }
 

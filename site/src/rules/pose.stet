@@ -1,3 +1,4 @@
+import json { Json }
 import ./brick { Brick }
 import ./chunk { Chunk }
 import ./space { Block, Point, origin }
@@ -6,7 +7,7 @@ import ./turn { Turn }
 const longest_shift = 100
 
 // How a chunk lies in a box. It's turned about the corner of the house's plot, and then shifted.
-pub data Pose { turn: Turn = Turn {}, shift: Point = origin } where is_short(shift)
+pub data Pose is Json { turn: Turn = Turn {}, shift: Point = origin } where is_short(shift)
 
 fn is_short(shift: Point) -> Bool {
   -longest_shift <= shift.x <= longest_shift

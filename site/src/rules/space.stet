@@ -1,9 +1,10 @@
 // Whole-number geometry. Across is x, from front to back is y, and up is z.
+import json { Json }
 
 pub type Axis = x | y | z
 
 // A corner of the grid. It also names the cell that has this as its lowest corner.
-pub data Point { x: Int, y: Int, z: Int }
+pub data Point is Json { x: Int, y: Int, z: Int }
 
 pub const origin = Point { x: 0, y: 0, z: 0 }
 

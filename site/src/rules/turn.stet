@@ -1,10 +1,11 @@
 // The 24 ways to turn a chunk. Each is made of quarter turns, so none is a mirror image.
+import json { Json }
 import ./space { Axis, Block, Point, highest, lowest, point }
 
 pub type Quarters = Int where 0 <= it <= 3
 
 // So many quarter turns about x, then about y, and then about z.
-pub data Turn { x: Quarters = 0, y: Quarters = 0, z: Quarters = 0 }
+pub data Turn is Json { x: Quarters = 0, y: Quarters = 0, z: Quarters = 0 }
 
 pub const all_turns: List<Turn> = distinct_turns()
 

@@ -1,13 +1,18 @@
-// The page's state: which house is being moved, and how far that has got.
+// Which house is being moved, how far that has got, and what's kept between visits.
+import storage
 import ../drawing/mesh { mesh_of }
+import ../play/notes { Notes, note_of }
 import ../play/workshop { Workshop }
 import ../rules/bill { bill_for }
 import ../rules/catalog { Job }
-import ../rules/plan { Plan }
+import ../rules/shipment { Shipment }
 import ../search/rivals { rival_for }
 
-pub var job = Job.cottage
-pub var shop = Workshop(Plan(Job.cottage.house()))
+live saved = storage.slot("mail-me-a-house", Notes {})
+
+// Each tab works on a copy of its own, so that nothing changes under the player's hand.
+pub var job = @saved.value.job
+pub var shop = Workshop(@saved.value.plan_for(@job))
 
 pub live plan = @shop.plan
 pub live bill = bill_for(@plan)
@@ -15,10 +20,34 @@ pub live rival = rival_for(@job)
 pub live loose_mesh = @plan.loose.flat_map(chunk => mesh_of(@plan.house, chunk))
 pub live packed_mesh = @plan.packed().flat_map(item => mesh_of(@plan.house, item.chunk))
 
+// This leaves out the work that's under way, so that the bests aren't restored again at each cut.
+live records = Notes { best: @saved.value.best }
+pub live best = @records.best_for(@job)
+
+pub live beaten = Job.all.filter(
+  it => @records.best_for(it) is some(mailed) and mailed.bill().total < rival_for(it).bill().total
+)
+
 pub fn choose(next: Job) {
   if next == @job { return }
   @job = next
-  @shop = Workshop(Plan(next.house()))
+  @shop = Workshop(@saved.value.plan_for(next))
+  @saved.change(it => it.job = next)
 }
 
-pub fn work(change: fn(edit Workshop)) { change(edit @shop) }
+pub fn work(change: fn(edit Workshop)) {
+  before = note_of(@shop.plan)
+  change(edit @shop)
+  (name, after) = (copy @job.name, note_of(@shop.plan))
+  if after != before { @saved.change(it => it.under_way[name] = after) }
+}
+
+pub fn record(mailed: Shipment) {
+  mailed_job = copy @job
+  @saved.change(it => it.record(mailed_job, mailed))
+}
+
+pub fn reopen_best() {
+  best_plan = copy @best?.plan else return
+  work(it => it.replace_plan(best_plan))
+}

@@ -39,7 +39,9 @@ task run_clock {
 
 pub fn mail() {
   if @mailed is not none { return }
-  @mailed = Shipment.of(game.plan) else return
+  shipment = Shipment.of(game.plan) else return
+  game.record(shipment)
+  @mailed = shipment
   @orbit = delivery_scene.first_orbit
   watch(:player)
 }

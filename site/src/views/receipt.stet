@@ -30,6 +30,14 @@ pub view Receipt() {
       <div class="total"><dt>"Your bill"</dt><dd>"${@bill.total}"</dd></div>
     </dl>
     <p class="postmark">"To beat" <b>"${game.rival.bill().total}"</b> "Postmaster"</p>
+    if game.best is some(best) {
+      <p class="best">
+        <span>"Your best: " <b>"${best.bill().total}"</b></span>
+        <button class="link" disabled={best.plan == game.plan} on.click={game.reopen_best()}>
+          "Reopen"
+        </button>
+      </p>
+    }
     <footer>
       <div class="gauge"><div style.width="{100 * @packed / @bricks}%"></div></div>
       <p class="muted">"{@packed} of {@bricks} bricks packed"</p>

@@ -1,0 +1,64 @@
+import json
+import test_tabs { BrowserTab, css, open_blank_tab, open_tab }
+import ./helpers { bill, click_front, pack_in_three_crates }
+import ./play/notes { Notes, note_of }
+import ./search/postmaster
+
+with test_tabs
+
+fn open_with(saved: Str) -> BrowserTab {
+  tab = open_blank_tab()
+  tab.store(:local, "mail-me-a-house", saved)
+  tab.visit("/")
+  tab
+}
+
+test "each house keeps its own work, through a reload too" {
+  tab = open_tab("/")
+  pack_in_three_crates(tab)
+  tab.click("The Bakery")
+  expect bill(tab) == ["$0", "$0", "$0"] and tab.is_disabled("Undo")
+  tab.reload()
+  expect tab.is_visible("0 of 56 bricks packed") and tab.is_visible("0 joints at $1")
+  tab.click("Wren Cottage")
+  expect bill(tab) == ["$120", "$38", "$158"] and tab.is_enabled("Mail it")
+}
+
+test "the best packing outlasts starting over, and can be opened again" {
+  tab = open_tab("/")
+  pack_in_three_crates(tab)
+  expect tab.count(css(".best")) == 0
+  tab.click("Mail it")
+  tab.reload()
+  tab.click("Start over")
+  expect bill(tab) == ["$0", "$0", "$0"] and tab.texts(css(".best b")) == ["$158"]
+  tab.click("Reopen")
+  expect bill(tab) == ["$120", "$38", "$158"] and tab.count(css(".is-beaten")) == 0
+}
+
+test "beating the postmaster earns a star" {
+  var saved = Notes {}
+  saved.under_way["cottage"] = note_of(postmaster.pack(Job.cottage.house(), 300).plan)
+  tab = open_with(json.encode(saved))
+  expect bill(tab) == ["$80", "$38", "$118"] and tab.texts(css(".postmark b")) == ["$129"]
+  tab.click("Mail it")
+  tab.click("Skip to the bill")
+  expect tab.is_visible("You beat the postmaster by $11!")
+  tab.click("On to Toll Gate")
+  expect tab.texts(css(".is-beaten")) == ["Wren Cottage"] and tab.is_visible("0 joints at $4")
+}
+
+test "work in one tab doesn't wipe out a score from another" {
+  (first, second) = (open_tab("/"), open_tab("/"))
+  pack_in_three_crates(first)
+  first.click("Mail it")
+  click_front(second, 1.0, 2.9)
+  expect bill(second) == ["$0", "$22", "$22"]
+  second.reload()
+  expect bill(second) == ["$0", "$22", "$22"] and second.texts(css(".best b")) == ["$158"]
+}
+
+test "a save that can't be read gives a fresh cottage" {
+  tab = open_with(`{"job": "castle"`)
+  expect tab.is_visible("0 of 35 bricks packed")
+}
