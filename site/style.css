@@ -89,7 +89,8 @@ h2 { display: flex; align-items: center; gap: 8px; font-size: 1.35rem }
 }
 
 .stage { position: relative; flex: 1; min-height: 0; cursor: grab; touch-action: none; user-select: none }
-.stage:focus-visible { outline-offset: -3px }
+.plot .stage:focus-visible { outline-offset: -3px }
+.arrival .stage { outline: none }
 .stage.is-aimed { cursor: pointer }
 .stage canvas { position: absolute; inset: 0; width: 100%; height: 100% }
 .plot .stage, .arrival .stage { background: var(--sky) }
@@ -167,7 +168,7 @@ h2 { display: flex; align-items: center; gap: 8px; font-size: 1.35rem }
 .stamp b { font: bold 1.75rem/1.15 var(--font-heading) }
 .stamp small { color: inherit; font-size: 0.74rem }
 .stamp:hover { filter: brightness(1.12) }
-.stamp.is-too-small { opacity: 0.4 }
+.stamp.is-too-small { filter: grayscale(1); opacity: 0.6 }
 .stamp-packet { --ink: #2f7d62 }
 .stamp-flat { --ink: var(--airmail-blue) }
 .stamp-long { --ink: #7b4a8c }
@@ -188,6 +189,9 @@ h2 { display: flex; align-items: center; gap: 8px; font-size: 1.35rem }
   min-height: 0;
   background: radial-gradient(circle at 50% 45%, #56806f, #35574b);
 }
+
+/* The margins keep the picture clear of the buttons that float above and below it. */
+.worktop .stage { margin: 22px 0 30px }
 
 .scales {
   position: absolute;
@@ -283,5 +287,48 @@ h2 { display: flex; align-items: center; gap: 8px; font-size: 1.35rem }
 .bills { flex: none; --background: var(--paper); --row-background: var(--paper) }
 .bills tbody tr:last-child td { font-size: 1.15rem; font-weight: bold }
 
+/* The help */
+
+dialog.help { width: min(760px, 94vw); max-width: none }
+.help header { display: flex; align-items: center; justify-content: space-between }
+.help ol { margin: 0 0 20px; padding-left: 1.3em }
+.help li + li { margin-top: 8px }
+.help section { display: grid; align-content: start; gap: 8px; font-size: 0.9rem }
+.help h3 { margin: 0 }
+
 @keyframes slide-in { from { opacity: 0; translate: 0 -8px } }
 @keyframes thump { from { opacity: 0; scale: 1.3 } }
+
+@media (prefers-reduced-motion) {
+  .verdict, .receipt .new { animation: none }
+}
+
+/* On a tablet the bill moves below the two panels, and on a phone all three are stacked. */
+
+@media (max-width: 1120px) {
+  .app { height: auto; min-height: 100dvh }
+  .desk { grid-template: none / minmax(0, 1fr) minmax(0, 1fr) }
+  .desk.is-mailed { grid-template-columns: minmax(0, 1fr) }
+  .stage { flex: none; height: min(46vw, 56dvh); min-height: 280px }
+  .receipt { grid-column: 1 / -1 }
+  .plot .stage { flex: auto }
+  .plot .segmented svg, .turns button:not(.icon) svg, .masthead .row span { display: none }
+  .stamp small { font-size: 0.65rem }
+
+  .desk:not(.is-mailed) .receipt { display: grid; grid-template-columns: 1fr auto; align-items: center }
+  .letter, .best, .receipt footer { grid-column: 1 / -1 }
+}
+
+@media (max-width: 760px) {
+  main { padding: 0 8px 12px }
+  .masthead { gap: 0; padding: 6px 8px }
+  .masthead h1 { font-size: 1.15rem }
+  .masthead .row { --gap: 0 }
+  .masthead .row button { width: 34px; min-width: 0; padding: 0 }
+  .masthead [role=tablist] { order: 1; width: 100%; font-size: 0.85rem }
+  .desk { grid-template-columns: minmax(0, 1fr); gap: 10px }
+  .stage { height: 78vw; max-height: 56dvh }
+  .panel > header { padding: 8px }
+  .plot .segmented button, .turns button { padding-inline: 9px }
+  .shelf { gap: 5px; height: 104px; padding: 8px }
+}

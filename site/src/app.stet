@@ -1,59 +1,21 @@
-import icons { Icon }
+// A game in which a brick house is broken into chunks, packed in boxes, and mailed to the next
+// town.
 import widgets/tabs
 import widgets/toasts
 import widgets/tooltips
-import ./state/game
-import ./rules/catalog { Job }
+import ./state/keys
 import ./state/mailing
 import ./views/arrival { Arrival }
 import ./views/bench { Bench }
+import ./views/masthead { Masthead }
 import ./views/plot { Plot }
 import ./views/receipt { Receipt }
 
 view Page() {
-  live is_mailed = mailing.mailed is not none
-
-  <div class="app light">
-    <header class="masthead">
-      <h1><Icon name={icons.house}/>"Mail Me a House"</h1>
-      <tabs.Tabs
-        id="jobs"
-        aria-label="Houses"
-        items={Job.all}
-        selected={game.job}
-        on.select={mailing.move_on_to(value)}
-      >
-        view label(job) {
-          is_beaten = game.beaten.has(job)
-          <span class="job" class.is-beaten={is_beaten}>
-            {job.title}
-            if is_beaten { <Icon name={icons.star} role="img" aria-label="beaten"/> }
-          </span>
-        }
-      </tabs.Tabs>
-      <div class="row">
-        <IconButton
-          label="Undo"
-          icon={icons.undo_2}
-          disabled={@is_mailed or not game.shop.can_undo()}
-          on.click={game.work(it => it.undo())}
-        />
-        <IconButton
-          label="Redo"
-          icon={icons.redo_2}
-          disabled={@is_mailed or not game.shop.can_redo()}
-          on.click={game.work(it => it.redo())}
-        />
-        <IconButton
-          label="Start over"
-          icon={icons.rotate_ccw}
-          disabled={@is_mailed}
-          on.click={game.work(it => it.start_over())}
-        />
-      </div>
-    </header>
+  <div class="app light" on.keydown={keys.press(event)}>
+    <Masthead/>
     <main>
-      <tabs.Panel id="jobs" class="desk" class.is-mailed={@is_mailed}>
+      <tabs.Panel id="jobs" class="desk" class.is-mailed={mailing.mailed is not none}>
         if mailing.mailed is some(shipment) {
           <Arrival mailed={shipment}/>
         } else {
@@ -66,8 +28,4 @@ view Page() {
     <toasts.ToastList/>
     <tooltips.Tooltips/>
   </div>
-}
-
-view IconButton(label: Literal, icon: icons.Drawing, ...button) {
-  <button ... class="ghost icon" aria-label={label} data-tip={label}><Icon name={icon}/></button>
 }

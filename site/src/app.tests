@@ -2,6 +2,7 @@ import json
 import test_tabs { BrowserTab, css, open_blank_tab, open_tab }
 import ./helpers { bill, click_front, pack_in_three_crates }
 import ./play/notes { Notes, note_of }
+import ./rules/catalog { Job }
 import ./search/postmaster
 
 with test_tabs
@@ -61,4 +62,22 @@ test "work in one tab doesn't wipe out a score from another" {
 test "a save that can't be read gives a fresh cottage" {
   tab = open_with(`{"job": "castle"`)
   expect tab.is_visible("0 of 35 bricks packed")
+}
+
+test "the page fits a phone and a tablet, from the first cut to the bill" {
+  tab = open_tab("/")
+  pack_in_three_crates(tab)
+  tab.resize(each(360, 820), 800)
+  for next in ["Mail it", "Skip to the bill", "Repack for less"] {
+    tab.click(next)
+    expect not tab.overflows_horizontally(css("html"))
+  }
+}
+
+test "clicking about at random breaks nothing" {
+  tab = open_tab("/")
+  tab.set_frame_rate(4)
+  pack_in_three_crates(tab)
+  tab.run_random_steps(80)
+  expect tab.is_visible("Mail Me a House")
 }

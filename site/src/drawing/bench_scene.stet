@@ -10,7 +10,7 @@ import ./vector { Vector, center_of }
 
 pub const first_orbit = Orbit { yaw: 0.55, pitch: 0.55 }
 
-pub const fit_color = rgb(0xc4ffd9)
+pub const dim_color = rgb(0x3a4450)
 pub const misfit_color = rgb(0xff0a78)
 
 // The view only draws back for a chunk that's far too large, and doesn't change as that's turned.

@@ -5,7 +5,7 @@ import ../drawing/facet { Highlight, brick_at, facets_of }
 import ../drawing/mesh { mesh_of }
 import ../drawing/placement { Placement, eased }
 import ../drawing/plot_scene { aim_color }
-import ../drawing/vector { Spot, Vector, center_of }
+import ../drawing/vector { Spot, Vector, center_of, up }
 import ../play/hand { Hand }
 import ../rules/chunk { Chunk }
 import ../rules/parcel { Parcel }
@@ -46,11 +46,15 @@ pub live hovered_chunk: Chunk? = if @hand is none and @hovered is some(spot) {
   none
 }
 
+// What's already packed is dimmed while a chunk is held, so that the held one stands out.
 live highlights: List<Highlight> = match @hand {
-  some(it) if game.shop.can_pack() => [
-    Highlight { bricks: it.chunk.ids(), color: bench_scene.fit_color },
+  some(it) => [
+    Highlight {
+      bricks: @parcel.items.flat_map(item => item.chunk.ids()),
+      color: bench_scene.dim_color,
+    },
+    Highlight { bricks: it.misplaced(@parcel), color: bench_scene.misfit_color },
   ]
-  some(it) => [Highlight { bricks: it.misplaced(@parcel), color: bench_scene.misfit_color }]
   none => [Highlight { bricks: @hovered_chunk?.ids() else [], color: aim_color }]
 }
 
@@ -87,11 +91,7 @@ task glide {
 
   (id, pivot) = (now_held.chunk.id(), center_of(now_held.chunk.bounds()))
   to = Placement.of(now_held.item().pose)
-  from = if @shown is some((last_id, last)) and last_id == id {
-    copy last
-  } else {
-    to.shifted(Vector { z: 1.0 })
-  }
+  from = if @shown is some((last_id, last)) and last_id == id { copy last } else { to.shifted(up) }
 
   @shown = (id, from)
   start = await Window.next_frame()
@@ -122,6 +122,8 @@ pub fn drag(spot: Spot, dx: F64, dy: F64) {
   slide_to(Vector.of(from.corner) + @camera.place_at(spot, 0.0) - from.place)
 }
 
+pub fn walk(pixels: F64) { @orbit.drag(pixels, 0.0) }
+
 fn slide_to(corner: Vector) {
   (x, y) = (corner.x.round().to_int_clamped(), corner.y.round().to_int_clamped())
   move((edit it, box) => it.slide_to(x, y, box))
@@ -144,6 +146,20 @@ fn move(change: fn(edit Hand, Parcel)) { game.work(shop => shop.handle(change)) 
 pub fn turn(axis: Axis) { move((edit it, box) => it.turn_about(axis, box)) }
 
 pub fn raise(by: Int) { move((edit it, box) => it.raise(by, box)) }
+
+// Moves the held chunk one cell, along whichever of the box's sides is nearest to that way on
+// screen.
+pub fn nudge(rightward: F64, away: F64) {
+  corner = @hand?.corner else return
+  way = @camera.right * rightward + up.cross(@camera.right) * away
+  step = if way.x.abs() > way.y.abs() {
+    Vector { x: way.x.sign() }
+  } else {
+    Vector { y: way.y.sign() }
+  }
+
+  slide_to(Vector.of(corner) + step)
+}
 
 pub fn find_fit() {
   move((edit it, box) => _ = it.find_fit(box))

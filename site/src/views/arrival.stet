@@ -18,6 +18,8 @@ pub view Arrival(mailed: Shipment) {
     </header>
     <Stage
       id="new-plot"
+      tabindex="-1"
+      autofocus
       shapes={mailing.picture}
       width={picture_width}
       label="{game.job.title}, being rebuilt"

@@ -12,6 +12,12 @@ table turn_label(axis: Axis) -> Str {
   :y => "Roll"
 }
 
+table turn_tip(axis: Axis) -> Literal {
+  :z => "Spin it round (S)"
+  :x => "Tip it toward the front (T)"
+  :y => "Roll it to the right (R)"
+}
+
 table turn_icon(axis: Axis) -> icons.Drawing {
   :z => icons.rotate_3d
   :x => icons.rotate_ccw_square
@@ -78,7 +84,7 @@ view Scales() {
 view Turns() {
   <div class="turns" role="group" aria-label="Turn the chunk">
     for axis in [Axis.z, Axis.x, Axis.y] {
-      <button on.click={packing.turn(axis)}>
+      <button data-tip={turn_tip(axis)} on.click={packing.turn(axis)}>
         <Icon name={turn_icon(axis)}/>{turn_label(axis)}
       </button>
     }

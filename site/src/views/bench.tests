@@ -133,3 +133,12 @@ test "a double click on Pack it packs the chunk, and does nothing more" {
 
   expect bill(tab) == ["$40", "$10", "$50"]
 }
+
+test "the arrow keys move a held chunk as it's seen on the screen" {
+  tab = open_tab("/")
+  hold_door(tab)
+  for key in ["right", "right", "right", "left", "up", "shift+up"] { tab.press(key) }
+  expect shows_door(tab, 2.5, 1.0, 2.8) and not shows_door(tab, 2.5, 1.0, 0.4)
+  tab.press("escape")
+  expect not shows_door(tab, 2.5, 1.0, 2.8)
+}

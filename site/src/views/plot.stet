@@ -7,6 +7,8 @@ import ./shelf { Chunks }
 import ./stage { Stage }
 
 fn press(event: KeyEvent) {
+  // While a chunk is held, the arrow keys move that.
+  if game.shop.hand is not none { return }
   match event.key {
     "ArrowRight" | "ArrowDown" => cutting.step(1)
     "ArrowLeft" | "ArrowUp" => cutting.step(-1)

@@ -10,7 +10,9 @@ pub view Receipt() {
 
   <section class="receipt" aria-label="The bill">
     <p class="letter">
-      "Kindly send " <b>{game.job.title}</b> " on to {game.job.town}, every brick of it."
+      "Kindly send "
+      <b>{game.job.title}</b>
+      " on to {game.job.town}, every brick of it. Mind the postage, and mind the mortar."
       <cite>{game.job.owner}</cite>
     </p>
     <dl>

@@ -1,0 +1,75 @@
+// The keyboard's shortcuts. The help sheet is drawn from these same lists.
+import widgets/shortcuts { Command }
+import ../play/aim { Tool }
+import ../rules/space { Axis }
+import ./cutting
+import ./game
+import ./mailing
+import ./packing
+
+pub type Action =
+  | tool(Tool)
+  | walk(F64)
+  | undo
+  | redo
+  | turn(Axis)
+  | nudge(rightward: F64, away: F64)
+  | raise(Int)
+  | find_fit
+  | pack
+  | put_back
+
+pub const at_any_time: List<Command<Action>> = [
+  Command { id: :tool(:saw), label: "Saw", keys: "1" },
+  Command { id: :tool(:chisel), label: "Chisel", keys: "2" },
+  Command { id: :tool(:rejoin), label: "Rejoin", keys: "3" },
+  Command { id: :tool(:lift), label: "Pick up", keys: "4" },
+  Command { id: :walk(50.0), label: "Walk to the left", keys: "[" },
+  Command { id: :walk(-50.0), label: "Walk to the right", keys: "]" },
+  Command { id: :put_back, label: "Put back, or wipe the chalk", keys: "escape" },
+  Command { id: :undo, label: "Undo", keys: "mod+z" },
+  Command { id: :redo, label: "Redo", keys: "mod+shift+z" },
+]
+
+pub const while_holding: List<Command<Action>> = [
+  Command { id: :turn(:z), label: "Spin", keys: "s" },
+  Command { id: :turn(:x), label: "Tip", keys: "t" },
+  Command { id: :turn(:y), label: "Roll", keys: "r" },
+  Command { id: :nudge(-1.0, 0.0), label: "Move left", keys: "left" },
+  Command { id: :nudge(1.0, 0.0), label: "Move right", keys: "right" },
+  Command { id: :nudge(0.0, 1.0), label: "Move away", keys: "up" },
+  Command { id: :nudge(0.0, -1.0), label: "Move nearer", keys: "down" },
+  Command { id: :raise(1), label: "Raise", keys: "shift+up" },
+  Command { id: :raise(-1), label: "Lower", keys: "shift+down" },
+  Command { id: :find_fit, label: "Find a fit", keys: "f" },
+  Command { id: :pack, label: "Pack it", keys: "p" },
+]
+
+var listener = shortcuts.Listener()
+
+live commands: List<Command<Action>> = if packing.held is none {
+  at_any_time
+} else {
+  at_any_time + while_holding
+}
+
+pub fn press(event: KeyEvent) {
+  if mailing.mailed is not none { return }
+  chosen = @listener.press(event, @commands) else return
+  match chosen {
+    :tool(tool) => cutting.choose(tool)
+    :walk(pixels) => if packing.held is none {
+      cutting.drag(pixels, 0.0)
+    } else {
+      packing.walk(pixels)
+    }
+    :undo => game.work(shop => shop.undo())
+    :redo => game.work(shop => shop.redo())
+    :turn(axis) => packing.turn(axis)
+    :nudge(rightward, away) => packing.nudge(rightward, away)
+    :raise(by) => packing.raise(by)
+    :find_fit => packing.find_fit()
+    :pack => packing.pack()
+    :put_back => packing.put_back()
+  }
+}

@@ -1,0 +1,37 @@
+import test_tabs { css, open_tab, role }
+import ../helpers { bill, pack_in_three_crates }
+
+with test_tabs
+
+test "a chunk can be cut, turned and packed without a pointer" {
+  tab = open_tab("/")
+  tab.focus(css("#house"))
+
+  // The third cut from the top takes off the roof, which is then the last chunk.
+  for key in ["right", "right", "right", "enter", "4", "left", "enter", "s", "p"] { tab.press(key) }
+  expect tab.is_visible("It sticks out.") and bill(tab) == ["$0", "$22", "$22"]
+  for key in ["f", "p"] { tab.press(key) }
+  expect bill(tab) == ["$40", "$22", "$62"]
+  tab.press("ctrl+z")
+  expect bill(tab) == ["$0", "$22", "$22"]
+}
+
+test "the keys don't change a packing while it's in the post" {
+  tab = open_tab("/")
+  pack_in_three_crates(tab)
+  tab.click("Mail it")
+  tab.press("ctrl+z")
+  tab.click("Skip to the bill")
+  tab.click("Repack for less")
+  expect bill(tab) == ["$120", "$38", "$158"]
+}
+
+test "the help lists the keys, and they do nothing while it's open" {
+  tab = open_tab("/")
+  pack_in_three_crates(tab)
+  tab.click("How to play")
+  expect tab.has_text(role(:dialog), "Find a fit")
+  tab.press("ctrl+z")
+  tab.press("escape")
+  expect tab.count(role(:dialog)) == 0 and bill(tab) == ["$120", "$38", "$158"]
+}

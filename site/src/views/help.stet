@@ -1,0 +1,42 @@
+import widgets/dialog
+import widgets/shortcuts
+import ../state/keys
+
+pub view Help(on.close) {
+  <dialog.Dialog aria-label="How to play" class="help" on.close={on.close()}>
+    <header>
+      <h2>"How to mail a house"</h2>
+      <button class="primary" on.click={on.close()}>"Got it"</button>
+    </header>
+    <ol>
+      <li>
+        <b>"Break it. "</b>
+        "The saw follows the mortar straight through a chunk, and the chisel takes out any bricks "
+        "that you choose. Two bricks that lie face to face share one joint, and each joint that "
+        "you break has to be paid for. Doors, windows and roof tiles all count as bricks."
+      </li>
+      <li>
+        <b>"Pack it. "</b>
+        "Choose a box, pick up a chunk, and turn and drag it until it fits. Chunks can share a box, "
+        "up to its weight limit. Straw holds them in place, and a sloping tile takes up as much "
+        "room as a square one."
+      </li>
+      <li>
+        <b>"Mail it. "</b>
+        "Your bill is the postage plus the mortar. Small chunks pack tightly, and large ones need "
+        "less mending. The postmaster has packed the same house by the same rules, and he can "
+        "always be beaten."
+      </li>
+    </ol>
+    <div class="columns">
+      <section>
+        <h3>"Keys"</h3>
+        <shortcuts.Sheet commands={keys.at_any_time}/>
+        <p class="muted">"Tab to the house, aim a tool with the arrow keys, and press Enter."</p>
+      </section>
+      <section>
+        <h3>"While you hold a chunk"</h3><shortcuts.Sheet commands={keys.while_holding}/>
+      </section>
+    </div>
+  </dialog.Dialog>
+}

@@ -1,0 +1,61 @@
+import icons { Icon }
+import widgets/tabs
+import ../rules/catalog { Job }
+import ../state/game
+import ../state/mailing
+import ./help { Help }
+
+pub view Masthead() {
+  var shows_help = false
+  live is_mailed = mailing.mailed is not none
+
+  <header class="masthead">
+    <h1><Icon name={icons.house}/>"Mail Me a House"</h1>
+    <tabs.Tabs
+      id="jobs"
+      aria-label="Houses"
+      items={Job.all}
+      selected={game.job}
+      on.select={mailing.move_on_to(value)}
+    >
+      view label(job) { <JobName job={job}/> }
+    </tabs.Tabs>
+    <div class="row">
+      <IconButton
+        label="Undo"
+        icon={icons.undo_2}
+        disabled={@is_mailed or not game.shop.can_undo()}
+        on.click={game.work(shop => shop.undo())}
+      />
+      <IconButton
+        label="Redo"
+        icon={icons.redo_2}
+        disabled={@is_mailed or not game.shop.can_redo()}
+        on.click={game.work(shop => shop.redo())}
+      />
+      <IconButton
+        label="Start over"
+        icon={icons.rotate_ccw}
+        disabled={@is_mailed}
+        on.click={game.work(shop => shop.start_over())}
+      />
+      <button class="ghost" aria-label="How to play" on.click={@shows_help = true}>
+        <Icon name={icons.circle_question_mark}/><span>"How to play"</span>
+      </button>
+    </div>
+  </header>
+  if @shows_help { <Help on.close={@shows_help = false}/> }
+}
+
+view JobName(job: Job) {
+  live is_beaten = game.beaten.has(job)
+
+  <span class="job" class.is-beaten={@is_beaten}>
+    {job.title}
+    if @is_beaten { <Icon name={icons.star} role="img" aria-label="beaten"/> }
+  </span>
+}
+
+view IconButton(label: Literal, icon: icons.Drawing, ...button) {
+  <button ... class="ghost icon" aria-label={label} data-tip={label}><Icon name={icon}/></button>
+}
