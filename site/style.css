@@ -324,7 +324,7 @@ dialog.help { width: min(760px, 94vw); max-width: none }
   .masthead { gap: 0; padding: 6px 8px }
   .masthead h1 { font-size: 1.15rem }
   .masthead .row { --gap: 0 }
-  .masthead .row button { width: 34px; min-width: 0; padding: 0 }
+  .masthead .row button { width: 31px; min-width: 0; padding: 0 }
   .masthead [role=tablist] { order: 1; width: 100%; font-size: 0.85rem }
   .desk { grid-template-columns: minmax(0, 1fr); gap: 10px }
   .stage { height: 78vw; max-height: 56dvh }

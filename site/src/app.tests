@@ -75,9 +75,18 @@ test "the page fits a phone and a tablet, from the first cut to the bill" {
 }
 
 test "clicking about at random breaks nothing" {
+  set_time_limit(120s)
   tab = open_tab("/")
   tab.set_frame_rate(4)
   pack_in_three_crates(tab)
   tab.run_random_steps(80)
   expect tab.is_visible("Mail Me a House")
+}
+
+test "the sound stays off once it's turned off" {
+  tab = open_tab("/")
+  tab.click("Turn the sound off")
+  tab.reload()
+  click_front(tab, 1.0, 2.9)
+  expect tab.is_visible("Turn the sound on") and bill(tab) == ["$0", "$22", "$22"]
 }

@@ -7,6 +7,7 @@ import ../rules/bill { bill_for }
 import ../rules/catalog { Job }
 import ../rules/shipment { Shipment }
 import ../search/rivals { rival_for }
+import ./sound
 
 live saved = storage.slot("mail-me-a-house", Notes {})
 
@@ -36,10 +37,13 @@ pub fn choose(next: Job) {
 }
 
 pub fn work(change: fn(edit Workshop)) {
-  before = note_of(@shop.plan)
+  before = copy @shop.plan
   change(edit @shop)
-  (name, after) = (copy @job.name, note_of(@shop.plan))
-  if after != before { @saved.change(it => it.under_way[name] = after) }
+  if @shop.plan == before { return }
+  (name, note) = (copy @job.name, note_of(@shop.plan))
+  @saved.change(it => it.under_way[name] = note)
+  is_more_broken = bill_for(@shop.plan).broken_joints > bill_for(before).broken_joints
+  sound.play(if is_more_broken { :crack } else { :thud })
 }
 
 pub fn record(mailed: Shipment) {

@@ -4,6 +4,7 @@ import ../play/delivery { Delivery }
 import ../rules/catalog { Job }
 import ../rules/shipment { Shipment }
 import ./game
+import ./sound
 
 pub type Sender = player | postmaster
 
@@ -35,6 +36,15 @@ task run_clock {
     @seconds += min(now - last_frame, 250.0) / 1000.0
     last_frame = now
   }
+}
+
+live landings = @watched.arrived(@progress).size
+
+task make_noise {
+  run while @mailed is not none
+  restart on @landings, @is_over
+
+  if @is_over { sound.play(:cheer) } else if @landings > 0 { sound.play(:thud) }
 }
 
 pub fn mail() {

@@ -3,6 +3,7 @@ import widgets/tabs
 import ../rules/catalog { Job }
 import ../state/game
 import ../state/mailing
+import ../state/sound
 import ./help { Help }
 
 pub view Masthead() {
@@ -38,6 +39,11 @@ pub view Masthead() {
         icon={icons.rotate_ccw}
         disabled={@is_mailed}
         on.click={game.work(shop => shop.start_over())}
+      />
+      <IconButton
+        label={if sound.is_muted { "Turn the sound on" } else { "Turn the sound off" }}
+        icon={if sound.is_muted { icons.volume_x } else { icons.volume_2 }}
+        on.click={sound.toggle()}
       />
       <button class="ghost" aria-label="How to play" on.click={@shows_help = true}>
         <Icon name={icons.circle_question_mark}/><span>"How to play"</span>
