@@ -1,8 +1,9 @@
 import json
 import test_tabs { BrowserTab, css, open_blank_tab, open_tab }
 import ./helpers { bill, click_front, pack_in_three_crates }
-import ./play/notes { Notes, note_of }
+import ./play/notes { Notes }
 import ./rules/catalog { Job }
+import ./rules/plan_note { note_of }
 import ./search/postmaster
 
 with test_tabs

@@ -1,19 +1,6 @@
 import ../search/postmaster
 import ../search/rivals { rival_for }
 
-test "a plan reads back as it was saved, whether it's finished or not" {
-  job = each(Job.all)
-  var plan = copy rival_for(job).plan
-  if each(false, true) { plan.unpack_parcel(1) }
-  expect json.decode<PlanNote>(json.encode(note_of(plan))).restore(job.house()) == plan
-}
-
-test "any note at all restores to a whole house" (note: PlanNote) {
-  plan = note.restore(Job.cottage.house())
-  chunks = plan.loose + plan.packed().map(item => item.chunk)
-  expect chunks.flat_map(chunk => chunk.ids()).sorted() == List.filled_by(35, id => Int(id))
-}
-
 test "a best score that was forged in too small a box doesn't count" {
   var forged = note_of(rival_for(:cottage).plan)
   for edit box in forged.boxes { box.size = :packet }

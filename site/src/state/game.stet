@@ -1,10 +1,11 @@
 // Which house is being moved, how far that has got, and what's kept between visits.
 import storage
 import ../drawing/mesh { mesh_of }
-import ../play/notes { Notes, note_of }
+import ../play/notes { Notes }
 import ../play/workshop { Workshop }
 import ../rules/bill { bill_for }
 import ../rules/catalog { Job }
+import ../rules/plan_note { note_of }
 import ../rules/shipment { Shipment }
 import ../search/rivals { rival_for }
 import ./sound
