@@ -88,6 +88,12 @@ pub fn Plan.pack(edit self, id: Int, destination: Destination, pose: Pose) -> Bo
   claim if not result { identical(self, old self) }
   claim if result { @loose.size == old @loose.size - 1 }
 
+  // It's never refused for any other reason.
+  claim if (old @loose).first_where(chunk => chunk.has(id)) is some(chunk)
+      and (old self).parcel_at(destination) is some(parcel) {
+    result == parcel.has_room_for(Packed { chunk, pose })
+  }
+
   at = @loose.find_where(chunk => chunk.has(id)) else return false
   var parcel = @parcel_at(destination) else return false
   if not parcel.add(Packed { chunk: @loose[at], pose }) { return false }

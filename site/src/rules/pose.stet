@@ -30,3 +30,14 @@ pub proof fn keeps_shape(pose: Pose, a: Brick, b: Brick) {
   claim pose.place(a).touches(pose.place(b)) == a.touches(b)
   claim pose.place(a).overlaps(pose.place(b)) == a.block.overlaps(b.block)
 }
+
+// No brick shrinks to fit. Its three sides have the lengths that they had, in some order.
+pub proof fn keeps_size(pose: Pose, brick: Brick) {
+  claim sides_in_order(pose.place(brick)) == sides_in_order(brick.block)
+}
+
+spec fn sides_in_order(block: Block) -> (Int, Int, Int) {
+  (x, y, z) = (block.high.x - block.low.x, block.high.y - block.low.y, block.high.z - block.low.z)
+  (shortest, longest) = (min(x, min(y, z)), max(x, max(y, z)))
+  (shortest, x + y + z - shortest - longest, longest)
+}

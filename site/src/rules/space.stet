@@ -75,9 +75,31 @@ pub fn Block.overlaps(self, other: Block) -> Bool {
 
 // Whether the two lie face to face. Meeting at an edge or a corner doesn't count.
 pub fn Block.touches(self, other: Block) -> Bool {
+  claim result
+    == (not @overlaps(other) and any a: Point {
+      any b: Point { @has(a) and other.has(b) and steps_apart(a, b) == 1 }
+    })
+
+  // These two cells are as near as any that the blocks have.
+  spec near = @cell_nearest(other.low)
+  spec far = other.cell_nearest(near)
+  prove @has(near) and other.has(far)
+
   (@meets(other, :x) and @shares(other, :y) and @shares(other, :z))
     or (@shares(other, :x) and @meets(other, :y) and @shares(other, :z))
     or (@shares(other, :x) and @shares(other, :y) and @meets(other, :z))
+}
+
+spec fn steps_apart(a: Point, b: Point) -> Int {
+  (a.x - b.x).abs() + (a.y - b.y).abs() + (a.z - b.z).abs()
+}
+
+spec fn Block.cell_nearest(self, to: Point) -> Point {
+  point(
+    to.x.clamp(@low.x, @high.x - 1),
+    to.y.clamp(@low.y, @high.y - 1),
+    to.z.clamp(@low.z, @high.z - 1),
+  )
 }
 
 fn Block.shares(self, other: Block, axis: Axis) -> Bool {
