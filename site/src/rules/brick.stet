@@ -24,6 +24,14 @@ fn is_on_plot(block: Block) -> Bool {
     and max(block.high.x, max(block.high.y, block.high.z)) <= most_cells_across
 }
 
-pub fn Brick.kilos(self) -> Int { @block.volume() * @material.kilos_per_cell }
+pub fn Brick.kilos(self) -> Int {
+  claim never panics
+
+  spec size = @block.size()
+  prove 0 < size.x * size.y <= most_cells_across * most_cells_across
+  prove 0 < @block.volume() <= most_cells_across * most_cells_across * most_cells_across
+
+  @block.volume() * @material.kilos_per_cell
+}
 
 pub fn Brick.touches(self, other: Brick) -> Bool { @block.touches(other.block) }

@@ -20,10 +20,14 @@ pub data Packed { chunk: Chunk, pose: Pose }
 pub fn Packed.blocks(self) -> List<Block> { @chunk.bricks.map(brick => @pose.place(brick)) }
 
 fn Packed.is_inside(self, size: BoxSize) -> Bool {
+  claim never panics
+
   @chunk.bricks.all(brick => size.room().contains(@pose.place(brick)))
 }
 
 fn Packed.is_clear_of(self, other: Packed) -> Bool {
+  claim never panics
+
   @chunk.bricks.all(
     a => other.chunk.bricks.all(b => not @pose.place(a).overlaps(other.pose.place(b)))
   )

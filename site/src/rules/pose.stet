@@ -16,6 +16,8 @@ fn is_short(shift: Point) -> Bool {
 }
 
 pub fn Pose.place(self, brick: Brick) -> Block {
+  claim never panics
+
   turned = @turn.move_block(brick.block)
   Block { low: turned.low.plus(@shift), high: turned.high.plus(@shift) }
 }
