@@ -177,7 +177,7 @@ h2 { display: flex; align-items: center; gap: 8px; font-size: 1.35rem }
 /* The packing bench */
 
 .bench > header { flex-wrap: nowrap; min-height: 50px }
-.parcels { display: flex; gap: 4px; overflow-x: auto }
+.parcels { display: flex; flex-wrap: wrap; justify-content: end; gap: 4px; max-height: 64px; overflow-y: auto }
 .parcels button { flex: none; border-color: #c9a66b; background: #f6e3bf }
 .parcels [aria-pressed=true] { border-color: #6b4a20; background: #6b4a20; color: white }
 
@@ -301,6 +301,16 @@ dialog.help { width: min(760px, 94vw); max-width: none }
 
 @media (prefers-reduced-motion) {
   .verdict, .receipt .new { animation: none }
+}
+
+@media (max-height: 740px) and (min-width: 1121px) {
+  .receipt { gap: 8px }
+  .letter { font-size: 0.95rem }
+  .postmark { width: 104px; height: 104px; font-size: 0.55rem }
+  .postmark b { font-size: 1.8rem }
+  .receipt .mail { height: 38px }
+  .verdict { margin-block: 6px; padding: 6px; font-size: 1.25rem }
+  .bills td { height: auto; padding-block: 5px }
 }
 
 /* On a tablet the bill moves below the two panels, and on a phone all three are stacked. */

@@ -44,6 +44,7 @@ test "beating the postmaster earns a star" {
   tab = open_with(json.encode(saved))
   expect bill(tab) == ["$80", "$38", "$118"] and tab.texts(css(".postmark b")) == ["$129"]
   tab.click("Mail it")
+  expect tab.count(css(".is-beaten")) == 0
   tab.click("Skip to the bill")
   expect tab.is_visible("You beat the postmaster by $11!")
   tab.click("On to Toll Gate")
@@ -90,4 +91,13 @@ test "the sound stays off once it's turned off" {
   tab.reload()
   click_front(tab, 1.0, 2.9)
   expect tab.is_visible("Turn the sound on") and bill(tab) == ["$0", "$22", "$22"]
+}
+
+test "the button for mailing is in sight on a small laptop" {
+  tab = open_tab("/")
+  tab.resize(1366, 640)
+  pack_in_three_crates(tab)
+  for next in ["Mail it", "Skip to the bill", "Repack for less"] { tab.click(next) }
+  (button, receipt) = (tab.bounding_box("Mail it"), tab.bounding_box(css(".receipt")))
+  expect button.y + button.height < receipt.y + receipt.height
 }

@@ -131,9 +131,17 @@ fn Cell.face(self, corners: [Vector], normal: Vector) -> Face {
 fn Cell.border(self, sides: [Side]) -> Border? {
   for side in sides {
     other = @neighbor(side) else continue
-    if other.id == @brick.id { return none }
-    return if @chunk.has(other.id) { :mortar(other.id, side) } else { :crack(other.id) }
+    if other.id != @brick.id { return @joint_with(other, side) }
+
+    // At the top of a slope, the next row of tiles starts one cell up and one along.
+    top = Side { axis: :z, end: :high }
+    if side == top or not sides.has(top) { return none }
+    return @joint_with(try Cell { ..self, at: @next_to(side) }.neighbor(top), top)
   }
 
   :air
+}
+
+fn Cell.joint_with(self, other: Brick, side: Side) -> Border {
+  if @chunk.has(other.id) { :mortar(other.id, side) } else { :crack(other.id) }
 }

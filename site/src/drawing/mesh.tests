@@ -19,3 +19,11 @@ test "a brick is outlined, and its mortar turns to a crack when the joint breaks
   plan.break_off([1])
   expect front_borders(plan, 0).filter(border => border != :air) == [:crack(1)]
 }
+
+test "a crack between two rows of tiles is drawn along the top of the lower row" {
+  var plan = Plan(blueprint.read("r q\nr .", 1))
+  plan.break_off([1])
+  slopes =
+    mesh_of(plan.house, plan.loose[0]).filter(face => face.normal.y < 0.0 and face.normal.z > 0.0)
+  expect slopes.map(face => face.edges.count(edge => edge.border == :crack(1))) == [1]
+}

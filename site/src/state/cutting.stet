@@ -23,6 +23,7 @@ pub live target: Aim? = match @pointing {
   :nowhere => none
   :at(spot) => aim_at(@tool, game.plan, @facets, spot)
   :nth(n) => @aims.get(n)
+  :shelved(id) if game.shop.hand?.chunk.id() == id => none
   :shelved(id) => game.plan.loose_chunk_with(id).map(chunk => Aim.lift(chunk.id()))
 }
 

@@ -54,7 +54,12 @@ pub view Masthead() {
 }
 
 view JobName(job: Job) {
-  live is_beaten = game.beaten.has(job)
+  // The star mustn't give away the result of a delivery that's still going on.
+  live is_in_the_post = job == game.job
+    and mailing.mailed is not none
+    and mailing.sender == :player
+    and not mailing.is_over
+  live is_beaten = game.beaten.has(job) and not @is_in_the_post
 
   <span class="job" class.is-beaten={@is_beaten}>
     {job.title}
