@@ -278,6 +278,7 @@ h2 { display: flex; align-items: center; gap: 8px; font-size: 1.35rem }
   color: var(--airmail-blue);
   font-size: 1.5rem;
   line-height: 1.15;
+  justify-content: center;
   text-align: center;
   rotate: -2.5deg;
   animation: thump 0.3s ease-in;

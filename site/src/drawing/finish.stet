@@ -18,7 +18,7 @@ pub fn color_of(brick: Brick, normal: Vector) -> Color {
     :stone => rgb(0xb9b2a4).lit(firing)
     :tile if is_pitched(normal) => slate.lit(firing)
     :tile if normal.x != 0.0 => rgb(0xdcb47e).lit(firing)
-    :tile => rgb(0xb48a58).lit(firing)
+    :tile => slate.lit(0.8 * firing)
     :door => paint
     :window => rgb(0xfffaf0)
   }

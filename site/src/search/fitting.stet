@@ -63,6 +63,8 @@ pub fn can_hold(size: BoxSize, chunk: Chunk) -> Bool {
   chunk.kilos() <= size.most_kilos and not turns_within(size, chunk).is_empty()
 }
 
+pub fn fits_some_box(chunk: Chunk) -> Bool { BoxSize.all.any(size => can_hold(size, chunk)) }
+
 pub fn turned_size(chunk: Chunk, turn: Turn) -> Point { turn.move_block(chunk.bounds()).size() }
 
 pub fn turns_within(size: BoxSize, chunk: Chunk) -> List<Turn> {

@@ -10,6 +10,7 @@ import ../play/hand { Hand }
 import ../rules/chunk { Chunk }
 import ../rules/parcel { Parcel }
 import ../rules/space { Axis, Point }
+import ../search/fitting { fits_some_box }
 import ./game
 
 // Where a drag of the held chunk began, and where its corner was then.
@@ -71,6 +72,8 @@ pub live caption: Text = match @hand {
   }
   none if @hovered_chunk is not none => "Click to take this chunk out."
   none if game.plan.loose.is_empty() => "Every brick is packed. Mail it, or repack for less."
+  none if not game.plan.loose.any(fits_some_box) =>
+    "Nothing on the plot fits a box yet. Cut it smaller."
   none => "Pick up a chunk from under the house, and turn it to fit."
 }
 

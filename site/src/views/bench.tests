@@ -40,6 +40,7 @@ test "the whole cottage fits no box, and can't be packed" {
 
   // That's 37 cells of clay, 29 of tile, 4 of window, 2 of door and 1 of stone.
   expect tab.texts(css(".chunk span")) == ["5×4×6, 112 kg"] and tab.is_visible("Fits no box")
+  expect status(tab) == "Nothing on the plot fits a box yet. Cut it smaller."
   pick_up(tab, "112 kg")
   expect status(tab) == "Too heavy by 56 kg." and tab.is_disabled("Pack it")
   tab.click("Find a fit")
@@ -52,7 +53,7 @@ test "the roof fits a crate only when it's the right way round" {
   tab = open_tab("/")
   saw_in_three(tab)
   expect tab.texts(css(".chunk span")) == ["2×4×3, 30 kg", "4×4×3, 49 kg", "5×4×3, 33 kg"]
-  expect not tab.is_visible("Fits no box")
+  expect not tab.is_visible("Fits no box") and status(tab).starts_with("Pick up a chunk")
   pick_up(tab, "33 kg")
   expect status(tab) == "It fits." and tab.count(css(".stamp.is-too-small")) == 3
   tab.click("Spin")

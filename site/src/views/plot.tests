@@ -95,3 +95,18 @@ test "a double click makes one cut" {
   tab.pointer_up()
   expect bill(tab) == ["$0", "$22", "$22"]
 }
+
+test "a touch that's interrupted cuts nothing, and the next one still works" {
+  tab = open_blank_tab()
+  tab.add_touch_screen()
+  tab.visit("/")
+  (x, y) = on_front(tab, 1.0, 2.9)
+  tab.finger_down(css("#house"), x, y)
+  tab.finger_up()
+  tab.finger_down(css("#house"), x, y)
+  tab.cancel_touch()
+  expect bill(tab)[2] == "$0"
+  tab.finger_down(css("#house"), x, y)
+  tab.finger_up()
+  expect bill(tab)[2] == "$22"
+}

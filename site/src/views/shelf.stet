@@ -5,7 +5,7 @@ import ../state/game
 import ../rules/chunk { Chunk }
 import ../rules/parcel { BoxSize }
 import ../rules/space { Point }
-import ../search/fitting { can_hold }
+import ../search/fitting { can_hold, fits_some_box }
 
 fn measures(size: Point) -> Text { "{size.x}×{size.y}×{size.z}" }
 
@@ -37,7 +37,7 @@ view ChunkButton(chunk: Chunk, ...button) {
   <button ... class="plain chunk" aria-pressed={@is_held} on.click={toggle()}>
     <Canvas shapes={plot_scene.thumbnail(game.plan.house, chunk)} aria-hidden="true"/>
     <span>"{measures(chunk.bounds().size())}, {chunk.kilos()} kg"</span>
-    if not BoxSize.all.any(size => can_hold(size, chunk)) { <em>"Fits no box"</em> }
+    if not fits_some_box(chunk) { <em>"Fits no box"</em> }
   </button>
 }
 
