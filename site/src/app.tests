@@ -5,6 +5,7 @@ import ./play/notes { Notes }
 import ./rules/catalog { Job }
 import ./rules/plan_note { note_of }
 import ./search/postmaster
+import ./search/rivals { rival_for }
 
 with test_tabs
 
@@ -49,6 +50,15 @@ test "beating the postmaster earns a star" {
   expect tab.is_visible("You beat the postmaster by $11!")
   tab.click("On to Toll Gate")
   expect tab.texts(css(".is-beaten")) == ["Wren Cottage"] and tab.is_visible("0 joints at $4")
+}
+
+test "a dead heat earns no star" {
+  var saved = Notes {}
+  saved.under_way["cottage"] = note_of(rival_for(:cottage).plan)
+  tab = open_with(json.encode(saved))
+  tab.click("Mail it")
+  tab.click("Skip to the bill")
+  expect tab.is_visible("A dead heat with the postmaster.") and tab.count(css(".is-beaten")) == 0
 }
 
 test "work in one tab doesn't wipe out a score from another" {

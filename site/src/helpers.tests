@@ -1,5 +1,5 @@
 // Steps that the page tests share.
-import test_tabs { BrowserTab, css, wait }
+import test_tabs { BrowserTab, TestColor, css, wait }
 import ./drawing/camera { Orbit }
 import ./drawing/plot_scene
 import ./drawing/shape { picture_size }
@@ -55,4 +55,9 @@ pub fn pack_in_three_crates(tab: BrowserTab) {
     pick_up(tab, weight)
     tab.click("Pack it")
   }
+}
+
+// The door is the only thing that's a solid dark green.
+pub fn is_door(color: TestColor) -> Bool {
+  color.a == 255 and color.r < 80 and color.g > color.r + 30
 }

@@ -1,5 +1,5 @@
-import test_tabs { BrowserTab, css, open_tab, wait }
-import ../helpers { bill, pack_in_three_crates, pixel_of, saw_in_three }
+import test_tabs { BrowserTab, TestColor, css, open_tab, wait }
+import ../helpers { bill, is_door, pack_in_three_crates, pixel_of, saw_in_three }
 import ../drawing/vector { vector }
 import ../rules/catalog { Job }
 
@@ -15,13 +15,14 @@ fn mailed_tab() -> BrowserTab {
 
 fn caption(tab: BrowserTab) -> Text { tab.texts(css(".arrival .caption p"))[0] }
 
-fn has_door(tab: BrowserTab) -> Bool {
+fn color_on_front(tab: BrowserTab, x: F64, z: F64) -> TestColor {
   camera = delivery_scene.camera_for(Job.cottage.house(), delivery_scene.first_orbit)
-  (x, y) =
-    pixel_of(tab, css("#new-plot"), camera.project(vector(2.5, 0.0, 1.5)), width: picture_width)
-  color = tab.color_at(css("#new-plot canvas"), x, y)
-  color.a == 255 and color.r < 70 and color.g > 90
+  (left, top) =
+    pixel_of(tab, css("#new-plot"), camera.project(vector(x, 0.0, z)), width: picture_width)
+  tab.color_at(css("#new-plot canvas"), left, top)
 }
+
+fn has_door(tab: BrowserTab) -> Bool { is_door(color_on_front(tab, 2.5, 1.5)) }
 
 test "nothing can be mailed while a brick is left behind" {
   tab = open_tab("/")
@@ -43,8 +44,14 @@ test "the parcels arrive one by one with the roof last, and then the joints are 
   expect bill(tab) == ["$40", "$40", "$40", "$120"]
   wait(2500ms)
   expect caption(tab) == "The mason is mending the joints."
+  mended = tab.texts(css(".receipt dt"))[3].cut(' ').0.to_int() else panic("no joints are listed")
+  expect 0 < mended < 19 and bill(tab)[3..] == ["${2 * mended}", "${120 + 2 * mended}"]
+
+  // He hasn't reached the crack under the eaves yet.
+  expect color_on_front(tab, 4.0, 3.0).r < 80
   wait(2s)
   expect caption(tab) == "Wren Cottage is home, with its new mortar in gold."
+  expect color_on_front(tab, 4.0, 3.0).r > 240 and color_on_front(tab, 4.0, 3.0).b < 140
 }
 
 test "the final bill stands beside the postmaster's, whose delivery can be watched too" {

@@ -1,7 +1,7 @@
 import test_tabs { BrowserTab, css, open_tab, wait }
 import ../drawing/bench_scene
 import ../drawing/vector { vector }
-import ../helpers { bill, click_front, new_box, pick_up, pixel_of, saw_in_three }
+import ../helpers { bill, click_front, is_door, new_box, on_front, pick_up, pixel_of, saw_in_three }
 
 with test_tabs
 
@@ -20,12 +20,11 @@ fn point_in_crate(tab: BrowserTab, x: F64, y: F64, z: F64) {
   tab.point_at(css("#box"), left, top)
 }
 
-// Whether the door, which is the only green thing in the crate, covers this place.
+// Whether the door covers this place.
 fn shows_door(tab: BrowserTab, x: F64, y: F64, z: F64) -> Bool {
   wait(300ms)
   (left, top) = in_crate(tab, x, y, z)
-  color = tab.color_at(css("#box canvas"), left, top)
-  color.a == 255 and color.g > color.r
+  is_door(tab.color_at(css("#box canvas"), left, top))
 }
 
 fn hold_door(tab: BrowserTab) {
@@ -142,4 +141,42 @@ test "the arrow keys move a held chunk as it's seen on the screen" {
   expect shows_door(tab, 2.5, 1.0, 2.8) and not shows_door(tab, 2.5, 1.0, 0.4)
   tab.press("escape")
   expect not shows_door(tab, 2.5, 1.0, 2.8)
+}
+
+test "each stamp gives its box's price, size and weight limit" {
+  tab = open_tab("/")
+  expect tab.texts(css(".stamp")) == [
+    "New packet $9 3×2×2, 14 kg",
+    "New flat $14 5×4×1, 30 kg",
+    "New long $17 7×2×2, 32 kg",
+    "New crate $40 5×4×3, 56 kg",
+  ]
+}
+
+test "a packed chunk is gone from the plot" {
+  tab = open_tab("/")
+  (x, y) = on_front(tab, 2.5, 1.5)
+  expect is_door(tab.color_at(css("#house canvas"), x, y))
+  hold_door(tab)
+  tab.click("Pack it")
+  expect not is_door(tab.color_at(css("#house canvas"), x, y))
+}
+
+test "a brick that runs into another chunk is shown in pink" {
+  tab = open_tab("/")
+  hold_door(tab)
+  tab.click("Pack it")
+  click_front(tab, 1.5, 1.5)
+
+  // The window's fourth joint was with the door, and is paid for already.
+  tab.click("Break off: 3 joints, $6")
+  pick_up(tab, "1×1×1")
+  tab.press("left")
+  expect status(tab) == "It fits."
+  tab.click("Lower")
+  wait(300ms)
+  expect status(tab) == "It runs into another chunk." and tab.is_disabled("Pack it")
+  (x, y) = in_crate(tab, 0.3, 0.0, 1.3)
+  color = tab.color_at(css("#box canvas"), x, y)
+  expect color.r > color.g + 40 and color.b > color.g + 40
 }
