@@ -23,6 +23,7 @@ pub proof fn holds_together(chunk: Chunk, side: Set<Brick>) {
     any b in chunk.bricks { side.has(a) != side.has(b) and a.touches(b) }
   }
 
+  // The first brick on the far side touches an earlier one, and those are all on the near side.
   first_side = side.has(chunk.bricks[0])
   if chunk.bricks.find_where(brick => side.has(brick) != first_side) is some(later) {
     prove any earlier in 0..later { chunk.bricks[earlier].touches(chunk.bricks[later]) }

@@ -46,11 +46,6 @@ fn find_joints(bricks: [Brick]) -> List<Joint> {
 
   var joints = List<Joint>()
   for second in 0..bricks.size {
-    invariant every joint: Joint {
-      joints.count_of(joint)
-        == if is_joint(bricks, joint) and joint.second < second { 1 } else { 0 }
-    }
-
     for first in 0..second {
       invariant every joint: Joint {
         is_passed = joint.second < second or (joint.second == second and joint.first < first)

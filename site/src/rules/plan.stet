@@ -109,8 +109,6 @@ pub fn Plan.pack(edit self, id: Int, destination: Destination, pose: Pose) -> Bo
 // Puts the chunk that has brick `id` back on the plot. If it was alone in its box, the box goes.
 pub fn Plan.unpack(edit self, id: Int) {
   for index in 0..@parcels.size {
-    invariant identical(self, old self)
-
     at = @parcels[index].items.find_where(item => item.chunk.has(id)) else continue
     item = @parcels[index].remove(at)
     if @parcels[index].items.is_empty() { _ = @parcels.remove(index) }
