@@ -159,7 +159,9 @@ test "a packed chunk is gone from the plot" {
   expect is_door(tab.color_at(css("#house canvas"), x, y))
   hold_door(tab)
   tab.click("Pack it")
-  expect not is_door(tab.color_at(css("#house canvas"), x, y))
+
+  // The pale floor shows through the doorway.
+  expect tab.color_at(css("#house canvas"), x, y).r > 130
 }
 
 test "a brick that runs into another chunk is shown in pink" {
