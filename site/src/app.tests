@@ -1,6 +1,6 @@
 import json
-import test_tabs { BrowserTab, css, open_blank_tab, open_tab }
-import ./helpers { bill, click_front, pack_in_three_crates }
+import test_tabs { css, open_tab }
+import ./helpers { bill, click_front, mail_and_repack, open_with, pack_in_three_crates }
 import ./play/notes { Notes }
 import ./rules/catalog { Job }
 import ./rules/plan_note { note_of }
@@ -8,13 +8,6 @@ import ./search/postmaster
 import ./search/rivals { rival_for }
 
 with test_tabs
-
-fn open_with(saved: Str) -> BrowserTab {
-  tab = open_blank_tab()
-  tab.store(:local, "mail-me-a-house", saved)
-  tab.visit("/")
-  tab
-}
 
 test "each house keeps its own work, through a reload too" {
   tab = open_tab("/")
@@ -107,7 +100,7 @@ test "the button for mailing is in sight on a small laptop" {
   tab = open_tab("/")
   tab.resize(1366, 640)
   pack_in_three_crates(tab)
-  for next in ["Mail it", "Skip to the bill", "Repack for less"] { tab.click(next) }
+  mail_and_repack(tab)
   (button, receipt) = (tab.bounding_box("Mail it"), tab.bounding_box(css(".receipt")))
   expect button.y + button.height < receipt.y + receipt.height
 }

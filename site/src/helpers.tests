@@ -1,10 +1,39 @@
 // Steps that the page tests share.
-import test_tabs { BrowserTab, TestColor, css, wait }
+import json
+import test_tabs { BrowserTab, TestColor, css, open_blank_tab, wait }
 import ./drawing/camera { Orbit }
 import ./drawing/plot_scene
 import ./drawing/shape { picture_size }
 import ./drawing/vector { Spot, vector }
+import ./play/notes { Notes }
 import ./rules/catalog { Job }
+import ./rules/plan_note { note_of }
+import ./search/postmaster
+
+pub fn open_with(saved: Str) -> BrowserTab {
+  tab = open_blank_tab()
+  tab.store(:local, "mail-me-a-house", saved)
+  tab.visit("/")
+  tab
+}
+
+// Opens a house by its tab. Every house is ready to mail, in a packing that took no searching and
+// so is dearer than the score to beat.
+pub fn open_packed(job: Job) -> BrowserTab {
+  var saved = Notes {}
+  for it in Job.all {
+    saved.under_way[it.name] = note_of(postmaster.pack(it.house(), 0).plan)
+  }
+
+  tab = open_with(json.encode(saved))
+  tab.set_frame_rate(4)
+  tab.click(job.title)
+  tab
+}
+
+pub fn mail_and_repack(tab: BrowserTab) {
+  for next in ["Mail it", "Skip to the bill", "Repack for less"] { tab.click(next) }
+}
 
 // A spot in a picture, as pixels from the corner of the element that shows it.
 pub fn pixel_of(tab: BrowserTab, target: Str, spot: Spot, width: F64 = picture_size) -> (F64, F64) {

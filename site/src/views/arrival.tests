@@ -1,5 +1,5 @@
-import test_tabs { BrowserTab, TestColor, css, open_tab, wait }
-import ../helpers { bill, is_door, pack_in_three_crates, pixel_of, saw_in_three }
+import test_tabs { BrowserTab, TestColor, becomes_true, css, open_tab, wait }
+import ../helpers { bill, is_door, open_packed, pack_in_three_crates, pixel_of, saw_in_three }
 import ../drawing/vector { vector }
 import ../rules/catalog { Job }
 
@@ -89,4 +89,94 @@ test "choosing another house ends the delivery" {
   wait(2s)
   tab.click("Toll Gate")
   expect bill(tab) == ["$0", "$0", "$0"] and tab.is_visible("0 joints at $4")
+}
+
+// The packings of `open_packed`, beside the postmaster's. Between them they use every size of box,
+// and there are sizes that only the player uses, and that only the postmaster does.
+table final_bill(job: Job) -> List<Text> {
+  :cottage   => [
+    "Packet, $9|× 1|× 1",
+    "Crate, $40|× 2|× 2",
+    "Postage|$89|$89",
+    "Joints, $2|× 34|× 20",
+    "Mortar|$68|$40",
+    "Total|$157|$129",
+  ]
+  :toll_gate => [
+    "Packet, $9|× 1|× 0",
+    "Flat, $14|× 1|× 0",
+    "Long, $17|× 1|× 0",
+    "Crate, $40|× 2|× 4",
+    "Postage|$120|$160",
+    "Joints, $4|× 54|× 22",
+    "Mortar|$216|$88",
+    "Total|$336|$248",
+  ]
+  :bakery    => [
+    "Packet, $9|× 0|× 1",
+    "Flat, $14|× 0|× 3",
+    "Long, $17|× 1|× 0",
+    "Crate, $40|× 4|× 2",
+    "Postage|$177|$131",
+    "Joints, $1|× 56|× 63",
+    "Mortar|$56|$63",
+    "Total|$233|$194",
+  ]
+  :chapel    => [
+    "Flat, $14|× 1|× 0",
+    "Crate, $40|× 5|× 5",
+    "Postage|$214|$200",
+    "Joints, $2|× 73|× 49",
+    "Mortar|$146|$98",
+    "Total|$360|$298",
+  ]
+}
+
+table Ending | job: Job   | town: Str     | margin: Int | next: List<Text> {
+  first      | :cottage   | "Nether Wick" | 28          | ["On to Toll Gate"]
+  second     | :toll_gate | "Longford"    | 88          | ["On to The Bakery"]
+  third      | :bakery    | "Much Barley" | 39          | ["On to Old Chapel"]
+  fourth     | :chapel    | "High Marrow" | 62          | []
+}
+
+test "each house's final bill has a row for every size of box that either of them used" {
+  ending = each(Ending.all)
+  tab = open_packed(ending.job)
+  tab.click("Mail it")
+  expect tab.has_text(css(".arrival h2"), "Deliver to {ending.town}")
+  tab.click("Skip to the bill")
+  expect tab.texts(css(".bills td")).chunks(3).map(row => row.join("|")) == final_bill(ending.job)
+  expect tab.texts(css(".verdict")) == ["The postmaster does it for ${ending.margin} less."]
+  expect tab.texts(css(".receipt footer button"))[2..] == ending.next
+}
+
+// Each row of what's been paid so far, as in "Flat $14", once the mason has mended some joints.
+fn tally_while_mending(tab: BrowserTab) -> List<Text> {
+  expect becomes_true(30s, () => tab.has_text(css(".receipt"), "joints mended"))
+  tab.texts(css(".receipt dt, .receipt dd")).chunks(2).map(row => row.join(" "))
+}
+
+fn expect_tally(tab: BrowserTab, boxes: [Text], postage: Int, joint_price: Int) {
+  rows = tally_while_mending(tab)
+  expect rows[..boxes.size].sorted() == boxes
+  mended = rows[boxes.size].cut(' ').0.to_int() else panic("no joints are listed")
+  mortar = mended * joint_price
+  expect rows[boxes.size..] == ["{mended} joints mended ${mortar}", "Total ${postage + mortar}"]
+}
+
+test "the tally charges each box its own postage, and each joint the Toll Gate's price" {
+  tab = open_packed(:toll_gate)
+  tab.click("Mail it")
+  expect_tally(tab, ["Crate $40", "Crate $40", "Flat $14", "Long $17", "Packet $9"], 120, 4)
+}
+
+test "the postmaster's delivery of the Bakery is his own, and the player's can be watched again" {
+  tab = open_packed(:bakery)
+  for next in ["Mail it", "Skip to the bill", "Watch the postmaster's packing"] { tab.click(next) }
+  expect tab.texts(css(".arrival header .muted")) == ["The postmaster's packing"]
+  his: List<Text> = ["Crate $40", "Crate $40", "Flat $14", "Flat $14", "Flat $14", "Packet $9"]
+  expect_tally(tab, his, 131, 1)
+  for next in ["Skip to the bill", "Watch yours again"] { tab.click(next) }
+  expect tab.texts(css(".arrival header .muted")) == ["Your packing"]
+  expect_tally(tab, ["Crate $40", "Crate $40", "Crate $40", "Crate $40", "Long $17"], 177, 1)
 }
