@@ -1,6 +1,8 @@
 import json
-import test_tabs { css, open_tab }
-import ./helpers { bill, click_front, mail_and_repack, open_with, pack_in_three_crates }
+import test_tabs { BrowserTab, css, open_tab }
+import ./helpers {
+  bill, click_front, mail_and_repack, open_packed, open_with, pack_in_three_crates, storage_key,
+}
 import ./play/notes { Notes }
 import ./rules/catalog { Job }
 import ./rules/plan_note { note_of }
@@ -8,6 +10,22 @@ import ./search/postmaster
 import ./search/rivals { rival_for }
 
 with test_tabs
+
+fn best(tab: BrowserTab) -> List<Text> { tab.texts(css(".best b")) }
+
+fn best_of_each(tab: BrowserTab) -> List<Text> {
+  Job.all.map(job => {
+    tab.click(job.title)
+    best(tab).first() else "none"
+  })
+}
+
+// Changes what's saved, as another tab would have just before this one's next step.
+fn save_unheard(tab: BrowserTab, change: fn(edit Notes)) {
+  var saved = json.decode<Notes>(tab.stored(:local, storage_key) else panic("nothing is saved"))
+  change(edit saved)
+  tab.store(:local, storage_key, json.encode(saved), is_heard: false)
+}
 
 test "each house keeps its own work, through a reload too" {
   tab = open_tab("/")
@@ -27,9 +45,64 @@ test "the best packing outlasts starting over, and can be opened again" {
   tab.click("Mail it")
   tab.reload()
   tab.click("Start over")
-  expect bill(tab) == ["$0", "$0", "$0"] and tab.texts(css(".best b")) == ["$158"]
+  expect bill(tab) == ["$0", "$0", "$0"] and best(tab) == ["$158"]
   tab.click("Reopen")
   expect bill(tab) == ["$120", "$38", "$158"] and tab.count(css(".is-beaten")) == 0
+}
+
+test "a mailing sets the best of its own house, and of no other" {
+  tab = open_packed(:chapel)
+  mail_and_repack(tab)
+  expect best_of_each(tab) == ["none", "none", "none", "$360"]
+  tab.click("Toll Gate")
+  mail_and_repack(tab)
+  expect best_of_each(tab) == ["none", "$336", "none", "$360"]
+  for title in ["The Bakery", "Wren Cottage"] {
+    tab.click(title)
+    mail_and_repack(tab)
+  }
+
+  tab.reload()
+  expect best_of_each(tab) == ["$157", "$336", "$233", "$360"]
+  expect tab.count(css(".is-beaten")) == 0
+}
+
+test "a cheaper mailing becomes the best, and a dearer one doesn't" {
+  // That leaves a packing for $158, with one for $157 six steps back.
+  tab = open_packed(:cottage)
+  tab.click("Start over")
+  pack_in_three_crates(tab)
+  mail_and_repack(tab)
+  expect best(tab) == ["$158"] and tab.is_disabled("Reopen")
+
+  for _ in 0..6 { tab.click("Undo") }
+  expect bill(tab)[2] == "$157" and best(tab) == ["$158"]
+  mail_and_repack(tab)
+  expect best(tab) == ["$157"]
+
+  for _ in 0..6 { tab.click("Redo") }
+  mail_and_repack(tab)
+  expect bill(tab)[2] == "$158" and best(tab) == ["$157"]
+  tab.reload()
+  tab.click("Reopen")
+  expect bill(tab) == ["$89", "$68", "$157"]
+}
+
+test "a later house earns its own star, which a dearer mailing doesn't take away" {
+  var saved = Notes { job: :bakery }
+  saved.under_way["bakery"] = note_of(postmaster.pack(Job.bakery.house(), 300).plan)
+  tab = open_with(json.encode(saved))
+  mail_and_repack(tab)
+  expect best(tab) == ["$180"] and tab.texts(css(".is-beaten")) == ["The Bakery"]
+
+  save_unheard(tab, it => {
+    it.under_way["bakery"] = note_of(postmaster.pack(Job.bakery.house(), 0).plan)
+  })
+
+  tab.reload()
+  mail_and_repack(tab)
+  expect bill(tab)[2] == "$233" and best(tab) == ["$180"]
+  expect tab.texts(css(".is-beaten")) == ["The Bakery"]
 }
 
 test "beating the postmaster earns a star" {
@@ -61,7 +134,40 @@ test "work in one tab doesn't wipe out a score from another" {
   click_front(second, 1.0, 2.9)
   expect bill(second) == ["$0", "$22", "$22"]
   second.reload()
-  expect bill(second) == ["$0", "$22", "$22"] and second.texts(css(".best b")) == ["$158"]
+  expect bill(second) == ["$0", "$22", "$22"] and best(second) == ["$158"]
+}
+
+test "when two tabs mail one house, the cheaper packing is the best in both" {
+  cheap = open_packed(:cottage)
+  dear = open_tab("/")
+  dear.click("Start over")
+  pack_in_three_crates(dear)
+  tabs = if each(false, true) { [cheap, dear] } else { [dear, cheap] }
+  for tab in tabs { mail_and_repack(tab) }
+  expect bill(cheap)[2] == "$157" and bill(dear)[2] == "$158"
+  expect best(cheap) == ["$157"] and best(dear) == ["$157"]
+}
+
+test "a best that this tab hasn't heard of yet outlasts whatever it saves next" {
+  tab = open_packed(:cottage)
+  save_unheard(tab, it => it.record(:cottage, rival_for(:cottage)))
+  expect best(tab).is_empty()
+  tab.click(each("Mail it", "Start over", "Toll Gate"))
+  tab.reload()
+  tab.click("Wren Cottage")
+  expect best(tab) == ["$129"]
+}
+
+test "a saved best that breaks the rules is neither shown nor starred" {
+  var forged = note_of(rival_for(:chapel).plan)
+  forged.boxes.truncate(1)
+  var saved = Notes { job: :chapel }
+  saved.best["chapel"] = forged
+  saved.best["bakery"] = note_of(rival_for(:cottage).plan)
+  saved.record(:toll_gate, rival_for(:toll_gate))
+  tab = open_with(json.encode(saved))
+  expect best_of_each(tab) == ["none", "$248", "none", "none"]
+  expect tab.count(css(".is-beaten")) == 0
 }
 
 test "a save that can't be read gives a fresh cottage" {

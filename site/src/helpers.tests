@@ -10,9 +10,11 @@ import ./rules/catalog { Job }
 import ./rules/plan_note { note_of }
 import ./search/postmaster
 
+pub const storage_key = "mail-me-a-house"
+
 pub fn open_with(saved: Str) -> BrowserTab {
   tab = open_blank_tab()
-  tab.store(:local, "mail-me-a-house", saved)
+  tab.store(:local, storage_key, saved)
   tab.visit("/")
   tab
 }
