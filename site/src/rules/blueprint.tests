@@ -29,3 +29,7 @@ test "bricks that overlap don't make a house" {
   brick = little_wall().bricks[0]
   expect House.of([brick, Brick { ..brick, id: 1 }], 1) is none
 }
+
+test "bricks that aren't numbered in order don't make a house" {
+  expect House.of(little_wall().bricks.reversed(), 1) is none
+}

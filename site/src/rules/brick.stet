@@ -26,6 +26,10 @@ fn is_on_plot(block: Block) -> Bool {
 
 pub fn Brick.kilos(self) -> Int {
   claim never panics
+  spec low = @block.low
+  spec high = @block.high
+  claim result == (high.x - low.x) * (high.y - low.y) * (high.z - low.z) * @material.kilos_per_cell
+  claim result > 0
 
   spec size = @block.size()
   prove 0 < size.x * size.y <= most_cells_across * most_cells_across

@@ -10,7 +10,7 @@ pub type Chunk { pub readonly bricks: List<Brick> }
 // Each brick after the first lies face to face with an earlier one.
 spec fn is_joined(bricks: [Brick]) -> Bool {
   every later in 1..bricks.size {
-    any earlier in 0..later { bricks[earlier].touches(bricks[later]) }
+    any earlier in 0..later { bricks[earlier].block.touches(bricks[later].block) }
   }
 }
 
@@ -20,7 +20,7 @@ pub proof fn holds_together(chunk: Chunk, side: Set<Brick>) {
   require any brick in chunk.bricks { side.has(brick) }
   require any brick in chunk.bricks { not side.has(brick) }
   claim any a in chunk.bricks {
-    any b in chunk.bricks { side.has(a) != side.has(b) and a.touches(b) }
+    any b in chunk.bricks { side.has(a) != side.has(b) and a.block.touches(b.block) }
   }
 
   // The first brick on the far side touches an earlier one, and those are all on the near side.

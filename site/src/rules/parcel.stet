@@ -19,14 +19,27 @@ pub data Packed { chunk: Chunk, pose: Pose }
 
 pub fn Packed.blocks(self) -> List<Block> { @chunk.bricks.map(brick => @pose.place(brick)) }
 
+// Whether one of the chunk's bricks lies in this cell of the box.
+pub spec fn Packed.fills(self, cell: Point) -> Bool {
+  any brick in @chunk.bricks { @pose.place(brick).has(cell) }
+}
+
+spec fn BoxSize.has(self, cell: Point) -> Bool {
+  0 <= cell.x < @inside.x and 0 <= cell.y < @inside.y and 0 <= cell.z < @inside.z
+}
+
 fn Packed.is_inside(self, size: BoxSize) -> Bool {
   claim never panics
+  claim result == every cell: Point {
+    if @fills(cell) { size.has(cell) }
+  }
 
   @chunk.bricks.all(brick => size.room().contains(@pose.place(brick)))
 }
 
 fn Packed.is_clear_of(self, other: Packed) -> Bool {
   claim never panics
+  claim result == not any cell: Point { @fills(cell) and other.fills(cell) }
 
   @chunk.bricks.all(
     a => other.chunk.bricks.all(b => not @pose.place(a).overlaps(other.pose.place(b)))
@@ -44,7 +57,11 @@ pub type Parcel { pub readonly size: BoxSize, pub readonly items: List<Packed> }
 
 spec fn exact_kilos(chunk: Chunk) -> Int { chunk.bricks.sum(brick => brick.kilos()) }
 
-pub fn Parcel.new(size: BoxSize) -> Parcel { Parcel { size, items: [] } }
+pub fn Parcel.new(size: BoxSize) -> Parcel {
+  claim result.size == size and result.items.is_empty()
+
+  Parcel { size, items: [] }
+}
 
 pub spec fn Parcel.copies_of(self, brick: Brick) -> Int {
   @items.sum(item => item.chunk.bricks.count_of(brick))
@@ -61,6 +78,15 @@ pub type Misfit = too_heavy | sticks_out | collides
 // Why an item can't go in, or none if it can.
 pub fn Parcel.misfit(self, item: Packed) -> Misfit? {
   claim (result is none) == @has_room_for(item)
+
+  // The reason that the player is given is a true one.
+  claim match result {
+    some(:too_heavy) =>
+      @items.sum(it => exact_kilos(it.chunk)) + exact_kilos(item.chunk) > @size.most_kilos
+    some(:sticks_out) => not item.is_inside(@size)
+    some(:collides) => any other in @items { not other.is_clear_of(item) }
+    none => true
+  }
 
   if @kilos() + item.chunk.kilos() > @size.most_kilos { return :too_heavy }
   if not item.is_inside(@size) { return :sticks_out }
@@ -87,6 +113,7 @@ pub fn Parcel.add(edit self, item: Packed) -> Bool {
 pub fn Parcel.remove(edit self, index: Size) -> Packed {
   require index < @items.size
   claim result == (old @items)[index] and @items == (old @items).without(index)
+  claim @size == old @size
 
   @items.remove(index)
 }

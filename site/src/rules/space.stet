@@ -35,7 +35,10 @@ pub fn Block.volume(self) -> Int {
   size.x * size.y * size.z
 }
 
+// Every claim about space comes down to this.
 pub fn Block.has(self, cell: Point) -> Bool {
+  claim result == every axis: Axis { @low.along(axis) <= cell.along(axis) < @high.along(axis) }
+
   @low.x <= cell.x < @high.x and @low.y <= cell.y < @high.y and @low.z <= cell.z < @high.z
 }
 
@@ -51,11 +54,12 @@ pub fn Block.cells(self) -> List<Point> {
 }
 
 pub fn Block.contains(self, inner: Block) -> Bool {
-  claim if result {
-    every cell: Point {
-      if inner.has(cell) { @has(cell) }
-    }
+  claim result == every cell: Point {
+    if inner.has(cell) { @has(cell) }
   }
+
+  // If any of its cells is outside, one of these two is.
+  prove inner.has(inner.low) and inner.has(inner.high.minus(point(1, 1, 1)))
 
   @low.x <= inner.low.x
     and inner.high.x <= @high.x
