@@ -74,7 +74,11 @@ fn take_chunk(edit rest: List<Brick>) -> Chunk {
   Chunk { bricks }
 }
 
-pub fn Chunk.has(self, id: Int) -> Bool { @bricks.any(brick => brick.id == id) }
+pub fn Chunk.has(self, id: Int) -> Bool {
+  claim result == any brick in @bricks { brick.id == id }
+
+  @bricks.any(brick => brick.id == id)
+}
 
 pub fn Chunk.spans(self, joint: Joint) -> Bool { @has(joint.first) and @has(joint.second) }
 

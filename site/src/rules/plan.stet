@@ -21,6 +21,8 @@ pub type Plan {
   claim every parcel in @parcels { not parcel.items.is_empty() }
 
 pub fn Plan.new(take house: House) -> Plan {
+  claim identical(result.house, Frozen.of(house)) and result.parcels.is_empty()
+
   loose = chunks_of(house.bricks)
   Plan { house: Frozen.of(house), loose, parcels: [] }
 }
@@ -69,6 +71,7 @@ pub fn Plan.rejoin(edit self, ids: [Int]) {
 
 fn in_order(chunks: [Chunk]) -> List<Chunk> {
   claim every brick: Brick { copies_in(result, brick) == copies_in(chunks, brick) }
+  claim is_permutation(result, chunks)
 
   chunks.sorted_by(chunk => chunk.id())
 }
@@ -77,6 +80,12 @@ fn in_order(chunks: [Chunk]) -> List<Chunk> {
 pub type Destination = parcel(Size) | new_box(BoxSize)
 
 pub fn Plan.parcel_at(self, destination: Destination) -> Parcel? {
+  claim match destination {
+    :parcel(index) if index < @parcels.size => result == @parcels[index]
+    :parcel(_) => result is none
+    :new_box(size) => result is some(box) and box.size == size and box.items.is_empty()
+  }
+
   match destination {
     :parcel(index) => @parcels.get(index)
     :new_box(size) => Parcel(size)
@@ -87,6 +96,16 @@ pub fn Plan.parcel_at(self, destination: Destination) -> Parcel? {
 pub fn Plan.pack(edit self, id: Int, destination: Destination, pose: Pose) -> Bool {
   claim if not result { identical(self, old self) }
   claim if result { @loose.size == old @loose.size - 1 }
+  claim identical(@house, old @house)
+
+  // That chunk leaves the plot for that box, where it lies as it was asked to. Nothing else moves.
+  claim if result {
+    any at, chunk in old @loose {
+      chunk.has(id)
+        and @loose == (old @loose).without(at)
+        and is_put_in(old @parcels, destination, Packed { chunk, pose }, @parcels)
+    }
+  }
 
   // It's never refused for any other reason.
   claim if (old @loose).first_where(chunk => chunk.has(id)) is some(chunk)
@@ -106,8 +125,57 @@ pub fn Plan.pack(edit self, id: Int, destination: Destination, pose: Pose) -> Bo
   true
 }
 
+pub spec fn is_put_in(
+  before: [Parcel],
+  destination: Destination,
+  item: Packed,
+  after: [Parcel],
+) -> Bool {
+  match destination {
+    :parcel(index) =>
+      index < before.size and is_repacked(before, index, before[index].items + [item], after)
+    :new_box(size) => after.size == before.size + 1
+      and after[..before.size] == before
+      and after[before.size].size == size
+      and after[before.size].items == [item]
+  }
+}
+
+// Whether the only change to the boxes is that the one at `index` now has these items.
+spec fn is_repacked(before: [Parcel], index: Int, items: [Packed], after: [Parcel]) -> Bool {
+  after.size == before.size and every at, parcel in after {
+    if at == index {
+      parcel.size == before[at].size and parcel.items == items
+    } else {
+      parcel == before[at]
+    }
+  }
+}
+
 // Puts the chunk that has brick `id` back on the plot. If it was alone in its box, the box goes.
 pub fn Plan.unpack(edit self, id: Int) {
+  claim identical(@house, old @house)
+  spec is_packed = any parcel in old @parcels {
+    any item in parcel.items { item.chunk.has(id) }
+  }
+
+  claim if not is_packed { identical(self, old self) }
+
+  // That chunk comes out whole, and nothing else moves.
+  claim if is_packed {
+    any index, parcel in old @parcels {
+      any at, item in parcel.items {
+        item.chunk.has(id)
+          and is_permutation(@loose, old @loose + [item.chunk])
+          and if parcel.items.size == 1 {
+            @parcels == (old @parcels).without(index)
+          } else {
+            is_repacked(old @parcels, index, parcel.items.without(at), @parcels)
+          }
+      }
+    }
+  }
+
   for index in 0..@parcels.size {
     at = @parcels[index].items.find_where(item => item.chunk.has(id)) else continue
     item = @parcels[index].remove(at)
@@ -119,6 +187,8 @@ pub fn Plan.unpack(edit self, id: Int) {
 
 pub fn Plan.unpack_parcel(edit self, index: Size) {
   require index < @parcels.size
+  claim identical(@house, old @house) and @parcels == (old @parcels).without(index)
+  claim is_permutation(@loose, old @loose + (old @parcels)[index].items.map(item => item.chunk))
 
   parcel = @parcels.remove(index)
   @loose = in_order(@loose + parcel.items.map(item => item.chunk))
