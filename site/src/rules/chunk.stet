@@ -35,14 +35,34 @@ pub spec fn copies_in(chunks: [Chunk], brick: Brick) -> Int {
   chunks.sum(chunk => chunk.bricks.count_of(brick))
 }
 
+// Whether one of these chunks has both bricks.
+pub spec fn are_together(chunks: [Chunk], a: Brick, b: Brick) -> Bool {
+  any chunk in chunks { chunk.bricks.has(a) and chunk.bricks.has(b) }
+}
+
 // Sorts bricks into the chunks that they hold together in.
 pub fn chunks_of(bricks: [Brick]) -> List<Chunk> {
   claim every brick: Brick { copies_in(result, brick) == bricks.count_of(brick) }
+
+  // No joint is broken for nothing.
+  claim every a: Brick {
+    every b: Brick {
+      if a.block.touches(b.block) {
+        are_together(result, a, b) == (bricks.has(a) and bricks.has(b))
+      }
+    }
+  }
 
   var chunks = List<Chunk>(), rest = bricks.sorted_by(brick => brick.id)
   while not rest.is_empty() {
     invariant every brick: Brick {
       copies_in(chunks, brick) + rest.count_of(brick) == bricks.count_of(brick)
+    }
+
+    invariant every a in bricks {
+      every b in bricks {
+        if a.block.touches(b.block) { are_together(chunks, a, b) or (rest.has(a) and rest.has(b)) }
+      }
     }
 
     chunks.push(take_chunk(edit rest))
@@ -58,11 +78,20 @@ fn take_chunk(edit rest: List<Brick>) -> Chunk {
     result.bricks.count_of(brick) + rest.count_of(brick) == (old rest).count_of(brick)
   }
 
+  claim every a in result.bricks {
+    every b in rest { not a.block.touches(b.block) }
+  }
+
   var bricks: List<Brick> = [rest.remove(0)], searched: Size = 0
   while searched < bricks.size {
     invariant not bricks.is_empty() and is_joined(bricks)
     invariant every brick: Brick {
       bricks.count_of(brick) + rest.count_of(brick) == (old rest).count_of(brick)
+    }
+
+    invariant searched <= bricks.size
+    invariant every at in 0..searched {
+      every b in rest { not bricks[at].block.touches(b.block) }
     }
 
     match rest.find_where(brick => bricks[searched].touches(brick)) {

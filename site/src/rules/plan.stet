@@ -1,7 +1,7 @@
 // A house part of the way through being packed. The player and the postmaster both work through
 // these functions, so neither can lose a brick or overfill a box.
 import ./brick { Brick }
-import ./chunk { Chunk, chunks_of, copies_in }
+import ./chunk { Chunk, are_together, chunks_of, copies_in }
 import ./house { House }
 import ./parcel { BoxSize, Packed, Parcel }
 import ./pose { Pose }
@@ -33,11 +33,13 @@ pub fn Plan.loose_chunk_with(self, id: Int) -> Chunk? { @loose.first_where(chunk
 
 // Breaks these bricks away from the loose chunks that they're in. Either side may fall to pieces.
 pub fn Plan.break_off(edit self, ids: [Int]) {
-  claim identical(@parcels, old @parcels)
+  claim identical(@parcels, old @parcels) and identical(@house, old @house)
+  claim is_cut(old @loose, ids, @loose)
 
   var pieces = List<Chunk>()
   for at, chunk in @loose {
     invariant every brick: Brick { copies_in(pieces, brick) == copies_in(@loose[..at], brick) }
+    invariant is_cut(@loose[..at], ids, pieces)
 
     pieces.append(split(chunk, ids))
   }
@@ -45,7 +47,20 @@ pub fn Plan.break_off(edit self, ids: [Int]) {
   @loose = in_order(pieces)
 }
 
+// A cut parts two bricks that touch if just one of them is named. It parts no others, and joins
+// none.
+pub spec fn is_cut(before: [Chunk], ids: [Int], after: [Chunk]) -> Bool {
+  every a: Brick {
+    every b: Brick {
+      if a.block.touches(b.block) {
+        are_together(after, a, b) == (are_together(before, a, b) and ids.has(a.id) == ids.has(b.id))
+      }
+    }
+  }
+}
+
 fn split(chunk: Chunk, ids: [Int]) -> List<Chunk> {
+  claim is_cut([chunk], ids, result)
   claim every brick: Brick { copies_in(result, brick) == chunk.bricks.count_of(brick) }
 
   if not ids.any(id => chunk.has(id)) { return [chunk] }
@@ -55,7 +70,18 @@ fn split(chunk: Chunk, ids: [Int]) -> List<Chunk> {
 
 // Takes back the cuts between the loose chunks that have any of these bricks.
 pub fn Plan.rejoin(edit self, ids: [Int]) {
-  claim identical(@parcels, old @parcels)
+  claim identical(@parcels, old @parcels) and identical(@house, old @house)
+
+  // It mends each joint between those chunks and no other, and it breaks none.
+  claim every a: Brick {
+    every b: Brick {
+      if a.block.touches(b.block) {
+        are_together(@loose, a, b)
+          == (are_together(old @loose, a, b)
+            or (is_chosen(old @loose, ids, a) and is_chosen(old @loose, ids, b)))
+      }
+    }
+  }
 
   var others = List<Chunk>(), bricks = List<Brick>()
   for at, chunk in @loose {
@@ -63,10 +89,20 @@ pub fn Plan.rejoin(edit self, ids: [Int]) {
       copies_in(others, brick) + bricks.count_of(brick) == copies_in(@loose[..at], brick)
     }
 
+    invariant every brick: Brick { bricks.has(brick) == is_chosen(@loose[..at], ids, brick) }
+    invariant others == @loose[..at].filter(it => not ids.any(id => it.has(id)))
+
     if ids.any(id => chunk.has(id)) { bricks.extend(chunk.bricks) } else { others.push(chunk) }
   }
 
   @loose = in_order(others + chunks_of(bricks))
+}
+
+// Whether a brick is in a chunk that has one of these ids.
+spec fn is_chosen(chunks: [Chunk], ids: [Int], brick: Brick) -> Bool {
+  any chunk in chunks {
+    chunk.bricks.has(brick) and any id in ids { chunk.has(id) }
+  }
 }
 
 fn in_order(chunks: [Chunk]) -> List<Chunk> {
