@@ -30,7 +30,7 @@ pub fn broken_joints_of(plan: Plan) -> List<Joint> {
 }
 
 // A joint stays whole if one chunk has both its bricks. Sharing a box isn't enough.
-spec fn is_whole(plan: Plan, joint: Joint) -> Bool {
+pub spec fn is_whole(plan: Plan, joint: Joint) -> Bool {
   (any chunk in plan.loose { chunk.has(joint.first) and chunk.has(joint.second) })
     or any parcel in plan.parcels {
       any item in parcel.items { item.chunk.has(joint.first) and item.chunk.has(joint.second) }

@@ -1,9 +1,10 @@
 // Straight cuts. The saw never goes through a brick, so it steps round any that lie across its
 // line. A cut is given as the ids of the bricks that it takes off.
+import ../rules/bill { bill_for, is_whole }
 import ../rules/brick { Brick }
-import ../rules/chunk { Chunk }
+import ../rules/chunk { Chunk, are_together }
 import ../rules/house { Joint }
-import ../rules/plan { Plan }
+import ../rules/plan { Plan, id_names_one_brick, is_cut }
 import ../rules/space { Axis }
 
 pub type End = low | high
@@ -51,9 +52,74 @@ fn is_same_split(chunk: Chunk, a: [Int], b: [Int]) -> Bool {
 
 // The joints that are whole now, and that would break if these bricks were broken off.
 pub fn joints_broken_by(plan: Plan, ids: [Int]) -> List<Joint> {
+  claim result == plan.house.joints.filter(joint => is_crossed(plan, ids, joint))
+
   taken = Set.of(ids)
   plan.house.joints.filter(
     joint => taken.has(joint.first) != taken.has(joint.second)
       and plan.loose.any(it => it.spans(joint))
   )
+}
+
+// The player pays for just the joints that were quoted, and a cut adds no postage.
+pub proof fn costs_its_quote(plan: Plan, ids: [Int]) {
+  spec after = after_cut(plan, ids)
+  claim bill_for(after).broken_joints
+    == bill_for(plan).broken_joints + joints_broken_by(plan, ids).size
+  claim bill_for(after).total
+    == bill_for(plan).total + joints_broken_by(plan, ids).size * plan.house.joint_price
+
+  prove every joint in plan.house.joints {
+    is_whole(after, joint) == (is_whole(plan, joint) and not is_crossed(plan, ids, joint))
+  } by {
+    breaks_what_it_crosses(plan, ids, after, joint)
+  }
+
+  counts_add(plan, ids, after, plan.house.joints)
+  prove after.house.joints == plan.house.joints
+  prove bill_for(after).broken_joints
+    == plan.house.joints.count(joint => not is_whole(after, joint))
+  prove bill_for(plan).broken_joints == plan.house.joints.count(joint => not is_whole(plan, joint))
+  prove joints_broken_by(plan, ids).size
+    == plan.house.joints.count(joint => is_crossed(plan, ids, joint))
+}
+
+proof fn counts_add(plan: Plan, ids: [Int], after: Plan, joints: [Joint]) {
+  require every joint in joints {
+    is_whole(after, joint) == (is_whole(plan, joint) and not is_crossed(plan, ids, joint))
+  }
+
+  claim joints.count(joint => not is_whole(after, joint))
+    == joints.count(joint => not is_whole(plan, joint))
+      + joints.count(joint => is_crossed(plan, ids, joint))
+
+  if joints.size > 0 { counts_add(plan, ids, after, joints[..joints.size - 1]) }
+}
+
+spec fn is_crossed(plan: Plan, ids: [Int], joint: Joint) -> Bool {
+  ids.has(joint.first) != ids.has(joint.second)
+    and any chunk in plan.loose { chunk.has(joint.first) and chunk.has(joint.second) }
+}
+
+proof fn breaks_what_it_crosses(plan: Plan, ids: [Int], after: Plan, joint: Joint) {
+  require identical(after.house, plan.house) and identical(after.parcels, plan.parcels)
+  require is_cut(plan.loose, ids, after.loose)
+  require plan.house.joints.has(joint)
+  claim is_whole(after, joint) == (is_whole(plan, joint) and not is_crossed(plan, ids, joint))
+
+  prove plan.house.joints.count_of(joint) > 0
+
+  spec a = plan.house.bricks[joint.first]
+  spec b = plan.house.bricks[joint.second]
+  id_names_one_brick(plan, joint.first)
+  id_names_one_brick(plan, joint.second)
+  id_names_one_brick(after, joint.first)
+  id_names_one_brick(after, joint.second)
+  prove are_together(after.loose, a, b)
+    == (are_together(plan.loose, a, b) and ids.has(a.id) == ids.has(b.id))
+}
+
+fn after_cut(take plan: Plan, ids: [Int]) -> Plan {
+  plan.break_off(ids)
+  plan
 }
