@@ -13,14 +13,31 @@ pub data Notes is Json {
 }
 
 pub fn Notes.plan_for(self, job: Job) -> Plan {
+  claim result.house == Frozen.of(job.house())
+
   if @under_way.get(job.name) is some(note) { note.restore(job.house()) } else { Plan(job.house()) }
 }
 
 pub fn Notes.best_for(self, job: Job) -> Shipment? {
+  claim if result is some(best) { best.plan.house == Frozen.of(job.house()) }
+
   Shipment.of((try @best.get(job.name)).restore(job.house()))
 }
 
 pub fn Notes.record(edit self, job: Job, mailed: Shipment) {
+  // It takes the place of a dearer best, and never of one that's as cheap.
+  claim match (old self).best_for(job) {
+    some(best) if best.bill().total <= mailed.bill().total => identical(self, old self)
+    else => @best.get(job.name) == note_of(mailed.plan)
+  }
+
+  // No other house's best changes, and nor does any work that's under way.
+  claim every other: Job {
+    other == job or @best.get(other.name) == (old @best).get(other.name)
+  }
+
+  claim identical(self, Notes { ..old self, best: @best })
+
   if @best_for(job) is some(best) and best.bill().total <= mailed.bill().total { return }
   @best[job.name] = note_of(mailed.plan)
 }

@@ -65,6 +65,13 @@ proof fn has_left_the_plot(plan: Plan, parcel: Parcel, item: Packed, brick: Bric
 pub fn Plan.new(take house: House) -> Plan {
   claim identical(result.house, Frozen.of(house)) and result.parcels.is_empty()
 
+  // The house starts with every joint whole.
+  claim every a in house.bricks {
+    every b in house.bricks {
+      if a.block.touches(b.block) { are_together(result.loose, a, b) }
+    }
+  }
+
   loose = chunks_of(house.bricks)
   Plan { house: Frozen.of(house), loose, parcels: [] }
 }

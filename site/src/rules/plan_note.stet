@@ -21,6 +21,8 @@ pub fn note_of(plan: Plan) -> PlanNote {
 }
 
 pub fn PlanNote.restore(self, take house: House) -> Plan {
+  claim result.house == Frozen.of(house)
+
   var plan = Plan(house)
   for bricks in @loose { plan.break_off(bricks) }
   for box in @boxes {

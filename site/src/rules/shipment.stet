@@ -1,4 +1,4 @@
-import ./bill { Bill, bill_for }
+import ./bill { Bill, bill_for, is_whole }
 import ./brick { Brick }
 import ./parcel { Parcel }
 import ./plan { Plan }
@@ -17,7 +17,14 @@ pub fn Shipment.of(plan: Plan) -> Shipment? {
   if plan.loose.is_empty() { Shipment { plan } } else { none }
 }
 
-pub fn Shipment.bill(self) -> Bill { bill_for(@plan) }
+pub fn Shipment.bill(self) -> Bill {
+  // The brief's own sum.
+  claim result.total
+    == @plan.parcels.sum(parcel => parcel.size.postage)
+      + @plan.house.joints.count(joint => not is_whole(@plan, joint)) * @plan.house.joint_price
+
+  bill_for(@plan)
+}
 
 // Each of the house's bricks travels in exactly one box, and is in that box just once.
 pub proof fn travels_once(shipment: Shipment, id: Size) {

@@ -17,6 +17,8 @@ const chapel: PlanNote = search(:chapel)
 fn search(job: Job) -> PlanNote { note_of(postmaster.pack(job.house(), rounds).plan) }
 
 pub fn rival_for(job: Job) -> Shipment {
+  claim result.plan.house == Frozen.of(job.house())
+
   note = match job {
     :cottage => cottage
     :toll_gate => toll_gate
