@@ -1,5 +1,5 @@
 // The timetable of a delivery. The parcels arrive one by one, and then the mason mends the joints.
-import ../rules/bill { broken_joints_of }
+import ../rules/bill { broken_joints_of, is_whole }
 import ../rules/house { Joint }
 import ../rules/parcel { Parcel }
 import ../rules/shipment { Shipment }
@@ -17,9 +17,12 @@ pub type Delivery {
   pub readonly parcels: List<Parcel>,
   broken: List<Joint>,
 }
+  claim is_permutation(@parcels, @shipment.plan.parcels)
+  claim @broken == @shipment.plan.house.joints.filter(joint => not is_whole(@shipment.plan, joint))
 
 pub fn Delivery.new(shipment: Shipment) -> Delivery {
   claim is_permutation(result.parcels, shipment.plan.parcels)
+  claim identical(result.shipment, shipment)
 
   parcels = shipment.plan.parcels.sorted_by(height_of)
   Delivery { shipment, parcels, broken: broken_joints_of(shipment.plan) }
@@ -64,6 +67,22 @@ pub fn Delivery.joints_mended(self, progress: Progress) -> Int {
 }
 
 pub fn Delivery.paid(self, progress: Progress) -> Int {
+  // Nobody is ever charged more than the bill, and when all is done they've paid just that.
+  claim 0 <= result <= @shipment.bill().total
+  claim if progress.unpacked >= @parcels.size
+      and progress.mended_below >= @shipment.plan.house.bricks.size {
+    result == @shipment.bill().total
+  }
+
+  prove every joint in @shipment.plan.house.joints {
+    joint.second < @shipment.plan.house.bricks.size
+  }
+
+  prove every joint in @broken { joint.second < @shipment.plan.house.bricks.size }
+  prove if progress.mended_below >= @shipment.plan.house.bricks.size {
+    @joints_mended(progress) == @broken.size
+  }
+
   @arrived(progress).sum(parcel => parcel.size.postage)
     + @joints_mended(progress) * @shipment.plan.house.joint_price
 }
