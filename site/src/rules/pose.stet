@@ -38,6 +38,14 @@ pub proof fn keeps_size(pose: Pose, brick: Brick) {
   claim sides_in_order(pose.place(brick)) == sides_in_order(brick.block)
 }
 
+// A chunk moves as one. The middle of each brick goes where the same turn and shift take it.
+pub proof fn moves_as_one(pose: Pose, brick: Brick) {
+  claim twice_middle(pose.place(brick))
+    == pose.turn.move(twice_middle(brick.block)).plus(pose.shift).plus(pose.shift)
+}
+
+fn twice_middle(block: Block) -> Point { block.low.plus(block.high) }
+
 spec fn sides_in_order(block: Block) -> (Int, Int, Int) {
   (x, y, z) = (block.high.x - block.low.x, block.high.y - block.low.y, block.high.z - block.low.z)
   (shortest, longest) = (min(x, min(y, z)), max(x, max(y, z)))

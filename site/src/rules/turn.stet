@@ -56,3 +56,16 @@ pub fn Turn.then(self, next: Turn) -> Turn {
   target = next.move(@move(probe))
   all_turns.first_where(turn => turn.move(probe) == target) else panic("a turn is missing")
 }
+
+// No turn is a mirror image. It carries each point along with the three axes, and leaves those
+// right-handed.
+pub proof fn never_mirrors(turn: Turn, x: i32, y: i32, z: i32) {
+  spec a = turn.move(point(1, 0, 0))
+  spec b = turn.move(point(0, 1, 0))
+  spec c = turn.move(point(0, 0, 1))
+  spec to = turn.move(point(x, y, z))
+  claim (c.x, c.y, c.z) == (a.y * b.z - a.z * b.y, a.z * b.x - a.x * b.z, a.x * b.y - a.y * b.x)
+  claim to.x == x * a.x + y * b.x + z * c.x
+    and to.y == x * a.y + y * b.y + z * c.y
+    and to.z == x * a.z + y * b.z + z * c.z
+}
