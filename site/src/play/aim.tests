@@ -2,6 +2,9 @@ import ../drawing/camera { Camera, Orbit }
 import ../drawing/mesh { mesh_of }
 import ../drawing/vector { Vector, vector }
 import ../rules/blueprint { little_wall }
+import ../rules/bill { bill_for }
+import ../rules/catalog { Job }
+import ../rules/plan_note { Moves, played }
 
 // Aims at a place on the front of the wall.
 fn aim(tool: Tool, plan: Plan, x: F64, z: F64) -> Aim? {
@@ -31,4 +34,34 @@ test "only a crack between two loose chunks can be rejoined" {
   expect aim(:rejoin, plan, 2.1, 0.4) == :rejoin(0, 1)
   expect all_aims(:rejoin, plan) == [:rejoin(0, 1)]
   expect Aim.rejoin(0, 1).describe(plan) == "Rejoin these chunks: 3 joints, $9 back"
+}
+
+// The figures in words such as "Saw off 2 bricks: 3 joints, $9".
+fn joints_and_dollars(words: Str) -> List<Int> {
+  (_, price) = words.cut(':')
+  (price else "").replace("$", "").words().list().filter_map(word => word.to_int())
+}
+
+test "each cut and rejoining moves the bill by the figures that it shows" (job: Job, moves: Moves) {
+  plan = played(job, moves)
+  before = bill_for(plan)
+  for choice in all_aims(:saw, plan) + all_aims(:rejoin, plan) {
+    var next = copy plan
+    var sign = 1
+    match choice {
+      :cut(ids) => next.break_off(ids)
+      :rejoin(a, b) => {
+        next.rejoin([a, b])
+        sign = -1
+      }
+      else => panic("that's another tool's aim")
+    }
+
+    after = bill_for(next)
+    moved = [
+      sign * (after.broken_joints - before.broken_joints),
+      sign * (after.total - before.total),
+    ]
+    expect moved[0] > 0 and joints_and_dollars(choice.describe(plan)) == moved
+  }
 }

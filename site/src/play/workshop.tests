@@ -106,3 +106,42 @@ test "after any steps, the open box exists and the held chunk is a loose one" (s
     if shop.hand is some(hand) { expect shop.plan.loose.has(hand.chunk) }
   }
 }
+
+test "undo and redo walk along a plain list of the plans so far" (steps: List<Step>) {
+  var shop = Workshop(packed_shop().plan)
+  var plans: List<Plan> = [shop.plan], at = 0
+  for step in steps {
+    take_step(edit shop, step)
+    match step {
+      :undo => at = max(at - 1, 0)
+      :redo => at = min(at + 1, plans.size - 1)
+      else => if shop.plan != plans[at] {
+        plans.truncate(at + 1)
+        plans.push(shop.plan)
+        at += 1
+      }
+    }
+
+    expect shop.plan == plans[at]
+    expect (shop.can_undo(), shop.can_redo()) == (at > 0, at < plans.size - 1)
+  }
+}
+
+test "a chunk is packed in the open box just as it was held" (steps: List<Step>, id: BrickId) {
+  var shop = packed_shop()
+  shop.take_out(4)
+  for step in steps { take_step(edit shop, step) }
+  if shop.hand is none { shop.pick_up(id) }
+  (held, box, could_pack) = (shop.hand?.item(), shop.parcel(), shop.can_pack())
+  before = copy shop.plan
+  shop.pack()
+  if could_pack and held is some(item) {
+    expect shop.parcel().size == box.size and shop.parcel().items == box.items + [item]
+
+    // Taking it out again leaves it in the hand just where it lay.
+    shop.take_out(item.chunk.id())
+    expect shop.hand?.item() == item and shop.parcel() == box
+  }
+
+  expect shop.plan == before
+}
