@@ -38,6 +38,30 @@ test "each house keeps its own work, through a reload too" {
   expect bill(tab) == ["$120", "$38", "$158"] and tab.is_enabled("Mail it")
 }
 
+// What the saw's first cut from the top costs. Each takes off a ridge or the top of a chimney.
+table first_cut(job: Job) -> (Str, Str) {
+  :cottage   => ("Saw off 1 brick: 1 joint, $2", "$2")
+  :toll_gate => ("Saw off 3 bricks: 5 joints, $20", "$20")
+  :bakery    => ("Saw off 2 bricks: 2 joints, $2", "$2")
+  :chapel    => ("Saw off 1 brick: 1 joint, $2", "$2")
+}
+
+test "a cut is quoted at its own house's price, and is saved for that house alone" {
+  job = each(Job.all)
+  (quote, price) = first_cut(job)
+  tab = open_tab("/")
+  tab.click(job.title)
+  tab.press_in(css("#house"), "right")
+  expect tab.texts(css(".plot .caption p")) == [quote]
+  tab.press("enter")
+  tab.reload()
+  expect bill(tab) == ["$0", price, price]
+  for other in Job.all {
+    tab.click(other.title)
+    expect bill(tab)[2] == if other == job { price } else { "$0" }
+  }
+}
+
 test "the best packing outlasts starting over, and can be opened again" {
   tab = open_tab("/")
   pack_in_three_crates(tab)
@@ -80,8 +104,12 @@ test "a cheaper mailing becomes the best, and a dearer one doesn't" {
   mail_and_repack(tab)
   expect best(tab) == ["$157"]
 
+  // The dearer one is still the one that's delivered and billed.
   for _ in 0..6 { tab.click("Redo") }
-  mail_and_repack(tab)
+  for next in ["Mail it", "Skip to the bill"] { tab.click(next) }
+  expect tab.texts(css(".verdict")) == ["The postmaster does it for $29 less."]
+  expect tab.texts(css(".bills tr:last-child td")) == ["Total", "$158", "$129"]
+  tab.click("Repack for less")
   expect bill(tab)[2] == "$158" and best(tab) == ["$157"]
   tab.reload()
   tab.click("Reopen")
@@ -113,7 +141,7 @@ test "beating the postmaster earns a star" {
   tab.click("Mail it")
   expect tab.count(css(".is-beaten")) == 0
   tab.click("Skip to the bill")
-  expect tab.is_visible("You beat the postmaster by $11!")
+  expect tab.texts(css(".verdict.is-won")) == ["You beat the postmaster by $11!"]
   tab.click("On to Toll Gate")
   expect tab.texts(css(".is-beaten")) == ["Wren Cottage"] and tab.is_visible("0 joints at $4")
 }
@@ -125,6 +153,7 @@ test "a dead heat earns no star" {
   tab.click("Mail it")
   tab.click("Skip to the bill")
   expect tab.is_visible("A dead heat with the postmaster.") and tab.count(css(".is-beaten")) == 0
+  expect tab.count(css(".is-won")) == 0
 }
 
 test "work in one tab doesn't wipe out a score from another" {

@@ -4,7 +4,7 @@ import test_tabs { BrowserTab, TestColor, css, open_blank_tab, wait }
 import ./drawing/camera { Orbit }
 import ./drawing/plot_scene
 import ./drawing/shape { picture_size }
-import ./drawing/vector { Spot, vector }
+import ./drawing/vector { Spot, Vector, vector }
 import ./play/notes { Notes }
 import ./rules/catalog { Job }
 import ./rules/plan_note { note_of }
@@ -44,10 +44,15 @@ pub fn pixel_of(tab: BrowserTab, target: Str, spot: Spot, width: F64 = picture_s
   (box.width / 2.0 + spot.x * scale, box.height / 2.0 + spot.y * scale)
 }
 
-// Where a place on the cottage's front wall is, as it's first seen.
+// Where a place in a house is, as it's first seen.
+pub fn on_house(tab: BrowserTab, job: Job, place: Vector) -> (F64, F64) {
+  camera = plot_scene.camera_for(job.house(), Orbit {})
+  pixel_of(tab, css("#house"), camera.project(place))
+}
+
+// The same for the cottage's front wall.
 pub fn on_front(tab: BrowserTab, x: F64, z: F64) -> (F64, F64) {
-  camera = plot_scene.camera_for(Job.cottage.house(), Orbit {})
-  pixel_of(tab, css("#house"), camera.project(vector(x, 0.0, z)))
+  on_house(tab, :cottage, vector(x, 0.0, z))
 }
 
 pub fn point_at_front(tab: BrowserTab, x: F64, z: F64) {

@@ -145,6 +145,8 @@ test "each house's final bill has a row for every size of box that either of the
   tab.click("Mail it")
   expect tab.has_text(css(".arrival h2"), "Deliver to {ending.town}")
   tab.click("Skip to the bill")
+  expect caption(tab) == "{ending.job.title} is home, with its new mortar in gold."
+  expect tab.texts(css(".bills th")) == ["Item", "You", "Postmaster"]
   expect tab.texts(css(".bills td")).chunks(3).map(row => row.join("|")) == final_bill(ending.job)
   expect tab.texts(css(".verdict")) == ["The postmaster does it for ${ending.margin} less."]
   expect tab.texts(css(".receipt footer button"))[2..] == ending.next
@@ -179,4 +181,30 @@ test "the postmaster's delivery of the Bakery is his own, and the player's can b
   for next in ["Skip to the bill", "Watch yours again"] { tab.click(next) }
   expect tab.texts(css(".arrival header .muted")) == ["Your packing"]
   expect_tally(tab, ["Crate $40", "Crate $40", "Crate $40", "Crate $40", "Long $17"], 177, 1)
+}
+
+test "each parcel is announced with all the chunks that are in it" {
+  tab = open_packed(:toll_gate)
+  tab.click("Mail it")
+  var captions = List<Text>()
+  for _ in 0..5 {
+    captions.push(caption(tab))
+    wait(4s)
+  }
+
+  expect captions == [
+    "Parcel 1 of 5: 2 chunks, 32 kg",
+    "Parcel 2 of 5: 2 chunks, 55 kg",
+    "Parcel 3 of 5: 4 chunks, 30 kg",
+    "Parcel 4 of 5: 2 chunks, 14 kg",
+    "Parcel 5 of 5: 3 chunks, 55 kg",
+  ]
+}
+
+test "a new mailing is the player's, though the postmaster's was the last to be watched" {
+  tab = open_packed(:chapel)
+  for next in ["Mail it", "Skip to the bill", "Watch the postmaster's packing"] { tab.click(next) }
+  expect caption(tab).starts_with("Parcel 1 of 5:")
+  for next in ["Skip to the bill", "Repack for less", "Mail it"] { tab.click(next) }
+  expect caption(tab).starts_with("Parcel 1 of 6:")
 }

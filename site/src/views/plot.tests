@@ -1,5 +1,7 @@
 import test_tabs { BrowserTab, css, open_blank_tab, open_tab }
-import ../helpers { bill, click_front, on_front, point_at_front }
+import ../drawing/vector { Vector, vector }
+import ../helpers { bill, click_front, is_door, on_front, on_house, point_at_front }
+import ../rules/catalog { Job }
 
 with test_tabs
 
@@ -109,4 +111,35 @@ test "a touch that's interrupted cuts nothing, and the next one still works" {
   tab.finger_down(css("#house"), x, y)
   tab.finger_up()
   expect bill(tab)[2] == "$22"
+}
+
+test "a finger that moves to another line sees that price too, before it cuts" {
+  tab = open_blank_tab()
+  tab.add_touch_screen()
+  tab.visit("/")
+  for (x, y) in [on_front(tab, 1.0, 2.9), on_front(tab, 1.9, 0.5)] {
+    tab.finger_down(css("#house"), x, y)
+    tab.finger_up()
+    expect caption(tab).starts_with("Saw off") and bill(tab)[2] == "$0"
+  }
+}
+
+// A place on the front of each door, which is read off its blueprint.
+table door_of(job: Job) -> Vector {
+  :cottage   => vector(2.5, 0.0, 1.5)
+  :toll_gate => vector(1.5, 0.0, 1.5)
+  :bakery    => vector(4.5, 0.0, 1.5)
+  :chapel    => vector(1.5, 1.0, 1.5)
+}
+
+test "each house is drawn as itself, and the chisel finds its door" {
+  tab = open_tab("/")
+  tab.click("Chisel")
+  for job in Job.all {
+    tab.click(job.title)
+    (x, y) = on_house(tab, job, door_of(job))
+    expect is_door(tab.color_at(css("#house canvas"), x, y))
+    tab.point_at(css("#house"), x, y)
+    expect caption(tab) == "This door weighs 2 kg"
+  }
 }
