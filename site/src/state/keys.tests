@@ -14,6 +14,26 @@ test "a chunk can be cut, turned and packed without a pointer" {
   expect bill(tab) == ["$40", "$22", "$62"]
   tab.press("ctrl+z")
   expect bill(tab) == ["$0", "$22", "$22"]
+  tab.press("ctrl+shift+z")
+  expect bill(tab) == ["$40", "$22", "$62"]
+}
+
+test "each tool can be chosen and used from the keyboard" {
+  tab = open_tab("/")
+  tab.focus(css("#house"))
+
+  // The first brick is at the front left corner. It has one beside it, one behind and two on top.
+  for key in ["2", "right", "enter"] { tab.press(key) }
+  tab.click("Break off: 4 joints, $8")
+  tab.focus(css("#house"))
+  for key in ["4", "right", "enter"] { tab.press(key) }
+  expect tab.texts(css(".scales")) == ["4 of 56 kg"]
+  for key in ["3", "right"] { tab.press(key) }
+  expect tab.is_visible("Rejoin these chunks: 4 joints, $8 back")
+  tab.press("enter")
+  expect bill(tab) == ["$0", "$0", "$0"]
+  for key in ["1", "right"] { tab.press(key) }
+  expect tab.is_visible("Saw off 1 brick: 1 joint, $2")
 }
 
 test "the keys don't change a packing while it's in the post" {

@@ -1,7 +1,9 @@
 import test_tabs { BrowserTab, css, open_tab, wait }
 import ../drawing/bench_scene
 import ../drawing/vector { vector }
-import ../helpers { bill, click_front, is_door, new_box, on_front, pick_up, pixel_of, saw_in_three }
+import ../helpers {
+  bill, click_front, is_door, new_box, on_front, open_packed, pick_up, pixel_of, saw_in_three,
+}
 
 with test_tabs
 
@@ -181,4 +183,84 @@ test "a brick that runs into another chunk is shown in pink" {
   (x, y) = in_crate(tab, 0.3, 0.0, 1.3)
   color = tab.color_at(css("#box canvas"), x, y)
   expect color.r > color.g + 40 and color.b > color.g + 40
+}
+
+table Stamp | name: Str    | label: Str  | kilos: Int | postage: Int {
+  packet    | "New packet" | "1. Packet" | 14         | 9
+  flat      | "New flat"   | "1. Flat"   | 30         | 14
+  long      | "New long"   | "1. Long"   | 32         | 17
+  crate     | "New crate"  | "1. Crate"  | 56         | 40
+}
+
+test "each stamp opens the box that it names, with that weight limit and that postage" {
+  tab = open_tab("/")
+  hold_door(tab)
+  expect tab.count(css(".stamp.is-too-small")) == 0
+  for stamp in Stamp.all {
+    new_box(tab, stamp.name)
+    pick_up(tab, "110 kg")
+    expect status(tab) == "Too heavy by {110 - stamp.kilos} kg."
+    pick_up(tab, "1×1×2")
+    for next in ["Find a fit", "Pack it"] { tab.click(next) }
+    expect scales(tab) == "2 of {stamp.kilos} kg" and bill(tab)[0] == "${stamp.postage}"
+    expect tab.texts(css(".parcels button")) == [stamp.label]
+    tab.click("Empty this box")
+  }
+}
+
+test "each packed box opens by its own button, and is emptied alone" {
+  tab = open_packed(:toll_gate)
+  labels: List<Text> = ["1. Crate", "2. Crate", "3. Long", "4. Packet", "5. Flat"]
+  expect tab.texts(css(".parcels button")) == labels
+  weights = labels.map(label => {
+    tab.click(label)
+    expect tab.texts(css(".parcels button[aria-pressed=true]")) == [label]
+    scales(tab)
+  })
+
+  expect weights == ["55 of 56 kg", "55 of 56 kg", "32 of 32 kg", "14 of 14 kg", "30 of 30 kg"]
+  tab.click("3. Long")
+  tab.click("Empty this box")
+  expect tab.texts(css(".parcels button")) == ["1. Crate", "2. Crate", "3. Packet", "4. Flat"]
+  expect bill(tab) == ["$103", "$216", "$319"] and tab.is_disabled("Mail it")
+
+  // The long box held chunks of 7 bricks and 2, so 82% of the house is still packed.
+  expect tab.is_visible("43 of 52 bricks packed")
+  gauge = tab.bounding_box(css(".receipt .gauge")).width
+  expect (tab.bounding_box(css(".receipt .gauge div")).width / gauge).is_near(0.82, 0.01)
+}
+
+test "of two chunks in a box, the one that's clicked comes out" {
+  tab = open_tab("/")
+  hold_door(tab)
+  tab.click("Pack it")
+  click_front(tab, 1.5, 1.5)
+  tab.click("Break off: 3 joints, $6")
+  pick_up(tab, "1×1×1")
+  for key in ["right", "right", "p"] { tab.press(key) }
+  expect scales(tab) == "3 of 56 kg"
+  (x, left_on_shelf) = each((0.5, "1×1×2, 2 kg"), (3.5, "1×1×1, 1 kg"))
+  point_in_crate(tab, x, 0.0, 0.5)
+  tab.pointer_down()
+  tab.pointer_up()
+  expect tab.texts(css(".chunk[aria-pressed=true] span")) == [left_on_shelf]
+}
+
+test "a second click on a chunk puts it back" {
+  tab = open_tab("/")
+  for weight in ["112 of 56 kg", "0 of 56 kg"] {
+    pick_up(tab, "112 kg")
+    expect scales(tab) == weight
+  }
+}
+
+test "the keys turn and lower a chunk as the buttons do" {
+  tab = open_tab("/")
+  hold_door(tab)
+  for key in ["shift+up", "shift+down", "s"] { tab.press(key) }
+  expect shows_door(tab, 0.5, 0.0, 0.4) and shows_door(tab, 0.5, 0.0, 1.7)
+  tab.press("r")
+  expect shows_door(tab, 1.7, 0.0, 0.5) and not shows_door(tab, 0.5, 0.0, 1.9)
+  for key in ["r", "t"] { tab.press(key) }
+  expect shows_door(tab, 0.5, 1.7, 1.0) and not shows_door(tab, 1.7, 0.0, 0.5)
 }
