@@ -74,13 +74,9 @@ pub fn Delivery.paid(self, progress: Progress) -> Int {
     result == @shipment.bill().total
   }
 
+  // So a mason who is past the last brick is past every joint.
   prove every joint in @shipment.plan.house.joints {
     joint.second < @shipment.plan.house.bricks.size
-  }
-
-  prove every joint in @broken { joint.second < @shipment.plan.house.bricks.size }
-  prove if progress.mended_below >= @shipment.plan.house.bricks.size {
-    @joints_mended(progress) == @broken.size
   }
 
   @arrived(progress).sum(parcel => parcel.size.postage)

@@ -59,6 +59,7 @@ pub fn chunks_of(bricks: [Brick]) -> List<Chunk> {
       copies_in(chunks, brick) + rest.count_of(brick) == bricks.count_of(brick)
     }
 
+    // Two bricks that touch are taken at the same time.
     invariant every a in bricks {
       every b in bricks {
         if a.block.touches(b.block) { are_together(chunks, a, b) or (rest.has(a) and rest.has(b)) }
@@ -89,7 +90,7 @@ fn take_chunk(edit rest: List<Brick>) -> Chunk {
       bricks.count_of(brick) + rest.count_of(brick) == (old rest).count_of(brick)
     }
 
-    invariant searched <= bricks.size
+    // Nothing that's left touches a brick that has been searched.
     invariant every at in 0..searched {
       every b in rest { not bricks[at].block.touches(b.block) }
     }

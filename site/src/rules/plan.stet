@@ -55,11 +55,8 @@ proof fn has_left_the_plot(plan: Plan, parcel: Parcel, item: Packed, brick: Bric
   require plan.parcels.has(parcel) and parcel.items.has(item) and item.chunk.bricks.has(brick)
   claim plan.house.bricks.has(brick) and copies_in(plan.loose, brick) == 0
 
-  prove parcel.copies_of(brick) >= 1
   prove every other in plan.parcels { other.copies_of(brick) >= 0 }
   prove plan.parcels.sum(other => other.copies_of(brick)) >= 1
-  prove copies_in(plan.loose, brick) >= 0
-  prove plan.house.bricks.count_of(brick) <= 1
 }
 
 pub fn Plan.new(take house: House) -> Plan {
@@ -157,6 +154,7 @@ spec fn is_chosen(chunks: [Chunk], ids: [Int], brick: Brick) -> Bool {
 fn in_order(chunks: [Chunk]) -> List<Chunk> {
   claim every brick: Brick { copies_in(result, brick) == copies_in(chunks, brick) }
   claim is_permutation(result, chunks)
+  claim every at in 1..result.size { result[at - 1].id() <= result[at].id() }
 
   chunks.sorted_by(chunk => chunk.id())
 }

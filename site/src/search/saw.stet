@@ -76,12 +76,6 @@ pub proof fn costs_its_quote(plan: Plan, ids: [Int]) {
   }
 
   counts_add(plan, ids, after, plan.house.joints)
-  prove after.house.joints == plan.house.joints
-  prove bill_for(after).broken_joints
-    == plan.house.joints.count(joint => not is_whole(after, joint))
-  prove bill_for(plan).broken_joints == plan.house.joints.count(joint => not is_whole(plan, joint))
-  prove joints_broken_by(plan, ids).size
-    == plan.house.joints.count(joint => is_crossed(plan, ids, joint))
 }
 
 proof fn counts_add(plan: Plan, ids: [Int], after: Plan, joints: [Joint]) {
