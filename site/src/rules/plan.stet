@@ -6,6 +6,8 @@ import ./house { House }
 import ./parcel { BoxSize, Packed, Parcel }
 import ./pose { Pose }
 
+part proofs/plan
+
 pub type Plan {
   pub readonly house: Frozen<House>,
   // The chunks that still stand on the plot, in the order of their ids.
@@ -19,45 +21,6 @@ pub type Plan {
   }
   // Nobody pays to mail an empty box.
   claim every parcel in @parcels { not parcel.items.is_empty() }
-
-// An id names one brick, so a loose chunk that has the id has that brick, and no box has it too.
-pub proof fn id_names_one_brick(plan: Plan, id: Size) {
-  require id < plan.house.bricks.size
-
-  spec brick = plan.house.bricks[id]
-  claim every chunk in plan.loose { chunk.has(id) == chunk.bricks.has(brick) }
-  claim every parcel in plan.parcels {
-    every item in parcel.items { item.chunk.has(id) == item.chunk.bricks.has(brick) }
-  }
-
-  claim if any chunk in plan.loose { chunk.has(id) } {
-    every parcel in plan.parcels {
-      every item in parcel.items { not item.chunk.has(id) }
-    }
-  }
-
-  prove every chunk in plan.loose {
-    every other in chunk.bricks { plan.house.bricks.has(other) }
-  }
-
-  prove every parcel in plan.parcels {
-    every item in parcel.items {
-      every other in item.chunk.bricks {
-        plan.house.bricks.has(other) and copies_in(plan.loose, other) == 0
-      }
-    }
-  } by {
-    has_left_the_plot(plan, parcel, item, other)
-  }
-}
-
-proof fn has_left_the_plot(plan: Plan, parcel: Parcel, item: Packed, brick: Brick) {
-  require plan.parcels.has(parcel) and parcel.items.has(item) and item.chunk.bricks.has(brick)
-  claim plan.house.bricks.has(brick) and copies_in(plan.loose, brick) == 0
-
-  prove every other in plan.parcels { other.copies_of(brick) >= 0 }
-  prove plan.parcels.sum(other => other.copies_of(brick)) >= 1
-}
 
 pub fn Plan.new(take house: House) -> Plan {
   claim identical(result.house, Frozen.of(house)) and result.parcels.is_empty()
@@ -208,7 +171,8 @@ pub fn Plan.pack(edit self, id: Int, destination: Destination, pose: Pose) -> Bo
   true
 }
 
-pub spec fn is_put_in(
+// Whether the only change to the boxes is that this item has gone into that one.
+spec fn is_put_in(
   before: [Parcel],
   destination: Destination,
   item: Packed,

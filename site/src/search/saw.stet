@@ -7,6 +7,8 @@ import ../rules/house { Joint }
 import ../rules/plan { Plan, id_names_one_brick, is_cut }
 import ../rules/space { Axis }
 
+part proofs/saw
+
 pub type End = low | high
 
 // The cut along one end of a brick, which takes off that brick and all else that's wholly on its
@@ -78,41 +80,13 @@ pub proof fn costs_its_quote(plan: Plan, ids: [Int]) {
   counts_add(plan, ids, after, plan.house.joints)
 }
 
-proof fn counts_add(plan: Plan, ids: [Int], after: Plan, joints: [Joint]) {
-  require every joint in joints {
-    is_whole(after, joint) == (is_whole(plan, joint) and not is_crossed(plan, ids, joint))
-  }
-
-  claim joints.count(joint => not is_whole(after, joint))
-    == joints.count(joint => not is_whole(plan, joint))
-      + joints.count(joint => is_crossed(plan, ids, joint))
-
-  if joints.size > 0 { counts_add(plan, ids, after, joints[..joints.size - 1]) }
-}
-
+// Whether a joint is whole on the plot, and just one of its bricks is named.
 spec fn is_crossed(plan: Plan, ids: [Int], joint: Joint) -> Bool {
   ids.has(joint.first) != ids.has(joint.second)
     and any chunk in plan.loose { chunk.has(joint.first) and chunk.has(joint.second) }
 }
 
-proof fn breaks_what_it_crosses(plan: Plan, ids: [Int], after: Plan, joint: Joint) {
-  require identical(after.house, plan.house) and identical(after.parcels, plan.parcels)
-  require is_cut(plan.loose, ids, after.loose)
-  require plan.house.joints.has(joint)
-  claim is_whole(after, joint) == (is_whole(plan, joint) and not is_crossed(plan, ids, joint))
-
-  prove plan.house.joints.count_of(joint) > 0
-
-  spec a = plan.house.bricks[joint.first]
-  spec b = plan.house.bricks[joint.second]
-  id_names_one_brick(plan, joint.first)
-  id_names_one_brick(plan, joint.second)
-  id_names_one_brick(after, joint.first)
-  id_names_one_brick(after, joint.second)
-  prove are_together(after.loose, a, b)
-    == (are_together(plan.loose, a, b) and ids.has(a.id) == ids.has(b.id))
-}
-
+// A claim can't make a call that edits, so it calls this.
 fn after_cut(take plan: Plan, ids: [Int]) -> Plan {
   plan.break_off(ids)
   plan
