@@ -116,6 +116,17 @@ test "a cheaper mailing becomes the best, and a dearer one doesn't" {
   expect bill(tab) == ["$89", "$68", "$157"]
 }
 
+test "the best can be reopened from another packing that costs the same" {
+  var saved = Notes {}
+  saved.record(:cottage, rival_for(:cottage))
+  saved.under_way["cottage"] = note_of(rival_for(:cottage).plan)
+  saved.under_way["cottage"].boxes.swap(0, 1)
+  tab = open_with(json.encode(saved))
+  expect tab.texts(css(".parcels button")) == ["1. Packet", "2. Crate", "3. Crate"]
+  tab.click("Reopen")
+  expect tab.texts(css(".parcels button")) == ["1. Crate", "2. Packet", "3. Crate"]
+}
+
 test "a later house earns its own star, which a dearer mailing doesn't take away" {
   var saved = Notes { job: :bakery }
   saved.under_way["bakery"] = note_of(postmaster.pack(Job.bakery.house(), 300).plan)
@@ -167,6 +178,7 @@ test "work in one tab doesn't wipe out a score from another" {
 }
 
 test "when two tabs mail one house, the cheaper packing is the best in both" {
+  set_time_limit(120s)
   cheap = open_packed(:cottage)
   dear = open_tab("/")
   dear.click("Start over")

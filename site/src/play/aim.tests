@@ -27,6 +27,10 @@ test "the chisel finds the nearest brick, and not one behind it" {
   expect aim(:chisel, plan, 2.5, 0.9) == :mark(0)
 }
 
+test "the chisel names a brick's material and its weight" {
+  expect Aim.mark(1).describe(Plan(blueprint.read("ass", 1))) == "This stone weighs 6 kg"
+}
+
 test "only a crack between two loose chunks can be rejoined" {
   var plan = Plan(little_wall())
   expect aim(:rejoin, plan, 2.1, 0.4) is none and all_aims(:rejoin, plan).is_empty()

@@ -257,7 +257,9 @@ test "a second click on a chunk puts it back" {
 test "the keys turn and lower a chunk as the buttons do" {
   tab = open_tab("/")
   hold_door(tab)
-  for key in ["shift+up", "shift+down", "s"] { tab.press(key) }
+  for key in ["shift+up", "shift+down"] { tab.press(key) }
+  expect shows_door(tab, 0.5, 0.0, 0.4)
+  tab.press("s")
   expect shows_door(tab, 0.5, 0.0, 0.4) and shows_door(tab, 0.5, 0.0, 1.7)
   tab.press("r")
   expect shows_door(tab, 1.7, 0.0, 0.5) and not shows_door(tab, 0.5, 0.0, 1.9)
