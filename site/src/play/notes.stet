@@ -21,6 +21,15 @@ pub fn Notes.plan_for(self, job: Job) -> Plan {
 pub fn Notes.best_for(self, job: Job) -> Shipment? {
   claim if result is some(best) { best.plan.house == Frozen.of(job.house()) }
 
+  // It's what was saved for this house, and is ignored only if that leaves a chunk behind.
+  claim match @best.get(job.name) {
+    none => result is none
+    some(note) => match result {
+      some(best) => best.plan == note.restore(job.house())
+      none => not note.restore(job.house()).loose.is_empty()
+    }
+  }
+
   Shipment.of((try @best.get(job.name)).restore(job.house()))
 }
 
