@@ -44,33 +44,65 @@ The brief left these open, so they were decided here:
 
 ## What's proved
 
-These hold of the code in site/src/rules, for any house and any series of moves.
+These hold for any house and any series of moves.
 
-- No cut, rejoining, packing or unpacking loses, doubles or makes up a brick. In a shipment, each of
-  the house's bricks is in exactly one box, once.
+**Bricks and chunks**
+
+- No cut, rejoining, packing or unpacking loses, doubles or makes up a brick, or changes the house.
+  In a shipment, each of the house's bricks is in exactly one box, once.
 - However a chunk's bricks are divided in two, a brick on one side lies face to face with one on the
   other. Face to face means that they don't overlap, and have cells that are one step apart.
-- In a box, nothing sticks out, no two chunks overlap, and the weight is within the limit. No box
-  is empty, and a chunk that meets those conditions is never refused.
-- Turning a chunk doesn't change a brick's size, or which bricks touch or overlap.
+- A chunk is turned as one piece, and never mirrored. That doesn't change a brick's size, or which
+  bricks touch or overlap.
+
+**Boxes**
+
+- No cell of a chunk is outside its box, no cell is filled by two chunks, and the weight is within
+  the limit. A brick weighs its cells times its material's weight. No box is empty.
+- A chunk that meets those conditions is never refused, and the reason for a refusal is a true one.
+
+**Moves**
+
+- A house starts with every joint whole.
+- A cut breaks the joints on the plot between the bricks that it names and the rest, and no others.
+  The bill goes up by just the joints that were counted for its quote, at the house's price.
+- Rejoining mends all the joints between the chosen chunks and no others, and breaks none.
+- Packing moves the chunk that was asked for into that box, in that pose. Unpacking brings the chunk
+  that was asked for, or all of a box's, back to the plot whole. Neither moves anything else.
+
+**Bills and scores**
+
 - A house has one joint for each pair of bricks that touch, and no others. The bill is the postage
   of each box, plus the price of each joint whose bricks aren't in one chunk.
-- A shipment has no chunk left on the plot. The score to beat and your best are both the bills of
-  shipments, so all of the above holds of them, whatever the search did or the browser saved.
+- A shipment has no chunk left on the plot. A house's score to beat and its best are the bills of
+  shipments of that very house, whatever the search did or the browser saved. That the postmaster's
+  notes leave no chunk behind is checked each time that they're read, and a saved best that does
+  leave one is ignored.
+- A mailing is written down as its house's best just when there's no best or it's cheaper. That
+  changes no other house's best.
+- A delivery lists just the shipment's parcels. What's been paid is never more than the bill, and is
+  the bill once every parcel has come and the mason has passed every brick.
 
-A delivery is also proved to list just the shipment's parcels.
+The proofs stop at plain values, in rules/, search/ and play/. They don't say that the page passes
+the right house, bricks or pose to a rule, or shows its answer. They take the tables of boxes and
+materials as given, and say nothing about a call that panics or never ends.
 
 ## What's only tested
 
 - That the postmaster finishes each of the four houses, and that a longer search beats him. His
   packings are also audited cell by cell, by a test that works out the bill in its own way.
-- That a cut breaks only the joints that it crosses, and costs what was quoted.
-- That no turn is a mirror image, and that Find a fit finds a place whenever there is one.
-- The bricks' weights, reading the blueprints, saving and undo.
-- All that the page shows and does. Page tests cut, drag, pack and mail a house, and read back the
-  figures and some of the canvases' pixels.
+- That a packing reads back as it was saved, so that a best keeps its price. That's tried on each
+  house after generated moves, as are the words of each cut's quote and each rejoining's refund.
+- Undo and redo, against a plain list of plans, and that a chunk is packed just as it was held.
+- Which bricks the saw takes off, and that Find a fit finds a place whenever there is one.
+- Reading the blueprints, and a delivery's timing.
+- All that the page shows and does. Page tests cut, drag, pack and mail the cottage. For each of the
+  four houses they make a cut, mail a saved packing, and read back the letter, the score to beat,
+  the running and final bills, the best and a pixel of its door. They try each size of box, cheaper
+  and dearer mailings, two tabs and forged saves. The later houses' expected totals are those of the
+  postmaster's search, so they have to be updated if that changes.
 
-The sounds are played in those tests, but nothing checks how they sound.
+The sounds are played in those tests, but nothing checks how they sound, or which one is played.
 
 ## The code
 
