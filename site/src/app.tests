@@ -1,7 +1,7 @@
 import json
 import test_tabs { BrowserTab, css, open_tab }
 import ./helpers {
-  bill, click_front, mail_and_repack, open_packed, open_with, pack_in_three_crates, storage_key,
+  bill, click_front, mail_and_repack, open_packed, open_with, pack_in_three_crates, save_unheard,
 }
 import ./play/notes { Notes }
 import ./rules/catalog { Job }
@@ -18,13 +18,6 @@ fn best_of_each(tab: BrowserTab) -> List<Text> {
     tab.click(job.title)
     best(tab).first() else "none"
   })
-}
-
-// Changes what's saved, as another tab would have just before this one's next step.
-fn save_unheard(tab: BrowserTab, change: fn(edit Notes)) {
-  var saved = json.decode<Notes>(tab.stored(:local, storage_key) else panic("nothing is saved"))
-  change(edit saved)
-  tab.store(:local, storage_key, json.encode(saved), is_heard: false)
 }
 
 test "each house keeps its own work, through a reload too" {

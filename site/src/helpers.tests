@@ -33,6 +33,13 @@ pub fn open_packed(job: Job) -> BrowserTab {
   tab
 }
 
+// Changes what's saved, as another tab would have just before this one's next step.
+pub fn save_unheard(tab: BrowserTab, change: fn(edit Notes)) {
+  var saved = json.decode<Notes>(tab.stored(:local, storage_key) else panic("nothing is saved"))
+  change(edit saved)
+  tab.store(:local, storage_key, json.encode(saved), is_heard: false)
+}
+
 pub fn mail_and_repack(tab: BrowserTab) {
   for next in ["Mail it", "Skip to the bill", "Repack for less"] { tab.click(next) }
 }
