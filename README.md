@@ -40,7 +40,8 @@ The brief left these open, so they were decided here:
 - A box is paid for once there's something in it.
 - A joint costs from $1 to $4, depending on the house.
 - The postmaster's packing is the best that a short search finds, and not the best that there is.
-- If two tabs work on one house, the later change is kept. A cheaper best packing isn't replaced.
+- Tabs share the work on each house, and another tab's move is a step to undo. If a tab has slept
+  through such a move, its next one is set aside, and it shows the house as it now stands.
 
 ## What's proved
 
@@ -80,6 +81,8 @@ These hold for any house and any series of moves.
   leave one is ignored.
 - A mailing is written down as its house's best just when there's no best or it's cheaper. That
   changes no other house's best.
+- A move is saved just when it starts from the work that's saved for that house. That changes no
+  other house's work, and no best.
 - A delivery lists just the shipment's parcels. What's been paid is never more than the bill, and is
   the bill once every parcel has come and the mason has passed every brick.
 

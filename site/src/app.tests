@@ -164,6 +164,7 @@ test "work in one tab doesn't wipe out a score from another" {
   (first, second) = (open_tab("/"), open_tab("/"))
   pack_in_three_crates(first)
   first.click("Mail it")
+  second.click("Start over")
   click_front(second, 1.0, 2.9)
   expect bill(second) == ["$0", "$22", "$22"]
   second.reload()
@@ -174,11 +175,15 @@ test "when two tabs mail one house, the cheaper packing is the best in both" {
   set_time_limit(120s)
   cheap = open_packed(:cottage)
   dear = open_tab("/")
+  is_cheap_first = each(false, true)
+  if is_cheap_first { mail_and_repack(cheap) }
   dear.click("Start over")
   pack_in_three_crates(dear)
-  tabs = if each(false, true) { [cheap, dear] } else { [dear, cheap] }
-  for tab in tabs { mail_and_repack(tab) }
-  expect bill(cheap)[2] == "$157" and bill(dear)[2] == "$158"
+  mail_and_repack(dear)
+  expect bill(dear)[2] == "$158"
+  for _ in 0..6 { cheap.click("Undo") }
+  expect bill(cheap)[2] == "$157"
+  if not is_cheap_first { mail_and_repack(cheap) }
   expect best(cheap) == ["$157"] and best(dear) == ["$157"]
 }
 

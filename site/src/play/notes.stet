@@ -18,6 +18,24 @@ pub fn Notes.plan_for(self, job: Job) -> Plan {
   if @under_way.get(job.name) is some(note) { note.restore(job.house()) } else { Plan(job.house()) }
 }
 
+// Saves a move from `before` to `after`. Returns false if another tab has moved on from `before`.
+pub fn Notes.save_move(edit self, job: Job, before: Plan, after: Plan) -> Bool {
+  // Nobody saves over work that they haven't seen.
+  claim result == ((old self).plan_for(job) == before)
+  claim if result { @under_way.get(job.name) == note_of(after) } else { identical(self, old self) }
+
+  // No other house's work changes, and nor does any best.
+  claim every other: Job {
+    other == job or @under_way.get(other.name) == (old @under_way).get(other.name)
+  }
+
+  claim identical(self, Notes { ..old self, under_way: @under_way })
+
+  if @plan_for(job) != before { return false }
+  @under_way[job.name] = note_of(after)
+  true
+}
+
 pub fn Notes.best_for(self, job: Job) -> Shipment? {
   claim if result is some(best) { best.plan.house == Frozen.of(job.house()) }
 

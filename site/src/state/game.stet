@@ -1,18 +1,18 @@
 // Which house is being moved, how far that has got, and what's kept between visits.
 import storage
+import widgets/toasts
 import ../drawing/mesh { mesh_of }
 import ../play/notes { Notes }
 import ../play/workshop { Workshop }
 import ../rules/bill { bill_for }
 import ../rules/catalog { Job }
-import ../rules/plan_note { note_of }
 import ../rules/shipment { Shipment }
 import ../search/rivals { rival_for }
 import ./sound
 
 live saved = storage.slot("mail-me-a-house", Notes {})
 
-// Each tab works on a copy of its own, so that nothing changes under the player's hand.
+// Each tab chooses its own house, but they all share the work on it.
 pub var job = @saved.value.job
 pub var shop = Workshop(@saved.value.plan_for(@job))
 
@@ -37,13 +37,30 @@ pub fn choose(next: Job) {
   @saved.change(it => it.job = next)
 }
 
+live saved_plan = @saved.value.plan_for(@job)
+
+// Takes in what another tab has done to this house. That's a step to undo, so what it replaces
+// isn't lost either. The slot's `on.outside_change` won't do, since it can run in the middle of a
+// save, and would take back the move that's being saved.
+task catch_up {
+  restart on @saved_plan
+
+  if @saved_plan != @shop.plan { @shop.replace_plan(@saved_plan) }
+}
+
 pub fn work(change: fn(edit Workshop)) {
   before = copy @shop.plan
   change(edit @shop)
   if @shop.plan == before { return }
-  (name, note) = (copy @job.name, note_of(@shop.plan))
-  @saved.change(it => it.under_way[name] = note)
-  is_more_broken = bill_for(@shop.plan).broken_joints > bill_for(before).broken_joints
+  (worked_on, after) = (copy @job, copy @shop.plan)
+
+  // A tab that was asleep doesn't hear of other tabs' work until it tries to save.
+  if not @saved.change(it => it.save_move(worked_on, before, after)) {
+    toasts.show("This house was changed in another tab. Here is how it stands now.")
+    return
+  }
+
+  is_more_broken = bill_for(after).broken_joints > bill_for(before).broken_joints
   sound.play(if is_more_broken { :crack } else { :thud })
 }
 

@@ -1,6 +1,8 @@
+import random
 import test_tabs { BrowserTab, css, open_tab }
-import ../helpers { bill, open_packed, pack_in_three_crates, save_unheard }
+import ../helpers { bill, open_packed, pack_in_three_crates, pick_up, save_unheard }
 import ../rules/plan { Plan }
+import ../rules/plan_note { note_of }
 import ../search/saw
 
 with test_tabs
@@ -29,28 +31,65 @@ test "a tab that slept through another's work shows it, and doesn't save over it
   saw_once(tab)
   save_unheard(tab, it => it.under_way["cottage"] = note_of(rival_for(:cottage).plan))
   saw_once(tab)
-  expect bill(tab) == ["$89", "$40", "$129"]
+  expect bill(tab) == ["$89", "$40", "$129"] and tab.has_text(css(".toast"), "in another tab")
   tab.reload()
   expect bill(tab) == ["$89", "$40", "$129"]
 }
 
-type Side = left | right
-type House = first | second
-type Move = cut | start_over | visit(House) | reload
+test "a tab that slept through work on another house keeps that, and its own move too" {
+  tab = open_tab("/")
+  saw_once(tab)
+  save_unheard(tab, it => it.under_way["bakery"] = note_of(rival_for(:bakery).plan))
+  if each(false, true) {
+    saw_once(tab)
+    expect bill(tab)[2] == "$16" and tab.count(css(".toast")) == 0
+  }
+
+  tab.click("The Bakery")
+  expect bill(tab)[2] == "$194"
+}
+
+test "another tab's change can be undone, and its work elsewhere leaves the hand alone" {
+  (tab, other) = (open_packed(:cottage), open_tab("/"))
+  other.click("Start over")
+  pick_up(tab, "112 kg")
+  for next in ["Toll Gate", "Start over", "Wren Cottage"] { other.click(next) }
+  expect tab.is_visible("Put back")
+  tab.click("Undo")
+  expect bill(tab)[2] == "$157" and bill(other)[2] == "$157"
+}
+
+test "a browser that can save nothing more still lets a house be packed" {
+  tab = open_tab("/")
+  saw_once(tab)
+  tab.set_storage_full(true)
+  tab.click("Start over")
+  pack_in_three_crates(tab)
+  for title in ["Toll Gate", "Wren Cottage"] { tab.click(title) }
+  expect bill(tab)[2] == "$158" and tab.has_text(css("body"), "couldn't be saved")
+}
+
+type Move = cut | start_over | visit(Job) | reload
+
+// With only two houses, the tabs are often on the same one.
+const moves: List<Move> = [
+  :cut, :cut, :cut, :start_over, :visit(:cottage), :visit(:toll_gate), :reload,
+]
 
 fn open_job(tab: BrowserTab) -> Job {
   title = tab.texts(css(".letter b"))[0]
   Job.all.first_where(it => it.title == title) else panic("no house is open")
 }
 
-test "two tabs that take turns work on the same houses" (turns: [(Side, Move); 10]) {
+test "two tabs that take turns work on the same houses" {
   set_time_limit(120s)
+  var rng = random.new(each(0..3))
   tabs = [open_tab("/"), open_tab("/")]
   var plans = Job.all.map(it => Plan(it.house()))
-  for (side, move) in turns {
-    tab = tabs[Int(side)]
+  for _ in 0..30 {
+    tab = tabs[rng.below(2)]
     open = open_job(tab)
-    match move {
+    match moves[rng.below(moves.size)] {
       :cut => {
         saw_once(tab)
         plans[Int(open)] = sawn_once(plans[Int(open)])
@@ -59,7 +98,7 @@ test "two tabs that take turns work on the same houses" (turns: [(Side, Move); 1
         tab.click("Start over")
         plans[Int(open)] = Plan(open.house())
       }
-      :visit(house) => tab.click(Job.all[Int(house)].title)
+      :visit(next) => tab.click(next.title)
       :reload => tab.reload()
     }
 
