@@ -107,3 +107,11 @@ test "two tabs that take turns work on the same houses" {
     }
   }
 }
+
+test "starting over can still be undone after a look at another house" {
+  tab = open_packed(:cottage)
+  for next in ["Start over", "Toll Gate", "Wren Cottage"] { tab.click(next) }
+  expect tab.is_enabled("Undo")
+  tab.click("Undo")
+  expect bill(tab) == ["$89", "$68", "$157"]
+}
