@@ -115,3 +115,46 @@ test "starting over can still be undone after a look at another house" {
   tab.click("Undo")
   expect bill(tab) == ["$89", "$68", "$157"]
 }
+
+// Every plan that a house has had, and which of them it has now.
+data Past { plans: List<Plan>, at: Int = 0 }
+
+fn Past.add(edit self, next: Plan) {
+  if next == @plans[@at] { return }
+  @plans.truncate(@at + 1)
+  @plans.push(next)
+  @at += 1
+}
+
+test "each house has its own steps to undo and redo, whatever's opened in between" {
+  set_time_limit(120s)
+  var rng = random.new(each(0..2))
+  var pasts = Job.all.map(it => Past { plans: [Plan(it.house())] })
+  tab = open_tab("/")
+  for _ in 0..50 {
+    open = open_job(tab)
+    edit past = pasts[Int(open)]
+    expect bill(tab)[2] == "${bill_for(past.plans[past.at]).total}"
+    expect tab.is_enabled("Undo") == (past.at > 0)
+    expect tab.is_enabled("Redo") == (past.at < past.plans.size - 1)
+    match rng.below(8) {
+      0 | 1 => {
+        saw_once(tab)
+        past.add(sawn_once(past.plans[past.at]))
+      }
+      2 => {
+        tab.click("Start over")
+        past.add(Plan(open.house()))
+      }
+      3 | 4 => {
+        tab.press("ctrl+z")
+        past.at = max(past.at - 1, 0)
+      }
+      5 => {
+        tab.press("ctrl+shift+z")
+        past.at = min(past.at + 1, past.plans.size - 1)
+      }
+      else => tab.click(Job.all[rng.below(3)].title)
+    }
+  }
+}
