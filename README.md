@@ -40,6 +40,8 @@ The brief left these open, so they were decided here:
 - A box is paid for once there's something in it.
 - A joint costs from $1 to $4, depending on the house.
 - The postmaster's packing is the best that a short search finds, and not the best that there is.
+- Each house has its own steps to undo, which include Start over and Reopen. They last until the
+  page is closed or reloaded.
 - Tabs share the work on each house, and another tab's move is a step to undo. If a tab has slept
   through such a move, its next one is set aside, and it shows the house as it now stands.
 

@@ -16,6 +16,9 @@ live saved = storage.slot("mail-me-a-house", Notes {})
 pub var job = @saved.value.job
 pub var shop = Workshop(@saved.value.plan_for(@job))
 
+// The other houses that this tab has had open, with their steps to undo.
+var put_aside = Map<Job, Workshop>()
+
 pub live plan = @shop.plan
 pub live bill = bill_for(@plan)
 pub live rival = rival_for(@job)
@@ -32,8 +35,10 @@ pub live beaten = Job.all.filter(
 
 pub fn choose(next: Job) {
   if next == @job { return }
+  @shop.drop_everything()
+  @put_aside[@job] = @shop
   @job = next
-  @shop = Workshop(@saved.value.plan_for(next))
+  @shop = @put_aside.swap_remove(next) else Workshop(@saved.value.plan_for(next))
   @saved.change(it => it.job = next)
 }
 

@@ -158,3 +158,17 @@ test "each house has its own steps to undo and redo, whatever's opened in betwee
     }
   }
 }
+
+test "a house that was put aside comes back with another tab's work, as one more step" {
+  (tab, other) = (open_tab("/"), open_tab("/"))
+  saw_once(tab)
+  tab.click("Toll Gate")
+  saw_once(other)
+  tab.click("Wren Cottage")
+  for total in ["$16", "$2"] {
+    expect bill(tab)[2] == total
+    tab.click("Undo")
+  }
+
+  expect bill(tab)[2] == "$0" and tab.is_disabled("Undo")
+}
