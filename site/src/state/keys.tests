@@ -1,5 +1,5 @@
 import test_tabs { css, open_tab, role }
-import ../helpers { bill, pack_in_three_crates }
+import ../helpers { bill, open_packed, pack_in_three_crates }
 
 with test_tabs
 
@@ -54,4 +54,13 @@ test "the help lists the keys, and they do nothing while it's open" {
   tab.press("ctrl+z")
   tab.press("escape")
   expect tab.count(role(:dialog)) == 0 and bill(tab) == ["$120", "$38", "$158"]
+}
+
+test "one chunk can be taken out of a box without a pointer, and the rest stay in it" {
+  tab = open_packed(:toll_gate)
+  tab.press_in("3. Long", "enter")
+
+  // That's past the buttons of the last two boxes.
+  for key in ["tab", "tab", "tab", "right", "enter", "escape"] { tab.press(key) }
+  expect tab.count(css(".parcels button")) == 5 and tab.count(css(".chunk")) == 1
 }
