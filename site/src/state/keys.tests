@@ -1,5 +1,7 @@
 import test_tabs { css, open_tab, role }
 import ../helpers { bill, open_packed, pack_in_three_crates }
+import ../rules/catalog { Job }
+import ../search/postmaster
 
 with test_tabs
 
@@ -63,4 +65,32 @@ test "one chunk can be taken out of a box without a pointer, and the rest stay i
   // That's past the buttons of the last two boxes.
   for key in ["tab", "tab", "tab", "right", "enter", "escape"] { tab.press(key) }
   expect tab.count(css(".parcels button")) == 5 and tab.count(css(".chunk")) == 1
+}
+
+test "the keys can take out any chunk of any box, and hold it where it lay" {
+  set_time_limit(120s)
+  job = each(Job.toll_gate, Job.bakery)
+  tab = open_packed(job)
+  before = bill(tab)
+  for index, parcel in postmaster.pack(job.house(), 0).plan.parcels {
+    for at, item in parcel.items {
+      tab.press_in("{index + 1}. {parcel.size.label}", "enter")
+      tab.focus(css("#box"))
+
+      // Every other box is gone through backward.
+      (key, presses) = if index % 2 == 0 {
+        ("right", at + 1)
+      } else {
+        ("left", parcel.items.size - at)
+      }
+
+      for _ in 0..presses { tab.press(key) }
+      tab.press("enter")
+      size = item.chunk.bounds().size()
+      label = "{size.x}×{size.y}×{size.z}, {item.chunk.kilos()} kg"
+      expect tab.texts(css(".chunk span")) == [label] and tab.is_visible("It fits.")
+      tab.press("ctrl+z")
+      expect bill(tab) == before and tab.count(css(".chunk")) == 0
+    }
+  }
 }
