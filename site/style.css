@@ -89,7 +89,7 @@ h2 { display: flex; align-items: center; gap: 8px; font-size: 1.35rem }
 }
 
 .stage { position: relative; flex: 1; min-height: 0; cursor: grab; touch-action: none; user-select: none }
-.plot .stage:focus-visible { outline-offset: -3px }
+.stage:focus-visible { outline-offset: -3px }
 .arrival .stage { outline: none }
 .stage.is-aimed { cursor: pointer }
 .stage canvas { position: absolute; inset: 0; width: 100%; height: 100% }

@@ -73,3 +73,23 @@ pub fn press(event: KeyEvent) {
     :put_back => packing.put_back()
   }
 }
+
+pub fn press_on_house(event: KeyEvent) { aim(event, cutting.step, cutting.use_target) }
+
+pub fn press_on_box(event: KeyEvent) { aim(event, packing.step, packing.take_out_target) }
+
+// The arrow keys step through all that could be clicked in a picture, and Enter stands for the
+// click.
+fn aim(event: KeyEvent, step: fn(Int), use: fn()) {
+  // While a chunk is held, the arrow keys move that.
+  if packing.held is not none { return }
+  match event.key {
+    "ArrowRight" | "ArrowDown" => step(1)
+    "ArrowLeft" | "ArrowUp" => step(-1)
+    "Enter" | " " => use()
+    else => return
+  }
+
+  event.prevent_default()
+  event.stop_propagation()
+}

@@ -85,6 +85,7 @@ test "the keys can take out any chunk of any box, and hold it where it lay" {
       }
 
       for _ in 0..presses { tab.press(key) }
+      expect tab.is_visible("Press Enter to take out chunk {at + 1} of {parcel.items.size}.")
       tab.press("enter")
       size = item.chunk.bounds().size()
       label = "{size.x}×{size.y}×{size.z}, {item.chunk.kilos()} kg"

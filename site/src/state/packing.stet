@@ -1,4 +1,4 @@
-// The packing bench: what it shows, and what the pointer does there.
+// The packing bench: what it shows, and what the pointer and the keys do there.
 import widgets/toasts
 import ../drawing/bench_scene
 import ../drawing/facet { Highlight, brick_at, facets_of }
@@ -16,8 +16,11 @@ import ./game
 // Where a drag of the held chunk began, and where its corner was then.
 data Grip { place: Vector, corner: Point }
 
+// The pointer picks out a packed chunk by where it is, and the keys by its place in the box's list.
+type Pointing = nowhere | at(Spot) | nth(Int)
+
 var orbit = bench_scene.first_orbit
-var hovered: Spot? = none
+var pointing = Pointing.nowhere
 var grip: Grip? = none
 
 // The held chunk's id and where it's drawn, which trails a little behind where it really is.
@@ -41,10 +44,11 @@ live held_facets = if @shown is some((id, placement)) and @held?.id() == id {
   []
 }
 
-pub live hovered_chunk: Chunk? = if @hand is none and @hovered is some(spot) {
-  packed_chunk_at(spot)
-} else {
-  none
+// The packed chunk that a click or Enter would take out.
+pub live target: Chunk? = match @pointing {
+  :at(spot) if @hand is none => packed_chunk_at(spot)
+  :nth(n) if @hand is none => @parcel.items.get(n)?.chunk
+  else => none
 }
 
 // What's already packed is dimmed while a chunk is held, so that the held one stands out.
@@ -56,7 +60,7 @@ live highlights: List<Highlight> = match @hand {
     },
     Highlight { bricks: it.misplaced(@parcel), color: bench_scene.misfit_color },
   ]
-  none => [Highlight { bricks: @hovered_chunk?.ids() else [], color: aim_color }]
+  none => [Highlight { bricks: @target?.ids() else [], color: aim_color }]
 }
 
 pub live picture =
@@ -70,7 +74,9 @@ pub live caption: Text = match @hand {
     some(:sticks_out) => "It sticks out."
     some(:collides) => "It runs into another chunk."
   }
-  none if @hovered_chunk is not none => "Click to take this chunk out."
+  none if @target is not none and @pointing is :nth(n) =>
+    "Press Enter to take out chunk {n + 1} of {@parcel.items.size}."
+  none if @target is not none => "Click to take this chunk out."
   none if game.plan.loose.is_empty() => "Every brick is packed. Mail it, or repack for less."
   none if not game.plan.loose.any(fits_some_box) =>
     "Nothing on the plot fits a box yet. Cut it smaller."
@@ -107,7 +113,21 @@ task glide {
 
 fn is_on_held(spot: Spot) -> Bool { brick_at(@held_facets, spot) is not none }
 
-pub fn hover(spot: Spot?) { @hovered = spot }
+pub fn hover(spot: Spot?) {
+  @pointing = if spot is some(it) { :at(it) } else { :nowhere }
+}
+
+pub fn step(by: Int) {
+  if @parcel.items.is_empty() { return }
+  from = if @pointing is :nth(n) { n } else if by > 0 { -1 } else { 0 }
+  @pointing = :nth((from + by).floor_mod(@parcel.items.size))
+}
+
+pub fn take_out_target() {
+  id = @target?.id() else return
+  @pointing = :nowhere
+  game.work(shop => shop.take_out(id))
+}
 
 pub fn press(spot: Spot) {
   @grip = none
@@ -133,7 +153,7 @@ fn slide_to(corner: Vector) {
 }
 
 pub fn tap(spot: Spot) {
-  @hovered = none
+  @pointing = :nowhere
   match copy @hand {
     some(_) if is_on_held(spot) => pack()
     some(it) => slide_to(@camera.place_at(spot, 0.0) - Vector.of(it.size()) / 2.0)
@@ -155,13 +175,13 @@ pub fn raise(by: Int) { move((edit it, box) => it.raise(by, box)) }
 pub fn nudge(rightward: F64, away: F64) {
   corner = @hand?.corner else return
   way = @camera.right * rightward + up.cross(@camera.right) * away
-  step = if way.x.abs() > way.y.abs() {
+  one_cell = if way.x.abs() > way.y.abs() {
     Vector { x: way.x.sign() }
   } else {
     Vector { y: way.y.sign() }
   }
 
-  slide_to(Vector.of(corner) + step)
+  slide_to(Vector.of(corner) + one_cell)
 }
 
 pub fn find_fit() {

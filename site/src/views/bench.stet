@@ -2,6 +2,7 @@
 import icons { Icon }
 import ../rules/space { Axis }
 import ../state/game
+import ../state/keys
 import ../state/packing
 import ./shelf { BoxShop, Parcels }
 import ./stage { Stage }
@@ -33,13 +34,16 @@ pub view Bench() {
     <div class="worktop">
       <Stage
         id="box"
+        tabindex="0"
         shapes={packing.picture}
         label="An open {packing.parcel.size.label} box with {packing.parcel.items.size.with_noun("chunk", "chunks")} in it"
-        class.is-aimed={packing.hovered_chunk is not none}
+        class.is-aimed={packing.target is not none}
         on.hover={packing.hover(value)}
         on.press={packing.press(value)}
         on.drag={packing.drag(value.spot, value.dx, value.dy)}
         on.tap={packing.tap(value)}
+        on.keydown={keys.press_on_box(event)}
+        on.blur={packing.hover(none)}
       />
       <Scales/>
       if not packing.parcel.items.is_empty() {

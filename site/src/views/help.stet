@@ -32,7 +32,10 @@ pub view Help(on.close) {
       <section>
         <h3>"Keys"</h3>
         <shortcuts.Sheet commands={keys.at_any_time}/>
-        <p class="muted">"Tab to the house, aim a tool with the arrow keys, and press Enter."</p>
+        <p class="muted">
+          "Tab to the house, aim a tool with the arrow keys, and press Enter. "
+          "Do the same in a box to take a chunk out."
+        </p>
       </section>
       <section>
         <h3>"While you hold a chunk"</h3><shortcuts.Sheet commands={keys.while_holding}/>

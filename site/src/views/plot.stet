@@ -3,22 +3,9 @@ import icons { Icon }
 import ../play/aim { Tool, quote }
 import ../state/cutting
 import ../state/game
+import ../state/keys
 import ./shelf { Chunks }
 import ./stage { Stage }
-
-fn press(event: KeyEvent) {
-  // While a chunk is held, the arrow keys move that.
-  if game.shop.hand is not none { return }
-  match event.key {
-    "ArrowRight" | "ArrowDown" => cutting.step(1)
-    "ArrowLeft" | "ArrowUp" => cutting.step(-1)
-    "Enter" | " " => cutting.use_target()
-    else => return
-  }
-
-  event.prevent_default()
-  event.stop_propagation()
-}
 
 table icon_for(tool: Tool) -> icons.Drawing {
   :saw    => icons.slice
@@ -48,7 +35,7 @@ pub view Plot() {
       on.hover={cutting.hover(value)}
       on.drag={cutting.drag(value.dx, value.dy)}
       on.tap={cutting.tap(value)}
-      on.keydown={press(event)}
+      on.keydown={keys.press_on_house(event)}
       on.blur={cutting.hover(none)}
     />
     <div class="caption">
