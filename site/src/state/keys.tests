@@ -120,3 +120,48 @@ test "the keys walk round a packed box, and round the delivered house" {
   tab.press_in(css("#{id}"), "]")
   expect glimpse(tab, id) != before
 }
+
+table Picture | id: Str {
+  house       | "house"
+  box         | "box"
+  box_in_use  | "box"
+  delivery    | "new-plot"
+}
+
+// Each drag, and the key that brings the view back.
+const drags: List<(F64, F64, Text)> = [
+  (50.0, 0.0, "]"),
+  (-50.0, 0.0, "["),
+  (0.0, 25.0, "}"),
+  (0.0, -25.0, "\{"),
+]
+
+test "whichever way a drag turns a picture, a key turns it back" {
+  set_time_limit(120s)
+  picture = each(Picture.all)
+  tab = open_packed(:cottage)
+  match picture {
+    :house => tab.click("Start over")
+    :box => tab.click("1. Crate")
+    :box_in_use => {
+      for next in ["1. Crate", "Empty this box"] { tab.click(next) }
+      tab.click(css(".chunk:first-child"))
+      wait(2s)
+    }
+    :delivery => deliver(tab)
+  }
+
+  stage = css("#{picture.id}")
+  before = glimpse(tab, picture.id)
+  for (dx, dy, key) in drags {
+    tab.point_at(stage, 60.0, 80.0)
+    tab.pointer_down()
+    tab.point_at(stage, 60.0 + dx, 80.0 + dy)
+    tab.pointer_up()
+    expect glimpse(tab, picture.id) != before
+
+    // A held chunk's box is turned wherever the focus is.
+    tab.press_in(if picture == :box_in_use { css("#house") } else { stage }, key)
+    expect glimpse(tab, picture.id) == before
+  }
+}
