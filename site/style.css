@@ -192,6 +192,7 @@ h2 { display: flex; align-items: center; gap: 8px; font-size: 1.35rem }
 
 /* The margins keep the picture clear of the buttons that float above and below it. */
 .worktop .stage { margin: 22px 0 30px }
+.worktop .stage:focus-visible { outline-color: var(--paper) }
 
 .scales {
   position: absolute;

@@ -9,7 +9,7 @@ import ./packing
 
 pub type Action =
   | tool(Tool)
-  | walk(F64)
+  | walk(dx: F64, dy: F64)
   | undo
   | redo
   | turn(Axis)
@@ -19,13 +19,19 @@ pub type Action =
   | pack
   | put_back
 
-pub const at_any_time: List<Command<Action>> = [
+// Each does what a drag of so many pixels would.
+pub const walking: List<Command<Action>> = [
+  Command { id: :walk(50.0, 0.0), label: "Walk to the left", keys: "[" },
+  Command { id: :walk(-50.0, 0.0), label: "Walk to the right", keys: "]" },
+  Command { id: :walk(0.0, 25.0), label: "Look from higher up", keys: "\{" },
+  Command { id: :walk(0.0, -25.0), label: "Look from lower down", keys: "}" },
+]
+
+pub const in_the_workshop: List<Command<Action>> = [
   Command { id: :tool(:saw), label: "Saw", keys: "1" },
   Command { id: :tool(:chisel), label: "Chisel", keys: "2" },
   Command { id: :tool(:rejoin), label: "Rejoin", keys: "3" },
   Command { id: :tool(:lift), label: "Pick up", keys: "4" },
-  Command { id: :walk(50.0), label: "Walk to the left", keys: "[" },
-  Command { id: :walk(-50.0), label: "Walk to the right", keys: "]" },
   Command { id: :put_back, label: "Put back, or wipe the chalk", keys: "escape" },
   Command { id: :undo, label: "Undo", keys: "mod+z" },
   Command { id: :redo, label: "Redo", keys: "mod+shift+z" },
@@ -47,22 +53,21 @@ pub const while_holding: List<Command<Action>> = [
 
 var listener = shortcuts.Listener()
 
-live commands: List<Command<Action>> = if packing.held is none {
-  at_any_time
+live commands: List<Command<Action>> = if mailing.mailed is not none {
+  walking
+} else if packing.held is none {
+  walking + in_the_workshop
 } else {
-  at_any_time + while_holding
+  walking + in_the_workshop + while_holding
 }
 
 pub fn press(event: KeyEvent) {
-  if mailing.mailed is not none { return }
   chosen = @listener.press(event, @commands) else return
   match chosen {
     :tool(tool) => cutting.choose(tool)
-    :walk(pixels) => if packing.held is none {
-      cutting.drag(pixels, 0.0)
-    } else {
-      packing.walk(pixels)
-    }
+    :walk(dx, dy) if mailing.mailed is not none => mailing.drag(dx, dy)
+    :walk(dx, dy) if packing.held is not none => packing.walk(dx, dy)
+    :walk(dx, dy) => cutting.drag(dx, dy)
     :undo => game.work(shop => shop.undo())
     :redo => game.work(shop => shop.redo())
     :turn(axis) => packing.turn(axis)
@@ -76,7 +81,14 @@ pub fn press(event: KeyEvent) {
 
 pub fn press_on_house(event: KeyEvent) { aim(event, cutting.step, cutting.use_target) }
 
-pub fn press_on_box(event: KeyEvent) { aim(event, packing.step, packing.take_out_target) }
+pub fn press_on_box(event: KeyEvent) {
+  if @listener.press(event, walking) is some(:walk(dx, dy)) {
+    packing.walk(dx, dy)
+    event.stop_propagation()
+  } else {
+    aim(event, packing.step, packing.take_out_target)
+  }
+}
 
 // The arrow keys step through all that could be clicked in a picture, and Enter stands for the
 // click.

@@ -145,7 +145,7 @@ pub fn drag(spot: Spot, dx: F64, dy: F64) {
   slide_to(Vector.of(from.corner) + @camera.place_at(spot, 0.0) - from.place)
 }
 
-pub fn walk(pixels: F64) { @orbit.drag(pixels, 0.0) }
+pub fn walk(dx: F64, dy: F64) { @orbit.drag(dx, dy) }
 
 fn slide_to(corner: Vector) {
   (x, y) = (corner.x.round().to_int_clamped(), corner.y.round().to_int_clamped())

@@ -31,10 +31,10 @@ pub view Help(on.close) {
     <div class="columns">
       <section>
         <h3>"Keys"</h3>
-        <shortcuts.Sheet commands={keys.at_any_time}/>
+        <shortcuts.Sheet commands={keys.in_the_workshop + keys.walking}/>
         <p class="muted">
           "Tab to the house, aim a tool with the arrow keys, and press Enter. "
-          "Do the same in a box to take a chunk out."
+          "Tab to a box to walk round that, or to take a chunk out."
         </p>
       </section>
       <section>
