@@ -98,6 +98,19 @@ test "a double click makes one cut" {
   expect bill(tab) == ["$0", "$22", "$22"]
 }
 
+fn click_at(tab: BrowserTab, x: F64, y: F64) {
+  tab.point_at(css("#house"), x, y)
+  tab.pointer_down()
+  tab.pointer_up()
+}
+
+test "a double click makes one cut, though the mouse slips a pixel" {
+  tab = open_tab("/")
+  (x, y) = on_front(tab, 1.0, 2.9)
+  for slip in [0.0, 1.0] { click_at(tab, x + slip, y) }
+  expect bill(tab) == ["$0", "$22", "$22"]
+}
+
 test "a touch that's interrupted cuts nothing, and the next one still works" {
   tab = open_blank_tab()
   tab.add_touch_screen()
