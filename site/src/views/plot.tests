@@ -1,6 +1,7 @@
+import random
 import test_tabs { BrowserTab, css, open_blank_tab, open_tab }
 import ../drawing/vector { Vector, vector }
-import ../helpers { bill, click_front, is_door, on_front, on_house, point_at_front }
+import ../helpers { bill, click_front, is_door, on_front, on_house, open_packed, point_at_front }
 import ../rules/catalog { Job }
 
 with test_tabs
@@ -109,6 +110,40 @@ test "a double click makes one cut, though the mouse slips a pixel" {
   (x, y) = on_front(tab, 1.0, 2.9)
   for slip in [0.0, 1.0] { click_at(tab, x + slip, y) }
   expect bill(tab) == ["$0", "$22", "$22"]
+}
+
+test "wherever it lands and however it slips, a double click does what one click would" {
+  set_time_limit(120s)
+  tab = open_packed(:cottage)
+  tool = each("Saw", "Rejoin")
+  if tool == "Saw" {
+    tab.click("Start over")
+  } else {
+    for _ in 0..3 {
+      tab.click(css(".parcels button:first-child"))
+      tab.click("Empty this box")
+    }
+  }
+
+  tab.click(tool)
+  var rng = random.new(1), changes = 0
+  before = bill(tab)
+  for _ in 0..12 {
+    (x, y) = on_front(tab, 5.0 * rng.float(), 3.0 * rng.float())
+    slipped = (x + F64(rng.below(9) - 4), y + F64(rng.below(9) - 4))
+    bills = [[(x, y)][..], [(x, y), slipped][..]].map(clicks => {
+      tab.hover(tool)
+      for (left, top) in clicks { click_at(tab, left, top) }
+      after = bill(tab)
+      if after != before { tab.press("ctrl+z") }
+      after
+    })
+
+    expect bills[1] == bills[0]
+    if bills[0] != before { changes += 1 }
+  }
+
+  expect changes >= 6
 }
 
 test "a touch that's interrupted cuts nothing, and the next one still works" {
