@@ -38,12 +38,13 @@ pub Spot is vector
 
 pub fn spot(x: F64, y: F64) -> Spot { Spot { x, y } }
 
+pub fn Spot.distance_to(self, other: Spot) -> F64 { (@x - other.x).hypot(@y - other.y) }
+
 pub fn Spot.distance_to_line(self, from: Spot, to: Spot) -> F64 {
   (along, offset) = (to - from, self - from)
   squared = max(along.x * along.x + along.y * along.y, 0.000001)
   share = ((offset.x * along.x + offset.y * along.y) / squared).clamp(0.0, 1.0)
-  gap = offset - along * share
-  gap.x.hypot(gap.y)
+  offset.distance_to(along * share)
 }
 
 // The polygon has to be convex, but may be wound either way.

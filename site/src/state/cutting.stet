@@ -8,7 +8,10 @@ import ../play/aim { Aim, Tool, aim_at, all_aims }
 import ./game
 
 // The aim is worked out afresh from this, so it can't outlive the chunk that it was about.
-type Pointing = nowhere | at(Spot) | nth(Int) | shelved(Int)
+type Pointing = nowhere | at(Spot) | just_clicked(Spot) | nth(Int) | shelved(Int)
+
+// How far a mouse may slip between the halves of a double click, in the picture's units.
+const longest_slip = 10.0
 
 pub var tool = Tool.saw
 var pointing = Pointing.nowhere
@@ -20,7 +23,7 @@ live gone = facets_of(game.packed_mesh, @camera)
 live aims = all_aims(@tool, game.plan)
 
 pub live target: Aim? = match @pointing {
-  :nowhere => none
+  :nowhere | :just_clicked(_) => none
   :at(spot) => aim_at(@tool, game.plan, @facets, spot)
   :nth(n) => @aims.get(n)
   :shelved(id) if game.shop.hand?.chunk.id() == id => none
@@ -41,7 +44,12 @@ pub fn choose(next: Tool) {
   game.work(it => it.drop_everything())
 }
 
+// After a click, nothing is aimed at until the pointer has moved on. So a double click cuts once.
 pub fn hover(spot: Spot?) {
+  if @pointing is :just_clicked(from) and spot is some(to) and to.distance_to(from) < longest_slip {
+    return
+  }
+
   @pointing = if spot is some(it) { :at(it) } else { :nowhere }
 }
 
@@ -56,7 +64,7 @@ pub fn drag(dx: F64, dy: F64) { @orbit.drag(dx, dy) }
 pub fn tap(spot: Spot) {
   tapped = aim_at(@tool, game.plan, @facets, spot)
   needs_preview = tapped != @target and tapped is some(:cut(_) | :rejoin(_, _))
-  @pointing = if needs_preview { :at(spot) } else { :nowhere }
+  @pointing = if needs_preview { :at(spot) } else { :just_clicked(spot) }
   if not needs_preview and tapped is some(aim) { use(aim) }
 }
 
