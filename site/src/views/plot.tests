@@ -67,6 +67,14 @@ test "chalk marks are wiped when another tool is chosen" {
   expect not tab.is_visible("Break off: 5 joints, $10")
 }
 
+test "chalk marks stay when the chisel is chosen again" {
+  tab = open_tab("/")
+  tab.click("Chisel")
+  click_front(tab, 2.5, 1.0)
+  tab.click("Chisel")
+  expect tab.is_visible("Break off: 5 joints, $10")
+}
+
 test "a finger sees the price at its first tap, and cuts at its second" {
   tab = open_blank_tab()
   tab.add_touch_screen()
