@@ -1,7 +1,8 @@
 import json
-import test_tabs { BrowserTab, css, open_tab }
+import test_tabs { BrowserTab, css, open_tab, wait }
 import ./helpers {
-  bill, click_front, mail_and_repack, open_packed, open_with, pack_in_three_crates, save_unheard,
+  bill, click_front, deliver, glimpse, pick_up, mail_and_repack, open_packed, open_with,
+  pack_in_three_crates, save_unheard,
 }
 import ./play/notes { Notes }
 import ./rules/catalog { Job }
@@ -212,6 +213,47 @@ test "a saved best that breaks the rules is neither shown nor starred" {
 test "a save that can't be read gives a fresh cottage" {
   tab = open_with(`{"job": "castle"`)
   expect tab.is_visible("0 of 35 bricks packed")
+}
+
+type Occasion = chalking | holding_in_new_box | holding_in_packed_box | delivered
+
+test "choosing the house, the tool or the box that's already chosen changes nothing" {
+  set_time_limit(120s)
+  occasion = each(Occasion.all)
+  tab = open_packed(:cottage)
+  var choices: List<Text> = ["Wren Cottage"]
+  match occasion {
+    :chalking => {
+      for next in ["Start over", "Chisel"] { tab.click(next) }
+      click_front(tab, 2.5, 1.0)
+      choices += ["Chisel", css(".stamp[aria-pressed=true]")]
+    }
+    :holding_in_new_box | :holding_in_packed_box => {
+      for next in ["Start over", "Chisel"] { tab.click(next) }
+      if occasion == :holding_in_packed_box {
+        click_front(tab, 1.5, 1.5)
+        tab.click("Break off: 4 joints, $8")
+        pick_up(tab, "1×1×1")
+        tab.click("Pack it")
+      }
+
+      click_front(tab, 2.5, 1.0)
+      tab.click(css(".plot .caption button"))
+      pick_up(tab, "1×1×2")
+      for key in ["right", "shift+up"] { tab.press(key) }
+      choices.push(css(".bench [aria-pressed=true]"))
+    }
+    :delivered => deliver(tab)
+  }
+
+  picture = if occasion == :delivered { "new-plot" } else { "box" }
+  wait(2s)
+  before = (tab.screen(), glimpse(tab, picture))
+  for choice in choices {
+    tab.click(choice)
+    wait(2s)
+    expect (tab.screen(), glimpse(tab, picture)) == before
+  }
 }
 
 test "the page fits a phone and a tablet, from the first cut to the bill" {

@@ -104,3 +104,19 @@ pub fn pack_in_three_crates(tab: BrowserTab) {
 pub fn is_door(color: TestColor) -> Bool {
   color.a == 255 and color.r < 80 and color.g > color.r + 30
 }
+
+// Enough of a picture's pixels to tell one view from another.
+pub fn glimpse(tab: BrowserTab, id: Str) -> List<TestColor> {
+  canvas = css("#{id} canvas")
+  box = tab.bounding_box(canvas)
+  List.filled_by(16, i => {
+    (across, down) = (0.33 + 0.11 * F64(i % 4), 0.38 + 0.11 * F64(i / 4))
+    tab.color_at(canvas, box.width * across, box.height * down)
+  })
+}
+
+// Mails the house, and waits until nothing in the picture moves.
+pub fn deliver(tab: BrowserTab) {
+  for next in ["Mail it", "Skip to the bill"] { tab.click(next) }
+  wait(5s)
+}

@@ -1,5 +1,5 @@
-import test_tabs { BrowserTab, TestColor, css, open_tab, role, wait }
-import ../helpers { bill, open_packed, pack_in_three_crates }
+import test_tabs { css, open_tab, role, wait }
+import ../helpers { bill, deliver, glimpse, open_packed, pack_in_three_crates }
 import ../rules/catalog { Job }
 import ../search/postmaster
 
@@ -94,22 +94,6 @@ test "the keys can take out any chunk of any box, and hold it where it lay" {
       expect bill(tab) == before and tab.count(css(".chunk")) == 0
     }
   }
-}
-
-// Enough of a picture's pixels to tell one view from another.
-fn glimpse(tab: BrowserTab, id: Str) -> List<TestColor> {
-  canvas = css("#{id} canvas")
-  box = tab.bounding_box(canvas)
-  List.filled_by(16, i => {
-    (across, down) = (0.33 + 0.11 * F64(i % 4), 0.38 + 0.11 * F64(i / 4))
-    tab.color_at(canvas, box.width * across, box.height * down)
-  })
-}
-
-// Mails the house, and waits until nothing in the picture moves.
-fn deliver(tab: BrowserTab) {
-  for next in ["Mail it", "Skip to the bill"] { tab.click(next) }
-  wait(5s)
 }
 
 test "the keys walk round a packed box, and round the delivered house" {
