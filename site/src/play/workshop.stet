@@ -46,7 +46,7 @@ pub fn Workshop.parcel(self) -> Parcel {
 }
 
 pub fn Workshop.open_box(edit self, destination: Destination) {
-  if @plan.parcel_at(destination) is none { return }
+  if destination == @open or @plan.parcel_at(destination) is none { return }
   @open = destination
   @handle((edit hand, parcel) => hand.settle(parcel))
 }

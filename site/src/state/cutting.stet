@@ -39,9 +39,10 @@ live highlights: List<Highlight> = [
 pub live picture = plot_scene.picture(game.plan.house, @camera, @facets, @gone, @highlights)
 
 pub fn choose(next: Tool) {
+  // Taking up any tool empties the hand, but only a different one wipes the chalk.
+  if next != @tool or game.shop.hand is not none { game.work(it => it.drop_everything()) }
   @tool = next
   @pointing = :nowhere
-  game.work(it => it.drop_everything())
 }
 
 // After a click, nothing is aimed at until the pointer has moved on. So a double click cuts once.
