@@ -20,7 +20,7 @@ pub type Action =
   | put_back
 
 // Each does what a drag of so many pixels would.
-pub const walking: List<Command<Action>> = [
+const walking: List<Command<Action>> = [
   Command { id: :walk(50.0, 0.0), label: "Walk to the left", keys: "[" },
   Command { id: :walk(-50.0, 0.0), label: "Walk to the right", keys: "]" },
   Command { id: :walk(0.0, 25.0), label: "Look from higher up", keys: "\{" },
@@ -35,7 +35,7 @@ pub const in_the_workshop: List<Command<Action>> = [
   Command { id: :put_back, label: "Put back, or wipe the chalk", keys: "escape" },
   Command { id: :undo, label: "Undo", keys: "mod+z" },
   Command { id: :redo, label: "Redo", keys: "mod+shift+z" },
-]
+] + walking
 
 pub const while_holding: List<Command<Action>> = [
   Command { id: :turn(:z), label: "Spin", keys: "s" },
@@ -56,9 +56,9 @@ var listener = shortcuts.Listener()
 live commands: List<Command<Action>> = if mailing.mailed is not none {
   walking
 } else if packing.held is none {
-  walking + in_the_workshop
+  in_the_workshop
 } else {
-  walking + in_the_workshop + while_holding
+  in_the_workshop + while_holding
 }
 
 pub fn press(event: KeyEvent) {

@@ -31,7 +31,7 @@ pub view Help(on.close) {
     <div class="columns">
       <section>
         <h3>"Keys"</h3>
-        <shortcuts.Sheet commands={keys.in_the_workshop + keys.walking}/>
+        <shortcuts.Sheet commands={keys.in_the_workshop}/>
         <p class="muted">
           "Tab to the house, aim a tool with the arrow keys, and press Enter. "
           "Tab to a box to walk round that, or to take a chunk out."
