@@ -24,6 +24,9 @@ pub fn Notes.save_move(edit self, job: Job, before: Plan, after: Plan) -> Bool {
   claim result == ((old self).plan_for(job) == before)
   claim if result { @under_way.get(job.name) == note_of(after) } else { identical(self, old self) }
 
+  // What was saved is what the player comes back to.
+  claim if result { @plan_for(job) == after }
+
   // No other house's work changes, and nor does any best.
   claim every other: Job {
     other == job or @under_way.get(other.name) == (old @under_way).get(other.name)
@@ -56,6 +59,12 @@ pub fn Notes.record(edit self, job: Job, mailed: Shipment) {
   claim match (old self).best_for(job) {
     some(best) if best.bill().total <= mailed.bill().total => identical(self, old self)
     else => @best.get(job.name) == note_of(mailed.plan)
+  }
+
+  // Nobody's best is lost or gets dearer, and none is dearer than what they've just mailed.
+  claim @best_for(job) is some(now) and now.bill().total <= mailed.bill().total
+  claim if (old self).best_for(job) is some(earlier) {
+    @best_for(job) is some(now) and now.bill().total <= earlier.bill().total
   }
 
   // No other house's best changes, and nor does any work that's under way.
