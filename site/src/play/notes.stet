@@ -35,7 +35,7 @@ pub fn Notes.save_move(edit self, job: Job, before: Plan, after: Plan) -> Bool {
   claim identical(self, Notes { ..old self, under_way: @under_way })
 
   if @plan_for(job) != before { return false }
-  @under_way[job.name] = note_of(after)
+  @under_way[job.name] = checked_note(job, after)
   true
 }
 
@@ -75,5 +75,14 @@ pub fn Notes.record(edit self, job: Job, mailed: Shipment) {
   claim identical(self, Notes { ..old self, best: @best })
 
   if @best_for(job) is some(best) and best.bill().total <= mailed.bill().total { return }
-  @best[job.name] = note_of(mailed.plan)
+  @best[job.name] = checked_note(job, mailed.plan)
+}
+
+// Each note is read back before it takes the place of another.
+fn checked_note(job: Job, plan: Plan) -> PlanNote {
+  claim result == note_of(plan) and result.restore(job.house()) == plan
+
+  note = note_of(plan)
+  if note.restore(job.house()) != plan { panic("a packing doesn't read back as it was saved") }
+  note
 }

@@ -1,3 +1,4 @@
+import random
 import ../search/fitting { find_pose }
 import ../search/rivals { rival_for }
 import ../search/saw
@@ -62,4 +63,16 @@ test "any note at all restores to a whole house" (note: PlanNote) {
   plan = note.restore(Job.cottage.house())
   chunks = plan.loose + plan.packed().map(item => item.chunk)
   expect chunks.flat_map(chunk => chunk.ids()).sorted() == List.filled_by(35, id => Int(id))
+  expect note_of(plan).restore(Job.cottage.house()) == plan
+}
+
+test "a plan reads back after each move of a long game" {
+  job = each(Job.all)
+  var rng = random.new(each(0..3)), plan = Plan(job.house())
+  for _ in 0..150 {
+    (m, n) = (u8(rng.below(256)), u8(rng.below(256)))
+    choices: List<Move> = [:saw(m), :chisel(m, n), :rejoin(m), :pack(m, n), :pack(n, m), :unpack(m)]
+    make_move(edit plan, choices[rng.below(choices.size)])
+    expect json.decode<PlanNote>(json.encode(note_of(plan))).restore(job.house()) == plan
+  }
 }
