@@ -12,6 +12,14 @@ It's written in Stet, whose pages are experimental. It has only been tried in Ch
     stet prove
     stet release        # writes the site to site/dist
 
+## Questions for the owner
+
+- Should Start over and Reopen ask first? They replace the work at one click. Undo brings it back,
+  but not after a reload.
+- Should a chunk need a way into its box? Today it may be put where other chunks shut it in.
+- Should the player be told when what's saved can't be read? Today all four houses start afresh
+  without a word. The old text is set aside in the browser, but the page doesn't offer it.
+
 ## How to play
 
 1. **Break.** Point the saw at a line of mortar to see the price, and click to cut. The chisel takes
@@ -41,9 +49,11 @@ The brief left these open, so they were decided here:
 - A joint costs from $1 to $4, depending on the house.
 - The postmaster's packing is the best that a short search finds, and not the best that there is.
 - Each house has its own steps to undo, which include Start over and Reopen. They last until the
-  page is closed or reloaded.
+  page is closed or reloaded. Chalk isn't saved, and goes when the tool or the house is changed, a
+  chunk is picked up or a move is made.
 - Tabs share the work on each house, and another tab's move is a step to undo. If a tab has slept
-  through such a move, its next one is set aside, and it shows the house as it now stands.
+  through such a move, its next one is set aside, and it shows the house as it now stands. A
+  browser has no lock on what it saves, so of two moves within a few milliseconds, one may be lost.
 
 ## What's proved
 
@@ -85,6 +95,9 @@ These hold for any house and any series of moves.
   changes no other house's best.
 - A move is saved just when it starts from the work that's saved for that house. That changes no
   other house's work, and no best.
+- Saved work comes back as it was, a best never gets dearer or is lost to a mailing, and no best is
+  dearer than what was just mailed. Those rest on a check at every save, which reads the packing
+  back first, and stops with an error if it differs.
 - A delivery lists just the shipment's parcels. What's been paid is never more than the bill, and is
   the bill once every parcel has come and the mason has passed every brick.
 
@@ -96,15 +109,19 @@ materials as given, and say nothing about a call that panics or never ends.
 
 - That the postmaster finishes each of the four houses, and that a longer search beats him. His
   packings are also audited cell by cell, by a test that works out the bill in its own way.
-- That a packing reads back as it was saved, so that a best keeps its price. That's tried on each
-  house after generated moves, as are the words of each cut's quote and each rejoining's refund.
-- Undo and redo, against a plain list of plans, and that a chunk is packed just as it was held.
+- That the check at a save always passes, and that a packing comes back from the browser's text.
+  That's tried on each house after generated moves, as are the words of each cut's quote and each
+  rejoining's refund.
+- Undo and redo, against a plain list of plans for each house, and that two tabs which take turns
+  stay in step.
+- That a chunk is packed just as it was held.
 - Which bricks the saw takes off, and that Find a fit finds a place whenever there is one.
 - Reading the blueprints, and a delivery's timing.
 - All that the page shows and does. Page tests cut, drag, pack and mail the cottage. For each of the
   four houses they make a cut, mail a saved packing, and read back the letter, the score to beat,
   the running and final bills, the best and a pixel of its door. They try each size of box, cheaper
-  and dearer mailings, two tabs and forged saves. The later houses' expected totals are those of the
+  and dearer mailings, two tabs and forged saves. They also try double clicks, and the keys for
+  taking out a chunk and turning each picture. The later houses' expected totals are those of the
   postmaster's search, so they have to be updated if that changes.
 
 The sounds are played in those tests, but nothing checks how they sound, or which one is played.
