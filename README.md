@@ -95,8 +95,8 @@ These hold for any house and any series of moves.
   changes no other house's best.
 - A move is saved just when it starts from the work that's saved for that house. That changes no
   other house's work, and no best.
-- Saved work comes back as it was, a best never gets dearer or is lost to a mailing, and no best is
-  dearer than what was just mailed. Those rest on a check at every save, which reads the packing
+- A saved move reads back as it was. After a mailing its house has a best, which is no dearer than
+  that mailing or the best before it. Both rest on a check at every save, which reads the packing
   back first, and stops with an error if it differs.
 - A delivery lists just the shipment's parcels. What's been paid is never more than the bill, and is
   the bill once every parcel has come and the mason has passed every brick.
