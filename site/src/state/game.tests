@@ -1,6 +1,8 @@
 import random
 import test_tabs { BrowserTab, css, open_tab }
-import ../helpers { bill, open_packed, pack_in_three_crates, pick_up, save_unheard }
+import ../helpers {
+  bill, click_front, mail_and_repack, open_packed, pack_in_three_crates, pick_up, save_unheard,
+}
 import ../rules/plan { Plan }
 import ../rules/plan_note { note_of }
 import ../search/saw
@@ -171,4 +173,20 @@ test "a house that was put aside comes back with another tab's work, as one more
   }
 
   expect bill(tab)[2] == "$0" and tab.is_disabled("Undo")
+}
+
+test "a stray click on Start over or Reopen, and then a reload, loses no work" {
+  tab = open_tab("/")
+  pack_in_three_crates(tab)
+  button = each("Start over", "Reopen")
+  if button == "Reopen" {
+    mail_and_repack(tab)
+    tab.click("Start over")
+    click_front(tab, 1.0, 2.9)
+  }
+
+  before = bill(tab)
+  tab.click(button)
+  tab.reload()
+  expect bill(tab) == before
 }
