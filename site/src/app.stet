@@ -1,8 +1,12 @@
 // A game in which a brick house is broken into chunks, packed in boxes, and mailed to the next
 // town.
+import widgets/dialog
 import widgets/tabs
 import widgets/toasts
 import widgets/tooltips
+import ./play/notes { would_be_lost }
+import ./play/workshop { Workshop }
+import ./state/game
 import ./state/keys
 import ./state/mailing
 import ./views/arrival { Arrival }
@@ -10,6 +14,21 @@ import ./views/bench { Bench }
 import ./views/masthead { Masthead }
 import ./views/plot { Plot }
 import ./views/receipt { Receipt }
+
+// Start over and Reopen never replace work that would be lost, unless the player has agreed to it.
+claim before Workshop.start_over(shop) { may_replace(shop) }
+claim before Workshop.reopen(shop, _) { may_replace(shop) }
+
+claim never uses Workshop.replace_plan except [
+  Workshop.start_over,
+  Workshop.reopen,
+  Workshop.pack,
+  game.catch_up,
+]
+
+spec fn may_replace(shop: Workshop) -> Bool {
+  dialog.confirm returned true or would_be_lost(shop.plan) returned false
+}
 
 view Page() {
   <div class="app light" on.keydown={keys.press(event)}>

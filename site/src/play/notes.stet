@@ -1,5 +1,6 @@
 // What the browser keeps between visits.
 import json { Json }
+import ../rules/bill { bill_for, is_whole }
 import ../rules/catalog { Job }
 import ../rules/plan { Plan }
 import ../rules/plan_note { PlanNote, note_of }
@@ -76,6 +77,15 @@ pub fn Notes.record(edit self, job: Job, mailed: Shipment) {
 
   if @best_for(job) is some(best) and best.bill().total <= mailed.bill().total { return }
   @best[job.name] = checked_note(job, mailed.plan)
+}
+
+// Whether the player couldn't get this work back at one click, if something else took its place.
+pub fn would_be_lost(work: Plan, best: Shipment?) -> Bool {
+  spec is_untouched = work.parcels.is_empty()
+    and every joint in work.house.joints { is_whole(work, joint) }
+  claim result == not (is_untouched or (best is some(it) and it.plan == work))
+
+  (not work.parcels.is_empty() or bill_for(work).broken_joints > 0) and best?.plan != work
 }
 
 // Each note is read back before it takes the place of another.

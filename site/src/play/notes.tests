@@ -18,3 +18,15 @@ test "the cheapest packing is kept, whichever order they're mailed in" {
   notes.record(:cottage, dear)
   expect notes.best_for(:cottage) == cheap and notes.best_for(:bakery) is none
 }
+
+test "work would be lost unless it's the untouched house or the best packing itself" {
+  (best, other) = (rival_for(:cottage), postmaster.pack(Job.cottage.house(), 0))
+  var work = Plan(Job.cottage.house())
+  expect not would_be_lost(work, none) and not would_be_lost(work, best)
+  work.break_off([0])
+  expect would_be_lost(work, none) and would_be_lost(work, best)
+  work.rejoin([0, 1])
+  expect not would_be_lost(work, none)
+  expect would_be_lost(best.plan, none) and would_be_lost(other.plan, best)
+  expect not would_be_lost(best.plan, best)
+}

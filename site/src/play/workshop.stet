@@ -2,6 +2,7 @@
 import extra/undo
 import ../rules/parcel { BoxSize, Parcel }
 import ../rules/plan { Destination, Plan }
+import ../rules/shipment { Shipment }
 import ./hand { Hand }
 
 pub type Workshop {
@@ -94,6 +95,8 @@ pub fn Workshop.empty_box(edit self) {
 pub fn Workshop.replace_plan(edit self, plan: Plan) { @change(it => it = plan) }
 
 pub fn Workshop.start_over(edit self) { @replace_plan(Plan(copy @plan.house)) }
+
+pub fn Workshop.reopen(edit self, best: Shipment) { @replace_plan(best.plan) }
 
 pub fn Workshop.can_undo(self) -> Bool { @history.can_undo() }
 pub fn Workshop.can_redo(self) -> Bool { @history.can_redo() }

@@ -75,6 +75,6 @@ pub fn record(mailed: Shipment) {
 }
 
 pub fn reopen_best() {
-  best_plan = copy @best?.plan else return
-  work(it => it.replace_plan(best_plan))
+  mailed = copy @best else return
+  work(it => it.reopen(mailed))
 }
