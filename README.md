@@ -14,9 +14,6 @@ It's written in Stet, whose pages are experimental. It has only been tried in Ch
 
 ## Questions for the owner
 
-- Should Start over and Reopen ask first? They replace the work at one click. Undo brings it back,
-  but not after a reload.
-- Should a chunk need a way into its box? Today it may be put where other chunks shut it in.
 - Should the player be told when what's saved can't be read? Today all four houses start afresh
   without a word. The old text is set aside in the browser, but the page doesn't offer it.
 
@@ -44,10 +41,14 @@ The brief left these open, so they were decided here:
   roof tiles count as bricks. Lifting a house off the ground is free.
 - A joint is broken if its bricks are in different chunks, even side by side in one box.
 - A chunk can be turned in any of 24 ways, but not mirrored. It needs nothing to stand on in its
-  box, and no path to slide in by. A sloping tile takes up its whole cells.
+  box, and no way in, so other chunks may shut it in. A sloping tile takes up its whole cells.
 - A box is paid for once there's something in it.
 - A joint costs from $1 to $4, depending on the house.
 - The postmaster's packing is the best that a short search finds, and not the best that there is.
+- Start over and Reopen ask first, naming the house and its bill, unless no joint is broken and
+  nothing is packed, or the work is just that house's best packing, box for box. Keeping the work
+  leaves everything as it was. If another tab changes that house's work or its best, the question
+  closes and replaces nothing.
 - Each house has its own steps to undo, which include Start over and Reopen. They last until the
   page is closed or reloaded. Chalk isn't saved, and goes when the tool or the house is changed, a
   chunk is picked up or a move is made.
@@ -82,6 +83,9 @@ These hold for any house and any series of moves.
 - Rejoining mends all the joints between the chosen chunks and no others, and breaks none.
 - Packing moves the chunk that was asked for into that box, in that pose. Unpacking brings the chunk
   that was asked for, or all of a box's, back to the plot whole. Neither moves anything else.
+- The page starts over or reopens only after a yes, or after finding that the work wouldn't be lost.
+  That's so just when it has no broken joint and no box, or is the best that it's compared with.
+  That this is the house's latest best, and what the question says, are only tested.
 
 **Bills and scores**
 
@@ -101,9 +105,10 @@ These hold for any house and any series of moves.
 - A delivery lists just the shipment's parcels. What's been paid is never more than the bill, and is
   the bill once every parcel has come and the mason has passed every brick.
 
-The proofs stop at plain values, in rules/, search/ and play/. They don't say that the page passes
-the right house, bricks or pose to a rule, or shows its answer. They take the tables of boxes and
-materials as given, and say nothing about a call that panics or never ends.
+Apart from the claims in app.stet, the proofs stop at plain values, in rules/, search/ and play/.
+They don't say that the page passes the right house, bricks or pose to a rule, or shows its answer.
+They take the tables of boxes and materials as given, and say nothing about a call that panics or
+never ends.
 
 ## What's only tested
 

@@ -289,7 +289,9 @@ h2 { display: flex; align-items: center; gap: 8px; font-size: 1.35rem }
 .bills { flex: none; --background: var(--paper); --row-background: var(--paper) }
 .bills tbody tr:last-child td { font-size: 1.15rem; font-weight: bold }
 
-/* The help */
+/* The dialogs */
+
+.confirm p { margin-top: 8px }
 
 dialog.help { width: min(760px, 94vw); max-width: none }
 .help header { display: flex; align-items: center; justify-content: space-between }

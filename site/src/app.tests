@@ -2,7 +2,7 @@ import json
 import test_tabs { BrowserTab, css, open_tab, wait }
 import ./helpers {
   bill, click_front, deliver, glimpse, pick_up, mail_and_repack, open_packed, open_with,
-  pack_in_three_crates, save_unheard,
+  pack_in_three_crates, save_unheard, go_ahead, start_over,
 }
 import ./play/notes { Notes }
 import ./rules/catalog { Job }
@@ -88,7 +88,7 @@ test "a mailing sets the best of its own house, and of no other" {
 test "a cheaper mailing becomes the best, and a dearer one doesn't" {
   // That leaves a packing for $158, with one for $157 six steps back.
   tab = open_packed(:cottage)
-  tab.click("Start over")
+  start_over(tab)
   pack_in_three_crates(tab)
   mail_and_repack(tab)
   expect best(tab) == ["$158"] and tab.is_disabled("Reopen")
@@ -107,6 +107,7 @@ test "a cheaper mailing becomes the best, and a dearer one doesn't" {
   expect bill(tab)[2] == "$158" and best(tab) == ["$157"]
   tab.reload()
   tab.click("Reopen")
+  go_ahead(tab)
   expect bill(tab) == ["$89", "$68", "$157"]
 }
 
@@ -118,6 +119,7 @@ test "the best can be reopened from another packing that costs the same" {
   tab = open_with(json.encode(saved))
   expect tab.texts(css(".parcels button")) == ["1. Packet", "2. Crate", "3. Crate"]
   tab.click("Reopen")
+  go_ahead(tab)
   expect tab.texts(css(".parcels button")) == ["1. Crate", "2. Packet", "3. Crate"]
 }
 
@@ -179,6 +181,7 @@ test "when two tabs mail one house, the cheaper packing is the best in both" {
   is_cheap_first = each(false, true)
   if is_cheap_first { mail_and_repack(cheap) }
   dear.click("Start over")
+  if not is_cheap_first { go_ahead(dear) }
   pack_in_three_crates(dear)
   mail_and_repack(dear)
   expect bill(dear)[2] == "$158"
@@ -192,7 +195,9 @@ test "a best that this tab hasn't heard of yet outlasts whatever it saves next" 
   tab = open_packed(:cottage)
   save_unheard(tab, it => it.record(:cottage, rival_for(:cottage)))
   expect best(tab).is_empty()
-  tab.click(each("Mail it", "Start over", "Toll Gate"))
+  button = each("Mail it", "Start over", "Toll Gate")
+  tab.click(button)
+  if button == "Start over" { go_ahead(tab) }
   tab.reload()
   tab.click("Wren Cottage")
   expect best(tab) == ["$129"]
@@ -224,12 +229,14 @@ test "choosing the house, the tool or the box that's already chosen changes noth
   var choices: List<Text> = ["Wren Cottage"]
   match occasion {
     :chalking => {
-      for next in ["Start over", "Chisel"] { tab.click(next) }
+      start_over(tab)
+      tab.click("Chisel")
       click_front(tab, 2.5, 1.0)
       choices += ["Chisel", css(".stamp[aria-pressed=true]")]
     }
     :holding_in_new_box | :holding_in_packed_box => {
-      for next in ["Start over", "Chisel"] { tab.click(next) }
+      start_over(tab)
+      tab.click("Chisel")
       if occasion == :holding_in_packed_box {
         click_front(tab, 1.5, 1.5)
         tab.click("Break off: 4 joints, $8")

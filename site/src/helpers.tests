@@ -40,6 +40,17 @@ pub fn save_unheard(tab: BrowserTab, change: fn(edit Notes)) {
   tab.store(:local, storage_key, json.encode(saved), is_heard: false)
 }
 
+// The question that Start over or Reopen is asking, which is empty if there's none.
+pub fn question(tab: BrowserTab) -> Text { tab.texts(css("dialog.confirm")).join("") }
+
+pub fn go_ahead(tab: BrowserTab) { tab.click(css(".confirm .danger")) }
+
+// Starts over from work that would be lost.
+pub fn start_over(tab: BrowserTab) {
+  tab.click("Start over")
+  go_ahead(tab)
+}
+
 pub fn mail_and_repack(tab: BrowserTab) {
   for next in ["Mail it", "Skip to the bill", "Repack for less"] { tab.click(next) }
 }

@@ -1,14 +1,18 @@
 // Which house is being moved, how far that has got, and what's kept between visits.
 import storage
+import widgets/dialog
 import widgets/toasts
 import ../drawing/mesh { mesh_of }
-import ../play/notes { Notes }
+import ../play/notes { Notes, would_be_lost }
 import ../play/workshop { Workshop }
 import ../rules/bill { bill_for }
 import ../rules/catalog { Job }
+import ../rules/plan { Plan }
 import ../rules/shipment { Shipment }
 import ../search/rivals { rival_for }
 import ./sound
+
+const changed_elsewhere = "This house was changed in another tab. Here is how it stands now."
 
 live saved = storage.slot("mail-me-a-house", Notes {})
 
@@ -61,7 +65,7 @@ pub fn work(change: fn(edit Workshop)) {
 
   // A tab that was asleep doesn't hear of other tabs' work until it tries to save.
   if not @saved.change(it => it.save_move(worked_on, before, after)) {
-    toasts.show("This house was changed in another tab. Here is how it stands now.")
+    toasts.show(changed_elsewhere)
     return
   }
 
@@ -74,7 +78,47 @@ pub fn record(mailed: Shipment) {
   @saved.change(it => it.record(mailed_job, mailed))
 }
 
-pub fn reopen_best() {
-  mailed = copy @best else return
-  work(it => it.reopen(mailed))
+pub table Replacement | verb: Str    | outcome: Str {
+  start_over          | "Start over" | "the house as it first stood"
+  reopen              | "Reopen"     | "your best packing"
+}
+
+// The work and the best as they're saved, and as they were when a replacement was last asked for.
+live saved_house = (@saved_plan, @best)
+var asked_about: (Plan, Shipment?)? = none
+
+pub action replace_work(way: Replacement) {
+  skip if running
+
+  // A tab that was asleep may have missed a change, both before the question and while it shows.
+  @saved.read_again()
+  @asked_about = (@plan, @best)
+  if would_be_lost(@shop.plan, @best) {
+    is_agreed = await dialog.confirm(
+      "Give up your work on {@job.title}?",
+      detail: "Its bill stands at ${@bill.total}. It would be replaced by {way.outcome}.",
+      accept: way.verb,
+      decline: "Keep my work",
+      is_destructive: true,
+    )
+    if not is_agreed { return }
+    @saved.read_again()
+  }
+
+  if @asked_about != @saved_house {
+    toasts.show(changed_elsewhere)
+  } else if way == :start_over {
+    work(it => it.start_over())
+  } else if copy @best is some(mailed) {
+    work(it => it.reopen(mailed))
+  }
+}
+
+task withdraw_question {
+  restart on @saved_house
+
+  if replace_work.running and @asked_about != @saved_house {
+    replace_work.stop()
+    toasts.show(changed_elsewhere)
+  }
 }

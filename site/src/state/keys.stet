@@ -75,7 +75,8 @@ pub fn press(event: KeyEvent) {
     :raise(by) => packing.raise(by)
     :find_fit => packing.find_fit()
     :pack => packing.pack()
-    :put_back => packing.put_back()
+    // Escape may still be down from closing a question.
+    :put_back => if not event.repeat { packing.put_back() }
   }
 }
 

@@ -1,5 +1,5 @@
 import test_tabs { css, open_tab, role, wait }
-import ../helpers { bill, deliver, glimpse, open_packed, pack_in_three_crates }
+import ../helpers { bill, deliver, glimpse, open_packed, pack_in_three_crates, start_over }
 import ../rules/catalog { Job }
 import ../search/postmaster
 
@@ -125,7 +125,7 @@ test "whichever way a drag turns a picture, a key turns it back" {
   picture = each(Picture.all)
   tab = open_packed(:cottage)
   match picture {
-    :house => tab.click("Start over")
+    :house => start_over(tab)
     :box => tab.click("1. Crate")
     :box_in_use => {
       for next in ["1. Crate", "Empty this box"] { tab.click(next) }

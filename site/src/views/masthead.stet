@@ -38,7 +38,7 @@ pub view Masthead() {
         label="Start over"
         icon={icons.rotate_ccw}
         disabled={@is_mailed}
-        on.click={game.work(shop => shop.start_over())}
+        on.click={game.replace_work(:start_over)}
       />
       <IconButton
         label={if sound.is_muted { "Turn the sound on" } else { "Turn the sound off" }}

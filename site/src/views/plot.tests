@@ -1,7 +1,9 @@
 import random
 import test_tabs { BrowserTab, css, open_blank_tab, open_tab }
 import ../drawing/vector { Vector, vector }
-import ../helpers { bill, click_front, is_door, on_front, on_house, open_packed, point_at_front }
+import ../helpers {
+  bill, click_front, is_door, on_front, on_house, open_packed, point_at_front, start_over,
+}
 import ../rules/catalog { Job }
 
 with test_tabs
@@ -125,7 +127,7 @@ test "wherever it lands and however it slips, a double click does what one click
   tab = open_packed(:cottage)
   tool = each("Saw", "Rejoin")
   if tool == "Saw" {
-    tab.click("Start over")
+    start_over(tab)
   } else {
     for _ in 0..3 {
       tab.click(css(".parcels button:first-child"))

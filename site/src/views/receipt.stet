@@ -35,7 +35,11 @@ pub view Receipt() {
     if game.best is some(best) {
       <p class="best">
         <span>"Your best: " <b>"${best.bill().total}"</b></span>
-        <button class="link" disabled={best.plan == game.plan} on.click={game.reopen_best()}>
+        <button
+          class="link"
+          disabled={best.plan == game.plan}
+          on.click={game.replace_work(:reopen)}
+        >
           "Reopen"
         </button>
       </p>
