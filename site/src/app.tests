@@ -2,7 +2,7 @@ import json
 import test_tabs { BrowserTab, css, open_tab, wait }
 import ./helpers {
   bill, click_front, deliver, glimpse, pick_up, mail_and_repack, open_packed, open_with,
-  pack_in_three_crates, save_unheard, go_ahead, start_over,
+  pack_in_three_crates, save_unheard, go_ahead, start_over, storage_key,
 }
 import ./play/notes { Notes }
 import ./rules/catalog { Job }
@@ -218,6 +218,34 @@ test "a saved best that breaks the rules is neither shown nor starred" {
 test "a save that can't be read gives a fresh cottage" {
   tab = open_with(`{"job": "castle"`)
   expect tab.is_visible("0 of 35 bricks packed")
+}
+
+// The postmaster's packings as the four bests.
+fn four_bests() -> Notes {
+  var saved = Notes {}
+  for job in Job.all { saved.best[job.name] = note_of(rival_for(job).plan) }
+  saved
+}
+
+// A save with four bests, three crates as the cottage's work, and a shift of 1000 in the chapel's.
+fn with_damaged_chapel() -> Text {
+  tab = open_tab("/", browser: "another")
+  pack_in_three_crates(tab)
+  saved = json.decode<Notes>(tab.stored(:local, storage_key) else panic("nothing is saved"))
+  tab.close()
+  chapel = `{"boxes":[{"size":"packet","chunks":[{"bricks":[0],"pose":{"shift":{"x":1000,"y":0,"z":0}}}]}]}`
+  json.fill(
+    `{"job":"cottage","under_way":{"cottage":?,"chapel":"DAMAGED"},"best":?}`,
+    saved.under_way["cottage"],
+    four_bests().best,
+  ).replace(`"DAMAGED"`, chapel)
+}
+
+test "damage to the chapel's work costs no other work, and no best" {
+  tab = open_with(with_damaged_chapel())
+  expect bill(tab)[2] == "$158"
+  expect best_of_each(tab) == ["$129", "$248", "$194", "$298"]
+  expect bill(tab)[2] == "$0" and tab.count(css(".chunk")) == 1
 }
 
 type Occasion = chalking | holding_in_new_box | holding_in_packed_box | delivered
