@@ -12,11 +12,6 @@ It's written in Stet, whose pages are experimental. It has only been tried in Ch
     stet prove
     stet release        # writes the site to site/dist
 
-## Questions for the owner
-
-- Should the player be told when what's saved can't be read? Today all four houses start afresh
-  without a word. The old text is set aside in the browser, but the page doesn't offer it.
-
 ## How to play
 
 1. **Break.** Point the saw at a line of mortar to see the price, and click to cut. The chisel takes
@@ -55,6 +50,13 @@ The brief left these open, so they were decided here:
 - Tabs share the work on each house, and another tab's move is a step to undo. If a tab has slept
   through such a move, its next one is set aside, and it shows the house as it now stands. A
   browser has no lock on what it saves, so of two moves within a few milliseconds, one may be lost.
+- Each house's work, each house's best and the choice of house are read on their own, even from a
+  save that's garbled or cut short. Work that can't be read starts afresh, a best is dropped, and a
+  choice of house opens the cottage. The damaged text is set aside in the browser at the next save,
+  and isn't offered.
+- A notice names each work and best that was lost, or says that all four houses start afresh. Where
+  the damage hides whether a house had one, it's named too. The notice stays, through reloads and
+  in every tab, until it's dismissed.
 
 ## What's proved
 
@@ -117,6 +119,9 @@ never ends.
 - That the check at a save always passes, and that a packing comes back from the browser's text.
   That's tried on each house after generated moves, as are the words of each cut's quote and each
   rejoining's refund.
+- That damage to one saved entry costs no other, and that the notice names what was lost. That's
+  tried with generated values in an entry's place, a slip at each of its characters, and a save
+  that's cut short at every length.
 - Undo and redo, against a plain list of plans for each house, and that two tabs which take turns
   stay in step.
 - That a chunk is packed just as it was held.
@@ -137,10 +142,11 @@ The sounds are played in those tests, but nothing checks how they sound, or whic
 |-|-|
 | rules/ | Bricks, chunks, boxes, the plan and the bill, with their claims |
 | search/ | The saw's cuts, finding a fit, and the postmaster, who searches when the page is built |
-| play/ | The workshop, the hand, aiming a tool and the delivery's timetable, as plain values |
+| play/ | The workshop, the hand, aiming a tool, the save and the delivery's timetable, as plain values |
 | drawing/ | Three dimensions flattened to lists of shapes, and the canvas that paints them |
 | state/, views/ | The page's vars and handlers, and its markup |
 
 The page uses Stet's look, icons, tabs, dialog, toasts, tooltips, shortcuts, data table, gestures
 and undo. It leaves out extra/zoomable, which pans a flat picture, since a drag here turns a camera.
 The running bill is a list of labeled sums, so only the final comparison is a data table.
+The notice of a damaged save is the look's alert, since a toast that stayed would cover the bill.

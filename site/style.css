@@ -40,6 +40,9 @@ h1, h2, p { margin: 0 }
 .job svg { color: #a06d00; fill: #ffd83d }
 .masthead .row { --gap: 2px; margin-left: auto }
 
+.notice { display: flex; align-items: center; justify-content: space-between; gap: 12px; margin: 0 16px 10px; padding: 6px 12px }
+.notice button { flex: none }
+
 main { flex: 1; min-height: 0; padding: 0 16px 16px }
 
 .desk {
@@ -335,6 +338,7 @@ dialog.help { width: min(760px, 94vw); max-width: none }
 
 @media (max-width: 760px) {
   main { padding: 0 8px 12px }
+  .notice { margin-inline: 8px }
   .masthead { gap: 0; padding: 6px 8px }
   .masthead h1 { font-size: 1.15rem }
   .masthead .row { --gap: 0 }

@@ -12,6 +12,7 @@ import ./state/mailing
 import ./views/arrival { Arrival }
 import ./views/bench { Bench }
 import ./views/masthead { Masthead }
+import ./views/notice { Notice }
 import ./views/plot { Plot }
 import ./views/receipt { Receipt }
 
@@ -33,6 +34,7 @@ spec fn may_replace(shop: Workshop) -> Bool {
 view Page() {
   <div class="app light" on.keydown={keys.press(event)}>
     <Masthead/>
+    <Notice/>
     <main>
       <tabs.Panel id="jobs" class="desk" class.is-mailed={mailing.mailed is not none}>
         if mailing.mailed is some(shipment) {

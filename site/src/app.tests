@@ -215,9 +215,17 @@ test "a saved best that breaks the rules is neither shown nor starred" {
   expect tab.count(css(".is-beaten")) == 0
 }
 
-test "a save that can't be read gives a fresh cottage" {
+fn notice(tab: BrowserTab) -> List<Text> { tab.texts(css(".notice p")) }
+
+fn notice_of(names: Str) -> List<Text> {
+  ["Part of your save couldn't be read, and has been lost: {names}."]
+}
+
+test "a save that can't be read gives a fresh cottage, and says so" {
+  expect notice(open_tab("/", browser: "new")).is_empty()
   tab = open_with(`{"job": "castle"`)
   expect tab.is_visible("0 of 35 bricks packed")
+  expect notice(tab) == ["Your save couldn't be read, so all four houses start afresh."]
 }
 
 // The postmaster's packings as the four bests.
@@ -242,10 +250,53 @@ fn with_damaged_chapel() -> Text {
 }
 
 test "damage to the chapel's work costs no other work, and no best" {
-  tab = open_with(with_damaged_chapel())
-  expect bill(tab)[2] == "$158"
+  set_time_limit(120s)
+  damaged = with_damaged_chapel()
+  tab = open_with(damaged)
+  expect notice(tab) == notice_of("Old Chapel's work")
+
+  // It's dismissed either at once, or only after other saves and a reload.
+  if each(false, true) {
+    for next in ["Toll Gate", "Wren Cottage"] { tab.click(next) }
+    wait(1m)
+    tab.reload()
+    expect notice(tab) == notice_of("Old Chapel's work")
+  }
+
+  tab.click("Dismiss")
+  expect notice(tab).is_empty()
+  tab.reload()
+  expect notice(tab).is_empty() and bill(tab)[2] == "$158"
   expect best_of_each(tab) == ["$129", "$248", "$194", "$298"]
   expect bill(tab)[2] == "$0" and tab.count(css(".chunk")) == 1
+  expect tab.stored(:local, "{storage_key}.unread") == damaged
+}
+
+test "a damaged best is dropped and named, and a damaged choice of house opens the cottage" {
+  sound = json.encode(four_bests().best["bakery"])
+  turned =
+    json.fill(`{"boxes":[{"size":"flat","chunks":[{"bricks":[0],"pose":{"turn":{"z":?}}}]}]}`, 7)
+  castle = json.encode(four_bests()).replace(`"job":"cottage"`, `"job":"castle"`)
+  tab = open_with(castle.replace(sound, turned))
+  expect tab.texts(css(".letter b")) == ["Wren Cottage"]
+  click_front(tab, 1.0, 2.9)
+  tab.reload()
+  expect bill(tab)[2] == "$22" and best_of_each(tab) == ["$129", "$248", "none", "$298"]
+  expect notice(tab) == notice_of("The Bakery's best")
+
+  tab.store(:local, storage_key, castle)
+  tab.reload()
+  expect tab.texts(css(".letter b")) == ["Wren Cottage"] and notice(tab).is_empty()
+}
+
+test "damage that a tab hasn't heard of costs it nothing else, and isn't dismissed unseen" {
+  tab = open_with(json.encode(four_bests()).replace(`"under_way":{}`, `"under_way":{"chapel":7}`))
+  later = json.encode(four_bests())
+    .replace(`"under_way":{}`, `"under_way":{"chapel":7,"toll_gate":7,"bakery":7}`)
+  tab.store(:local, storage_key, later, is_heard: false)
+  tab.click("Dismiss")
+  expect notice(tab) == notice_of("Toll Gate's work, The Bakery's work")
+  expect best(tab) == ["$129"] and tab.stored(:local, "{storage_key}.unread") == later
 }
 
 type Occasion = chalking | holding_in_new_box | holding_in_packed_box | delivered

@@ -5,12 +5,15 @@ import ../rules/catalog { Job }
 import ../rules/plan { Plan }
 import ../rules/plan_note { PlanNote, note_of }
 import ../rules/shipment { Shipment }
+import ./loss { Loss }
 
 // Both maps go by the job's name. `best` has the cheapest packing that was ever mailed.
 pub data Notes is Json {
   job: Job = :cottage,
   under_way: Map<Text, PlanNote> = Map(),
   best: Map<Text, PlanNote> = Map(),
+  // The entries that couldn't be read, until the player has dismissed the notice of them.
+  lost: List<Loss> = [],
 }
 
 pub fn Notes.plan_for(self, job: Job) -> Plan {

@@ -15,6 +15,10 @@ fn Place.note(self) -> PlanNote {
   PlanNote { loose: [[5, 6], [7]], boxes: [BoxNote { size: BoxSize.crate, chunks: [chunk] }] }
 }
 
+fn Place.loss(self) -> Loss {
+  Loss { house: @job, kind: if @is_best { :best } else { :work } }
+}
+
 fn Place.find(self, notes: Notes) -> PlanNote? {
   if @is_best { notes.best.get(@job.name) } else { notes.under_way.get(@job.name) }
 }
@@ -31,6 +35,7 @@ fn save_of(filled: [Place]) -> Text {
 }
 
 // Reads a save in which `entry` stands for one place's note, and expects all the rest to be there.
+// That one is named as lost just if it isn't there.
 fn read_around(damaged: Place, entry: Str, others: [Place]) -> Notes {
   text = save_of(others + [damaged] + others.reversed()).replace(json.encode(damaged.note()), entry)
   notes = read_notes(text)
@@ -39,6 +44,7 @@ fn read_around(damaged: Place, entry: Str, others: [Place]) -> Notes {
     expect place.find(notes) == if others.has(place) { some(place.note()) } else { none }
   }
 
+  expect notes.lost.has(damaged.loss()) == (damaged.find(notes) is none)
   notes
 }
 
@@ -47,7 +53,10 @@ test "whatever value takes one entry's place, every other entry is kept" (
   value: Sample,
   others: List<Place>,
 ) {
-  _ = read_around(damaged, value.tree().json(), others)
+  entry = value.tree().json()
+  notes = read_around(damaged, entry, others)
+  expect damaged.find(notes) == json.try_decode<PlanNote>(entry)
+  expect notes.lost.all(loss => loss == damaged.loss())
 }
 
 test "whichever character of an entry is dropped or changed, every other entry is kept" {
@@ -55,7 +64,8 @@ test "whichever character of an entry is dropped or changed, every other entry i
   entry = json.encode(damaged.note())
   for at in 0..entry.size {
     for slip in ["", "x", "7", "\{", "}", "]", ",", "\""] {
-      _ = read_around(damaged, entry[..at] + slip + entry[at + 1..], places)
+      notes = read_around(damaged, entry[..at] + slip + entry[at + 1..], places)
+      expect notes.lost.all(loss => loss == damaged.loss())
     }
   }
 }
@@ -64,16 +74,44 @@ test "whatever value takes the place of the choice of house, every entry is kept
   choice = value.tree().json()
   notes = read_notes(save_of(places).replace_first(`"bakery"`, choice))
   expect notes.job == (json.try_decode<Job>(choice) else :cottage)
-  expect places.all(place => place.find(notes) == place.note())
+  expect places.all(place => place.find(notes) == place.note()) and notes.lost.is_empty()
 }
 
-test "wherever a save is cut short, the entries before the cut are kept" {
+test "wherever a save is cut short, the entries before the cut are kept, and the rest are named" {
   text = save_of(places)
   for size in 0..text.size {
     notes = read_notes(text[..size])
     for place in places {
       is_whole = text[..size].contains(json.encode(place.note()))
       expect place.find(notes) == if is_whole { some(place.note()) } else { none }
+      expect notes.lost.has(place.loss()) == not is_whole
     }
   }
+}
+
+test "a house with nothing saved is named only where there's no telling" {
+  work = Place { job: :chapel, is_best: false }
+  bests = places.filter(it => it.is_best).map(it => it.loss())
+  text = save_of([work])
+  expect read_notes(text + "x").lost.is_empty()
+  expect read_notes(`{"job": 7}`).lost.is_empty()
+  for garbled in [text.replace(`"best":{}`, `"best":7`), Text(text.cut_text(`"best"`).0)] {
+    notes = read_notes(garbled)
+    expect notes.lost == bests and work.find(notes) == work.note()
+  }
+
+  for junk in ["", "null", "[]", "7", "<html>"] { expect read_notes(junk).lost == Loss.all() }
+}
+
+test "a loss that hasn't been dismissed outlasts more damage, and a damaged list costs nothing" {
+  (earlier, later) = (places[0], places[7])
+  first = read_around(earlier, "7", places)
+  text = json.encode(first)
+  expect read_notes(text) == first
+  for entry in ["7", "x"] {
+    notes = read_notes(text.replace(json.encode(later.note()), entry))
+    expect notes.lost == [earlier.loss(), later.loss()]
+  }
+
+  expect read_notes(text.replace(`"work"`, "7")) == Notes { ..first, lost: [] }
 }

@@ -4,6 +4,7 @@ import widgets/dialog
 import widgets/toasts
 import ../drawing/mesh { mesh_of }
 import ../play/notes { Notes, would_be_lost }
+import ../play/reading { read_intact, read_notes }
 import ../play/workshop { Workshop }
 import ../rules/bill { bill_for }
 import ../rules/catalog { Job }
@@ -14,7 +15,24 @@ import ./sound
 
 const changed_elsewhere = "This house was changed in another tab. Here is how it stands now."
 
-live saved = storage.slot("mail-me-a-house", Notes {})
+const save_key = "mail-me-a-house"
+
+live saved = storage.slot(save_key, Notes {}, from_text: read_notes)
+pub live lost = @saved.value.lost
+
+// To the slot, text that's read in part isn't unread, so it has to be set aside here.
+fn save<R: Owned>(change: pure fn(edit Notes) -> R) -> R {
+  if Storage.get(:local, save_key) is some(text) and read_intact(text) is none {
+    _ = Storage.set(:local, "{save_key}.unread", text)
+  }
+
+  @saved.change(change)
+}
+
+pub fn dismiss_losses() {
+  shown = copy @lost
+  save(it => it.lost.retain(loss => not shown.has(loss)))
+}
 
 // Each tab chooses its own house, but they all share the work on it.
 pub var job = @saved.value.job
@@ -43,7 +61,7 @@ pub fn choose(next: Job) {
   @put_aside[@job] = @shop
   @job = next
   @shop = @put_aside.swap_remove(next) else Workshop(@saved.value.plan_for(next))
-  @saved.change(it => it.job = next)
+  save(it => it.job = next)
 }
 
 live saved_plan = @saved.value.plan_for(@job)
@@ -64,7 +82,7 @@ pub fn work(change: fn(edit Workshop)) {
   (worked_on, after) = (copy @job, copy @shop.plan)
 
   // A tab that was asleep doesn't hear of other tabs' work until it tries to save.
-  if not @saved.change(it => it.save_move(worked_on, before, after)) {
+  if not save(it => it.save_move(worked_on, before, after)) {
     toasts.show(changed_elsewhere)
     return
   }
@@ -75,7 +93,7 @@ pub fn work(change: fn(edit Workshop)) {
 
 pub fn record(mailed: Shipment) {
   mailed_job = copy @job
-  @saved.change(it => it.record(mailed_job, mailed))
+  save(it => it.record(mailed_job, mailed))
 }
 
 pub table Replacement | verb: Str    | outcome: Str {
