@@ -1,7 +1,14 @@
-import test_tabs { BrowserTab, TestColor, becomes_true, css, open_tab, wait }
-import ../helpers { bill, is_door, open_packed, pack_in_three_crates, pixel_of, saw_in_three }
+import json
+import test_tabs { BoundingBox, BrowserTab, TestColor, becomes_true, css, open_tab, wait }
+import ../helpers {
+  bill, is_door, open_packed, open_with, pack_in_three_crates, pixel_of, saw_in_three,
+}
 import ../drawing/vector { vector }
+import ../play/notes { Notes }
+import ../play/workshop { Workshop }
 import ../rules/catalog { Job }
+import ../rules/plan { Plan }
+import ../rules/plan_note { note_of }
 
 with test_tabs
 
@@ -207,4 +214,71 @@ test "a new mailing is the player's, though the postmaster's was the last to be 
   expect caption(tab).starts_with("Parcel 1 of 5:")
   for next in ["Skip to the bill", "Repack for less", "Mail it"] { tab.click(next) }
   expect caption(tab).starts_with("Parcel 1 of 6:")
+}
+
+// Opens a house that has each of its bricks in a packet of its own.
+fn open_in_packets(job: Job) -> BrowserTab {
+  var shop = Workshop(Plan(job.house()))
+  for brick in job.house().bricks {
+    shop.cut([brick.id])
+    shop.open_box(:new_box(:packet))
+    shop.pick_up(brick.id)
+    shop.handle((edit hand, parcel) => _ = hand.find_fit(parcel))
+    shop.pack()
+  }
+
+  var saved = Notes { job }
+  saved.under_way[job.name] = note_of(shop.plan)
+  tab = open_with(json.encode(saved))
+  tab.set_frame_rate(4)
+  tab
+}
+
+table Screen | width: Int | height: Int {
+  laptop     | 1366       | 768
+  phone      | 390        | 844
+}
+
+fn is_inside(inner: BoundingBox, outer: BoundingBox) -> Bool {
+  inner.x >= outer.x
+    and inner.y >= outer.y
+    and inner.x + inner.width <= outer.x + outer.width
+    and inner.y + inner.height <= outer.y + outer.height
+}
+
+fn expect_in_sight(tab: BrowserTab, screen: Screen) {
+  whole = BoundingBox { x: 0.0, y: 0.0, width: F64(screen.width), height: F64(screen.height) }
+  (picture, total) = (tab.bounding_box(css("#new-plot")), tab.bounding_box(css(".receipt .total")))
+  expect is_inside(picture, whole) and picture.height >= 250.0
+  expect is_inside(total, whole) and is_inside(total, tab.bounding_box(css(".receipt")))
+  if tab.count(css(".receipt .new")) == 0 { return }
+
+  // The newest charge is between the heading and the total, and neither covers it.
+  newest = tab.bounding_boxes(css(".receipt .new")).last() else panic("there's no charge")
+  heading = tab.bounding_box(css(".receipt h2"))
+  expect is_inside(newest, whole) and newest.y >= heading.y + heading.height
+  expect newest.y + newest.height <= total.y + 1.0
+}
+
+test "the total is in sight when the last of the cottage's 35 packets has landed" {
+  set_time_limit(120s)
+  screen = each(Screen.all)
+  tab = open_in_packets(:cottage)
+  tab.resize(screen.width, screen.height)
+  tab.click("Mail it")
+  expect becomes_true(30s, () => tab.count(css(".receipt .new")) == 35)
+  expect bill(tab).last() == "$315"
+  expect_in_sight(tab, screen)
+  wait(4s)
+  expect tab.texts(css(".bills tr:last-child td")) == ["Total", "$481", "$129"]
+}
+
+test "on a phone, the total is in sight while the mason mends the chapel" {
+  tab = open_packed(:chapel)
+  tab.resize(Screen.phone.width, Screen.phone.height)
+  tab.click("Mail it")
+  expect becomes_true(30s, () => tab.count(css(".receipt .new")) == 6)
+  expect bill(tab).last() == "$214"
+  expect tally_while_mending(tab).size == 8
+  expect_in_sight(tab, :phone)
 }
