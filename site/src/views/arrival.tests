@@ -1,9 +1,10 @@
 import json
 import test_tabs { BoundingBox, BrowserTab, TestColor, becomes_true, css, open_tab, wait }
 import ../helpers {
-  bill, is_door, open_packed, open_with, pack_in_three_crates, pixel_of, saw_in_three,
+  bill, is_door, open_packed, open_with, pack_in_three_crates, pixel_of, saw_in_three, save_unheard,
 }
 import ../drawing/vector { vector }
+import ../play/loss { Loss }
 import ../play/notes { Notes }
 import ../play/workshop { Workshop }
 import ../rules/catalog { Job }
@@ -281,4 +282,35 @@ test "on a phone, the total is in sight while the mason mends the chapel" {
   expect bill(tab).last() == "$214"
   expect tally_while_mending(tab).size == 8
   expect_in_sight(tab, :phone)
+}
+
+// Watches a delivery from its first moment to the final bill.
+fn expect_in_sight_throughout(tab: BrowserTab, screen: Screen) {
+  while tab.is_visible("Skip to the bill") {
+    expect_in_sight(tab, screen)
+    wait(500ms)
+  }
+}
+
+test "the picture, the newest charge and the total are in sight all through a delivery" {
+  set_time_limit(120s)
+  screen = each(Screen.all)
+
+  // The chapel's 66 packets are as many as there can be.
+  tab = open_in_packets(each(Job.cottage, Job.chapel))
+  tab.resize(screen.width, screen.height)
+  tab.click("Mail it")
+  expect_in_sight_throughout(tab, screen)
+}
+
+test "they're in sight in a delivery that's watched from the final bill, under a long notice" {
+  set_time_limit(120s)
+  screen = each(Screen.all)
+  tab = open_packed(:chapel)
+  save_unheard(tab, it => it.lost = Loss.all()[1..])
+  tab.reload()
+  tab.resize(screen.width, screen.height)
+  for next in ["Mail it", "Skip to the bill", "Watch the postmaster's packing"] { tab.click(next) }
+  expect tab.is_visible("Dismiss")
+  expect_in_sight_throughout(tab, screen)
 }
