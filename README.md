@@ -44,6 +44,8 @@ The brief left these open, so they were decided here:
   nothing is packed, or the work is just that house's best packing, box for box. Keeping the work
   leaves everything as it was. If another tab changes that house's work or its best, the question
   closes and replaces nothing.
+- All through a delivery, the picture, the newest charge and the total are in sight. Earlier charges
+  scroll up out of the way. A window under about 620 pixels high may still have to be scrolled.
 - Each house has its own steps to undo, which include Start over and Reopen. They last until the
   page is closed or reloaded. Chalk isn't saved, and goes when the tool or the house is changed, a
   chunk is picked up or a move is made.
@@ -131,7 +133,8 @@ never ends.
   four houses they make a cut, mail a saved packing, and read back the letter, the score to beat,
   the running and final bills, the best and a pixel of its door. They try each size of box, cheaper
   and dearer mailings, two tabs and forged saves. They also try double clicks, and the keys for
-  taking out a chunk and turning each picture. The later houses' expected totals are those of the
+  taking out a chunk and turning each picture, and watch deliveries of up to 66 boxes at 1366×768
+  and 390×844. The later houses' expected totals are those of the
   postmaster's search, so they have to be updated if that changes.
 
 The sounds are played in those tests, but nothing checks how they sound, or which one is played.

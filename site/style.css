@@ -231,7 +231,7 @@ h2 { display: flex; align-items: center; gap: 8px; font-size: 1.35rem }
 
 /* The bill */
 
-.receipt { gap: 16px; padding: 12px 14px 14px; overflow: hidden auto; outline: none }
+.receipt { --row-gap: 16px; gap: var(--row-gap); padding: 12px 14px 14px; overflow: hidden auto; outline: none }
 .letter { font: italic 1.05rem/1.35 var(--font-heading) }
 .letter cite { display: block; margin-top: 4px; color: var(--muted-foreground); text-align: right }
 .letter cite::before { content: "— " }
@@ -272,6 +272,8 @@ h2 { display: flex; align-items: center; gap: 8px; font-size: 1.35rem }
 
 /* The delivery */
 
+/* A reversed column stays scrolled to its end, so the newest charge is just above the total. */
+.charges { display: flex; flex-direction: column-reverse; min-height: 0; margin-bottom: calc(-1 * var(--row-gap)); overflow-y: auto }
 .receipt .new { animation: slide-in 0.35s }
 
 .verdict {
@@ -311,7 +313,7 @@ dialog.help { width: min(760px, 94vw); max-width: none }
 }
 
 @media (max-height: 740px) and (min-width: 1121px) {
-  .receipt { gap: 8px }
+  .receipt { --row-gap: 8px }
   .letter { font-size: 0.95rem }
   .postmark { width: 104px; height: 104px; font-size: 0.55rem }
   .postmark b { font-size: 1.8rem }
@@ -334,6 +336,11 @@ dialog.help { width: min(760px, 94vw); max-width: none }
 
   .desk:not(.is-mailed) .receipt { display: grid; grid-template-columns: 1fr auto; align-items: center }
   .letter, .best, .receipt footer { grid-column: 1 / -1 }
+
+  /* A delivery fits the window, and its picture gives way if there's no room for one charge. */
+  .app:has(.charges) { height: 100dvh; min-height: 560px }
+  .desk:has(.charges) { grid-template-rows: minmax(0, auto) minmax(170px, 1fr) }
+  .desk:has(.charges) .stage { flex: initial; min-height: 0 }
 }
 
 @media (max-width: 760px) {

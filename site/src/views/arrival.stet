@@ -54,18 +54,22 @@ view Tally() {
   live mended = mailing.watched.joints_mended(mailing.progress)
 
   <h2>"Paid so far"</h2>
+  <div class="charges">
+    <dl>
+      for index, parcel in @arrived key index {
+        <div class="new">
+          <dt>{parcel.size.label}</dt><dd>"${parcel.size.postage}"</dd>
+        </div>
+      }
+      if @mended > 0 {
+        <div class="new">
+          <dt>"{@mended.with_noun("joint", "joints")} mended"</dt>
+          <dd>"${@mended * game.plan.house.joint_price}"</dd>
+        </div>
+      }
+    </dl>
+  </div>
   <dl>
-    for index, parcel in @arrived key index {
-      <div class="new">
-        <dt>{parcel.size.label}</dt><dd>"${parcel.size.postage}"</dd>
-      </div>
-    }
-    if @mended > 0 {
-      <div class="new">
-        <dt>"{@mended.with_noun("joint", "joints")} mended"</dt>
-        <dd>"${@mended * game.plan.house.joint_price}"</dd>
-      </div>
-    }
     <div class="total"><dt>"Total"</dt><dd>"${mailing.watched.paid(mailing.progress)}"</dd></div>
   </dl>
 }

@@ -8,6 +8,7 @@ import ../play/loss { Loss }
 import ../play/notes { Notes }
 import ../play/workshop { Workshop }
 import ../rules/catalog { Job }
+import ../rules/parcel { BoxSize }
 import ../rules/plan { Plan }
 import ../rules/plan_note { note_of }
 
@@ -217,15 +218,17 @@ test "a new mailing is the player's, though the postmaster's was the last to be 
   expect caption(tab).starts_with("Parcel 1 of 6:")
 }
 
-// Opens a house that has each of its bricks in a packet of its own.
+// Opens a house that has each of its bricks in a packet of its own, or a flat if that's too small.
 fn open_in_packets(job: Job) -> BrowserTab {
   var shop = Workshop(Plan(job.house()))
   for brick in job.house().bricks {
     shop.cut([brick.id])
-    shop.open_box(:new_box(:packet))
     shop.pick_up(brick.id)
-    shop.handle((edit hand, parcel) => _ = hand.find_fit(parcel))
-    shop.pack()
+    for size in [BoxSize.packet, BoxSize.flat] {
+      shop.open_box(:new_box(size))
+      shop.handle((edit hand, parcel) => _ = hand.find_fit(parcel))
+      shop.pack()
+    }
   }
 
   var saved = Notes { job }
@@ -296,7 +299,7 @@ test "the picture, the newest charge and the total are in sight all through a de
   set_time_limit(120s)
   screen = each(Screen.all)
 
-  // The chapel's 66 packets are as many as there can be.
+  // The chapel's 66 boxes are as many as there can be.
   tab = open_in_packets(each(Job.cottage, Job.chapel))
   tab.resize(screen.width, screen.height)
   tab.click("Mail it")
