@@ -3,6 +3,7 @@ import test_tabs { BrowserTab, css, open_blank_tab, open_tab }
 import ../drawing/vector { Vector, vector }
 import ../helpers {
   bill, click_front, is_door, on_front, on_house, open_packed, point_at_front, start_over,
+  pack_in_three_crates,
 }
 import ../rules/catalog { Job }
 
@@ -200,4 +201,18 @@ test "each house is drawn as itself, and the chisel finds its door" {
     tab.point_at(css("#house"), x, y)
     expect caption(tab) == "This door weighs 2 kg"
   }
+}
+
+const all_packed = "Everything is packed."
+
+test "with an empty plot, the caption says that everything is packed, until a box is emptied" {
+  tab = open_tab("/")
+  pack_in_three_crates(tab)
+  for key in ["1", "2", "3", "4"] {
+    tab.press(key)
+    expect caption(tab) == all_packed
+  }
+
+  tab.click("Empty this box")
+  expect caption(tab) == "Click a chunk to take it to the box."
 }
