@@ -216,3 +216,21 @@ test "with an empty plot, the caption says that everything is packed, until a bo
   tab.click("Empty this box")
   expect caption(tab) == "Click a chunk to take it to the box."
 }
+
+test "on every house, a tool's hint shows just while there's something on the plot" {
+  set_time_limit(120s)
+  tab = open_packed(each(Job.all))
+  tab.click(css(".parcels button:first-child"))
+  for (button, is_empty) in [("Empty this box", false), ("Undo", true)] {
+    tab.click(button)
+    for tool in Tool.all {
+      tab.click(tool.label)
+      expect caption(tab) == if is_empty { all_packed } else { tool.hint }
+    }
+  }
+
+  // Nor is there anything to aim at.
+  tab.press_in(css("#house"), "right")
+  tab.hover(css("#house"))
+  expect caption(tab) == all_packed
+}
