@@ -15,6 +15,12 @@ table icon_for(tool: Tool) -> icons.Drawing {
 }
 
 pub view Plot() {
+  live hint: Text = if game.plan.loose.is_empty() {
+    "Everything is packed."
+  } else {
+    cutting.tool.hint
+  }
+
   <section class="panel plot" aria-label="The house">
     <header>
       <h2><span class="step">"1"</span>"Break"</h2>
@@ -40,7 +46,7 @@ pub view Plot() {
     />
     <div class="caption">
       <p role="status" class.is-aimed={cutting.target is not none}>
-        {cutting.target?.describe(game.plan) else cutting.tool.hint}
+        {cutting.target?.describe(game.plan) else @hint}
       </p>
       if not game.shop.marked.is_empty() {
         <button class="primary" on.click={game.work(it => it.cut_marked())}>
