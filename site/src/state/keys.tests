@@ -1,4 +1,4 @@
-import test_tabs { css, open_tab, role, wait }
+import test_tabs { BrowserTab, css, open_tab, role, wait }
 import ../helpers { bill, deliver, glimpse, open_packed, pack_in_three_crates, start_over }
 import ../rules/catalog { Job }
 import ../search/postmaster
@@ -147,5 +147,17 @@ test "whichever way a drag turns a picture, a key turns it back" {
     // A held chunk's box is turned wherever the focus is.
     tab.press_in(if picture == :box_in_use { css("#house") } else { stage }, key)
     expect glimpse(tab, picture.id) == before
+  }
+}
+
+// The browser rings whatever is `:focus-visible`. Anything that holds a panel frames the page.
+fn is_page_ringed(tab: BrowserTab) -> Bool { tab.count(css(":focus-visible:has(.panel)")) > 0 }
+
+test "no ring frames the page when a key is pressed after the last chunk is packed" {
+  tab = open_tab("/")
+  pack_in_three_crates(tab)
+  for key in ["1", "2", "3", "4"] {
+    tab.press(key)
+    expect not is_page_ringed(tab)
   }
 }
