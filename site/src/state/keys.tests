@@ -161,3 +161,35 @@ test "no ring frames the page when a key is pressed after the last chunk is pack
     expect not is_page_ringed(tab)
   }
 }
+
+test "no ring frames the page after a control goes away, or after a click on bare paper" {
+  set_time_limit(120s)
+  tab = open_packed(:cottage)
+  chunk = css(".chunk:first-child")
+  targets: List<Text> = [
+    "Mail it", "Skip to the bill", "Watch the postmaster's packing", css(".arrival h2"),
+    "Skip to the bill", "Repack for less", css(".letter"), "1. Crate", "Empty this box", chunk,
+    "Put back", chunk, "Find a fit", "Pack it", "Reopen", css(".confirm .danger"), "Undo",
+  ]
+
+  for target in targets {
+    tab.click(target)
+    tab.press("x")
+    expect not is_page_ringed(tab)
+  }
+}
+
+test "Tab rings each control and picture in turn, and never the page" {
+  tab = open_packed(:cottage)
+  tab.focus("How to play")
+  stops: List<Text> = [
+    "Saw", "Chisel", "Rejoin", "Pick up", css("#house"), "1. Crate", "2. Crate", "3. Packet",
+    css("#box"),
+  ]
+
+  for stop in stops {
+    tab.press("tab")
+    expect not is_page_ringed(tab)
+    expect tab.is_focused(stop) and tab.count(css(":focus-visible")) == 1
+  }
+}
