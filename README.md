@@ -46,6 +46,8 @@ The brief left these open, so they were decided here:
   closes and replaces nothing.
 - All through a delivery, the picture, the newest charge and the total are in sight. Earlier charges
   scroll up out of the way. A window under about 620 pixels high may still have to be scrolled.
+- With an empty plot, its caption says that everything is packed. A focus ring goes round a control
+  or a picture, and never round the page.
 - Each house has its own steps to undo, which include Start over and Reopen. They last until the
   page is closed or reloaded. Chalk isn't saved, and goes when the tool or the house is changed, a
   chunk is picked up or a move is made.
@@ -152,4 +154,5 @@ The sounds are played in those tests, but nothing checks how they sound, or whic
 The page uses Stet's look, icons, tabs, dialog, toasts, tooltips, shortcuts, data table, gestures
 and undo. It leaves out extra/zoomable, which pans a flat picture, since a drag here turns a camera.
 The running bill is a list of labeled sums, so only the final comparison is a data table.
+The desk isn't the tabs' own Panel, since that takes the focus and its ring would frame the page.
 The notice of a damaged save is the look's alert, since a toast that stayed would cover the bill.

@@ -1,7 +1,6 @@
 // A game in which a brick house is broken into chunks, packed in boxes, and mailed to the next
 // town.
 import widgets/dialog
-import widgets/tabs
 import widgets/toasts
 import widgets/tooltips
 import ./play/notes { would_be_lost }
@@ -36,7 +35,8 @@ view Page() {
     <Masthead/>
     <Notice/>
     <main>
-      <tabs.Panel id="jobs" class="desk" class.is-mailed={mailing.mailed is not none}>
+      // A tabs.Panel would take the focus, and its ring would frame the whole page.
+      <div id="jobs-panel" role="tabpanel" aria-labelledby="jobs-tab" class="desk" class.is-mailed={mailing.mailed is not none}>
         if mailing.mailed is some(shipment) {
           <Arrival mailed={shipment}/>
         } else {
@@ -44,7 +44,7 @@ view Page() {
           <Bench/>
           <Receipt/>
         }
-      </tabs.Panel>
+      </div>
     </main>
     <dialog.ConfirmDialog/>
     <toasts.ToastList/>

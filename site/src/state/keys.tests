@@ -193,3 +193,11 @@ test "Tab rings each control and picture in turn, and never the page" {
     expect tab.is_focused(stop) and tab.count(css(":focus-visible")) == 1
   }
 }
+
+test "the open house's tab and the desk are tied together for a screen reader" {
+  tab = open_tab("/")
+  tab.click("Toll Gate")
+  expect tab.name_of(role(:tabpanel)) == "Toll Gate"
+  expect tab.attribute(role(:tab, "Toll Gate"), "aria-controls")
+    == tab.attribute(role(:tabpanel), "id")
+}
