@@ -48,6 +48,8 @@ The brief left these open, so they were decided here:
   scroll up out of the way. A window under about 620 pixels high may still have to be scrolled.
 - With an empty plot, its caption says that everything is packed. A focus ring goes round a control
   or a picture, and never round the page.
+- A move that leaves more joints broken cracks. Other moves and landing parcels thud, and a finished
+  delivery cheers. With the sound off nothing plays, though a noise that has begun dies away.
 - Each house has its own steps to undo, which include Start over and Reopen. They last until the
   page is closed or reloaded. Chalk isn't saved, and goes when the tool or the house is changed, a
   chunk is picked up or a move is made.
@@ -138,8 +140,9 @@ never ends.
   taking out a chunk and turning each picture, and watch deliveries of up to 66 boxes at 1366×768
   and 390×844. The later houses' expected totals are those of the
   postmaster's search, so they have to be updated if that changes.
-
-The sounds are played in those tests, but nothing checks how they sound, or which one is played.
+- Which noise is played for each move, landing and finished delivery, and that none is with the
+  sound off. The tests listen in the speaker's place, and the compiler checks that only the function
+  that looks at the switch can reach it. Nothing checks the tones that a noise is made of.
 
 ## The code
 

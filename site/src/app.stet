@@ -8,12 +8,18 @@ import ./play/workshop { Workshop }
 import ./state/game
 import ./state/keys
 import ./state/mailing
+import ./state/sound { BrowserSpeaker, Speaker }
 import ./views/arrival { Arrival }
 import ./views/bench { Bench }
 import ./views/masthead { Masthead }
 import ./views/notice { Notice }
 import ./views/plot { Plot }
 import ./views/receipt { Receipt }
+
+with Speaker = BrowserSpeaker {}
+
+// Every noise goes through the one function that knows whether the sound is off.
+claim never uses Speaker except [sound.play]
 
 // Start over and Reopen never replace work that would be lost, unless the player has agreed to it.
 claim before Workshop.start_over(shop) { may_replace(shop) }

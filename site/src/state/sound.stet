@@ -30,6 +30,21 @@ pub fn toggle() { @setting.set(not @is_muted) }
 
 pub fn play(noise: Noise) {
   if @is_muted or not window.supports("AudioContext") { return }
+  Speaker.play(noise)
+}
+
+// The tests put a speaker of their own in the browser's place, to hear what's played.
+pub port Speaker {
+  play(noise: Noise)
+}
+
+pub data BrowserSpeaker {}
+
+pub BrowserSpeaker is Speaker {
+  fn play(self, noise: Noise) { play_tones(noise) }
+}
+
+fn play_tones(noise: Noise) {
   context = @audio else AudioContext()
   @audio = context
   for tone in tones_of(noise) { play_tone(context, tone) }
