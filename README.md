@@ -30,7 +30,7 @@ keeps your work and your best packing of each house.
 - The bill is the postage, plus the number of broken joints times their price.
 - The score to beat comes from a complete, legal packing.
 
-The brief left these open, so they were decided here:
+The brief left these open, so they were decided here or by the owner:
 
 - Two bricks that lie face to face have one joint, however much face they share. Doors, windows and
   roof tiles count as bricks. Lifting a house off the ground is free.
@@ -92,8 +92,8 @@ These hold for any house and any series of moves.
 - Packing moves the chunk that was asked for into that box, in that pose. Unpacking brings the chunk
   that was asked for, or all of a box's, back to the plot whole. Neither moves anything else.
 - The page starts over or reopens only after a yes, or after finding that the work wouldn't be lost.
-  That's so just when it has no broken joint and no box, or is the best that it's compared with.
-  That this is the house's latest best, and what the question says, are only tested.
+  It finds that just when the work has no broken joint and no box, or is the best that it's compared
+  with. That this is the house's latest best, and that a yes was about this work, are only tested.
 
 **Bills and scores**
 
@@ -138,8 +138,8 @@ never ends.
   the running and final bills, the best and a pixel of its door. They try each size of box, cheaper
   and dearer mailings, two tabs and forged saves. They also try double clicks, and the keys for
   taking out a chunk and turning each picture, and watch deliveries of up to 66 boxes at 1366×768
-  and 390×844. The later houses' expected totals are those of the
-  postmaster's search, so they have to be updated if that changes.
+  and 390×844. The later houses' expected totals are those of the postmaster's search, so they have
+  to be updated if that changes.
 - Which noise is played for each move, landing and finished delivery, and that none is with the
   sound off. The tests listen in the speaker's place, and the compiler checks that only the function
   that looks at the switch can reach it. Nothing checks the tones that a noise is made of.

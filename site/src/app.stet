@@ -42,7 +42,13 @@ view Page() {
     <Notice/>
     <main>
       // A tabs.Panel would take the focus, and its ring would frame the whole page.
-      <div id="jobs-panel" role="tabpanel" aria-labelledby="jobs-tab" class="desk" class.is-mailed={mailing.mailed is not none}>
+      <div
+        id="jobs-panel"
+        role="tabpanel"
+        aria-labelledby="jobs-tab"
+        class="desk"
+        class.is-mailed={mailing.mailed is not none}
+      >
         if mailing.mailed is some(shipment) {
           <Arrival mailed={shipment}/>
         } else {

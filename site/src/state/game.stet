@@ -14,7 +14,6 @@ import ../search/rivals { rival_for }
 import ./sound
 
 const changed_elsewhere = "This house was changed in another tab. Here is how it stands now."
-
 const save_key = "mail-me-a-house"
 
 live saved = storage.slot(save_key, Notes {}, from_text: read_notes)
