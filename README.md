@@ -29,6 +29,9 @@ keeps your work and your best packing of each house.
 - Each chunk is joined face to face.
 - The bill is the postage, plus the number of broken joints times their price.
 - The score to beat comes from a complete, legal packing.
+- A quote is the bill of a complete, legal packing that keeps your cuts and packed chunks, and
+  following the postmaster's moves ends at exactly that bill.
+- A helped mailing never changes a best or a star.
 
 The brief left these open, so they were decided here or by the owner:
 
@@ -63,6 +66,33 @@ The brief left these open, so they were decided here or by the owner:
 - A notice names each work and best that was lost, or says that all four houses start afresh. Where
   the damage hides whether a house had one, it's named too. The notice stays, through reloads and
   in every tab, until it's dismissed.
+- An aimed cut, or chalk, lists each piece that it would make, with its measures, its weight and its
+  cheapest box. Past six pieces, those that read alike are counted together.
+- A packed box gives its weight and its limit. Saved work, and a reopened best, open on their first
+  packed box.
+- Where the bill is below the pictures, as on a phone, a bar at the foot of the window keeps your
+  bill, the score to beat and the postmaster in sight. A shown move scrolls its picture into sight.
+
+**Asking the postmaster**
+
+- He can be asked while anything is on the plot, and answers within three seconds. He may cut what's
+  loose, fill your boxes and start new ones. Asking changes nothing else, and isn't a step to undo.
+- On an untouched house he quotes the score to beat. Otherwise he's never dearer than giving each
+  loose chunk its own cheapest box, if each has one, and a last chunk that fits one of your boxes
+  costs nothing more. Asking again never raises a quote that stands.
+- A quote stands while his moves are made, undone or redone, through reloads and in every tab. Any
+  other change to that house's work withdraws it, even while he thinks. A look at another house
+  doesn't, and nor does a Start over that leaves the work as it is.
+- By hand, his moves have to be made in his order. A chunk may be turned another way, if it fills
+  the same cells of the same box. Taking his move back with Rejoin, or by taking the chunk out, is
+  another change.
+- A shown move stays, in that tab, until the work changes or another house is opened. So its cut can
+  be copied with the chisel. Do it makes the move as he showed it, wherever the chunk is held by then.
+- Start over and Reopen each begin a new attempt. If that changes neither the work nor the mark, it
+  isn't a step to undo. An attempt is marked "With help", from its start to its end, once he has
+  shown or made a move in it. A quote alone isn't help.
+- A save from before there were marks is unhelped. Work whose mark is damaged is kept, and counts as
+  helped. A saved quote that's damaged or no longer true is dropped. Neither gets a notice.
 
 ## What's proved
 
