@@ -179,9 +179,10 @@ h2 { display: flex; align-items: center; gap: 8px; font-size: 1.35rem }
 
 /* The packing bench */
 
-.bench > header { flex-wrap: nowrap; min-height: 50px }
-.parcels { display: flex; flex-wrap: wrap; justify-content: end; gap: 4px; max-height: 64px; overflow-y: auto }
-.parcels button { flex: none; border-color: #c9a66b; background: #f6e3bf }
+.bench > header { flex-wrap: nowrap; min-height: 50px; padding-block: 6px }
+.parcels { display: flex; flex-wrap: wrap; justify-content: end; gap: 4px; max-height: 76px; overflow-y: auto }
+.parcels button { flex: none; flex-direction: column; gap: 0; height: 36px; padding: 0 6px; border-color: #c9a66b; background: #f6e3bf; line-height: 1.15 }
+.parcels small { color: inherit; font-size: 0.7rem; font-weight: normal }
 .parcels [aria-pressed=true] { border-color: #6b4a20; background: #6b4a20; color: white }
 
 .worktop {

@@ -117,10 +117,10 @@ test "the best can be reopened from another packing that costs the same" {
   saved.under_way["cottage"] = note_of(rival_for(:cottage).plan)
   saved.under_way["cottage"].boxes.swap(0, 1)
   tab = open_with(json.encode(saved))
-  expect tab.texts(css(".parcels button")) == ["1. Packet", "2. Crate", "3. Crate"]
+  expect tab.texts(css(".parcels span")) == ["1. Packet", "2. Crate", "3. Crate"]
   tab.click("Reopen")
   go_ahead(tab)
-  expect tab.texts(css(".parcels button")) == ["1. Crate", "2. Packet", "3. Crate"]
+  expect tab.texts(css(".parcels span")) == ["1. Crate", "2. Packet", "3. Crate"]
 }
 
 test "a later house earns its own star, which a dearer mailing doesn't take away" {

@@ -10,12 +10,16 @@ pub type Workshop {
   // The loose bricks that are chalked for the chisel.
   pub readonly marked: List<Int> = [],
   // The box that's open on the bench. A new one costs nothing until something is packed in it.
-  pub readonly open: Destination = :new_box(:crate),
+  pub readonly open: Destination,
   pub readonly hand: Hand? = none,
   history: undo.History<Plan> = undo.History<Plan>.new(),
 }
 
-pub fn Workshop.new(plan: Plan) -> Workshop { Workshop { plan } }
+pub fn Workshop.new(plan: Plan) -> Workshop { Workshop { plan, open: first_box(plan) } }
+
+fn first_box(plan: Plan) -> Destination {
+  if plan.parcels.is_empty() { :new_box(:crate) } else { :parcel(0) }
+}
 
 // Every change to the plan comes through here, so each is one step to undo.
 fn Workshop.change(edit self, make_change: fn(edit Plan)) {
@@ -96,7 +100,10 @@ pub fn Workshop.replace_plan(edit self, plan: Plan) { @change(it => it = plan) }
 
 pub fn Workshop.start_over(edit self) { @replace_plan(Plan(copy @plan.house)) }
 
-pub fn Workshop.reopen(edit self, best: Shipment) { @replace_plan(best.plan) }
+pub fn Workshop.reopen(edit self, best: Shipment) {
+  @replace_plan(best.plan)
+  @open = first_box(@plan)
+}
 
 pub fn Workshop.can_undo(self) -> Bool { @history.can_undo() }
 pub fn Workshop.can_redo(self) -> Bool { @history.can_redo() }

@@ -2,7 +2,8 @@ import test_tabs { BrowserTab, css, open_tab, wait }
 import ../drawing/bench_scene
 import ../drawing/vector { vector }
 import ../helpers {
-  bill, click_front, is_door, new_box, on_front, open_packed, pick_up, pixel_of, saw_in_three,
+  bill, click_front, is_door, mail_and_repack, pack_in_three_crates, new_box, on_front, open_packed,
+  pick_up, pixel_of, saw_in_three,
 }
 
 with test_tabs
@@ -76,10 +77,10 @@ test "a box counts what's in it against its weight limit" {
   expect status(tab) == "Too heavy by 7 kg." and scales(tab) == "63 of 56 kg"
   new_box(tab, "New crate")
   tab.click("Pack it")
-  expect tab.texts(css(".parcels button")) == ["1. Crate", "2. Crate"]
+  expect tab.texts(css(".parcels span")) == ["1. Crate", "2. Crate"]
   tab.click("1. Crate")
   tab.click("Empty this box")
-  expect tab.texts(css(".parcels button")) == ["1. Crate"] and bill(tab) == ["$40", "$38", "$78"]
+  expect tab.texts(css(".parcels span")) == ["1. Crate"] and bill(tab) == ["$40", "$38", "$78"]
   expect tab.texts(css(".chunk span")) == ["4×4×3, 49 kg", "5×4×3, 33 kg"]
 }
 
@@ -203,7 +204,7 @@ test "each stamp opens the box that it names, with that weight limit and that po
     pick_up(tab, "1×1×2")
     for next in ["Find a fit", "Pack it"] { tab.click(next) }
     expect scales(tab) == "2 of {stamp.kilos} kg" and bill(tab)[0] == "${stamp.postage}"
-    expect tab.texts(css(".parcels button")) == [stamp.label]
+    expect tab.texts(css(".parcels span")) == [stamp.label]
     tab.click("Empty this box")
   }
 }
@@ -211,17 +212,18 @@ test "each stamp opens the box that it names, with that weight limit and that po
 test "each packed box opens by its own button, and is emptied alone" {
   tab = open_packed(:toll_gate)
   labels: List<Text> = ["1. Crate", "2. Crate", "3. Long", "4. Packet", "5. Flat"]
-  expect tab.texts(css(".parcels button")) == labels
+  expect tab.texts(css(".parcels span")) == labels
   weights = labels.map(label => {
     tab.click(label)
-    expect tab.texts(css(".parcels button[aria-pressed=true]")) == [label]
+    expect tab.texts(css(".parcels [aria-pressed=true] span")) == [label]
     scales(tab)
   })
 
   expect weights == ["55 of 56 kg", "55 of 56 kg", "32 of 32 kg", "14 of 14 kg", "30 of 30 kg"]
+  expect tab.texts(css(".parcels small")) == weights
   tab.click("3. Long")
   tab.click("Empty this box")
-  expect tab.texts(css(".parcels button")) == ["1. Crate", "2. Crate", "3. Packet", "4. Flat"]
+  expect tab.texts(css(".parcels span")) == ["1. Crate", "2. Crate", "3. Packet", "4. Flat"]
   expect bill(tab) == ["$103", "$216", "$319"] and tab.is_disabled("Mail it")
 
   // The long box held chunks of 7 bricks and 2, so 82% of the house is still packed.
@@ -265,4 +267,27 @@ test "the keys turn and lower a chunk as the buttons do" {
   expect shows_door(tab, 1.7, 0.0, 0.5) and not shows_door(tab, 0.5, 0.0, 1.9)
   for key in ["r", "t"] { tab.press(key) }
   expect shows_door(tab, 0.5, 1.7, 1.0) and not shows_door(tab, 1.7, 0.0, 0.5)
+}
+
+fn open_box(tab: BrowserTab) -> List<Text> { tab.texts(css(".bench [aria-pressed=true] span")) }
+
+test "packed boxes give their weights, and saved work opens on the first" {
+  tab = open_tab("/")
+  tab.reload()
+  expect open_box(tab) == ["New crate"]
+  pack_in_three_crates(tab)
+  tab.reload()
+  expect tab.texts(css(".parcels button"))
+    == ["1. Crate 33 of 56 kg", "2. Crate 30 of 56 kg", "3. Crate 49 of 56 kg"]
+  expect open_box(tab) == ["1. Crate"] and scales(tab) == "33 of 56 kg"
+}
+
+test "another house's saved work, and a reopened best, open on their first box too" {
+  tab = open_packed(:toll_gate)
+  expect open_box(tab) == ["1. Crate"] and scales(tab) == "55 of 56 kg"
+  mail_and_repack(tab)
+  tab.click("Start over")
+  expect open_box(tab) == ["New crate"]
+  tab.click("Reopen")
+  expect open_box(tab) == ["1. Crate"] and scales(tab) == "55 of 56 kg"
 }

@@ -47,10 +47,13 @@ pub view Parcels() {
     for index, parcel in game.plan.parcels key index {
       <button
         class="small"
+        aria-labelledby="box-{index}-name"
+        aria-describedby="box-{index}-weight"
         aria-pressed={game.shop.open == :parcel(index)}
         on.click={game.work(shop => shop.open_box(:parcel(index)))}
       >
-        "{index + 1}. {parcel.size.label}"
+        <span id="box-{index}-name">"{index + 1}. {parcel.size.label}"</span>
+        <small id="box-{index}-weight">"{parcel.kilos()} of {parcel.size.most_kilos} kg"</small>
       </button>
     }
   </div>
