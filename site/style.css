@@ -98,6 +98,12 @@ h2 { display: flex; align-items: center; gap: 8px; font-size: 1.35rem }
 .stage canvas { position: absolute; inset: 0; width: 100%; height: 100% }
 .plot .stage, .arrival .stage { background: var(--sky) }
 
+.lawn { position: relative; display: flex; flex: 1; flex-direction: column; min-height: 0 }
+
+.pieces { position: absolute; inset: 8px 8px auto; display: flex; flex-wrap: wrap; gap: 4px; margin: 0; padding: 0; list-style: none; pointer-events: none }
+.pieces li { margin: 0; padding: 2px 8px; border-radius: 20px; background: rgb(255 253 247 / 0.92); font-size: 0.8rem }
+.pieces .fits-no-box { background: var(--airmail-red); color: white }
+
 .caption {
   display: flex;
   flex: none;
@@ -331,7 +337,7 @@ dialog.help { width: min(760px, 94vw); max-width: none }
   .desk.is-mailed { grid-template-columns: minmax(0, 1fr) }
   .stage { flex: none; height: min(46vw, 56dvh); min-height: 280px }
   .receipt { grid-column: 1 / -1 }
-  .plot .stage { flex: auto }
+  .lawn, .plot .stage { flex: auto }
   .plot .segmented svg, .turns button:not(.icon) svg, .masthead .row span { display: none }
   .stamp small { font-size: 0.65rem }
 

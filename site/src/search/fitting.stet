@@ -65,6 +65,10 @@ pub fn can_hold(size: BoxSize, chunk: Chunk) -> Bool {
 
 pub fn fits_some_box(chunk: Chunk) -> Bool { BoxSize.all.any(size => can_hold(size, chunk)) }
 
+pub fn cheapest_box(chunk: Chunk) -> BoxSize? {
+  BoxSize.all.filter(size => can_hold(size, chunk)).min_by(size => size.postage)
+}
+
 pub fn turned_size(chunk: Chunk, turn: Turn) -> Point { turn.move_block(chunk.bounds()).size() }
 
 pub fn turns_within(size: BoxSize, chunk: Chunk) -> List<Turn> {

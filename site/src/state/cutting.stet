@@ -5,6 +5,7 @@ import ../drawing/plot_scene
 import ../drawing/shape { white }
 import ../drawing/vector { Spot }
 import ../play/aim { Aim, Tool, aim_at, all_aims }
+import ../play/pieces { pieces_of }
 import ./game
 
 // The aim is worked out afresh from this, so it can't outlive the chunk that it was about.
@@ -29,6 +30,10 @@ pub live target: Aim? = match @pointing {
   :shelved(id) if game.shop.hand?.chunk.id() == id => none
   :shelved(id) => game.plan.loose_chunk_with(id).map(chunk => Aim.lift(chunk.id()))
 }
+
+// The bricks whose price is showing.
+live to_cut: List<Int> = if @target is some(:cut(ids)) { ids } else { game.shop.marked }
+pub live pieces = pieces_of(game.plan, @to_cut)
 
 live highlights: List<Highlight> = [
   Highlight { bricks: game.shop.hand?.chunk.ids() else [], color: white },

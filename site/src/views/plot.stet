@@ -32,18 +32,21 @@ pub view Plot() {
         }
       </div>
     </header>
-    <Stage
-      id="house"
-      tabindex="0"
-      shapes={cutting.picture}
-      label={game.job.title}
-      class.is-aimed={cutting.target is not none}
-      on.hover={cutting.hover(value)}
-      on.drag={cutting.drag(value.dx, value.dy)}
-      on.tap={cutting.tap(value)}
-      on.keydown={keys.press_on_house(event)}
-      on.blur={cutting.hover(none)}
-    />
+    <div class="lawn">
+      <Stage
+        id="house"
+        tabindex="0"
+        shapes={cutting.picture}
+        label={game.job.title}
+        class.is-aimed={cutting.target is not none}
+        on.hover={cutting.hover(value)}
+        on.drag={cutting.drag(value.dx, value.dy)}
+        on.tap={cutting.tap(value)}
+        on.keydown={keys.press_on_house(event)}
+        on.blur={cutting.hover(none)}
+      />
+      <Pieces/>
+    </div>
     <div class="caption">
       <p role="status" class.is-aimed={cutting.target is not none}>
         {cutting.target?.describe(game.plan) else @hint}
@@ -56,4 +59,13 @@ pub view Plot() {
     </div>
     <Chunks on.hover={cutting.hover_on_shelf(value)}/>
   </section>
+}
+
+// These float over the sky, so that the house doesn't move under the pointer when they appear.
+view Pieces() {
+  <ul class="pieces" aria-label="The pieces that this cut would make" aria-live="polite">
+    for at, piece in cutting.pieces key at {
+      <li class.fits-no-box={not piece.fits_a_box}>{piece.words}</li>
+    }
+  </ul>
 }

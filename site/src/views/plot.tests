@@ -6,6 +6,7 @@ import ../helpers {
   pack_in_three_crates,
 }
 import ../rules/catalog { Job }
+import ../rules/space { point }
 
 with test_tabs
 
@@ -233,4 +234,36 @@ test "on every house, a tool's hint shows just while there's something on the pl
   tab.press_in(css("#house"), "right")
   tab.hover(css("#house"))
   expect caption(tab) == all_packed
+}
+
+fn pieces(tab: BrowserTab) -> List<Text> { tab.texts(css(".pieces li")) }
+
+test "an aimed cut gives each piece that it would make" {
+  tab = open_tab("/")
+  picture = tab.bounding_box(css("#house"))
+  point_at_front(tab, 1.0, 2.9)
+  expect caption(tab).ends_with("$22") and tab.bounding_box(css("#house")) == picture
+  expect pieces(tab) == ["5×4×3, 79 kg, fits no box", "5×4×3, 33 kg, crate"]
+  click_front(tab, 1.0, 2.9)
+  expect pieces(tab).is_empty()
+  point_at_front(tab, 1.9, 0.5)
+  expect caption(tab).ends_with("$16")
+  expect pieces(tab) == ["2×4×3, 30 kg, crate", "4×4×3, 49 kg, crate"]
+}
+
+test "chalk gives each piece too, including one that would fall off" {
+  tab = open_tab("/")
+  tab.focus(css("#house"))
+
+  // That's the brick under the chimney's top one, which is the house's last.
+  under = Job.cottage.house().bricks.first_where(it => it.block.has(point(3, 2, 4)))
+    else panic("no brick")
+  tab.press("2")
+  for _ in under.id..35 { tab.press("left") }
+  expect pieces(tab).is_empty()
+  tab.press("enter")
+  expect tab.is_visible("Break off: 5 joints, $10")
+  expect pieces(tab) == ["5×4×5, 108 kg, fits no box", "1×1×1, 2 kg, packet", "1×1×1, 2 kg, packet"]
+  tab.press("escape")
+  expect pieces(tab).is_empty()
 }

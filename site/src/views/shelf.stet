@@ -1,13 +1,11 @@
 // The rows of buttons for choosing a chunk or a box.
 import ../drawing/canvas { Canvas }
 import ../drawing/plot_scene
+import ../play/pieces { measures, size_and_weight }
 import ../state/game
 import ../rules/chunk { Chunk }
 import ../rules/parcel { BoxSize }
-import ../rules/space { Point }
 import ../search/fitting { can_hold, fits_some_box }
-
-fn measures(size: Point) -> Text { "{size.x}×{size.y}×{size.z}" }
 
 pub view Chunks(on.hover: Int?) {
   <div class="shelf chunks" role="group" aria-label="Chunks to pack" tabindex="-1">
@@ -36,7 +34,7 @@ view ChunkButton(chunk: Chunk, ...button) {
 
   <button ... class="plain chunk" aria-pressed={@is_held} on.click={toggle()}>
     <Canvas shapes={plot_scene.thumbnail(game.plan.house, chunk)} aria-hidden="true"/>
-    <span>"{measures(chunk.bounds().size())}, {chunk.kilos()} kg"</span>
+    <span>{size_and_weight(chunk)}</span>
     if not fits_some_box(chunk) { <em>"Fits no box"</em> }
   </button>
 }
