@@ -1,5 +1,6 @@
 // A house part of the way through being packed. The player and the postmaster both work through
 // these functions, so neither can lose a brick or overfill a box.
+import json { Json }
 import ./brick { Brick }
 import ./chunk { Chunk, are_together, chunks_of, copies_in }
 import ./house { House }
@@ -124,6 +125,8 @@ fn in_order(chunks: [Chunk]) -> List<Chunk> {
 
 // A box that already has something in it, by its position, or a new one.
 pub type Destination = parcel(Size) | new_box(BoxSize)
+
+pub Destination is Json
 
 pub fn Plan.parcel_at(self, destination: Destination) -> Parcel? {
   claim match destination {
