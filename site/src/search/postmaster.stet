@@ -16,31 +16,48 @@ const patience = 4
 // The same house and seed always give the same packing, and more rounds never give a dearer one.
 pub fn pack(house: House, rounds: Int, seed: Int = 1) -> Shipment {
   var rng = random.new(seed)
-  var current = finish(Plan(house), edit rng)
-  var best = current
-  for _ in 0..rounds {
-    next = finish(loosen(current.plan, edit rng), edit rng)
-    total = next.bill().total
-    if total <= best.bill().total + patience { current = next }
-    if total < best.bill().total { best = next }
-  }
-
-  best
+  work = Plan(house)
+  first = finish(work, edit rng)
+  var search = Search(work, first, rng)
+  for _ in 0..rounds { search.try_again() }
+  search.best
 }
 
-// Unpacks up to three boxes, and takes back the cuts between what was in them.
-fn loosen(take plan: Plan, edit rng: Rng) -> Plan {
-  for _ in 0..min(1 + rng.below(3), plan.parcels.size) {
-    plan.unpack_parcel(Size(rng.below(plan.parcels.size)))
+// A search for a cheap way to finish `work`, of which he takes nothing back.
+pub type Search { work: Plan, current: Shipment, pub readonly best: Shipment, rng: Rng }
+
+pub fn Search.new(work: Plan, first: Shipment, rng: Rng) -> Search {
+  Search { work, current: first, best: first, rng }
+}
+
+pub fn Search.try_again(edit self) {
+  claim @best.bill().total <= old @best.bill().total
+
+  next = finish(loosen(@current.plan, @work, edit @rng), edit @rng)
+  total = next.bill().total
+  if total <= @best.bill().total + patience { @current = next }
+  if total < @best.bill().total { @best = next }
+}
+
+// Unpacks what he has put in up to three boxes, and takes back his own cuts between those chunks.
+fn loosen(take plan: Plan, work: Plan, edit rng: Rng) -> Plan {
+  for _ in 0..1 + rng.below(3) {
+    his = plan.parcels
+      .map(parcel => parcel.items.map(item => item.chunk.id()).filter(id => is_loose(work, id)))
+      .filter(ids => not ids.is_empty())
+    if his.is_empty() { break }
+    for id in his[rng.below(his.size)] { plan.unpack(id) }
   }
 
-  plan.rejoin(plan.loose.map(chunk => chunk.id()))
+  for chunk in work.loose { plan.rejoin(chunk.ids()) }
   plan
 }
 
+fn is_loose(plan: Plan, id: Int) -> Bool { plan.loose.any(chunk => chunk.has(id)) }
+
 // Packs all that's loose, largest first. Each step packs a chunk or makes one smaller, so this ends
 // as long as each single brick fits some box.
-fn finish(take plan: Plan, edit rng: Rng) -> Shipment {
+pub fn finish(take plan: Plan, edit rng: Rng) -> Shipment {
   while plan.loose.max_by(chunk => chunk.volume()) is some(found) {
     chunk = copy found
     if try_open_boxes(edit plan, chunk) { continue }
@@ -56,7 +73,7 @@ fn finish(take plan: Plan, edit rng: Rng) -> Shipment {
   Shipment.of(plan) else panic("the postmaster left a chunk behind")
 }
 
-fn try_open_boxes(edit plan: Plan, chunk: Chunk) -> Bool {
+pub fn try_open_boxes(edit plan: Plan, chunk: Chunk) -> Bool {
   for index in 0..plan.parcels.size {
     if try_packing(edit plan, chunk, :parcel(index)) { return true }
   }
@@ -64,7 +81,7 @@ fn try_open_boxes(edit plan: Plan, chunk: Chunk) -> Bool {
   false
 }
 
-fn try_packing(edit plan: Plan, chunk: Chunk, destination: Destination) -> Bool {
+pub fn try_packing(edit plan: Plan, chunk: Chunk, destination: Destination) -> Bool {
   parcel = plan.parcel_at(destination) else return false
   pose = find_pose(parcel, chunk) else return false
   plan.pack(chunk.id(), destination, pose)
