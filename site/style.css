@@ -252,6 +252,10 @@ h2 { display: flex; align-items: center; gap: 8px; font-size: 1.35rem }
 .receipt .total dt { font-weight: 600 }
 .receipt .total dd { font: bold 1.9rem var(--font-heading) }
 
+.with-help { flex: none; background: var(--airmail-blue); color: white; font-family: var(--font-sans) }
+.receipt .total dt { display: grid; justify-items: start }
+.no-best { display: flex; align-items: center; justify-content: center; gap: 8px; font-size: 0.9rem }
+
 .postmark {
   display: grid;
   flex: none;

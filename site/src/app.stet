@@ -3,7 +3,7 @@
 import widgets/dialog
 import widgets/toasts
 import widgets/tooltips
-import ./play/notes { would_be_lost }
+import ./play/notes { Notes, would_be_lost }
 import ./play/workshop { Workshop }
 import ./state/game
 import ./state/keys
@@ -22,15 +22,13 @@ with Speaker = BrowserSpeaker {}
 claim never uses Speaker except [sound.play]
 
 // Start over and Reopen never replace work that would be lost, unless the player has agreed to it.
-claim before Workshop.start_over(shop) { may_replace(shop) }
-claim before Workshop.reopen(shop, _) { may_replace(shop) }
+claim before Workshop.start_over(shop, _) { may_replace(shop) }
+claim before Workshop.reopen(shop, _, _) { may_replace(shop) }
 
-claim never uses Workshop.replace_plan except [
-  Workshop.start_over,
-  Workshop.reopen,
-  Workshop.pack,
-  game.catch_up,
-]
+claim never uses Workshop.replace_work except [Workshop.start_over, Workshop.reopen, game.catch_up]
+
+// A best is only ever set by the one function that leaves out helped mailings.
+claim never uses Notes.record except [Notes.mail]
 
 spec fn may_replace(shop: Workshop) -> Bool {
   dialog.confirm returned true or would_be_lost(shop.plan) returned false

@@ -87,6 +87,9 @@ pub fn click_front(tab: BrowserTab, x: F64, z: F64) {
 // The postage, the mortar and the total.
 pub fn bill(tab: BrowserTab) -> List<Text> { tab.texts(css(".receipt dd")) }
 
+// Whether the bill, running or final, says that it was helped.
+pub fn is_marked(tab: BrowserTab) -> Bool { tab.texts(css(".receipt .badge")) == ["With help"] }
+
 // Saws the cottage into its left end, its right end and its roof, which is their order on the
 // shelf. That breaks 19 joints.
 pub fn saw_in_three(tab: BrowserTab) {

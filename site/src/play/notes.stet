@@ -5,11 +5,14 @@ import ../rules/catalog { Job }
 import ../rules/plan { Plan }
 import ../rules/plan_note { PlanNote, note_of }
 import ../rules/shipment { Shipment }
+import ./attempts { Attempts, Work, first_attempt }
 import ./loss { Loss }
 
-// Both maps go by the job's name. `best` has the cheapest packing that was ever mailed.
+// The maps go by the job's name. `best` has the cheapest packing that was ever mailed.
 pub data Notes is Json {
   job: Job = :cottage,
+  // This is written before the work, so a save that's cut short never has work without its mark.
+  attempts: Map<Text, Attempts> = Map(),
   under_way: Map<Text, PlanNote> = Map(),
   best: Map<Text, PlanNote> = Map(),
   // The entries that couldn't be read, until the player has dismissed the notice of them.
@@ -22,24 +25,53 @@ pub fn Notes.plan_for(self, job: Job) -> Plan {
   if @under_way.get(job.name) is some(note) { note.restore(job.house()) } else { Plan(job.house()) }
 }
 
+pub fn Notes.attempts_at(self, job: Job) -> Attempts { @attempts.get(job.name) else first_attempt }
+
+pub fn Notes.work_for(self, job: Job) -> Work {
+  Work { plan: @plan_for(job), attempt: @attempts_at(job).current }
+}
+
+pub fn Notes.is_helped(self, job: Job, attempt: Int) -> Bool { @attempts_at(job).is_helped(attempt) }
+
+// Makes room for one more attempt, which a move can then go on to.
+pub fn Notes.add_attempt(edit self, job: Job) -> Attempts {
+  claim result == @attempts_at(job) and not @is_helped(job, result.newest())
+  claim @work_for(job) == (old self).work_for(job)
+  claim every attempt in 0..(old self).attempts_at(job).helped.size {
+    attempt != result.newest() and @is_helped(job, attempt) == (old self).is_helped(job, attempt)
+  }
+
+  claim identical(self, Notes { ..old self, attempts: @attempts })
+
+  var attempts = @attempts_at(job)
+  attempts.helped.push(false)
+  @attempts[job.name] = attempts
+  attempts
+}
+
 // Saves a move from `before` to `after`. Returns false if another tab has moved on from `before`.
-pub fn Notes.save_move(edit self, job: Job, before: Plan, after: Plan) -> Bool {
+pub fn Notes.save_move(edit self, job: Job, before: Work, after: Work) -> Bool {
   // Nobody saves over work that they haven't seen.
-  claim result == ((old self).plan_for(job) == before)
-  claim if result { @under_way.get(job.name) == note_of(after) } else { identical(self, old self) }
+  claim result == ((old self).work_for(job) == before)
+  claim if result { @under_way.get(job.name) == note_of(after.plan) } else { identical(self, old self) }
 
   // What was saved is what the player comes back to.
-  claim if result { @plan_for(job) == after }
+  claim if result { @work_for(job) == after }
 
   // No other house's work changes, and nor does any best.
   claim every other: Job {
     other == job or @under_way.get(other.name) == (old @under_way).get(other.name)
   }
 
-  claim identical(self, Notes { ..old self, under_way: @under_way })
+  claim identical(self, Notes { ..old self, under_way: @under_way, attempts: @attempts })
 
-  if @plan_for(job) != before { return false }
-  @under_way[job.name] = checked_note(job, after)
+  // No move changes a mark, or which attempt another house is in.
+  claim @attempts_at(job).helped == (old self).attempts_at(job).helped
+  claim every other: Job { other == job or @attempts_at(other) == (old self).attempts_at(other) }
+
+  if @work_for(job) != before { return false }
+  @under_way[job.name] = checked_note(job, after.plan)
+  @attempts[job.name] = Attempts { ..@attempts_at(job), current: after.attempt }
   true
 }
 
@@ -56,6 +88,20 @@ pub fn Notes.best_for(self, job: Job) -> Shipment? {
   }
 
   Shipment.of((try @best.get(job.name)).restore(job.house()))
+}
+
+// Takes note of a mailing, unless its attempt was helped. Returns whether it was.
+pub fn Notes.mail(edit self, job: Job, attempt: Int, mailed: Shipment) -> Bool {
+  claim result == (old self).is_helped(job, attempt)
+  claim if result {
+    identical(self, old self)
+  } else {
+    @best_for(job) is some(now) and now.bill().total <= mailed.bill().total
+  }
+
+  if @is_helped(job, attempt) { return true }
+  @record(job, mailed)
+  false
 }
 
 pub fn Notes.record(edit self, job: Job, mailed: Shipment) {

@@ -3,6 +3,7 @@
 import json { Json }
 import ../rules/catalog { Job }
 import ../rules/plan_note { PlanNote }
+import ./attempts { Attempts, unknown_attempts }
 import ./loss { Loss }
 import ./notes { Notes }
 
@@ -24,6 +25,17 @@ pub fn read_notes(text: Str) -> Notes {
       kept[entry.house.name] = note
     } else if written is not :absent {
       notes.lost.push(entry)
+    }
+  }
+
+  // A save from before there were marks has no such part, and its work is unhelped.
+  has_marks = written_at(text, ["attempts"]) is :found(_)
+  for job in Job.all {
+    written = written_at(text, ["attempts", job.name])
+    if written.decode<Attempts>() is some(attempts) {
+      notes.attempts[job.name] = attempts
+    } else if has_marks and written is not :absent and notes.under_way.has(job.name) {
+      notes.attempts[job.name] = unknown_attempts
     }
   }
 
@@ -50,7 +62,7 @@ fn written_at(text: Str, path: [Str]) -> Written {
 
 // The names in a save's outermost object, and in the ones inside that. No note has any of them.
 const names_at_depth: List<List<Text>> = [
-  ["job", "under_way", "best", "lost"],
+  ["job", "attempts", "under_way", "best", "lost"],
   Job.all.map(job => Text(job.name)),
 ]
 

@@ -115,3 +115,52 @@ test "a loss that hasn't been dismissed outlasts more damage, and a damaged list
 
   expect read_notes(text.replace(`"work"`, "7")) == Notes { ..first, lost: [] }
 }
+
+// A save in which every house has work and a best, and only the bakery's work is helped.
+fn with_marks() -> Notes {
+  var notes = read_notes(save_of(places))
+  for job in Job.all {
+    notes.attempts[job.name] = Attempts {
+      current: Int(job),
+      helped: List.filled(Int(job) + 1, job == :bakery),
+    }
+  }
+
+  notes
+}
+
+fn helped_houses(notes: Notes) -> List<Job> {
+  Job.all.filter(job => notes.is_helped(job, notes.attempts_at(job).current))
+}
+
+test "a save from before there were marks is unhelped, however it's cut short" {
+  text = save_of(places)
+  for size in 0..=text.size { expect helped_houses(read_notes(text[..size])).is_empty() }
+}
+
+test "wherever a save is cut short, the work that's kept has its own mark" {
+  text = json.encode(with_marks())
+  for size in 0..=text.size {
+    notes = read_notes(text[..size])
+    expect helped_houses(notes).all(job => job == :bakery)
+    if notes.under_way.has("bakery") { expect helped_houses(notes) == [:bakery] }
+  }
+}
+
+test "whichever character of a mark is dropped or changed, it stays, and nothing else is lost" {
+  saved = with_marks()
+  (text, entry) = (json.encode(saved), json.encode(saved.attempts["bakery"]))
+  for at in 0..entry.size {
+    for slip in ["", "x", "7", "\{", "}", "]", ",", "\""] {
+      notes = read_notes(text.replace(entry, entry[..at] + slip + entry[at + 1..]))
+      expect helped_houses(notes) == [:bakery]
+      expect Notes { ..notes, attempts: saved.attempts } == saved
+    }
+  }
+}
+
+test "if the marks can't be read at all, every house's work counts as helped" {
+  saved = with_marks()
+  notes = read_notes(json.encode(saved).replace(json.encode(saved.attempts), each("7", "x", "[]")))
+  expect helped_houses(notes) == Job.all and Notes { ..notes, attempts: saved.attempts } == saved
+}

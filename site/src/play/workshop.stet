@@ -1,35 +1,43 @@
 // All that the player has done to one house, and is in the middle of doing.
 import extra/undo
-import ../rules/parcel { BoxSize, Parcel }
+import ../rules/parcel { Parcel }
 import ../rules/plan { Destination, Plan }
 import ../rules/shipment { Shipment }
+import ./attempts { Attempts, Work }
 import ./hand { Hand }
 
 pub type Workshop {
   pub readonly plan: Plan,
+  pub readonly attempt: Int,
   // The loose bricks that are chalked for the chisel.
   pub readonly marked: List<Int> = [],
   // The box that's open on the bench. A new one costs nothing until something is packed in it.
   pub readonly open: Destination,
   pub readonly hand: Hand? = none,
-  history: undo.History<Plan> = undo.History<Plan>.new(),
+  history: undo.History<Work> = undo.History<Work>.new(),
 }
 
-pub fn Workshop.new(plan: Plan) -> Workshop { Workshop { plan, open: first_box(plan) } }
+pub fn Workshop.new(plan: Plan, attempt: Int = 0) -> Workshop {
+  Workshop { plan, attempt, open: first_box(plan) }
+}
+
+pub fn Workshop.work(self) -> Work { Work { plan: @plan, attempt: @attempt } }
 
 fn first_box(plan: Plan) -> Destination {
   if plan.parcels.is_empty() { :new_box(:crate) } else { :parcel(0) }
 }
 
-// Every change to the plan comes through here, so each is one step to undo.
+// Every move comes through here, so each is one step to undo.
 fn Workshop.change(edit self, make_change: fn(edit Plan)) {
-  size = @parcel().size
-  @history.change(edit @plan, make_change)
-  @tidy_up(size)
+  var work = @work()
+  @history.change(edit work, it => make_change(edit it.plan))
+  @take_up(work)
 }
 
 // What was marked or held may be gone from the new plan, and so may the box that was open.
-fn Workshop.tidy_up(edit self, open_size: BoxSize) {
+fn Workshop.take_up(edit self, work: Work) {
+  open_size = @parcel().size
+  (@plan, @attempt) = (work.plan, work.attempt)
   @drop_everything()
   if @plan.parcel_at(@open) is none { @open = :new_box(open_size) }
 }
@@ -86,7 +94,7 @@ pub fn Workshop.pack(edit self) {
   item = @hand?.item() else return
   var next = copy @plan
   if not next.pack(item.chunk.id(), @open, item.pose) { return }
-  @replace_plan(next)
+  @change(it => it = copy next)
   if @open is :new_box(_) { @open = :parcel(Size(@plan.parcels.size - 1)) }
 }
 
@@ -96,12 +104,25 @@ pub fn Workshop.empty_box(edit self) {
   @change(it => it.unpack_parcel(index))
 }
 
-pub fn Workshop.replace_plan(edit self, plan: Plan) { @change(it => it = plan) }
+// Going to another attempt is only a step to undo if there's something to see: other work, or a
+// mark.
+pub fn Workshop.replace_work(edit self, next: Work, attempts: Attempts) {
+  if next.plan != @plan or attempts.is_helped(@attempt) or attempts.is_helped(next.attempt) {
+    @history.record(@work())
+    @take_up(next)
+  } else {
+    @attempt = next.attempt
+  }
+}
 
-pub fn Workshop.start_over(edit self) { @replace_plan(Plan(copy @plan.house)) }
+// This and `reopen` go on to the newest of the attempts.
+pub fn Workshop.start_over(edit self, attempts: Attempts) {
+  @replace_work(Work { plan: Plan(copy @plan.house), attempt: attempts.newest() }, attempts)
+  @drop_everything()
+}
 
-pub fn Workshop.reopen(edit self, best: Shipment) {
-  @replace_plan(best.plan)
+pub fn Workshop.reopen(edit self, best: Shipment, attempts: Attempts) {
+  @replace_work(Work { plan: best.plan, attempt: attempts.newest() }, attempts)
   @open = first_box(@plan)
 }
 
@@ -109,11 +130,11 @@ pub fn Workshop.can_undo(self) -> Bool { @history.can_undo() }
 pub fn Workshop.can_redo(self) -> Bool { @history.can_redo() }
 
 pub fn Workshop.undo(edit self) {
-  size = @parcel().size
-  if @history.undo(edit @plan) { @tidy_up(size) }
+  var work = @work()
+  if @history.undo(edit work) { @take_up(work) }
 }
 
 pub fn Workshop.redo(edit self) {
-  size = @parcel().size
-  if @history.redo(edit @plan) { @tidy_up(size) }
+  var work = @work()
+  if @history.redo(edit work) { @take_up(work) }
 }

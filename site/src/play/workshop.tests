@@ -1,6 +1,8 @@
 import ../rules/blueprint { little_wall }
 import ../rules/plan { loose_ids }
+import ../rules/parcel { BoxSize }
 import ../rules/space { Axis }
+import ./attempts { first_attempt }
 
 test "the chisel breaks off the bricks that are still marked" {
   var shop = Workshop(Plan(little_wall()))
@@ -12,14 +14,14 @@ test "the chisel breaks off the bricks that are still marked" {
 test "a cut that changes nothing isn't a step to undo" {
   var shop = Workshop(Plan(little_wall()))
   shop.cut([0, 1, 2, 3, 4])
-  shop.start_over()
+  shop.start_over(first_attempt)
   expect not shop.can_undo()
 }
 
 test "starting over can be undone and redone" {
   var shop = Workshop(Plan(little_wall()))
   shop.cut([4])
-  shop.start_over()
+  shop.start_over(first_attempt)
   shop.undo()
   expect loose_ids(shop.plan) == [[0, 1, 2, 3], [4]]
   shop.redo()
@@ -94,7 +96,7 @@ fn take_step(edit shop: Workshop, step: Step) {
     :empty_box => shop.empty_box()
     :undo => shop.undo()
     :redo => shop.redo()
-    :start_over => shop.start_over()
+    :start_over => shop.start_over(first_attempt)
   }
 }
 

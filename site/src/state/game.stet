@@ -3,12 +3,12 @@ import storage
 import widgets/dialog
 import widgets/toasts
 import ../drawing/mesh { mesh_of }
+import ../play/attempts { Work }
 import ../play/notes { Notes, would_be_lost }
 import ../play/reading { read_intact, read_notes }
 import ../play/workshop { Workshop }
 import ../rules/bill { bill_for }
 import ../rules/catalog { Job }
-import ../rules/plan { Plan }
 import ../rules/shipment { Shipment }
 import ../search/rivals { rival_for }
 import ./sound
@@ -35,13 +35,18 @@ pub fn dismiss_losses() {
 
 // Each tab chooses its own house, but they all share the work on it.
 pub var job = @saved.value.job
-pub var shop = Workshop(@saved.value.plan_for(@job))
+pub var shop = saved_shop(@job)
+
+fn saved_shop(house: Job) -> Workshop {
+  Workshop(@saved.value.plan_for(house), attempt: @saved.value.attempts_at(house).current)
+}
 
 // The other houses that this tab has had open, with their steps to undo.
 var put_aside = Map<Job, Workshop>()
 
 pub live plan = @shop.plan
 pub live bill = bill_for(@plan)
+pub live is_helped = @saved.value.is_helped(@job, @shop.attempt)
 pub live rival = rival_for(@job)
 pub live loose_mesh = @plan.loose.flat_map(chunk => mesh_of(@plan.house, chunk))
 pub live packed_mesh = @plan.packed().flat_map(item => mesh_of(@plan.house, item.chunk))
@@ -59,26 +64,28 @@ pub fn choose(next: Job) {
   @shop.drop_everything()
   @put_aside[@job] = @shop
   @job = next
-  @shop = @put_aside.swap_remove(next) else Workshop(@saved.value.plan_for(next))
+  @shop = @put_aside.swap_remove(next) else saved_shop(next)
   save(it => it.job = next)
 }
 
-live saved_plan = @saved.value.plan_for(@job)
+live saved_work = @saved.value.work_for(@job)
 
 // Takes in what another tab has done to this house. That's a step to undo, so what it replaces
 // isn't lost either. The slot's `on.outside_change` won't do, since it can run in the middle of a
 // save, and would take back the move that's being saved.
 task catch_up {
-  restart on @saved_plan
+  restart on @saved_work
 
-  if @saved_plan != @shop.plan { @shop.replace_plan(@saved_plan) }
+  if @saved_work != @shop.work() {
+    @shop.replace_work(@saved_work, @saved.value.attempts_at(@job))
+  }
 }
 
 pub fn work(change: fn(edit Workshop)) {
-  before = copy @shop.plan
+  before = @shop.work()
   change(edit @shop)
-  if @shop.plan == before { return }
-  (worked_on, after) = (copy @job, copy @shop.plan)
+  (worked_on, after) = (copy @job, @shop.work())
+  if after == before { return }
 
   // A tab that was asleep doesn't hear of other tabs' work until it tries to save.
   if not save(it => it.save_move(worked_on, before, after)) {
@@ -86,13 +93,15 @@ pub fn work(change: fn(edit Workshop)) {
     return
   }
 
-  is_more_broken = bill_for(after).broken_joints > bill_for(before).broken_joints
+  if after.plan == before.plan { return }
+  is_more_broken = bill_for(after.plan).broken_joints > bill_for(before.plan).broken_joints
   sound.play(if is_more_broken { :crack } else { :thud })
 }
 
-pub fn record(mailed: Shipment) {
-  mailed_job = copy @job
-  save(it => it.record(mailed_job, mailed))
+// Returns whether the mailing was helped. That's as the save has it, since this tab may have slept.
+pub fn mail(mailed: Shipment) -> Bool {
+  (mailed_job, attempt) = (copy @job, copy @shop.attempt)
+  save(it => it.mail(mailed_job, attempt, mailed))
 }
 
 pub table Replacement | verb: Str    | outcome: Str {
@@ -101,15 +110,15 @@ pub table Replacement | verb: Str    | outcome: Str {
 }
 
 // The work and the best as they're saved, and as they were when a replacement was last asked for.
-live saved_house = (@saved_plan, @best)
-var asked_about: (Plan, Shipment?)? = none
+live saved_house = (@saved_work, @best)
+var asked_about: (Work, Shipment?)? = none
 
 pub action replace_work(way: Replacement) {
   skip if running
 
   // A tab that was asleep may have missed a change, both before the question and while it shows.
   @saved.read_again()
-  @asked_about = (@plan, @best)
+  @asked_about = (@shop.work(), @best)
   if would_be_lost(@shop.plan, @best) {
     is_agreed = await dialog.confirm(
       "Give up your work on {@job.title}?",
@@ -124,10 +133,15 @@ pub action replace_work(way: Replacement) {
 
   if @asked_about != @saved_house {
     toasts.show(changed_elsewhere)
-  } else if way == :start_over {
-    work(it => it.start_over())
+    return
+  }
+
+  house = copy @job
+  attempts = save(it => it.add_attempt(house))
+  if way == :start_over {
+    work(it => it.start_over(attempts))
   } else if copy @best is some(mailed) {
-    work(it => it.reopen(mailed))
+    work(it => it.reopen(mailed, attempts))
   }
 }
 

@@ -10,6 +10,7 @@ pub type Sender = player | postmaster
 
 // The player's shipment. The workshop is put away for as long as there is one.
 pub var mailed: Shipment? = none
+pub var is_helped = false
 pub var sender = Sender.player
 pub var seconds = 0.0
 var orbit = delivery_scene.first_orbit
@@ -50,7 +51,7 @@ task make_noise {
 pub fn mail() {
   if @mailed is not none { return }
   shipment = Shipment.of(game.plan) else return
-  game.record(shipment)
+  @is_helped = game.mail(shipment)
   @mailed = shipment
   @orbit = delivery_scene.first_orbit
   watch(:player)

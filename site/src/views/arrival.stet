@@ -6,6 +6,7 @@ import ../play/comparison
 import ../rules/shipment { Shipment }
 import ../state/game
 import ../state/mailing
+import ./mark { WithHelp }
 import ./stage { Stage }
 
 pub view Arrival(mailed: Shipment) {
@@ -53,7 +54,7 @@ view Tally() {
   live arrived = mailing.watched.arrived(mailing.progress)
   live mended = mailing.watched.joints_mended(mailing.progress)
 
-  <h2>"Paid so far"</h2>
+  <h2>"Paid so far" if mailing.is_helped and mailing.sender == :player { <WithHelp/> }</h2>
   <div class="charges">
     <dl>
       for index, parcel in @arrived key index {
@@ -87,6 +88,7 @@ view FinalBill(mailed: Shipment) {
   <h2 class="verdict" class.is-won={@yours < @to_beat} role="status">
     {comparison.verdict(@yours, @to_beat)}
   </h2>
+  if mailing.is_helped { <p class="no-best"><WithHelp/>"It earns no best and no star."</p> }
   <data_table.Table table={@table} label="The two bills" cards={false} class="bills"/>
   <footer>
     if mailing.sender == :player {

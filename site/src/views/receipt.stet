@@ -2,6 +2,7 @@
 import icons { Icon }
 import ../state/game
 import ../state/mailing
+import ./mark { WithHelp }
 
 pub view Receipt() {
   live bill = game.bill
@@ -29,7 +30,7 @@ pub view Receipt() {
         </dt>
         <dd>"${@bill.mortar}"</dd>
       </div>
-      <div class="total"><dt>"Your bill"</dt><dd>"${@bill.total}"</dd></div>
+      <div class="total"><dt>"Your bill" if game.is_helped { <WithHelp/> }</dt><dd>"${@bill.total}"</dd></div>
     </dl>
     <p class="postmark">"To beat" <b>"${game.rival.bill().total}"</b> "Postmaster"</p>
     if game.best is some(best) {
@@ -37,7 +38,7 @@ pub view Receipt() {
         <span>"Your best: " <b>"${best.bill().total}"</b></span>
         <button
           class="link"
-          disabled={best.plan == game.plan}
+          disabled={best.plan == game.plan and not game.is_helped}
           on.click={game.replace_work(:reopen)}
         >
           "Reopen"
