@@ -55,10 +55,12 @@ main { flex: 1; min-height: 0; padding: 0 16px 16px }
 }
 
 .desk.is-mailed { grid-template-columns: minmax(0, 1fr) 340px }
+.desk:not(.is-mailed) { grid-template-rows: minmax(0, 1fr) auto; row-gap: 10px }
+.desk:not(.is-mailed) .receipt { grid-area: 1 / 3 / 3 }
 
 /* Panels */
 
-.panel, .receipt {
+.panel, .receipt, .counter {
   display: flex;
   flex-direction: column;
   border: 1px solid var(--rule);
@@ -236,6 +238,12 @@ h2 { display: flex; align-items: center; gap: 8px; font-size: 1.35rem }
 
 .turns button { background: var(--paper); pointer-events: auto }
 
+/* The postmaster's counter */
+
+.counter { grid-area: 2 / 1 / 3 / 3; flex-direction: row; align-items: center; gap: 6px; min-height: 56px; padding: 6px 12px; outline: none }
+.counter button { flex: none }
+.answer { flex: 1; min-width: 0; font-size: 0.9rem; line-height: 1.35 }
+
 /* The bill */
 
 .receipt { --row-gap: 16px; gap: var(--row-gap); padding: 12px 14px 14px; overflow: hidden auto; outline: none }
@@ -337,10 +345,11 @@ dialog.help { width: min(760px, 94vw); max-width: none }
 
 @media (max-width: 1120px) {
   .app { height: auto; min-height: 100dvh }
-  .desk { grid-template: none / minmax(0, 1fr) minmax(0, 1fr) }
-  .desk.is-mailed { grid-template-columns: minmax(0, 1fr) }
+  .desk:not(.is-mailed) { display: flex; flex-wrap: wrap }
+  .desk.is-mailed { grid-template: none / minmax(0, 1fr) }
+  .panel { flex: 1 1 40% }
+  .receipt, .counter { flex: 1 1 100%; min-width: 0 }
   .stage { flex: none; height: min(46vw, 56dvh); min-height: 280px }
-  .receipt { grid-column: 1 / -1 }
   .lawn, .plot .stage { flex: auto }
   .plot .segmented svg, .turns button:not(.icon) svg, .masthead .row span { display: none }
   .stamp small { font-size: 0.65rem }
@@ -362,7 +371,8 @@ dialog.help { width: min(760px, 94vw); max-width: none }
   .masthead .row { --gap: 0 }
   .masthead .row button { width: 31px; min-width: 0; padding: 0 }
   .masthead [role=tablist] { order: 1; width: 100%; font-size: 0.85rem }
-  .desk { grid-template-columns: minmax(0, 1fr); gap: 10px }
+  .desk { gap: 10px }
+  .panel { flex-basis: 100% }
   .stage { height: 78vw; max-height: 56dvh }
   .panel > header { padding: 8px }
   .plot .segmented button, .turns button { padding-inline: 9px }

@@ -11,6 +11,7 @@ import ./state/mailing
 import ./state/sound { BrowserSpeaker, Speaker }
 import ./views/arrival { Arrival }
 import ./views/bench { Bench }
+import ./views/counter { Counter }
 import ./views/masthead { Masthead }
 import ./views/notice { Notice }
 import ./views/plot { Plot }
@@ -52,6 +53,7 @@ view Page() {
         } else {
           <Plot/>
           <Bench/>
+          <Counter/>
           <Receipt/>
         }
       </div>

@@ -1,12 +1,13 @@
 // Steps that the page tests share.
 import json
-import test_tabs { BrowserTab, TestColor, css, open_blank_tab, wait }
+import test_tabs { BrowserTab, TestColor, becomes_true, css, open_blank_tab, wait }
 import ./drawing/camera { Orbit }
 import ./drawing/plot_scene
 import ./drawing/shape { picture_size }
 import ./drawing/vector { Spot, Vector, vector }
 import ./play/notes { Notes }
 import ./rules/catalog { Job }
+import ./rules/plan { Plan }
 import ./rules/plan_note { note_of }
 import ./search/postmaster
 
@@ -89,6 +90,27 @@ pub fn bill(tab: BrowserTab) -> List<Text> { tab.texts(css(".receipt dd")) }
 
 // Whether the bill, running or final, says that it was helped.
 pub fn is_marked(tab: BrowserTab) -> Bool { tab.texts(css(".receipt .badge")) == ["With help"] }
+
+pub fn open_on(job: Job, work: Plan) -> BrowserTab {
+  var saved = Notes { job }
+  saved.under_way[job.name] = note_of(work)
+  open_with(json.encode(saved))
+}
+
+// Asks the postmaster, and waits for his answer.
+pub fn ask(tab: BrowserTab) {
+  tab.click("Ask the postmaster")
+  expect becomes_true(3s, () => tab.count(css(".ask[aria-busy=true]")) == 0)
+}
+
+// The total of the quote that's showing, which is empty if there's none.
+pub fn quoted(tab: BrowserTab) -> Text { tab.texts(css(".quote b")).join("") }
+
+pub fn moves_left(tab: BrowserTab) -> Int {
+  tab.texts(css(".moves-left"))[0].cut(' ').0.to_int() else panic("no count of moves is showing")
+}
+
+pub fn dollars(text: Str) -> Int { text.strip_prefix("$")?.to_int() else panic("that's no sum") }
 
 // Saws the cottage into its left end, its right end and its roof, which is their order on the
 // shelf. That breaks 19 joints.

@@ -39,3 +39,14 @@ pub fn verdict(yours: Int, postmasters: Int) -> Text {
 expect verdict(100, 129) == "You beat the postmaster by $29!"
 expect verdict(130, 129) == "The postmaster does it for $1 less."
 expect verdict(129, 129) == "A dead heat with the postmaster."
+
+// How a quote stands against the score to beat.
+pub fn standing(quote: Int, to_beat: Int) -> Text {
+  if quote < to_beat { return "${to_beat - quote} under the score to beat" }
+  if quote > to_beat { return "${quote - to_beat} over the score to beat" }
+  "level with the score to beat"
+}
+
+expect standing(118, 129) == "$11 under the score to beat"
+expect standing(130, 129) == "$1 over the score to beat"
+expect standing(129, 129) == "level with the score to beat"

@@ -4,6 +4,8 @@ import ../rules/bill { bill_for, is_whole }
 import ../rules/catalog { Job }
 import ../rules/plan { Plan }
 import ../rules/plan_note { PlanNote, note_of }
+import ../rules/quote { Quote }
+import ../rules/quote_note { QuoteNote }
 import ../rules/shipment { Shipment }
 import ./attempts { Attempts, Work, first_attempt }
 import ./loss { Loss }
@@ -17,6 +19,7 @@ pub data Notes is Json {
   best: Map<Text, PlanNote> = Map(),
   // The entries that couldn't be read, until the player has dismissed the notice of them.
   lost: List<Loss> = [],
+  quotes: Map<Text, QuoteNote> = Map(),
 }
 
 pub fn Notes.plan_for(self, job: Job) -> Plan {
@@ -49,8 +52,39 @@ pub fn Notes.add_attempt(edit self, job: Job) -> Attempts {
   attempts
 }
 
+pub fn Notes.quote_for(self, job: Job, plan: Plan) -> Quote? {
+  claim if result is some(quote) { identical(quote.work, plan) }
+
+  (try @quotes.get(job.name)).for_work(plan)
+}
+
+// Returns false if the work has changed since he was asked. A quote that stands is never raised.
+pub fn Notes.save_quote(edit self, job: Job, quote: Quote) -> Bool {
+  claim result == ((old self).plan_for(job) == quote.work)
+  claim if not result { identical(self, old self) }
+
+  // A quote changes no work, no mark and no best.
+  claim identical(self, Notes { ..old self, quotes: @quotes })
+
+  if @plan_for(job) != quote.work { return false }
+  if @quote_for(job, quote.work) is some(standing) and standing.total() <= quote.total() { return true }
+  @quotes[job.name] = QuoteNote.of(quote)
+  true
+}
+
+// How the work came to change. Only Undo and Redo may go back through the postmaster's moves.
+pub type Cause = move | undo_or_redo
+
+fn Notes.quote_outlasts(self, job: Job, before: Work, after: Work, cause: Cause) -> Bool {
+  if after.plan == before.plan { return true }
+  if after.attempt != before.attempt { return false }
+  earlier = @quote_for(job, before.plan) else return false
+  later = @quote_for(job, after.plan) else return false
+  cause == :undo_or_redo or later.moves.size < earlier.moves.size
+}
+
 // Saves a move from `before` to `after`. Returns false if another tab has moved on from `before`.
-pub fn Notes.save_move(edit self, job: Job, before: Work, after: Work) -> Bool {
+pub fn Notes.save_move(edit self, job: Job, before: Work, after: Work, cause: Cause) -> Bool {
   // Nobody saves over work that they haven't seen.
   claim result == ((old self).work_for(job) == before)
   claim if result { @under_way.get(job.name) == note_of(after.plan) } else { identical(self, old self) }
@@ -63,13 +97,14 @@ pub fn Notes.save_move(edit self, job: Job, before: Work, after: Work) -> Bool {
     other == job or @under_way.get(other.name) == (old @under_way).get(other.name)
   }
 
-  claim identical(self, Notes { ..old self, under_way: @under_way, attempts: @attempts })
+  claim identical(self, Notes { ..old self, under_way: @under_way, attempts: @attempts, quotes: @quotes })
 
   // No move changes a mark, or which attempt another house is in.
   claim @attempts_at(job).helped == (old self).attempts_at(job).helped
   claim every other: Job { other == job or @attempts_at(other) == (old self).attempts_at(other) }
 
   if @work_for(job) != before { return false }
+  if not @quote_outlasts(job, before, after, cause) { _ = @quotes.swap_remove(job.name) }
   @under_way[job.name] = checked_note(job, after.plan)
   @attempts[job.name] = Attempts { ..@attempts_at(job), current: after.attempt }
   true

@@ -3,6 +3,7 @@
 import json { Json }
 import ../rules/catalog { Job }
 import ../rules/plan_note { PlanNote }
+import ../rules/quote_note { QuoteNote }
 import ./attempts { Attempts, unknown_attempts }
 import ./loss { Loss }
 import ./notes { Notes }
@@ -37,6 +38,11 @@ pub fn read_notes(text: Str) -> Notes {
     } else if has_marks and written is not :absent and notes.under_way.has(job.name) {
       notes.attempts[job.name] = unknown_attempts
     }
+
+    // A damaged quote is no loss, since he can be asked again.
+    if written_at(text, ["quotes", job.name]).decode<QuoteNote>() is some(quote) {
+      notes.quotes[job.name] = quote
+    }
   }
 
   notes
@@ -62,7 +68,7 @@ fn written_at(text: Str, path: [Str]) -> Written {
 
 // The names in a save's outermost object, and in the ones inside that. No note has any of them.
 const names_at_depth: List<List<Text>> = [
-  ["job", "attempts", "under_way", "best", "lost"],
+  ["job", "attempts", "under_way", "best", "lost", "quotes"],
   Job.all.map(job => Text(job.name)),
 ]
 

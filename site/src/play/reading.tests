@@ -164,3 +164,23 @@ test "if the marks can't be read at all, every house's work counts as helped" {
   notes = read_notes(json.encode(saved).replace(json.encode(saved.attempts), each("7", "x", "[]")))
   expect helped_houses(notes) == Job.all and Notes { ..notes, attempts: saved.attempts } == saved
 }
+
+test "whichever character of a quote is dropped or changed, nothing else is lost" {
+  var saved = with_marks()
+  for job in Job.all {
+    saved.quotes[job.name] = QuoteNote {
+      from: places[0].note(),
+      moves: [:cut([1]), :pack(1, :parcel(0), Pose {})],
+      total: Int(job),
+    }
+  }
+
+  (text, entry) = (json.encode(saved), json.encode(saved.quotes["bakery"]))
+  for at in 0..entry.size {
+    for slip in ["", "x", "7", "\{", "}", "]", ",", "\""] {
+      var notes = read_notes(text.replace(entry, entry[..at] + slip + entry[at + 1..]))
+      notes.quotes["bakery"] = saved.quotes["bakery"]
+      expect notes == saved
+    }
+  }
+}

@@ -4,11 +4,13 @@ import widgets/dialog
 import widgets/toasts
 import ../drawing/mesh { mesh_of }
 import ../play/attempts { Work }
-import ../play/notes { Notes, would_be_lost }
+import ../play/notes { Cause, Notes, would_be_lost }
 import ../play/reading { read_intact, read_notes }
 import ../play/workshop { Workshop }
 import ../rules/bill { bill_for }
 import ../rules/catalog { Job }
+import ../rules/plan { Plan }
+import ../rules/quote { Quote }
 import ../rules/shipment { Shipment }
 import ../search/rivals { rival_for }
 import ./sound
@@ -81,14 +83,14 @@ task catch_up {
   }
 }
 
-pub fn work(change: fn(edit Workshop)) {
+pub fn work(change: fn(edit Workshop), cause: Cause = :move) {
   before = @shop.work()
   change(edit @shop)
   (worked_on, after) = (copy @job, @shop.work())
   if after == before { return }
 
   // A tab that was asleep doesn't hear of other tabs' work until it tries to save.
-  if not save(it => it.save_move(worked_on, before, after)) {
+  if not save(it => it.save_move(worked_on, before, after, cause)) {
     toasts.show(changed_elsewhere)
     return
   }
@@ -96,6 +98,17 @@ pub fn work(change: fn(edit Workshop)) {
   if after.plan == before.plan { return }
   is_more_broken = bill_for(after.plan).broken_joints > bill_for(before.plan).broken_joints
   sound.play(if is_more_broken { :crack } else { :thud })
+}
+
+pub fn undo() { work(it => it.undo(), cause: :undo_or_redo) }
+pub fn redo() { work(it => it.redo(), cause: :undo_or_redo) }
+
+pub live quote = @saved.value.quote_for(@job, @plan)
+
+pub fn saved_plan_for(house: Job) -> Plan { @saved.value.plan_for(house) }
+
+pub fn save_quote(house: Job, given: Quote) {
+  if not save(it => it.save_quote(house, given)) { toasts.show(changed_elsewhere) }
 }
 
 // Returns whether the mailing was helped. That's as the save has it, since this tab may have slept.

@@ -68,8 +68,8 @@ pub fn press(event: KeyEvent) {
     :walk(dx, dy) if mailing.mailed is not none => mailing.drag(dx, dy)
     :walk(dx, dy) if packing.held is not none => packing.walk(dx, dy)
     :walk(dx, dy) => cutting.drag(dx, dy)
-    :undo => game.work(shop => shop.undo())
-    :redo => game.work(shop => shop.redo())
+    :undo => game.undo()
+    :redo => game.redo()
     :turn(axis) => packing.turn(axis)
     :nudge(rightward, away) => packing.nudge(rightward, away)
     :raise(by) => packing.raise(by)

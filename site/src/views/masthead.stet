@@ -26,13 +26,13 @@ pub view Masthead() {
         label="Undo"
         icon={icons.undo_2}
         disabled={@is_mailed or not game.shop.can_undo()}
-        on.click={game.work(shop => shop.undo())}
+        on.click={game.undo()}
       />
       <IconButton
         label="Redo"
         icon={icons.redo_2}
         disabled={@is_mailed or not game.shop.can_redo()}
-        on.click={game.work(shop => shop.redo())}
+        on.click={game.redo()}
       />
       <IconButton
         label="Start over"

@@ -1,0 +1,40 @@
+// Asking the postmaster how he'd finish the work.
+import ../rules/catalog { Job }
+import ../rules/plan { Plan }
+import ../search/finishing { Thinking }
+import ./game
+
+// On a slow device he stops short, so as to answer well within three seconds.
+const longest_thought = 1.5s
+
+// The work that he's thinking about. He goes on with it while another house is open.
+var asked = Map<Job, Plan>()
+pub live is_thinking = @asked.has(game.job)
+
+pub action ask() {
+  overlap if running
+
+  if @is_thinking or game.plan.loose.is_empty() { return }
+  (job, work, start) = (copy game.job, copy game.plan, Clock.monotonic())
+  @asked[job] = work
+  var thinking = Thinking(work, game.rival)
+  loop {
+    // The page draws, and hears the player, between one round and the next.
+    await sleep(1ms)
+    if @asked.get(job) != work { return }
+    if thinking.is_done() or Clock.monotonic() - start > longest_thought { break }
+    thinking.go_on()
+  }
+
+  _ = @asked.swap_remove(job)
+  game.save_quote(job, thinking.quote())
+}
+
+live overtaken = @asked.keys().filter(job => game.saved_plan_for(job) != @asked[job])
+
+// This doesn't wait for his next round, since the change might have been undone by then.
+task withdraw_questions {
+  restart on @overtaken
+
+  for job in copy @overtaken { _ = @asked.swap_remove(job) }
+}

@@ -1,0 +1,127 @@
+import json
+import test_tabs { BrowserTab, css, open_tab, wait }
+import ../helpers {
+  ask, bill, click_front, dollars, glimpse, is_marked, moves_left, open_on, open_packed, open_with,
+  pick_up, quoted, save_unheard, saw_in_three, storage_key,
+}
+import ../rules/plan_note { note_of }
+import ../search/rivals { rival_for }
+
+with test_tabs
+
+table first_quote(job: Job) -> Str {
+  :cottage   => "$89 postage + $40 mortar = $129"
+  :toll_gate => "$160 postage + $88 mortar = $248"
+  :bakery    => "$131 postage + $63 mortar = $194"
+  :chapel    => "$200 postage + $98 mortar = $298"
+}
+
+test "on each untouched house he quotes the score to beat, and that changes nothing else" {
+  tab = open_tab("/")
+  for job in Job.all {
+    tab.click(job.title)
+    expect quoted(tab) == ""
+    ask(tab)
+    expect tab.texts(css(".quote"))
+      == ["His quote: {first_quote(job)}, level with the score to beat."]
+    expect bill(tab)[2] == "$0" and tab.is_disabled("Undo") and not is_marked(tab)
+  }
+
+  tab.reload()
+  for job in Job.all {
+    tab.click(job.title)
+    expect tab.has_text(css(".quote"), first_quote(job))
+  }
+}
+
+test "there's nothing to ask about once everything is packed" {
+  tab = open_packed(:cottage)
+  expect not tab.is_visible("Ask the postmaster")
+  tab.click("Empty this box")
+  expect tab.is_visible("Ask the postmaster")
+}
+
+test "asking leaves the chalk where it is" {
+  tab = open_tab("/")
+  tab.click("Chisel")
+  click_front(tab, 2.5, 1.0)
+  ask(tab)
+  expect quoted(tab) == "$129" and tab.is_visible("Break off: 5 joints, $10")
+}
+
+test "any other change withdraws the quote, and taking that back doesn't restore it" {
+  tab = open_tab("/")
+  saw_in_three(tab)
+  ask(tab)
+  expect dollars(quoted(tab)) <= 158
+  (change, way_back) = each(("Undo", "Redo"), ("Chisel", "Undo"))
+  tab.click(change)
+  if change == "Chisel" {
+    click_front(tab, 2.5, 1.0)
+    tab.click(css(".plot .caption button"))
+  }
+
+  expect quoted(tab) == ""
+  tab.click(way_back)
+  tab.reload()
+  expect quoted(tab) == "" and bill(tab)[2] == "$38"
+  ask(tab)
+  expect quoted(tab) != ""
+}
+
+test "a change while he thinks withdraws the question, from either tab, even if it's undone" {
+  (tab, other) = (open_tab("/"), open_tab("/"))
+  click_front(tab, 1.0, 2.9)
+  tab.click("Ask the postmaster")
+  expect tab.is_visible("The postmaster is thinking…")
+  who = if each(false, true) { tab } else { other }
+  for next in ["Undo", "Redo"] { who.click(next) }
+  wait(3s)
+  expect quoted(tab) == "" and quoted(other) == "" and bill(tab)[2] == "$22"
+  expect not tab.is_visible("The postmaster is thinking…")
+}
+
+test "he goes on thinking about one house while another is worked on" {
+  tab = open_tab("/")
+  click_front(tab, 1.0, 2.9)
+  for next in ["Ask the postmaster", "Toll Gate"] { tab.click(next) }
+  for key in ["right", "enter"] { tab.press_in(css("#house"), key) }
+  wait(3s)
+  expect quoted(tab) == "" and bill(tab)[2] == "$20"
+  tab.click("Wren Cottage")
+  expect quoted(tab) != ""
+}
+
+test "a tab that slept through a change gets no quote for the old work" {
+  tab = open_tab("/")
+  click_front(tab, 1.0, 2.9)
+  tab.click("Ask the postmaster")
+  save_unheard(tab, it => it.under_way["cottage"] = note_of(Plan(Job.cottage.house())))
+  wait(3s)
+  expect quoted(tab) == "" and bill(tab)[2] == "$0"
+}
+
+test "a saved quote that's damaged or no longer true is dropped, and costs nothing else" {
+  set_time_limit(120s)
+  var work = copy rival_for(:cottage).plan
+  work.unpack_parcel(1)
+  tab = open_on(:cottage, work)
+  ask(tab)
+  save_unheard(tab, it => it.record(:cottage, rival_for(:cottage)))
+  text = tab.stored(:local, storage_key) else panic("nothing is saved")
+  for (sound, damaged) in [
+    (`"total":129`, `"total":129`),
+    (`"total":129`, `"total":120`),
+    (`"total":129`, `"total":x`),
+    (`"moves":[`, `"moves":[{"cut":[3]},`),
+    (`"from":`, `"form":`),
+    (`"quotes":`, `"quotes":7,"x":`),
+  ] {
+    expect text.contains(sound)
+    tab.store(:local, storage_key, text.replace(sound, damaged))
+    tab.reload()
+    expect quoted(tab) == if damaged == sound { "$129" } else { "" }
+    expect bill(tab)[2] == "$120" and tab.texts(css(".best b")) == ["$129"]
+    expect tab.count(css(".notice")) == 0 and not is_marked(tab)
+  }
+}

@@ -1,0 +1,38 @@
+// The post office's counter, where the postmaster is asked how to finish.
+import icons { Icon }
+import ../play/comparison { standing }
+import ../rules/quote { Quote }
+import ../state/asking
+import ../state/game
+
+pub view Counter() {
+  <section class="counter" aria-label="The postmaster" tabindex="-1">
+    <div class="answer" role="status">
+      if game.quote is some(quote) {
+        <Answer quote={quote}/>
+      } else if asking.is_thinking {
+        <p>"The postmaster is thinking…"</p>
+      } else if game.plan.loose.is_empty() {
+        <p class="muted">"There's nothing left to ask the postmaster about."</p>
+      } else {
+        <p class="muted">"The postmaster will say what he can finish your work for. A quote isn't help."</p>
+      }
+    </div>
+    if not game.plan.loose.is_empty() {
+      <button class="ask" aria-busy={asking.is_thinking} on.click={asking.ask()}>
+        <Icon name={icons.concierge_bell}/>"Ask the postmaster"
+      </button>
+    }
+  </section>
+}
+
+view Answer(quote: Quote) {
+  live bill = quote.packing.bill()
+
+  <p class="quote">
+    "His quote: ${@bill.postage} postage + ${@bill.mortar} mortar = "
+    <b>"${@bill.total}"</b>
+    ", {standing(@bill.total, game.rival.bill().total)}."
+  </p>
+  <p><b class="moves-left">"{quote.moves.size.with_noun("move", "moves")} left."</b></p>
+}
