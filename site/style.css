@@ -242,6 +242,7 @@ h2 { display: flex; align-items: center; gap: 8px; font-size: 1.35rem }
 
 .counter { grid-area: 2 / 1 / 3 / 3; flex-direction: row; align-items: center; gap: 6px; min-height: 56px; padding: 6px 12px; outline: none }
 .counter button { flex: none }
+.offers { display: flex; gap: 6px; margin-right: 8px }
 .answer { flex: 1; min-width: 0; font-size: 0.9rem; line-height: 1.35 }
 
 /* The bill */

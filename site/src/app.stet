@@ -31,6 +31,11 @@ claim never uses Workshop.replace_work except [Workshop.start_over, Workshop.reo
 // A best is only ever set by the one function that leaves out helped mailings.
 claim never uses Notes.record except [Notes.mail]
 
+// The postmaster shows or makes no move until its attempt has been marked as helped.
+claim before Workshop.show(_, _) { game.accept_help returned true }
+claim before Workshop.make(_, _) { game.accept_help returned true }
+claim before Workshop.finish(_, _) { game.accept_help returned true }
+
 spec fn may_replace(shop: Workshop) -> Bool {
   dialog.confirm returned true or would_be_lost(shop.plan) returned false
 }

@@ -1,5 +1,5 @@
 // The house on its old plot, where it's cut up.
-import ../rules/chunk { Chunk }
+import ../rules/chunk { Chunk, chunks_of }
 import ../rules/house { House }
 import ./camera { Camera, Orbit }
 import ./facet { Facet, Highlight, facets_of, layers_of }
@@ -10,6 +10,7 @@ import ./vector { Vector, center_of }
 
 pub const aim_color = rgb(0xffd83d)
 pub const chalk = rgb(0x6fe3ff)
+pub const shown_color = rgb(0x3dff7a)
 
 pub fn camera_for(house: House, orbit: Orbit) -> Camera {
   plot = house.bounds()
@@ -33,6 +34,13 @@ pub fn picture(
   layers = layers_of(facets, highlights: highlights) + gone.map(facet => facet.ghost())
   lawn.ground(camera, house.bounds())
     + back_to_front(layers + lawn.bushes(camera, [0.03, 0.2, 0.27, 0.47, 0.54, 0.97]))
+}
+
+// These bricks as they'd be seen through the house, so that a cut shows even on its far side.
+pub fn glow(house: House, camera: Camera, ids: [Int]) -> List<Shape> {
+  chunks = chunks_of(house.bricks.filter(brick => ids.has(brick.id)))
+  facets = facets_of(chunks.flat_map(chunk => mesh_of(house, chunk)), camera)
+  facets.map(facet => Shape.polygon(facet.areas[0].0, shown_color.lit(facet.light).faded(0.28)))
 }
 
 pub fn thumbnail(house: House, chunk: Chunk) -> List<Shape> {

@@ -2,7 +2,9 @@
 import ../drawing/facet { Facet }
 import ../drawing/vector { Spot }
 import ../rules/plan { Plan }
+import ../rules/quote { Move }
 import ../search/saw
+import ./pieces { size_and_weight }
 
 pub table Tool | label: Str | hint: Str {
   saw          | "Saw"      | "Point at a line of mortar and click to saw along it. Drag to walk round the house."
@@ -84,6 +86,22 @@ pub fn Aim.describe(self, plan: Plan) -> Text {
           or (other.has(joint.first) and one.has(joint.second))
       )
       "Rejoin these chunks: {joints_and_price(plan, count)} back"
+    }
+  }
+}
+
+// One of the postmaster's moves, as in "pack 2×1×1, 4 kg in a new packet, $9".
+pub fn describe_move(move: Move, plan: Plan) -> Text {
+  match move {
+    :cut(ids) => "break off {ids.size.with_noun("brick", "bricks")}: {quote(plan, ids)}"
+    :pack(id, destination, _) => {
+      chunk = plan.loose_chunk_with(id) else panic("his chunk isn't on the plot")
+      box = match destination {
+        :parcel(index) => "box {index + 1}"
+        :new_box(size) => "a new {size.name}, ${size.postage}"
+      }
+
+      "pack {size_and_weight(chunk)} in {box}"
     }
   }
 }

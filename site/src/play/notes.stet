@@ -34,7 +34,9 @@ pub fn Notes.work_for(self, job: Job) -> Work {
   Work { plan: @plan_for(job), attempt: @attempts_at(job).current }
 }
 
-pub fn Notes.is_helped(self, job: Job, attempt: Int) -> Bool { @attempts_at(job).is_helped(attempt) }
+pub fn Notes.is_helped(self, job: Job, attempt: Int) -> Bool {
+  @attempts_at(job).is_helped(attempt)
+}
 
 // Makes room for one more attempt, which a move can then go on to.
 pub fn Notes.add_attempt(edit self, job: Job) -> Attempts {
@@ -67,8 +69,38 @@ pub fn Notes.save_quote(edit self, job: Job, quote: Quote) -> Bool {
   claim identical(self, Notes { ..old self, quotes: @quotes })
 
   if @plan_for(job) != quote.work { return false }
-  if @quote_for(job, quote.work) is some(standing) and standing.total() <= quote.total() { return true }
+  if @quote_for(job, quote.work) is some(standing) and standing.total() <= quote.total() {
+    return true
+  }
+
   @quotes[job.name] = QuoteNote.of(quote)
+  true
+}
+
+// Marks the attempt, before he shows or makes a move of this quote. Returns false if another tab
+// has moved on from it.
+pub fn Notes.accept_help(edit self, job: Job, attempt: Int, quote: Quote) -> Bool {
+  spec work = (old self).work_for(job)
+  claim result
+    == (work == Work { plan: quote.work, attempt }
+      and (old self).quote_for(job, quote.work) == quote)
+  claim if result { @is_helped(job, attempt) } else { identical(self, old self) }
+
+  // No other attempt's mark changes, and nor does any work, quote or best.
+  claim every house: Job {
+    @attempts_at(house).current == (old self).attempts_at(house).current and every other: Int {
+      (house == job and other == attempt)
+        or @is_helped(house, other) == (old self).is_helped(house, other)
+    }
+  }
+
+  claim identical(self, Notes { ..old self, attempts: @attempts })
+
+  if @work_for(job) != (Work { plan: quote.work, attempt }) { return false }
+  if @quote_for(job, quote.work) != quote { return false }
+  var attempts = @attempts_at(job)
+  if not attempts.is_helped(attempt) { attempts.helped[attempt] = true }
+  @attempts[job.name] = attempts
   true
 }
 
@@ -87,7 +119,11 @@ fn Notes.quote_outlasts(self, job: Job, before: Work, after: Work, cause: Cause)
 pub fn Notes.save_move(edit self, job: Job, before: Work, after: Work, cause: Cause) -> Bool {
   // Nobody saves over work that they haven't seen.
   claim result == ((old self).work_for(job) == before)
-  claim if result { @under_way.get(job.name) == note_of(after.plan) } else { identical(self, old self) }
+  claim if result {
+    @under_way.get(job.name) == note_of(after.plan)
+  } else {
+    identical(self, old self)
+  }
 
   // What was saved is what the player comes back to.
   claim if result { @work_for(job) == after }
@@ -97,11 +133,18 @@ pub fn Notes.save_move(edit self, job: Job, before: Work, after: Work, cause: Ca
     other == job or @under_way.get(other.name) == (old @under_way).get(other.name)
   }
 
-  claim identical(self, Notes { ..old self, under_way: @under_way, attempts: @attempts, quotes: @quotes })
+  claim identical(self, Notes {
+    ..old self,
+    under_way: @under_way,
+    attempts: @attempts,
+    quotes: @quotes,
+  })
 
   // No move changes a mark, or which attempt another house is in.
   claim @attempts_at(job).helped == (old self).attempts_at(job).helped
-  claim every other: Job { other == job or @attempts_at(other) == (old self).attempts_at(other) }
+  claim every other: Job {
+    other == job or @attempts_at(other) == (old self).attempts_at(other)
+  }
 
   if @work_for(job) != before { return false }
   if not @quote_outlasts(job, before, after, cause) { _ = @quotes.swap_remove(job.name) }

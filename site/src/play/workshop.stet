@@ -1,7 +1,8 @@
 // All that the player has done to one house, and is in the middle of doing.
 import extra/undo
-import ../rules/parcel { Parcel }
+import ../rules/parcel { Packed, Parcel }
 import ../rules/plan { Destination, Plan }
+import ../rules/quote { Move, Quote, after }
 import ../rules/shipment { Shipment }
 import ./attempts { Attempts, Work }
 import ./hand { Hand }
@@ -14,6 +15,8 @@ pub type Workshop {
   // The box that's open on the bench. A new one costs nothing until something is packed in it.
   pub readonly open: Destination,
   pub readonly hand: Hand? = none,
+  // The postmaster's move. It outlasts a change of tool, so that it can be copied by hand.
+  pub readonly shown: Move? = none,
   history: undo.History<Work> = undo.History<Work>.new(),
 }
 
@@ -38,11 +41,16 @@ fn Workshop.change(edit self, make_change: fn(edit Plan)) {
 fn Workshop.take_up(edit self, work: Work) {
   open_size = @parcel().size
   (@plan, @attempt) = (work.plan, work.attempt)
-  @drop_everything()
+  @clear_up()
   if @plan.parcel_at(@open) is none { @open = :new_box(open_size) }
 }
 
 pub fn Workshop.drop_everything(edit self) { (@marked, @hand) = ([], none) }
+
+pub fn Workshop.clear_up(edit self) {
+  @drop_everything()
+  @shown = none
+}
 
 pub fn Workshop.cut(edit self, ids: [Int]) { @change(it => it.break_off(ids)) }
 
@@ -102,6 +110,35 @@ pub fn Workshop.empty_box(edit self) {
   :parcel(index) = copy @open else return
   @open = :new_box(@parcel().size)
   @change(it => it.unpack_parcel(index))
+}
+
+// A chunk that he would pack is held just where it goes.
+pub fn Workshop.show(edit self, move: Move) {
+  @shown = move
+  if move is :pack(id, destination, pose) and @plan.loose_chunk_with(id) is some(chunk) {
+    (@marked, @open, @hand) = ([], destination, Hand.holding(Packed { chunk, pose }))
+  }
+}
+
+pub fn Workshop.make(edit self, move: Move) {
+  @change(it => it = after(it, move))
+  @open_box_of(move)
+}
+
+pub fn Workshop.finish(edit self, quote: Quote) {
+  require quote.work == @plan
+
+  @change(it => it = quote.packing.plan)
+  if quote.moves.last() is some(move) { @open_box_of(move) }
+}
+
+// Opens the box that a move has just packed something in.
+fn Workshop.open_box_of(edit self, move: Move) {
+  match move {
+    :pack(_, :parcel(index), _) => @open_box(:parcel(index))
+    :pack(_, :new_box(_), _) => @open_box(:parcel(Size(@plan.parcels.size - 1)))
+    :cut(_) => {}
+  }
 }
 
 // Going to another attempt is only a step to undo if there's something to see: other work, or a

@@ -1,7 +1,8 @@
-// Asking the postmaster how he'd finish the work.
+// Asking the postmaster how he'd finish the work, and following his moves.
 import ../rules/catalog { Job }
 import ../rules/plan { Plan }
 import ../search/finishing { Thinking }
+import ./cutting
 import ./game
 
 // On a slow device he stops short, so as to answer well within three seconds.
@@ -37,4 +38,25 @@ task withdraw_questions {
   restart on @overtaken
 
   for job in copy @overtaken { _ = @asked.swap_remove(job) }
+}
+
+pub fn show_move() {
+  quote = copy game.quote else return
+  move = quote.moves.first() else return
+  if not game.accept_help(quote) { return }
+  game.work(it => it.show(move))
+  cutting.look_away()
+}
+
+pub fn make_move() {
+  (some(quote), some(move)) = (copy game.quote, copy game.shown_move) else return
+  if not game.accept_help(quote) { return }
+  game.work(it => it.make(move))
+  show_move()
+}
+
+pub fn finish() {
+  quote = copy game.quote else return
+  if quote.moves.is_empty() or not game.accept_help(quote) { return }
+  game.work(it => it.finish(quote))
 }

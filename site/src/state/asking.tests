@@ -1,4 +1,3 @@
-import json
 import test_tabs { BrowserTab, css, open_tab, wait }
 import ../helpers {
   ask, bill, click_front, dollars, glimpse, is_marked, moves_left, open_on, open_packed, open_with,

@@ -31,17 +31,25 @@ pub live target: Aim? = match @pointing {
   :shelved(id) => game.plan.loose_chunk_with(id).map(chunk => Aim.lift(chunk.id()))
 }
 
+pub live shown_cut: List<Int> = if game.shown_move is some(:cut(ids)) { ids } else { [] }
+
 // The bricks whose price is showing.
-live to_cut: List<Int> = if @target is some(:cut(ids)) { ids } else { game.shop.marked }
+live to_cut: List<Int> = match @target {
+  some(:cut(ids)) => ids
+  else => if game.shop.marked.is_empty() { @shown_cut } else { game.shop.marked }
+}
+
 pub live pieces = pieces_of(game.plan, @to_cut)
 
 live highlights: List<Highlight> = [
   Highlight { bricks: game.shop.hand?.chunk.ids() else [], color: white },
+  Highlight { bricks: @shown_cut, color: plot_scene.shown_color },
   Highlight { bricks: game.shop.marked, color: plot_scene.chalk },
   Highlight { bricks: @target?.bricks(game.plan) else [], color: plot_scene.aim_color },
 ]
 
 pub live picture = plot_scene.picture(game.plan.house, @camera, @facets, @gone, @highlights)
+  + plot_scene.glow(game.plan.house, @camera, @shown_cut)
 
 pub fn choose(next: Tool) {
   // Taking up any tool empties the hand, but only a different one wipes the chalk.
@@ -58,6 +66,8 @@ pub fn hover(spot: Spot?) {
 
   @pointing = if spot is some(it) { :at(it) } else { :nowhere }
 }
+
+pub fn look_away() { @pointing = :nowhere }
 
 pub fn hover_on_shelf(id: Int?) {
   @pointing = if id is some(it) { :shelved(it) } else { :nowhere }

@@ -63,7 +63,7 @@ pub live beaten = Job.all.filter(
 
 pub fn choose(next: Job) {
   if next == @job { return }
-  @shop.drop_everything()
+  @shop.clear_up()
   @put_aside[@job] = @shop
   @job = next
   @shop = @put_aside.swap_remove(next) else saved_shop(next)
@@ -105,10 +105,21 @@ pub fn redo() { work(it => it.redo(), cause: :undo_or_redo) }
 
 pub live quote = @saved.value.quote_for(@job, @plan)
 
+// The move that he has shown, for as long as it's the next in his quote.
+pub live shown_move = if @shop.shown == @quote?.moves.first() { @shop.shown } else { none }
+
 pub fn saved_plan_for(house: Job) -> Plan { @saved.value.plan_for(house) }
 
 pub fn save_quote(house: Job, given: Quote) {
   if not save(it => it.save_quote(house, given)) { toasts.show(changed_elsewhere) }
+}
+
+// The mark is saved first, since even a move that can't be saved is left among the steps to undo.
+pub fn accept_help(given: Quote) -> Bool {
+  (house, attempt) = (copy @job, copy @shop.attempt)
+  is_accepted = save(it => it.accept_help(house, attempt, given))
+  if not is_accepted { toasts.show(changed_elsewhere) }
+  is_accepted
 }
 
 // Returns whether the mailing was helped. That's as the save has it, since this tab may have slept.

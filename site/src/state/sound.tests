@@ -1,5 +1,5 @@
 import test_tabs { BrowserTab, becomes_true, css, open_tab, wait }
-import ../helpers { bill, click_front, new_box, open_packed, pick_up, start_over }
+import ../helpers { ask, bill, click_front, new_box, open_packed, pick_up, start_over }
 
 shared type FakeSpeaker { heard: List<Noise> = [] }
 
@@ -75,4 +75,13 @@ test "turning the sound off silences every tab, through a reload too" {
   tab.reload()
   click_front(tab, 1.0, 2.9)
   expect bill(tab)[2] == "$22" and heard().is_empty()
+}
+
+test "the postmaster's cuts crack and his packings thud, but asking and showing are silent" {
+  tab = open_tab("/")
+  ask(tab)
+  tab.click("Show a move")
+  expect heard().is_empty()
+  for next in ["Do it", "Do it", "Finish for me"] { tab.click(next) }
+  expect heard() == [:crack, :thud, :crack]
 }

@@ -54,7 +54,9 @@ view Tally() {
   live arrived = mailing.watched.arrived(mailing.progress)
   live mended = mailing.watched.joints_mended(mailing.progress)
 
-  <h2>"Paid so far" if mailing.is_helped and mailing.sender == :player { <WithHelp/> }</h2>
+  <h2>
+    "Paid so far" if mailing.is_helped and mailing.sender == :player { <WithHelp/> }
+  </h2>
   <div class="charges">
     <dl>
       for index, parcel in @arrived key index {
@@ -88,7 +90,9 @@ view FinalBill(mailed: Shipment) {
   <h2 class="verdict" class.is-won={@yours < @to_beat} role="status">
     {comparison.verdict(@yours, @to_beat)}
   </h2>
-  if mailing.is_helped { <p class="no-best"><WithHelp/>"It earns no best and no star."</p> }
+  if mailing.is_helped {
+    <p class="no-best"><WithHelp/>"It earns no best and no star."</p>
+  }
   <data_table.Table table={@table} label="The two bills" cards={false} class="bills"/>
   <footer>
     if mailing.sender == :player {

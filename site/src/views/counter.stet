@@ -1,5 +1,6 @@
 // The post office's counter, where the postmaster is asked how to finish.
 import icons { Icon }
+import ../play/aim { describe_move }
 import ../play/comparison { standing }
 import ../rules/quote { Quote }
 import ../state/asking
@@ -15,10 +16,13 @@ pub view Counter() {
       } else if game.plan.loose.is_empty() {
         <p class="muted">"There's nothing left to ask the postmaster about."</p>
       } else {
-        <p class="muted">"The postmaster will say what he can finish your work for. A quote isn't help."</p>
+        <p class="muted">
+          "The postmaster will say what he can finish your work for. A quote isn't help."
+        </p>
       }
     </div>
     if not game.plan.loose.is_empty() {
+      if game.quote is not none { <Offers/> }
       <button class="ask" aria-busy={asking.is_thinking} on.click={asking.ask()}>
         <Icon name={icons.concierge_bell}/>"Ask the postmaster"
       </button>
@@ -34,5 +38,26 @@ view Answer(quote: Quote) {
     <b>"${@bill.total}"</b>
     ", {standing(@bill.total, game.rival.bill().total)}."
   </p>
-  <p><b class="moves-left">"{quote.moves.size.with_noun("move", "moves")} left."</b></p>
+  <p>
+    <b class="moves-left">"{quote.moves.size.with_noun("move", "moves")} left."</b>
+    if game.shown_move is some(move) {
+      <span class="next-move">" Next, {describe_move(move, game.plan)}."</span>
+    } else if not game.is_helped and not quote.moves.is_empty() {
+      <span class="muted">" With his help, this can't be your best."</span>
+    }
+  </p>
+}
+
+view Offers() {
+  <div class="offers">
+    <button on.click={asking.show_move()}>"Show a move"</button>
+    <button
+      class.primary={game.shown_move is not none}
+      disabled={game.shown_move is none}
+      on.click={asking.make_move()}
+    >
+      "Do it"
+    </button>
+    <button on.click={asking.finish()}>"Finish for me"</button>
+  </div>
 }

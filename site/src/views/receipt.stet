@@ -30,7 +30,12 @@ pub view Receipt() {
         </dt>
         <dd>"${@bill.mortar}"</dd>
       </div>
-      <div class="total"><dt>"Your bill" if game.is_helped { <WithHelp/> }</dt><dd>"${@bill.total}"</dd></div>
+      <div class="total">
+        <dt>
+          "Your bill" if game.is_helped { <WithHelp/> }
+        </dt>
+        <dd>"${@bill.total}"</dd>
+      </div>
     </dl>
     <p class="postmark">"To beat" <b>"${game.rival.bill().total}"</b> "Postmaster"</p>
     if game.best is some(best) {
