@@ -324,6 +324,8 @@ dialog.help { width: min(760px, 94vw); max-width: none }
 .help li + li { margin-top: 8px }
 .help section { display: grid; align-content: start; gap: 8px; font-size: 0.9rem }
 .help h3 { margin: 0 }
+.help .advice { margin-top: 8px }
+.help .columns { margin-top: 20px }
 
 @keyframes slide-in { from { opacity: 0; translate: 0 -8px } }
 @keyframes thump { from { opacity: 0; scale: 1.3 } }

@@ -2,6 +2,7 @@
 import widgets/shortcuts { Command }
 import ../play/aim { Tool }
 import ../rules/space { Axis }
+import ./asking
 import ./cutting
 import ./game
 import ./mailing
@@ -18,6 +19,10 @@ pub type Action =
   | find_fit
   | pack
   | put_back
+  | ask
+  | show_move
+  | make_move
+  | finish
 
 // Each does what a drag of so many pixels would.
 const walking: List<Command<Action>> = [
@@ -51,14 +56,21 @@ pub const while_holding: List<Command<Action>> = [
   Command { id: :pack, label: "Pack it", keys: "p" },
 ]
 
+pub const at_the_counter: List<Command<Action>> = [
+  Command { id: :ask, label: "Ask the postmaster", keys: "a" },
+  Command { id: :show_move, label: "Show a move", keys: "m" },
+  Command { id: :make_move, label: "Do it", keys: "d" },
+  Command { id: :finish, label: "Finish for me", keys: "shift+d" },
+]
+
 var listener = shortcuts.Listener()
 
 live commands: List<Command<Action>> = if mailing.mailed is not none {
   walking
 } else if packing.held is none {
-  in_the_workshop
+  in_the_workshop + at_the_counter
 } else {
-  in_the_workshop + while_holding
+  in_the_workshop + at_the_counter + while_holding
 }
 
 pub fn press(event: KeyEvent) {
@@ -75,6 +87,10 @@ pub fn press(event: KeyEvent) {
     :raise(by) => packing.raise(by)
     :find_fit => packing.find_fit()
     :pack => packing.pack()
+    :ask => asking.ask()
+    :show_move => asking.show_move()
+    :make_move => asking.make_move()
+    :finish => asking.finish()
     // Escape may still be down from closing a question.
     :put_back => if not event.repeat { packing.put_back() }
   }

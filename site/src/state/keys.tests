@@ -1,5 +1,8 @@
 import test_tabs { BrowserTab, css, open_tab, role, wait }
-import ../helpers { bill, deliver, glimpse, open_packed, pack_in_three_crates, start_over }
+import ../helpers {
+  bill, deliver, glimpse, is_marked, moves_left, quoted, open_packed, pack_in_three_crates,
+  start_over,
+}
 import ../rules/catalog { Job }
 import ../search/postmaster
 
@@ -200,4 +203,39 @@ test "the open house's tab and the desk are tied together for a screen reader" {
   expect tab.name_of(role(:tabpanel)) == "Toll Gate"
   expect tab.attribute(role(:tab, "Toll Gate"), "aria-controls")
     == tab.attribute(role(:tabpanel), "id")
+}
+
+test "the postmaster can be asked and followed from the keyboard, and the help says how" {
+  tab = open_tab("/")
+  for key in ["m", "d", "shift+d", "a"] { tab.press(key) }
+  wait(3s)
+  count = moves_left(tab)
+
+  // A move has to be shown before it can be made.
+  tab.press("d")
+  expect quoted(tab) == "$129" and bill(tab)[2] == "$0" and not is_marked(tab)
+  for key in ["m", "d", "d"] { tab.press(key) }
+  expect moves_left(tab) == count - 2 and is_marked(tab)
+  tab.press("shift+d")
+  expect bill(tab)[2] == "$129"
+  tab.click("How to play")
+  for words in ["Ask the postmaster", "Show a move", "Do it", "Finish for me", "With help"] {
+    expect tab.has_text(role(:dialog), words)
+  }
+}
+
+test "the focus stays on the postmaster's buttons from the question to his last move" {
+  tab = open_tab("/")
+  tab.press_in("Ask the postmaster", "enter")
+  wait(3s)
+  expect tab.is_focused("Ask the postmaster")
+  tab.press_in("Show a move", "enter")
+  tab.press("tab")
+  for _ in 0..moves_left(tab) {
+    expect tab.is_focused("Do it")
+    tab.press("enter")
+  }
+
+  tab.press("tab")
+  expect tab.is_focused("Mail it") and not is_page_ringed(tab)
 }

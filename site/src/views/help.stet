@@ -13,7 +13,8 @@ pub view Help(on.close) {
         <b>"Break it. "</b>
         "The saw follows the mortar straight through a chunk, and the chisel takes out any bricks "
         "that you choose. Two bricks that lie face to face share one joint, and each joint that "
-        "you break has to be paid for. Doors, windows and roof tiles all count as bricks."
+        "you break has to be paid for. Doors, windows and roof tiles all count as bricks. "
+        "Before you cut, you're told each piece that it would make, and its cheapest box."
       </li>
       <li>
         <b>"Pack it. "</b>
@@ -28,6 +29,17 @@ pub view Help(on.close) {
         "always be beaten."
       </li>
     </ol>
+    <h3>"Stuck? Ask the postmaster"</h3>
+    <p class="advice">
+      "He quotes the whole bill for which he can finish your work. He takes nothing back, and he "
+      "may not find the cheapest way. Show a move lights his next cut or holds his next chunk, Do "
+      "it makes that move, and Finish for me makes all the rest. The quote stands while you make "
+      "his moves, even by hand, and any other change withdraws it."
+    </p>
+    <p class="advice">
+      "A quote isn't help. But once he has shown or made a move, your bill says “With help”, and "
+      "can't become your best or earn the star. Start over and Reopen each begin a new attempt."
+    </p>
     <div class="columns">
       <section>
         <h3>"Keys"</h3>
@@ -39,6 +51,7 @@ pub view Help(on.close) {
       </section>
       <section>
         <h3>"While you hold a chunk"</h3><shortcuts.Sheet commands={keys.while_holding}/>
+        <h3>"The postmaster"</h3><shortcuts.Sheet commands={keys.at_the_counter}/>
       </section>
     </div>
   </dialog.Dialog>
