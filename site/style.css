@@ -243,6 +243,7 @@ h2 { display: flex; align-items: center; gap: 8px; font-size: 1.35rem }
 .counter { grid-area: 2 / 1 / 3 / 3; flex-direction: row; align-items: center; gap: 6px; min-height: 56px; padding: 6px 12px; outline: none }
 .counter button { flex: none }
 .offers { display: flex; gap: 6px; margin-right: 8px }
+.scores { display: none }
 .answer { flex: 1; min-width: 0; font-size: 0.9rem; line-height: 1.35 }
 
 /* The bill */
@@ -262,7 +263,7 @@ h2 { display: flex; align-items: center; gap: 8px; font-size: 1.35rem }
 .receipt .total dd { font: bold 1.9rem var(--font-heading) }
 
 .with-help { flex: none; background: var(--airmail-blue); color: white; font-family: var(--font-sans) }
-.receipt .total dt { display: grid; justify-items: start }
+.total .with-help { margin-left: 4px; padding-inline: 4px; font-size: 0.7rem }
 .no-best { display: flex; align-items: center; justify-content: center; gap: 8px; font-size: 0.9rem }
 
 .postmark {
@@ -360,6 +361,23 @@ dialog.help { width: min(760px, 94vw); max-width: none }
   .desk:not(.is-mailed) .receipt { display: grid; grid-template-columns: 1fr auto; align-items: center }
   .letter, .best, .receipt footer { grid-column: 1 / -1 }
 
+  /* The counter keeps to the foot of the window. It grows upward, so that Ask never moves. */
+  .counter { position: sticky; bottom: 0; z-index: 1; order: 1; flex-wrap: wrap; gap: 0 6px; padding: 6px 10px; box-shadow: 0 -2px 12px rgb(90 60 20 / 0.3) }
+  .answer { flex-basis: 100%; font-size: 0.85rem }
+  .answer > .muted { display: none }
+  .answer > :last-child { margin-bottom: 6px }
+  .scores { display: flex; flex: 1; align-items: center; gap: 10px; white-space: nowrap }
+  .scores p { display: grid; font-size: 0.72rem; line-height: 1.15 }
+  .scores b { font: bold 1.3rem/1.1 var(--font-heading) }
+  .scores p + p { color: var(--airmail-blue) }
+
+  .toasts { --toasts-inset: 12px 12px auto auto }
+
+  /* Whatever is scrolled to, or focused, stops clear of the counter, and a picture with its caption. */
+  html:has(.counter) { scroll-padding-bottom: 70px }
+  html:has(.quote) { scroll-padding-bottom: 160px }
+  .stage { scroll-margin-block: 30px 84px }
+
   /* A delivery fits the window, and its picture gives way if there's no room for one charge. */
   .app:has(.charges) { height: 100dvh; min-height: 560px }
   .desk:has(.charges) { grid-template-rows: minmax(0, auto) minmax(170px, 1fr) }
@@ -378,6 +396,10 @@ dialog.help { width: min(760px, 94vw); max-width: none }
   .panel { flex-basis: 100% }
   .stage { height: 78vw; max-height: 56dvh }
   .panel > header { padding: 8px }
+  .scores, .ask { order: 1 }
+  .ask svg { display: none }
+  .offers { flex-basis: 100%; margin: 0 0 6px }
+  .counter .offers button { flex: auto }
   .plot .segmented button, .turns button { padding-inline: 9px }
   .shelf { gap: 5px; height: 104px; padding: 8px }
 }

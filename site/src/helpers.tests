@@ -1,6 +1,6 @@
 // Steps that the page tests share.
 import json
-import test_tabs { BrowserTab, TestColor, becomes_true, css, open_blank_tab, wait }
+import test_tabs { BoundingBox, BrowserTab, TestColor, becomes_true, css, open_blank_tab, wait }
 import ./drawing/camera { Orbit }
 import ./drawing/plot_scene
 import ./drawing/shape { picture_size }
@@ -155,4 +155,11 @@ pub fn glimpse(tab: BrowserTab, id: Str) -> List<TestColor> {
 pub fn deliver(tab: BrowserTab) {
   for next in ["Mail it", "Skip to the bill"] { tab.click(next) }
   wait(5s)
+}
+
+pub fn is_inside(inner: BoundingBox, outer: BoundingBox) -> Bool {
+  inner.x >= outer.x
+    and inner.y >= outer.y
+    and inner.x + inner.width <= outer.x + outer.width
+    and inner.y + inner.height <= outer.y + outer.height
 }

@@ -46,6 +46,7 @@ pub fn show_move() {
   if not game.accept_help(quote) { return }
   game.work(it => it.show(move))
   cutting.look_away()
+  Window.scroll_into_view(if move is :cut(_) { "house" } else { "box" })
 }
 
 pub fn make_move() {

@@ -1,7 +1,8 @@
 import json
 import test_tabs { BoundingBox, BrowserTab, TestColor, becomes_true, css, open_tab, wait }
 import ../helpers {
-  bill, is_door, open_packed, open_with, pack_in_three_crates, pixel_of, saw_in_three, save_unheard,
+  is_inside, bill, is_door, open_packed, open_with, pack_in_three_crates, pixel_of, saw_in_three,
+  save_unheard,
 }
 import ../drawing/vector { vector }
 import ../play/loss { Loss }
@@ -241,13 +242,6 @@ fn open_in_packets(job: Job) -> BrowserTab {
 table Screen | width: Int | height: Int {
   laptop     | 1366       | 768
   phone      | 390        | 844
-}
-
-fn is_inside(inner: BoundingBox, outer: BoundingBox) -> Bool {
-  inner.x >= outer.x
-    and inner.y >= outer.y
-    and inner.x + inner.width <= outer.x + outer.width
-    and inner.y + inner.height <= outer.y + outer.height
 }
 
 fn expect_in_sight(tab: BrowserTab, screen: Screen) {

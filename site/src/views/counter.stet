@@ -5,6 +5,7 @@ import ../play/comparison { standing }
 import ../rules/quote { Quote }
 import ../state/asking
 import ../state/game
+import ./mark { WithHelp }
 
 pub view Counter() {
   <section class="counter" aria-label="The postmaster" tabindex="-1">
@@ -21,6 +22,7 @@ pub view Counter() {
         </p>
       }
     </div>
+    <Scores/>
     if not game.plan.loose.is_empty() {
       if game.quote is not none { <Offers/> }
       <button class="ask" aria-busy={asking.is_thinking} on.click={asking.ask()}>
@@ -28,6 +30,15 @@ pub view Counter() {
       </button>
     }
   </section>
+}
+
+// These show only in a narrow window, where the bill itself is out of sight.
+view Scores() {
+  <div class="scores">
+    <p><span>"Your bill"</span><b>"${game.bill.total}"</b></p>
+    <p><span>"To beat"</span><b>"${game.rival.bill().total}"</b></p>
+    if game.is_helped { <WithHelp/> }
+  </div>
 }
 
 view Answer(quote: Quote) {

@@ -1,7 +1,8 @@
-import test_tabs { BrowserTab, css, open_tab, wait }
+import test_tabs { BoundingBox, BrowserTab, css, open_blank_tab, open_tab, wait }
 import ../helpers {
-  ask, bill, click_front, dollars, glimpse, go_ahead, is_marked, mail_and_repack, moves_left,
-  new_box, open_on, pick_up, question, quoted, save_unheard, saw_in_three,
+  ask, is_inside, pack_in_three_crates, open_packed, bill, click_front, dollars, glimpse, go_ahead,
+  is_marked, mail_and_repack, moves_left, new_box, open_on, pick_up, question, quoted, save_unheard,
+  saw_in_three,
 }
 import ../rules/catalog { Job }
 import ../search/finishing { brick_by_brick }
@@ -181,4 +182,91 @@ test "a tab that slept through the quote's withdrawal gets none of its moves" {
   tab.click(each("Show a move", "Finish for me"))
   expect quoted(tab) == "" and not is_marked(tab) and tab.is_disabled("Undo")
   expect tab.has_text(css(".toast"), "in another tab")
+}
+
+const phone = BoundingBox { x: 0.0, y: 0.0, width: 390.0, height: 844.0 }
+
+fn expect_scores_in_sight(tab: BrowserTab, total: Str, to_beat: Str) {
+  expect tab.texts(css(".scores b")) == [total, to_beat]
+  expect is_inside(tab.bounding_box(css(".scores")), phone)
+  expect not tab.overflows_horizontally(css("html"))
+    and not tab.overflows_horizontally(css(".counter"))
+}
+
+// The picture with the shown move is in the window, and clear of the counter.
+fn expect_move_in_sight(tab: BrowserTab) {
+  picture = tab.bounding_box(css(if next_move(tab).contains("pack") { "#box" } else { "#house" }))
+  expect is_inside(picture, phone) and not picture.overlaps(tab.bounding_box(css(".counter")))
+}
+
+test "on a phone, my bill and the score to beat are in sight wherever the page is scrolled" {
+  tab = open_tab("/")
+  pack_in_three_crates(tab)
+  tab.reload()
+  expect tab.texts(css(".scores b")).is_empty()
+  tab.resize(390, 844)
+  tab.click("Empty this box")
+  var tops = Set<Int>()
+  for distance in [-5000.0, 400.0, 5000.0] {
+    tab.scroll_by(css(".scores"), 0.0, distance)
+    tops.add(tab.bounding_box(css("h1")).y.to_int_clamped())
+    expect_scores_in_sight(tab, "$118", "$129")
+  }
+
+  expect tops.size == 3
+  ask(tab)
+  tab.click("Show a move")
+  expect_move_in_sight(tab)
+}
+
+// A button shrinks a little about its middle when it's pressed.
+fn middle_of(box: BoundingBox) -> (F64, F64) {
+  ((box.x + box.width / 2.0).round(), (box.y + box.height / 2.0).round())
+}
+
+test "a finger can follow all of his moves on a phone, and each is brought into sight" {
+  set_time_limit(120s)
+  tab = open_blank_tab()
+  tab.add_touch_screen()
+  tab.resize(390, 844)
+  tab.visit("/")
+  tab.tap("Old Chapel")
+
+  // A second tap on Ask can't land on an offer of help.
+  place = middle_of(tab.bounding_box("Ask the postmaster"))
+  tab.tap("Ask the postmaster")
+  wait(3s)
+  expect middle_of(tab.bounding_box("Ask the postmaster")) == place
+  tab.tap("Show a move")
+  while moves_left(tab) > 0 {
+    expect_move_in_sight(tab)
+    expect_scores_in_sight(tab, bill(tab)[2], "$298")
+    tab.tap("Do it")
+  }
+
+  expect bill(tab)[2] == "$298" and tab.has_text(css(".scores"), "With help")
+}
+
+test "on a phone, a toast doesn't cover my bill" {
+  tab = open_tab("/")
+  tab.resize(390, 844)
+  pick_up(tab, "112 kg")
+  tab.click("Find a fit")
+  wait(1s)
+  expect not tab.bounding_box(css(".toast")).overlaps(tab.bounding_box(css(".counter")))
+}
+
+test "on a small laptop, the mark and a best leave the counter and Mail it in sight" {
+  tab = open_packed(:cottage)
+  tab.resize(1366, 640)
+  mail_and_repack(tab)
+  tab.click("Start over")
+  ask(tab)
+  tab.click("Finish for me")
+  expect is_inside(tab.bounding_box("Mail it"), tab.bounding_box(css(".receipt")))
+  expect is_inside(tab.bounding_box(css(".counter")), BoundingBox {
+    ..phone,
+    width: 1366.0,
+    height: 640.0,
+  })
 }
