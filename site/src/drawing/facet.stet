@@ -51,6 +51,19 @@ pub fn brick_at(facets: [Facet], spot: Spot) -> Int? {
   under.max_by(facet => facet.nearness.ordered_bits())?.brick
 }
 
+// A glow that shows `wanted` through the scene, if none of it is in plain sight.
+pub fn seen_through(scene: [Facet], wanted: [Facet], color: Color) -> List<Shape> {
+  if wanted.any(facet => brick_at(scene, facet.middle()) == facet.brick) { return [] }
+  wanted.map(facet => Shape.polygon(facet.areas[0].0, color.lit(facet.light).faded(0.55)))
+}
+
+fn Facet.middle(self) -> Spot {
+  corners = @areas[0].0
+  var total = Spot {}
+  for corner in corners { total += corner }
+  total / F64(corners.size)
+}
+
 // Some bricks to tint, and to draw a bright line round.
 pub data Highlight { bricks: List<Int>, color: Color }
 

@@ -2,7 +2,7 @@
 import ../rules/chunk { Chunk, chunks_of }
 import ../rules/house { House }
 import ./camera { Camera, Orbit }
-import ./facet { Facet, Highlight, facets_of, layers_of }
+import ./facet { Facet, Highlight, facets_of, layers_of, seen_through }
 import ./garden { lawn_around }
 import ./mesh { mesh_of }
 import ./shape { Shape, back_to_front, picture_size, rgb }
@@ -36,11 +36,14 @@ pub fn picture(
     + back_to_front(layers + lawn.bushes(camera, [0.03, 0.2, 0.27, 0.47, 0.54, 0.97]))
 }
 
-// These bricks as they'd be seen through the house, so that a cut shows even on its far side.
-pub fn glow(house: House, camera: Camera, ids: [Int]) -> List<Shape> {
+// The bricks of a shown cut, if the rest of the house hides them.
+pub fn glow(house: House, camera: Camera, facets: [Facet], ids: [Int]) -> List<Shape> {
   chunks = chunks_of(house.bricks.filter(brick => ids.has(brick.id)))
-  facets = facets_of(chunks.flat_map(chunk => mesh_of(house, chunk)), camera)
-  facets.map(facet => Shape.polygon(facet.areas[0].0, shown_color.lit(facet.light).faded(0.28)))
+  seen_through(
+    facets,
+    facets_of(chunks.flat_map(chunk => mesh_of(house, chunk)), camera),
+    shown_color,
+  )
 }
 
 pub fn thumbnail(house: House, chunk: Chunk) -> List<Shape> {

@@ -49,7 +49,7 @@ live highlights: List<Highlight> = [
 ]
 
 pub live picture = plot_scene.picture(game.plan.house, @camera, @facets, @gone, @highlights)
-  + plot_scene.glow(game.plan.house, @camera, @shown_cut)
+  + plot_scene.glow(game.plan.house, @camera, @facets, @shown_cut)
 
 pub fn choose(next: Tool) {
   // Taking up any tool empties the hand, but only a different one wipes the chalk.

@@ -1,10 +1,10 @@
 // The packing bench: what it shows, and what the pointer and the keys do there.
 import widgets/toasts
 import ../drawing/bench_scene
-import ../drawing/facet { Highlight, brick_at, facets_of }
+import ../drawing/facet { Highlight, brick_at, facets_of, seen_through }
 import ../drawing/mesh { mesh_of }
 import ../drawing/placement { Placement, eased }
-import ../drawing/plot_scene { aim_color }
+import ../drawing/plot_scene { aim_color, shown_color }
 import ../drawing/vector { Spot, Vector, center_of, up }
 import ../play/hand { Hand }
 import ../rules/chunk { Chunk }
@@ -63,8 +63,12 @@ live highlights: List<Highlight> = match @hand {
   none => [Highlight { bricks: @target?.ids() else [], color: aim_color }]
 }
 
-pub live picture =
-  bench_scene.picture(@parcel.size, @camera, @packed_facets + @held_facets, @highlights)
+live facets = @packed_facets + @held_facets
+
+// The postmaster may put a chunk where others shut it in.
+live glow = if game.shown_move is some(:pack(_, _, _)) { seen_through(@facets, @held_facets, shown_color) } else { [] }
+
+pub live picture = bench_scene.picture(@parcel.size, @camera, @facets, @highlights) + @glow
 
 pub live caption: Text = match @hand {
   some(it) => match @parcel.misfit(it.item()) {
