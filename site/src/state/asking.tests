@@ -1,9 +1,12 @@
+import random
 import test_tabs { BrowserTab, css, open_tab, wait }
 import ../helpers {
-  ask, bill, click_front, dollars, glimpse, is_marked, moves_left, open_on, open_packed, open_with,
-  pick_up, quoted, save_unheard, saw_in_three, storage_key,
+  ask, go_ahead, question, mail_and_repack, bill, click_front, dollars, glimpse, is_marked,
+  moves_left, open_on, open_packed, open_with, pick_up, quoted, save_unheard, saw_in_three,
+  storage_key,
 }
 import ../rules/plan_note { note_of }
+import ../search/finishing { brick_by_brick }
 import ../search/rivals { rival_for }
 
 with test_tabs
@@ -122,5 +125,92 @@ test "a saved quote that's damaged or no longer true is dropped, and costs nothi
     expect quoted(tab) == if damaged == sound { "$129" } else { "" }
     expect bill(tab)[2] == "$120" and tab.texts(css(".best b")) == ["$129"]
     expect tab.count(css(".notice")) == 0 and not is_marked(tab)
+  }
+}
+
+test "he finishes the chapel from its 66 single bricks, however many are in boxes already" {
+  set_time_limit(120s)
+  var work = brick_by_brick(:chapel)
+  for index in reverse each(0, 33, 65)..66 { work.unpack_parcel(Size(index)) }
+  tab = open_on(:chapel, work)
+  ask(tab)
+  total = quoted(tab)
+  expect moves_left(tab) == work.loose.size
+  tab.click("Finish for me")
+  expect bill(tab)[2] == total
+}
+
+test "asking again never raises a quote, and leaves his earlier moves free to undo" {
+  tab = open_tab("/")
+  ask(tab)
+  for next in ["Show a move", "Do it", "Do it", "Do it", "Do it", "Do it"] { tab.click(next) }
+  ask(tab)
+  for _ in 0..5 {
+    tab.click("Undo")
+    expect quoted(tab) == "$129"
+  }
+}
+
+// The bill and the attempt at each step that can be undone or redone, and each attempt's mark.
+data Model { steps: List<(Text, Int)> = [("$0", 0)], at: Int = 0, helped: List<Bool> = [false] }
+
+fn Model.attempt(self) -> Int { @steps[@at].1 }
+
+fn Model.add(edit self, total: Str, attempt: Int) {
+  @steps.truncate(@at + 1)
+  @steps.push((total, attempt))
+  @at += 1
+}
+
+fn Model.start_over(edit self) {
+  is_step = @steps[@at].0 != "$0" or @helped[@attempt()]
+  if is_step { @add("$0", @helped.size) } else { @steps[@at].1 = @helped.size }
+  @helped.push(false)
+}
+
+test "through any play, both tabs show each attempt's mark, and his moves keep to his quote" {
+  set_time_limit(120s)
+  var rng = random.new(each(0..3)), model = Model {}
+  (tab, watcher) = (open_tab("/"), open_tab("/"))
+  for _ in 0..30 {
+    (attempt, total, quote) = (model.attempt(), bill(tab)[2], quoted(tab))
+    has_moves = quote != "" and moves_left(tab) > 0
+    match rng.below(9) {
+      0 => {
+        for key in ["right", "enter"] { tab.press_in(css("#house"), key) }
+        if bill(tab)[2] != total { model.add(bill(tab)[2], attempt) }
+      }
+      1 => {
+        tab.click("Start over")
+        if question(tab) != "" { go_ahead(tab) }
+        model.start_over()
+      }
+      2 | 3 => {
+        tab.press("ctrl+z")
+        model.at = max(model.at - 1, 0)
+      }
+      4 => {
+        tab.press("ctrl+shift+z")
+        model.at = min(model.at + 1, model.steps.size - 1)
+      }
+      5 if has_moves => {
+        tab.click("Finish for me")
+        model.add(quote, attempt)
+        model.helped[attempt] = true
+      }
+      6 | 7 if has_moves => {
+        for next in ["Show a move", "Do it"] { tab.click(next) }
+        expect quoted(tab) == quote
+        model.add(bill(tab)[2], attempt)
+        model.helped[attempt] = true
+      }
+      else => if tab.is_enabled("Mail it") { mail_and_repack(tab) } else { ask(tab) }
+    }
+
+    for it in [tab, watcher] {
+      expect bill(it)[2] == model.steps[model.at].0
+        and is_marked(it) == model.helped[model.attempt()]
+      expect quoted(it) == quoted(tab) and it.count(css(".best")) == 0
+    }
   }
 }
