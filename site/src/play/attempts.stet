@@ -17,4 +17,6 @@ pub fn Attempts.is_helped(self, attempt: Int) -> Bool {
   not (0 <= attempt < @helped.size) or @helped[attempt]
 }
 
+pub fn Attempts.and_another(self) -> Attempts { Attempts { ..self, helped: @helped + [false] } }
+
 pub fn Attempts.newest(self) -> Int { @helped.size - 1 }

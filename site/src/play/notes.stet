@@ -38,22 +38,6 @@ pub fn Notes.is_helped(self, job: Job, attempt: Int) -> Bool {
   @attempts_at(job).is_helped(attempt)
 }
 
-// Makes room for one more attempt, which a move can then go on to.
-pub fn Notes.add_attempt(edit self, job: Job) -> Attempts {
-  claim result == @attempts_at(job) and not @is_helped(job, result.newest())
-  claim @work_for(job) == (old self).work_for(job)
-  claim every attempt in 0..(old self).attempts_at(job).helped.size {
-    attempt != result.newest() and @is_helped(job, attempt) == (old self).is_helped(job, attempt)
-  }
-
-  claim identical(self, Notes { ..old self, attempts: @attempts })
-
-  var attempts = @attempts_at(job)
-  attempts.helped.push(false)
-  @attempts[job.name] = attempts
-  attempts
-}
-
 pub fn Notes.quote_for(self, job: Job, plan: Plan) -> Quote? {
   claim if result is some(quote) { identical(quote.work, plan) }
 
@@ -105,7 +89,7 @@ pub fn Notes.accept_help(edit self, job: Job, attempt: Int, quote: Quote) -> Boo
 }
 
 // How the work came to change. Only Undo and Redo may go back through the postmaster's moves.
-pub type Cause = move | undo_or_redo
+pub type Cause = move | undo_or_redo | new_attempt
 
 fn Notes.quote_outlasts(self, job: Job, before: Work, after: Work, cause: Cause) -> Bool {
   if after.plan == before.plan { return true }
@@ -140,8 +124,21 @@ pub fn Notes.save_move(edit self, job: Job, before: Work, after: Work, cause: Ca
     quotes: @quotes,
   })
 
-  // No move changes a mark, or which attempt another house is in.
-  claim @attempts_at(job).helped == (old self).attempts_at(job).helped
+  // A quote is never replaced, and is only left in the save if it's still true. Other houses keep
+  // theirs.
+  claim every other: Job {
+    @quotes.get(other.name) == (old @quotes).get(other.name)
+      or (other == job and not @quotes.has(job.name))
+  }
+
+  claim if result and after.plan != before.plan and @quotes.has(job.name) {
+    @quote_for(job, after.plan) is not none
+  }
+
+  // No move changes a mark, though a new attempt begins without one.
+  spec earlier = (old self).attempts_at(job)
+  claim @attempts_at(job).helped
+    == if result and cause == :new_attempt { earlier.helped + [false] } else { earlier.helped }
   claim every other: Job {
     other == job or @attempts_at(other) == (old self).attempts_at(other)
   }
@@ -149,7 +146,8 @@ pub fn Notes.save_move(edit self, job: Job, before: Work, after: Work, cause: Ca
   if @work_for(job) != before { return false }
   if not @quote_outlasts(job, before, after, cause) { _ = @quotes.swap_remove(job.name) }
   @under_way[job.name] = checked_note(job, after.plan)
-  @attempts[job.name] = Attempts { ..@attempts_at(job), current: after.attempt }
+  attempts = if cause == :new_attempt { @attempts_at(job).and_another() } else { @attempts_at(job) }
+  @attempts[job.name] = Attempts { ..attempts, current: after.attempt }
   true
 }
 

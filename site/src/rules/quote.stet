@@ -1,9 +1,13 @@
 // The postmaster's offer to finish a plan, with the moves that he'd make.
 import json { Json }
 import ./bill { is_whole }
-import ./plan { Destination, Plan }
+import ./chunk { are_together }
+import ./house { Joint }
+import ./plan { Destination, Plan, id_names_one_brick, is_cut }
 import ./pose { Pose }
 import ./shipment { Shipment }
+
+part proofs/quote
 
 // A cut or a packing, just as the player could make it. Neither can take anything back.
 pub type Move = cut(List<Int>) | pack(id: Int, destination: Destination, pose: Pose)
@@ -15,7 +19,15 @@ pub fn after(take plan: Plan, move: Move) -> Plan {
   claim keeps(plan, result)
 
   match move {
-    :cut(ids) => plan.break_off(ids)
+    :cut(ids) => {
+      spec before = plan
+      plan.break_off(ids)
+      prove every joint in before.house.joints {
+        is_whole(before, joint) or not is_whole(plan, joint)
+      } by {
+        cut_mends_nothing(before, ids, plan, joint)
+      }
+    }
     :pack(id, destination, pose) => _ = plan.pack(id, destination, pose)
   }
 
@@ -52,7 +64,9 @@ pub fn Quote.of(work: Plan, moves: [Move]) -> Quote? {
   claim if result is some(quote) { identical(quote.work, work) and quote.moves == moves }
 
   var plan = copy work
-  for move in moves {
+  for made, move in moves {
+    invariant keeps(work, plan) and followed(plan, moves[made..]) == followed(work, moves)
+
     next = after(plan, move)
     if next == plan { return none }
     plan = next

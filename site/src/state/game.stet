@@ -155,17 +155,13 @@ pub action replace_work(way: Replacement) {
     @saved.read_again()
   }
 
+  attempts = @saved.value.attempts_at(@job).and_another()
   if @asked_about != @saved_house {
     toasts.show(changed_elsewhere)
-    return
-  }
-
-  house = copy @job
-  attempts = save(it => it.add_attempt(house))
-  if way == :start_over {
-    work(it => it.start_over(attempts))
+  } else if way == :start_over {
+    work(it => it.start_over(attempts), cause: :new_attempt)
   } else if copy @best is some(mailed) {
-    work(it => it.reopen(mailed, attempts))
+    work(it => it.reopen(mailed, attempts), cause: :new_attempt)
   }
 }
 

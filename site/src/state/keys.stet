@@ -73,8 +73,11 @@ live commands: List<Command<Action>> = if mailing.mailed is not none {
   in_the_workshop + at_the_counter + while_holding
 }
 
+// This stands apart, so that the proofs about what a key does needn't look into the lists of keys.
+fn action_for(event: KeyEvent) -> Action? { @listener.press(event, @commands) }
+
 pub fn press(event: KeyEvent) {
-  chosen = @listener.press(event, @commands) else return
+  chosen = action_for(event) else return
   match chosen {
     :tool(tool) => cutting.choose(tool)
     :walk(dx, dy) if mailing.mailed is not none => mailing.drag(dx, dy)

@@ -66,7 +66,11 @@ live highlights: List<Highlight> = match @hand {
 live facets = @packed_facets + @held_facets
 
 // The postmaster may put a chunk where others shut it in.
-live glow = if game.shown_move is some(:pack(_, _, _)) { seen_through(@facets, @held_facets, shown_color) } else { [] }
+live glow = if game.shown_move is some(:pack(_, _, _)) {
+  seen_through(@facets, @held_facets, shown_color)
+} else {
+  []
+}
 
 pub live picture = bench_scene.picture(@parcel.size, @camera, @facets, @highlights) + @glow
 
