@@ -10,8 +10,6 @@ proof fn cut_mends_nothing(work: Plan, ids: [Int], later: Plan, joint: Joint) {
 
   spec a = work.house.bricks[joint.first]
   spec b = work.house.bricks[joint.second]
-  id_names_one_brick(work, joint.first)
-  id_names_one_brick(work, joint.second)
   id_names_one_brick(later, joint.first)
   id_names_one_brick(later, joint.second)
   prove are_together(work.loose, a, b) or not are_together(later.loose, a, b)
