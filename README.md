@@ -20,6 +20,9 @@ It's written in Stet, whose pages are experimental. It has only been tried in Ch
    fit. Click a packed chunk to take it out again.
 3. **Mail it** once every brick is packed. Afterward you can watch the postmaster's packing too.
 
+At any point, **Ask the postmaster** for the bill that he can finish your work for. He'll show his
+moves, make them one by one, or make them all, but then that attempt can't be your best.
+
 A finger or the keyboard works as well as a mouse, and "How to play" lists the keys. The browser
 keeps your work and your best packing of each house.
 
@@ -87,12 +90,14 @@ The brief left these open, so they were decided here or by the owner:
   the same cells of the same box. Taking his move back with Rejoin, or by taking the chunk out, is
   another change.
 - A shown move stays, in that tab, until the work changes or another house is opened. So its cut can
-  be copied with the chisel. Do it makes the move as he showed it, wherever the chunk is held by then.
+  be copied with the chisel. Do it makes the move as he showed it, wherever the chunk is held by
+  then. If other bricks hide a shown move, it glows through them.
 - Start over and Reopen each begin a new attempt. If that changes neither the work nor the mark, it
   isn't a step to undo. An attempt is marked "With help", from its start to its end, once he has
   shown or made a move in it. A quote alone isn't help.
 - A save from before there were marks is unhelped. Work whose mark is damaged is kept, and counts as
-  helped. A saved quote that's damaged or no longer true is dropped. Neither gets a notice.
+  helped. A saved quote that's damaged or no longer true is dropped. Neither gets a notice. Damage
+  that leaves a save looking like an older one does lose its marks.
 
 ## What's proved
 
@@ -133,15 +138,29 @@ These hold for any house and any series of moves.
   shipments of that very house, whatever the search did or the browser saved. That the postmaster's
   notes leave no chunk behind is checked each time that they're read, and a saved best that does
   leave one is ignored.
-- A mailing is written down as its house's best just when there's no best or it's cheaper. That
-  changes no other house's best.
+- An unhelped mailing is written down as its house's best just when there's no best or it's cheaper.
+  That changes no other house's best.
 - A move is saved just when it starts from the work that's saved for that house. That changes no
   other house's work, and no best.
-- A saved move reads back as it was. After a mailing its house has a best, which is no dearer than
-  that mailing or the best before it. Both rest on a check at every save, which reads the packing
-  back first, and stops with an error if it differs.
+- A saved move reads back as it was. After an unhelped mailing its house has a best, which is no
+  dearer than that mailing or the best before it. Both rest on a check at every save, which reads
+  the packing back first, and stops with an error if it differs.
 - A delivery lists just the shipment's parcels. What's been paid is never more than the bill, and is
   the bill once every parcel has come and the mason has passed every brick.
+
+**Quotes and help**
+
+- A quote is the bill of a shipment of the same house, in which every joint that you broke is still
+  broken, and every chunk that you packed is in the same box, in the same pose. Making its moves in
+  order ends at that very shipment. That the search's moves finish the house is checked at each
+  question, and that he always finds a quote is only tested.
+- A saved quote is only offered for the work that it's read for, and at the total that it was saved
+  with. A move never swaps it for another, and leaves it in the save only if it's still true.
+- A quote is saved only for the work that's saved, and that changes no work, mark or best.
+- The page shows or makes none of his moves until its request to mark the attempt has been granted.
+  Granting it marks that attempt and no other, and no move changes a mark.
+- A mailing in a marked attempt changes nothing in the save, and there's no other way to record a
+  best. That the page names the right attempt, and that a star follows the best, are only tested.
 
 Apart from the claims in app.stet, the proofs stop at plain values, in rules/, search/ and play/.
 They don't say that the page passes the right house, bricks or pose to a rule, or shows its answer.
@@ -152,6 +171,11 @@ never ends.
 
 - That the postmaster finishes each of the four houses, and that a longer search beats him. His
   packings are also audited cell by cell, by a test that works out the bill in its own way.
+- That he quotes the score to beat on an untouched house, is no dearer than a box for each chunk, and
+  charges nothing for a last chunk that fits. His quotes for generated work are audited the same way.
+- That a quote stands through his moves, Undo and Redo, and that other changes withdraw it, even
+  while he thinks. Each attempt's mark is compared with a plain model, in two tabs, through random
+  play. Damaged marks and quotes are tried with a slip at each character.
 - That the check at a save always passes, and that a packing comes back from the browser's text.
   That's tried on each house after generated moves, as are the words of each cut's quote and each
   rejoining's refund.
@@ -161,7 +185,8 @@ never ends.
 - Undo and redo, against a plain list of plans for each house, and that two tabs which take turns
   stay in step.
 - That a chunk is packed just as it was held.
-- Which bricks the saw takes off, and that Find a fit finds a place whenever there is one.
+- Which bricks the saw takes off, the pieces that are listed for a cut, and that Find a fit finds a
+  place whenever there is one.
 - Reading the blueprints, and a delivery's timing.
 - All that the page shows and does. Page tests cut, drag, pack and mail the cottage. For each of the
   four houses they make a cut, mail a saved packing, and read back the letter, the score to beat,
@@ -170,17 +195,23 @@ never ends.
   taking out a chunk and turning each picture, and watch deliveries of up to 66 boxes at 1366×768
   and 390×844. The later houses' expected totals are those of the postmaster's search, so they have
   to be updated if that changes.
+- The postmaster's counter, by mouse, keys and touch, and that the bill and each shown move are in
+  sight at 390×844.
 - Which noise is played for each move, landing and finished delivery, and that none is with the
   sound off. The tests listen in the speaker's place, and the compiler checks that only the function
   that looks at the switch can reach it. Nothing checks the tones that a noise is made of.
+
+His speed was measured by hand. With the chapel in 66 single bricks he takes about 0.3 seconds of
+work, in 100 rounds between which the page goes on. He stops after 1.5 seconds on a slower device,
+which no test checks.
 
 ## The code
 
 | In site/src | |
 |-|-|
-| rules/ | Bricks, chunks, boxes, the plan and the bill, with their claims |
-| search/ | The saw's cuts, finding a fit, and the postmaster, who searches when the page is built |
-| play/ | The workshop, the hand, aiming a tool, the save and the delivery's timetable, as plain values |
+| rules/ | Bricks, chunks, boxes, the plan, the bill and the quote, with their claims |
+| search/ | The saw's cuts, finding a fit, and the postmaster, who searches when the page is built and when he's asked |
+| play/ | The workshop, the hand, aiming a tool, attempts, the save and the delivery's timetable, as plain values |
 | drawing/ | Three dimensions flattened to lists of shapes, and the canvas that paints them |
 | state/, views/ | The page's vars and handlers, and its markup |
 
