@@ -104,6 +104,7 @@ h2 { display: flex; align-items: center; gap: 8px; font-size: 1.35rem }
 
 .pieces { position: absolute; inset: 8px 8px auto; display: flex; flex-wrap: wrap; gap: 4px; margin: 0; padding: 0; list-style: none; pointer-events: none }
 .pieces li { margin: 0; padding: 2px 8px; border-radius: 20px; background: rgb(255 253 247 / 0.92); font-size: 0.8rem }
+.pieces:has(li:nth-child(5)) li { padding: 0 5px; font-size: 0.68rem }
 .pieces .fits-no-box { background: var(--airmail-red); color: white }
 
 .caption {

@@ -10,7 +10,7 @@ import ./vector { Vector, center_of }
 
 pub const aim_color = rgb(0xffd83d)
 pub const chalk = rgb(0x6fe3ff)
-pub const shown_color = rgb(0x3dff7a)
+pub const shown_color = rgb(0xd24dff)
 
 pub fn camera_for(house: House, orbit: Orbit) -> Camera {
   plot = house.bounds()

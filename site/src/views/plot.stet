@@ -18,7 +18,7 @@ pub view Plot() {
   live hint: Text = if game.plan.loose.is_empty() {
     "Everything is packed."
   } else if not cutting.shown_cut.is_empty() and game.shop.marked.is_empty() {
-    "His cut is lit in green: {quote(game.plan, cutting.shown_cut)}"
+    "His cut is lit in purple: {quote(game.plan, cutting.shown_cut)}"
   } else {
     cutting.tool.hint
   }
