@@ -17,7 +17,8 @@ It's written in Stet, whose pages are experimental. It has only been tried in Ch
 1. **Break.** Point the saw at a line of mortar to see the price, and click to cut. The chisel takes
    out any bricks that you choose, and Rejoin takes a cut back. Drag to walk round the house.
 2. **Pack.** Choose a box and a chunk. Spin, tip, roll and drag it until it fits, or press Find a
-   fit. Click a packed chunk to take it out again.
+   fit. If some bricks are tinted, Trim and pack breaks those off and packs the rest. Click a packed
+   chunk to take it out again.
 3. **Mail it** once every brick is packed. Afterward you can watch the postmaster's packing too.
 
 At any point, **Ask the postmaster** for the bill that he can finish your work for. He'll show his
@@ -35,6 +36,8 @@ keeps your work and your best packing of each house.
 - A quote is the bill of a complete, legal packing that keeps your cuts and packed chunks, and
   following the postmaster's moves ends at exactly that bill.
 - A helped mailing never changes a best or a star.
+- A trim adds to your bill exactly the price that it gave, plus the postage if the box is new.
+- One Undo brings back your work and your bill just as they were before a trim.
 
 The brief left these open, so they were decided here or by the owner:
 
@@ -75,6 +78,23 @@ The brief left these open, so they were decided here or by the owner:
   packed box.
 - Where the bill is below the pictures, as on a phone, a bar at the foot of the window keeps your
   bill, the score to beat and the postmaster in sight. A shown move scrolls its picture into sight.
+
+**Trimming**
+
+- A held chunk's bricks are tinted if any part of them sticks out of the box or runs into another
+  chunk. While some are, Trim and pack gives the bricks that would come off, the joints that would
+  break, and their price. Pack it and Find a fit never trim.
+- It breaks off just the tinted bricks, which stay on the plot, and packs the rest in the open box,
+  just where it's held. If the rest falls into several chunks, they're all packed. What was in the
+  box doesn't move. Afterward that box is open, and nothing is held.
+- It's disabled if every brick is tinted, or if the rest would be too heavy for the box. Then it
+  gives the reason in place of the price.
+- It's one step to undo, cracks once, and is never help. It withdraws a quote, unless it comes to
+  just the postmaster's next moves.
+- A chunk that's too large for the box can be slid, raised and lowered until one end or the other is
+  flush with a wall, the floor or the rim. One that's too tall keeps its height as it slides.
+  Picking it up, turning it or opening another box centers it, and one that's too tall then stands
+  on the floor.
 
 **Asking the postmaster**
 
