@@ -24,30 +24,43 @@ pub fn Hand.turn_about(edit self, axis: Axis, parcel: Parcel) {
   @settle(parcel)
 }
 
+// How much room the box has to spare each way. It's below zero where the chunk is too large.
+fn Hand.slack(self, parcel: Parcel) -> Point { parcel.size.inside.minus(@size()) }
+
 // Moves to the lowest place where the chunk fits this way round, and the nearest of those.
 pub fn Hand.settle(edit self, parcel: Parcel) {
   from = @corner
   free = parcel.size.room().cells().filter(corner => Hand { ..self, corner }.is_clear(parcel))
   best = free.min_by(it => (it.z, (it.x - from.x).abs() + (it.y - from.y).abs()))
-  if best is some(corner) { @corner = corner } else { @slide_to(from.x, from.y, parcel) }
+  if best is some(corner) {
+    @corner = corner
+    return
+  }
+
+  slack = @slack(parcel)
+  @corner.z = 0
+  @slide_to(centered(from.x, slack.x), centered(from.y, slack.y), parcel)
+}
+
+// A chunk that's too long for the box starts by sticking out at both ends.
+fn centered(position: Int, slack: Int) -> Int {
+  if slack >= 0 { position } else { slack / 2 }
 }
 
 // Moves across the box, and drops to the lowest height that's free there. If none is, it's held
-// level with the rim.
+// level with the rim. A chunk that's too tall keeps its height.
 pub fn Hand.slide_to(edit self, x: Int, y: Int, parcel: Parcel) {
-  slack = parcel.size.inside.minus(@size())
-  @corner = point(within(x, slack.x), within(y, slack.y), 0)
+  slack = @slack(parcel)
+  @corner = point(within(x, slack.x), within(y, slack.y), if slack.z < 0 { @corner.z } else { 0 })
   while @corner.z < slack.z and not @clashes(parcel).is_empty() { @corner.z += 1 }
 }
 
-// A chunk that's too long for the box sticks out at both ends.
-fn within(position: Int, slack: Int) -> Int {
-  if slack >= 0 { position.clamp(0, slack) } else { slack / 2 }
+pub fn Hand.raise(edit self, by: Int, parcel: Parcel) {
+  @corner.z = within(@corner.z + by, @slack(parcel).z)
 }
 
-pub fn Hand.raise(edit self, by: Int, parcel: Parcel) {
-  @corner.z = (@corner.z + by).clamp(0, max(parcel.size.inside.z - @size().z, 0))
-}
+// Whether or not a chunk is too large, it stops where one end or the other is flush with the box.
+fn within(position: Int, slack: Int) -> Int { position.clamp(min(slack, 0), max(slack, 0)) }
 
 // Returns false, and stays as it is, if no turn or place will do.
 pub fn Hand.find_fit(edit self, parcel: Parcel) -> Bool {

@@ -50,3 +50,42 @@ test "no brick is marked just when the box takes the chunk" (size: BoxSize, turn
   for axis in turns { hand.turn_about(axis, Parcel(size)) }
   expect hand.misplaced(Parcel(size)).is_empty() == (Parcel(size).misfit(hand.item()) is none)
 }
+
+// This is 5×4×4, and a packet is 3×2×2.
+fn large_chunk() -> Chunk {
+  chunk_from(
+    "a.... ..... ..... .....\nb.... ..... ..... .....\na.... ..... ..... .....\nbcccc a.... b.... a...."
+  )
+}
+
+test "a chunk that's too large starts in the middle, on the floor, and a turn puts it back there" {
+  var hand = Hand { chunk: large_chunk() }
+  hand.settle(Parcel(:packet))
+  expect hand.corner == point(-1, -1, 0)
+  hand.raise(-1, Parcel(:packet))
+  hand.slide_to(-2, 0, Parcel(:packet))
+  hand.turn_about(:z, Parcel(:packet))
+  expect hand.size() == point(4, 5, 4) and hand.corner == point(0, -1, 0)
+}
+
+test "a chunk that's too large moves until one end or the other is flush" {
+  (packet, far) = (started_packet(), each(2, 9))
+  var hand = Hand { chunk: large_chunk() }
+  hand.raise(-far, packet)
+  hand.slide_to(-far, -far, packet)
+  expect space.bounds(hand.item().blocks()).high == packet.size.inside
+  hand.raise(far, packet)
+  hand.slide_to(far, far, packet)
+  expect space.bounds(hand.item().blocks()).low == origin
+}
+
+test "a chunk that's too tall keeps its height as it slides, and one that's only too long drops" {
+  var tall = Hand { chunk: large_chunk() }, long = Hand { chunk: chunk_from("abcd") }
+  tall.raise(-1, started_packet())
+  tall.slide_to(-2, -1, started_packet())
+  expect tall.corner == point(-2, -1, -1)
+  long.slide_to(-1, 0, started_packet())
+  expect long.corner == point(-1, 0, 1)
+  long.slide_to(-1, 1, started_packet())
+  expect long.corner == point(-1, 1, 0)
+}
