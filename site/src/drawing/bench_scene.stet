@@ -14,16 +14,17 @@ pub const dim_color = rgb(0x3a4450)
 pub const misfit_color = rgb(0xff0a78)
 
 // The view only draws back for a chunk that's far too large, and doesn't change as that's turned.
-pub fn camera_for(size: BoxSize, held: Chunk?, orbit: Orbit) -> Camera {
+// If the chunk is `depth` cells below the floor, the view follows it most of the way down.
+pub fn camera_for(size: BoxSize, held: Chunk?, orbit: Orbit, depth: F64 = 0.0) -> Camera {
   box_span = max(Vector.of(size.inside).length() + 1.4, 7.0)
   held_span = if held is some(chunk) {
-    Vector.of(chunk.bounds().size()).length() * 1.35
+    Vector.of(chunk.bounds().size()).length() * 1.45
   } else {
     0.0
   }
 
   span = max(box_span, held_span)
-  target = center_of(size.room()) + Vector { z: 0.2 + (span - box_span) * 0.3 }
+  target = center_of(size.room()) + Vector { z: 0.2 + (span - box_span) * 0.3 - depth * 0.8 }
   Camera(orbit, target, picture_size / span)
 }
 

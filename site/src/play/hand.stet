@@ -19,6 +19,9 @@ pub fn Hand.item(self) -> Packed {
 
 pub fn Hand.size(self) -> Point { turned_size(@chunk, @turn) }
 
+// How far the chunk reaches below the floor of the box.
+pub fn Hand.depth(self) -> Int { max(-@corner.z, 0) }
+
 pub fn Hand.turn_about(edit self, axis: Axis, parcel: Parcel) {
   @turn = @turn.then(quarter_turn(axis))
   @settle(parcel)

@@ -25,11 +25,12 @@ var grip: Grip? = none
 
 // The held chunk's id and where it's drawn, which trails a little behind where it really is.
 var shown: (Int, Placement)? = none
+var shown_depth = 0.0
 
 pub live parcel = game.shop.parcel()
 live hand = game.shop.hand
 pub live held: Chunk? = @hand?.chunk
-live camera = bench_scene.camera_for(@parcel.size, @held, @orbit)
+live camera = bench_scene.camera_for(@parcel.size, @held, @orbit, depth: @shown_depth)
 
 live packed_meshes = @parcel.items.map(item => (mesh_of(game.plan.house, item.chunk), item.pose))
 
@@ -102,13 +103,14 @@ task glide {
   restart on @hand
 
   now_held = copy @hand else {
-    @shown = none
+    (@shown, @shown_depth) = (none, 0.0)
     return
   }
 
   (id, pivot) = (now_held.chunk.id(), center_of(now_held.chunk.bounds()))
   to = Placement.of(now_held.item().pose)
   from = if @shown is some((last_id, last)) and last_id == id { copy last } else { to.shifted(up) }
+  (from_depth, to_depth) = (copy @shown_depth, F64(now_held.depth()))
 
   @shown = (id, from)
   start = await Window.next_frame()
@@ -116,6 +118,7 @@ task glide {
   while share < 1.0 {
     share = eased(await Window.next_frame(), start, start + glide_ms)
     @shown = (id, from.toward(to, pivot, share))
+    @shown_depth = from_depth + (to_depth - from_depth) * share
   }
 }
 
