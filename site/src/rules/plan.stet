@@ -166,12 +166,32 @@ pub fn Plan.pack(edit self, id: Int, destination: Destination, pose: Pose) -> Bo
   var parcel = @parcel_at(destination) else return false
   if not parcel.add(Packed { chunk: @loose[at], pose }) { return false }
   _ = @loose.remove(at)
-  match destination {
-    :parcel(index) => @parcels[index] = parcel
-    :new_box(_) => @parcels.push(parcel)
+  put_at(edit @parcels, destination, parcel)
+  true
+}
+
+// Breaks the bricks in `off` from a loose chunk, and packs the rest just where the item has them.
+// The rest may fall into several chunks. Returns false if there's no rest, or if it doesn't fit.
+pub fn Plan.trim(edit self, item: Packed, off: [Int], destination: Destination) -> Bool {
+  at = @loose.find(item.chunk) else return false
+  var parcel = @parcel_at(destination) else return false
+  rest = chunks_of(item.chunk.bricks.filter(brick => not off.has(brick.id)))
+  if rest.is_empty() { return false }
+  for chunk in rest {
+    if not parcel.add(Packed { chunk, pose: item.pose }) { return false }
   }
 
+  _ = @loose.remove(at)
+  @loose = in_order(@loose + chunks_of(item.chunk.bricks.filter(brick => off.has(brick.id))))
+  put_at(edit @parcels, destination, parcel)
   true
+}
+
+fn put_at(edit parcels: List<Parcel>, destination: Destination, take parcel: Parcel) {
+  match destination {
+    :parcel(index) => parcels[index] = parcel
+    :new_box(_) => parcels.push(parcel)
+  }
 }
 
 // Whether the only change to the boxes is that this item has gone into that one.

@@ -61,3 +61,28 @@ test "a box goes when its last chunk is taken out" {
   expect loose_ids(plan) == [[0, 2, 3], [1, 4]] and plan.parcels.is_empty()
   expect plan == emptied
 }
+
+// The whole wall, standing in a box as it did on the plot.
+fn whole_wall() -> Packed {
+  Packed { chunk: Plan(little_wall()).loose[0], pose: Pose {} }
+}
+
+test "a trim packs each chunk that the rest falls into, in one box" {
+  var plan = Plan(little_wall())
+  expect plan.trim(whole_wall(), [0, 3], :new_box(:long))
+  expect loose_ids(plan) == [[0, 3]] and plan.parcels.size == 1
+  expect plan.packed().map(item => (item.chunk.ids(), item.pose))
+    == [([1, 4], Pose {}), ([2], Pose {})]
+}
+
+test "a trim that's refused breaks nothing" {
+  var plan = Plan(little_wall())
+  expect not plan.trim(whole_wall(), [0, 1, 2, 3, 4], :new_box(:long))
+  expect not plan.trim(whole_wall(), [0, 3], :parcel(0))
+
+  // The first chunk of the rest fits a packet, but the second sticks out.
+  expect not plan.trim(whole_wall(), [1, 3], :new_box(:packet))
+  expect plan == Plan(little_wall())
+  plan.break_off([4])
+  expect not plan.trim(whole_wall(), [0, 3], :new_box(:long))
+}
