@@ -76,8 +76,12 @@ fn Hand.is_clear(self, parcel: Parcel) -> Bool {
   @outside(parcel).is_empty() and @clashes(parcel).is_empty()
 }
 
-// The bricks that stick out of the box, or are inside another chunk.
-pub fn Hand.misplaced(self, parcel: Parcel) -> List<Int> { @outside(parcel) + @clashes(parcel) }
+// The bricks that stick out of the box, or are inside another chunk. One that does both is named
+// once.
+pub fn Hand.misplaced(self, parcel: Parcel) -> List<Int> {
+  strays = @outside(parcel) + @clashes(parcel)
+  @chunk.ids().filter(id => strays.has(id))
+}
 
 fn Hand.outside(self, parcel: Parcel) -> List<Int> {
   place = @item().pose

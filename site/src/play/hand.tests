@@ -29,6 +29,10 @@ test "the bricks that don't fit are named" {
   expect hand.misplaced(started_packet()) == [3]
 }
 
+test "a brick that both sticks out and runs into another chunk is named once" {
+  expect Hand { chunk: chunk_from("aaaa") }.misplaced(started_packet()) == [0]
+}
+
 test "the buttons can reach all 24 turns" {
   var hands: List<Hand> = [Hand { chunk: chunk_from("a") }], done = 0
   while hands.get(done) is some(from) {

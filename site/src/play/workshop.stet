@@ -6,6 +6,7 @@ import ../rules/quote { Move, Quote, after }
 import ../rules/shipment { Shipment }
 import ./attempts { Attempts, Work }
 import ./hand { Hand }
+import ./trim { Trim }
 
 pub type Workshop {
   pub readonly plan: Plan,
@@ -101,7 +102,20 @@ pub fn Workshop.can_pack(self) -> Bool {
 pub fn Workshop.pack(edit self) {
   item = @hand?.item() else return
   var next = copy @plan
-  if not next.pack(item.chunk.id(), @open, item.pose) { return }
+  if next.pack(item.chunk.id(), @open, item.pose) { @keep_packing(next) }
+}
+
+pub fn Workshop.offered_trim(self) -> Trim? { Trim.of(@plan, @parcel(), try @hand) }
+
+pub fn Workshop.trim(edit self) {
+  (some(item), some(:ready(off, _, _))) = (@hand?.item(), @offered_trim()) else return
+  var next = copy @plan
+  if not next.trim(item, off, @open) { panic("a trim that was offered doesn't fit") }
+  @keep_packing(next)
+}
+
+// Goes on to a plan in which something has gone into the open box, which stays open.
+fn Workshop.keep_packing(edit self, next: Plan) {
   @change(it => it = copy next)
   if @open is :new_box(_) { @open = :parcel(Size(@plan.parcels.size - 1)) }
 }

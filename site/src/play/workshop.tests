@@ -75,6 +75,7 @@ type Step =
   | slide(i8, i8)
   | raise(i8)
   | pack
+  | trim
   | empty_box
   | undo
   | redo
@@ -93,6 +94,7 @@ fn take_step(edit shop: Workshop, step: Step) {
     :slide(x, y) => shop.handle((edit hand, parcel) => hand.slide_to(x, y, parcel))
     :raise(by) => shop.handle((edit hand, parcel) => hand.raise(by, parcel))
     :pack => shop.pack()
+    :trim => shop.trim()
     :empty_box => shop.empty_box()
     :undo => shop.undo()
     :redo => shop.redo()
