@@ -239,6 +239,20 @@ h2 { display: flex; align-items: center; gap: 8px; font-size: 1.35rem }
 
 .turns button { background: var(--paper); pointer-events: auto }
 
+/* The trim comes and goes as a chunk is moved, so nothing else may shift to make room for it. */
+.bench { container-type: inline-size }
+.bench .caption .row { --gap: 6px; flex-wrap: nowrap }
+.caption .trim { flex-direction: column; gap: 0; width: 186px; height: 44px; padding: 0 4px; background: #ffdcec; color: #8f0644; line-height: 1.15 }
+.trim small { color: inherit; font-size: 0.75rem; font-weight: normal; white-space: normal }
+.caption .trim:disabled { background: #f3efe6; color: var(--muted-foreground); opacity: 1 }
+
+@container (max-width: 500px) {
+  .bench .caption { display: grid; grid-template: auto / minmax(0, 1fr); align-content: center; gap: 3px; height: 80px }
+  .bench .caption .row { justify-content: end; height: 44px }
+  .bench .stage { scroll-margin-bottom: 110px }
+  .caption .trim { flex: 1; width: auto; min-width: 0 }
+}
+
 /* The postmaster's counter */
 
 .counter { grid-area: 2 / 1 / 3 / 3; flex-direction: row; align-items: center; gap: 6px; min-height: 56px; padding: 6px 12px; outline: none }
@@ -327,6 +341,7 @@ dialog.help { width: min(760px, 94vw); max-width: none }
 .help section { display: grid; align-content: start; gap: 8px; font-size: 0.9rem }
 .help h3 { margin: 0 }
 .help .advice { margin-top: 8px }
+.help .advice + h3 { margin-top: 20px }
 .help .columns { margin-top: 20px }
 
 @keyframes slide-in { from { opacity: 0; translate: 0 -8px } }

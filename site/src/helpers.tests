@@ -112,10 +112,13 @@ pub fn moves_left(tab: BrowserTab) -> Int {
 
 pub fn dollars(text: Str) -> Int { text.strip_prefix("$")?.to_int() else panic("that's no sum") }
 
+// Saws the cottage's roof from its walls, which breaks 11 joints.
+pub fn cut_roof(tab: BrowserTab) { click_front(tab, 1.0, 2.9) }
+
 // Saws the cottage into its left end, its right end and its roof, which is their order on the
 // shelf. That breaks 19 joints.
 pub fn saw_in_three(tab: BrowserTab) {
-  click_front(tab, 1.0, 2.9)
+  cut_roof(tab)
   click_front(tab, 1.9, 0.5)
 }
 

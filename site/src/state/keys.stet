@@ -18,6 +18,7 @@ pub type Action =
   | raise(Int)
   | find_fit
   | pack
+  | trim
   | put_back
   | ask
   | show_move
@@ -54,6 +55,7 @@ pub const while_holding: List<Command<Action>> = [
   Command { id: :raise(-1), label: "Lower", keys: "shift+down" },
   Command { id: :find_fit, label: "Find a fit", keys: "f" },
   Command { id: :pack, label: "Pack it", keys: "p" },
+  Command { id: :trim, label: "Trim and pack", keys: "c" },
 ]
 
 pub const at_the_counter: List<Command<Action>> = [
@@ -90,6 +92,7 @@ pub fn press(event: KeyEvent) {
     :raise(by) => packing.raise(by)
     :find_fit => packing.find_fit()
     :pack => packing.pack()
+    :trim => packing.trim()
     :ask => asking.ask()
     :show_move => asking.show_move()
     :make_move => asking.make_move()

@@ -30,6 +30,7 @@ var shown_depth = 0.0
 pub live parcel = game.shop.parcel()
 live hand = game.shop.hand
 pub live held: Chunk? = @hand?.chunk
+pub live offered_trim = game.shop.offered_trim()
 live camera = bench_scene.camera_for(@parcel.size, @held, @orbit, depth: @shown_depth)
 
 live packed_meshes = @parcel.items.map(item => (mesh_of(game.plan.house, item.chunk), item.pose))
@@ -203,5 +204,7 @@ pub fn find_fit() {
 }
 
 pub fn pack() { game.work(shop => shop.pack()) }
+
+pub fn trim() { game.work(shop => shop.trim()) }
 
 pub fn put_back() { game.work(shop => shop.drop_everything()) }

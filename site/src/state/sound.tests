@@ -1,5 +1,5 @@
 import test_tabs { BrowserTab, becomes_true, css, open_tab, wait }
-import ../helpers { ask, bill, click_front, new_box, open_packed, pick_up, start_over }
+import ../helpers { ask, bill, click_front, cut_roof, new_box, open_packed, pick_up, start_over }
 
 shared type FakeSpeaker { heard: List<Noise> = [] }
 
@@ -84,4 +84,18 @@ test "the postmaster's cuts crack and his packings thud, but asking and showing 
   expect heard().is_empty()
   for next in ["Do it", "Do it", "Finish for me"] { tab.click(next) }
   expect heard() == [:crack, :thud, :crack]
+}
+
+test "a trim cracks once, and one that's disabled is silent" {
+  tab = open_tab("/")
+  pick_up(tab, "112 kg")
+  tab.press("c")
+  expect heard().is_empty()
+  cut_roof(tab)
+  new_box(tab, "New flat")
+  pick_up(tab, "33 kg")
+  expect heard() == [:crack]
+  tab.click("Trim and pack")
+  wait(1s)
+  expect heard() == [:crack]
 }

@@ -1,5 +1,6 @@
 // The middle panel, where chunks are turned and packed.
 import icons { Icon }
+import ../play/trim { Trim }
 import ../rules/space { Axis }
 import ../state/game
 import ../state/keys
@@ -57,6 +58,7 @@ pub view Bench() {
       <p role="status" class.is-aimed={packing.held is not none}>{packing.caption}</p>
       if packing.held is not none {
         <div class="row">
+          if packing.offered_trim is some(offer) { <TrimButton offer={offer}/> }
           <button class="ghost" on.click={packing.put_back()}>"Put back"</button>
           <button
             id="pack"
@@ -71,6 +73,19 @@ pub view Bench() {
     </div>
     <BoxShop/>
   </section>
+}
+
+view TrimButton(offer: Trim) {
+  <button
+    class="trim"
+    aria-labelledby="trim-name"
+    aria-describedby="trim-terms"
+    disabled={offer is not :ready(_, _, _)}
+    on.click={packing.trim()}
+  >
+    <span id="trim-name">"Trim and pack"</span>
+    <small id="trim-terms" aria-live="polite">{offer.describe()}</small>
+  </button>
 }
 
 // The weight of what's in the box, including the chunk that's held there.

@@ -29,6 +29,13 @@ pub view Help(on.close) {
         "always be beaten."
       </li>
     </ol>
+    <h3>"Nearly fits? Trim and pack"</h3>
+    <p class="advice">
+      "Bricks that stick out or run into another chunk are tinted pink. Trim and pack breaks off "
+      "just those, at the price that it gives, and packs the rest where you hold it. What comes off "
+      "stays on the plot. Slide, raise and lower a chunk that's too large to choose which bricks "
+      "those are. A trim is your own move, and one Undo takes it back."
+    </p>
     <h3>"Stuck? Ask the postmaster"</h3>
     <p class="advice">
       "He quotes the whole bill for which he can finish your work. He takes nothing back, and he "
