@@ -6,7 +6,11 @@ import ../rules/catalog { Job }
 import ../rules/parcel { BoxSize }
 import ../rules/plan { Destination, loose_ids }
 import ../rules/plan_note { PlanNote, note_of }
+import ../rules/quote { Quote, moves_toward }
+import ../rules/shipment { Shipment }
 import ../rules/space { Axis }
+import ./attempts { Work }
+import ./notes { Notes }
 import ./workshop { Workshop }
 
 // The house has one chunk, which is held in a new box. A joint costs $3.
@@ -38,6 +42,25 @@ test "the rest may weigh just what the box takes, and no more" {
 test "a chunk that's only too heavy has nothing to trim" {
   shop = holding("sss ttt", :packet)
   expect words(shop) is none and not shop.can_pack()
+}
+
+test "a trim that's just the postmaster's next cut and packing keeps his quote, and isn't help" {
+  var shop = Workshop(Plan(Job.cottage.house()))
+  var stages: List<Work> = [shop.work()]
+  for (size, by) in [(BoxSize.crate, -3), (BoxSize.flat, -2), (BoxSize.crate, 0)] {
+    shop.open_box(:new_box(size))
+    shop.pick_up(0)
+    shop.handle((edit hand, box) => hand.raise(by, box))
+    if shop.can_pack() { shop.pack() } else { shop.trim() }
+    stages.push(shop.work())
+  }
+
+  moves = moves_toward(Shipment.of(shop.plan) else panic("a chunk is left"), stages[0].plan)
+  var notes = Notes {}
+  expect Quote.of(stages[0].plan, moves) is some(quote) and notes.save_quote(:cottage, quote)
+  expect notes.save_move(:cottage, stages[0], stages[1], :move)
+  expect notes.quote_for(:cottage, stages[1].plan)?.moves == moves[2..]
+  expect not notes.is_helped(:cottage, 0)
 }
 
 // The held bricks that have a cell outside the open box, or in another chunk.
