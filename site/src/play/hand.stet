@@ -79,19 +79,37 @@ fn Hand.is_clear(self, parcel: Parcel) -> Bool {
 // The bricks that stick out of the box, or are inside another chunk. One that does both is named
 // once.
 pub fn Hand.misplaced(self, parcel: Parcel) -> List<Int> {
+  claim every id: Int {
+    result.has(id) == any brick in @chunk.bricks {
+      brick.id == id and not parcel.is_free(@item().pose.place(brick))
+    }
+  }
+
   strays = @outside(parcel) + @clashes(parcel)
   @chunk.ids().filter(id => strays.has(id))
 }
 
 fn Hand.outside(self, parcel: Parcel) -> List<Int> {
+  claim every id: Int {
+    result.has(id) == any brick in @chunk.bricks {
+      brick.id == id and not parcel.size.room().contains(@item().pose.place(brick))
+    }
+  }
+
   place = @item().pose
   strays = @chunk.bricks.filter(brick => not parcel.size.room().contains(place.place(brick)))
   strays.map(brick => Int(brick.id))
 }
 
 fn Hand.clashes(self, parcel: Parcel) -> List<Int> {
+  claim every id: Int {
+    result.has(id) == any brick in @chunk.bricks {
+      brick.id == id and parcel.taken().any(block => block.overlaps(@item().pose.place(brick)))
+    }
+  }
+
   place = @item().pose
-  taken = parcel.items.flat_map(item => item.blocks())
+  taken = parcel.taken()
   strays = @chunk.bricks.filter(brick => taken.any(block => block.overlaps(place.place(brick))))
   strays.map(brick => Int(brick.id))
 }

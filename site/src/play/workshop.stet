@@ -1,12 +1,13 @@
 // All that the player has done to one house, and is in the middle of doing.
 import extra/undo
+import ../rules/bill { bill_for }
 import ../rules/parcel { Packed, Parcel }
-import ../rules/plan { Destination, Plan }
+import ../rules/plan { Destination, Plan, is_trimmed }
 import ../rules/quote { Move, Quote, after }
 import ../rules/shipment { Shipment }
 import ./attempts { Attempts, Work }
 import ./hand { Hand }
-import ./trim { Trim }
+import ./trim { Trim, costs_its_price, postage_for }
 
 pub type Workshop {
   pub readonly plan: Plan,
@@ -20,6 +21,7 @@ pub type Workshop {
   pub readonly shown: Move? = none,
   history: undo.History<Work> = undo.History<Work>.new(),
 }
+  claim @history.max_steps > 0
 
 pub fn Workshop.new(plan: Plan, attempt: Int = 0) -> Workshop {
   Workshop { plan, attempt, open: first_box(plan) }
@@ -108,14 +110,35 @@ pub fn Workshop.pack(edit self) {
 pub fn Workshop.offered_trim(self) -> Trim? { Trim.of(@plan, @parcel(), try @hand) }
 
 pub fn Workshop.trim(edit self) {
+  claim @attempt == old @attempt
+  claim if (old self).offered_trim() is some(:ready(off, _, _)) {
+    old @hand is some(hand)
+      and is_trimmed(old @plan, hand.item(), off, old @open, @plan)
+      and @hand is none
+  } else {
+    identical(self, old self)
+  }
+
+  // It adds just the price that it gave, and the postage of a new box. One Undo takes it all back.
+  claim if (old self).offered_trim() is some(:ready(_, joints, price)) {
+    bill_for(@plan).total == bill_for(old @plan).total + price + postage_for(old @open)
+      and bill_for(@plan).broken_joints == bill_for(old @plan).broken_joints + joints
+      and undone(self) == (old self).work()
+  }
+
   (some(item), some(:ready(off, _, _))) = (@hand?.item(), @offered_trim()) else return
   var next = copy @plan
   if not next.trim(item, off, @open) { panic("a trim that was offered doesn't fit") }
+  proof costs_its_price(@plan, item, off, @open, next)
   @keep_packing(next)
 }
 
 // Goes on to a plan in which something has gone into the open box, which stays open.
 fn Workshop.keep_packing(edit self, next: Plan) {
+  claim @attempt == old @attempt and @hand is none
+  claim identical(@plan, next)
+  claim if next != old @plan { undone(self) == (old self).work() }
+
   @change(it => it = copy next)
   if @open is :new_box(_) { @open = :parcel(Size(@plan.parcels.size - 1)) }
 }
@@ -183,6 +206,12 @@ pub fn Workshop.can_redo(self) -> Bool { @history.can_redo() }
 pub fn Workshop.undo(edit self) {
   var work = @work()
   if @history.undo(edit work) { @take_up(work) }
+}
+
+// The work that Undo would bring back. A claim can't make a call that edits, so it calls this.
+fn undone(take shop: Workshop) -> Work {
+  shop.undo()
+  shop.work()
 }
 
 pub fn Workshop.redo(edit self) {

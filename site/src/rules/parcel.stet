@@ -100,6 +100,24 @@ pub spec fn Parcel.has_room_for(self, item: Packed) -> Bool {
     and @items.sum(other => exact_kilos(other.chunk)) + exact_kilos(item.chunk) <= @size.most_kilos
 }
 
+// Where each brick in the box lies.
+pub fn Parcel.taken(self) -> List<Block> {
+  claim every cell: Point {
+    (any block in result { block.has(cell) }) == any item in @items { item.fills(cell) }
+  }
+
+  @items.flat_map(item => item.blocks())
+}
+
+// Whether each cell of a block is inside the box, and has no chunk in it.
+pub spec fn Parcel.is_free(self, block: Block) -> Bool {
+  every cell: Point {
+    if block.has(cell) {
+      @size.has(cell) and not any item in @items { item.fills(cell) }
+    }
+  }
+}
+
 pub fn Parcel.add(edit self, item: Packed) -> Bool {
   claim result == (old self).has_room_for(item)
   claim @size == old @size

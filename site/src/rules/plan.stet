@@ -152,7 +152,7 @@ pub fn Plan.pack(edit self, id: Int, destination: Destination, pose: Pose) -> Bo
     any at, chunk in old @loose {
       chunk.has(id)
         and @loose == (old @loose).without(at)
-        and is_put_in(old @parcels, destination, Packed { chunk, pose }, @parcels)
+        and is_put_in(old @parcels, destination, [Packed { chunk, pose }], @parcels)
     }
   }
 
@@ -173,11 +173,21 @@ pub fn Plan.pack(edit self, id: Int, destination: Destination, pose: Pose) -> Bo
 // Breaks the bricks in `off` from a loose chunk, and packs the rest just where the item has them.
 // The rest may fall into several chunks. Returns false if there's no rest, or if it doesn't fit.
 pub fn Plan.trim(edit self, item: Packed, off: [Int], destination: Destination) -> Bool {
+  claim if not result { identical(self, old self) }
+  claim identical(@house, old @house)
+  claim if result {
+    is_trimmed(old self, item, off, destination, self) and @parcels != old @parcels
+  }
+
   at = @loose.find(item.chunk) else return false
   var parcel = @parcel_at(destination) else return false
   rest = chunks_of(item.chunk.bricks.filter(brick => not off.has(brick.id)))
   if rest.is_empty() { return false }
-  for chunk in rest {
+  spec box = parcel
+  for done, chunk in rest {
+    invariant parcel.size == box.size
+    invariant parcel.items == box.items + posed(rest[..done], item.pose)
+
     if not parcel.add(Packed { chunk, pose: item.pose }) { return false }
   }
 
@@ -187,6 +197,27 @@ pub fn Plan.trim(edit self, item: Packed, off: [Int], destination: Destination) 
   true
 }
 
+// Whether the item's chunk has left the plot in two lots. The bricks in `off` are back on it, and
+// the rest are in that box, in the item's pose. Nothing else has moved.
+pub spec fn is_trimmed(
+  before: Plan,
+  item: Packed,
+  off: [Int],
+  destination: Destination,
+  after: Plan,
+) -> Bool {
+  trimmings = chunks_of(item.chunk.bricks.filter(brick => off.has(brick.id)))
+  rest = chunks_of(item.chunk.bricks.filter(brick => not off.has(brick.id)))
+  is_put_in(before.parcels, destination, posed(rest, item.pose), after.parcels)
+    and any at, chunk in before.loose {
+      chunk == item.chunk and is_permutation(after.loose, before.loose.without(at) + trimmings)
+    }
+}
+
+pub spec fn posed(chunks: [Chunk], pose: Pose) -> [Packed] {
+  chunks.map(chunk => Packed { chunk, pose })
+}
+
 fn put_at(edit parcels: List<Parcel>, destination: Destination, take parcel: Parcel) {
   match destination {
     :parcel(index) => parcels[index] = parcel
@@ -194,20 +225,20 @@ fn put_at(edit parcels: List<Parcel>, destination: Destination, take parcel: Par
   }
 }
 
-// Whether the only change to the boxes is that this item has gone into that one.
-spec fn is_put_in(
+// Whether the only change to the boxes is that these items have gone into that one.
+pub spec fn is_put_in(
   before: [Parcel],
   destination: Destination,
-  item: Packed,
+  items: [Packed],
   after: [Parcel],
 ) -> Bool {
   match destination {
     :parcel(index) =>
-      index < before.size and is_repacked(before, index, before[index].items + [item], after)
+      index < before.size and is_repacked(before, index, before[index].items + items, after)
     :new_box(size) => after.size == before.size + 1
       and after[..before.size] == before
       and after[before.size].size == size
-      and after[before.size].items == [item]
+      and after[before.size].items == items
   }
 }
 

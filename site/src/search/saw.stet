@@ -81,7 +81,7 @@ pub proof fn costs_its_quote(plan: Plan, ids: [Int]) {
 }
 
 // Whether a joint is whole on the plot, and just one of its bricks is named.
-spec fn is_crossed(plan: Plan, ids: [Int], joint: Joint) -> Bool {
+pub spec fn is_crossed(plan: Plan, ids: [Int], joint: Joint) -> Bool {
   ids.has(joint.first) != ids.has(joint.second)
     and any chunk in plan.loose { chunk.has(joint.first) and chunk.has(joint.second) }
 }

@@ -20,7 +20,7 @@ proof fn breaks_what_it_crosses(plan: Plan, ids: [Int], after: Plan, joint: Join
 }
 
 // What holds of each joint holds of their counts, by induction.
-proof fn counts_add(plan: Plan, ids: [Int], after: Plan, joints: [Joint]) {
+pub proof fn counts_add(plan: Plan, ids: [Int], after: Plan, joints: [Joint]) {
   require every joint in joints {
     is_whole(after, joint) == (is_whole(plan, joint) and not is_crossed(plan, ids, joint))
   }
