@@ -20,6 +20,9 @@ pub fn Trim.of(plan: Plan, parcel: Parcel, hand: Hand) -> Trim? {
   spec kilos_left = hand.chunk.bricks.filter(it => not tinted.has(it.id)).sum(it => it.kilos())
   spec is_any_left = any brick in hand.chunk.bricks { not tinted.has(brick.id) }
   claim (result is none) == tinted.is_empty()
+  claim if result is some(:ready(off, _, _)) {
+    every id in off { hand.chunk.has(id) }
+  }
 
   // The reason for disabling it is a true one, and it's disabled whenever there's a reason.
   claim match result {

@@ -23,14 +23,11 @@ proof fn breaks_what_it_crosses(
   id_names_one_brick(plan, joint.second)
   id_names_one_brick(after, joint.first)
   id_names_one_brick(after, joint.second)
-  prove plan.house.bricks.count_of(a) == 1 and plan.house.bricks.count_of(b) == 1
   parts_what_it_crosses(plan, item, off, destination, after, a, b)
   prove is_whole(plan, joint)
     == (are_together(plan.loose, a, b) or are_packed_together(plan.parcels, a, b))
   prove is_whole(after, joint)
     == (are_together(after.loose, a, b) or are_packed_together(after.parcels, a, b))
-  prove saw.is_crossed(plan, off, joint)
-    == (are_together(plan.loose, a, b) and off.has(a.id) != off.has(b.id))
 }
 
 spec fn are_packed_together(parcels: [Parcel], a: Brick, b: Brick) -> Bool {
@@ -39,6 +36,7 @@ spec fn are_packed_together(parcels: [Parcel], a: Brick, b: Brick) -> Bool {
   }
 }
 
+// The same, said of two bricks that touch, and not of their joint.
 proof fn parts_what_it_crosses(
   plan: Plan,
   item: Packed,
@@ -63,9 +61,6 @@ proof fn parts_what_it_crosses(
   prove are_together(rest, a, b) == (is_held and not off.has(a.id) and not off.has(b.id))
   boxes_gain(plan.parcels, destination, rest, item.pose, after.parcels, a, b)
   prove every parcel in plan.parcels { parcel.copies_of(a) >= 0 and parcel.copies_of(b) >= 0 }
-  prove plan.parcels.sum(parcel => parcel.copies_of(a)) >= 0
-  prove plan.parcels.sum(parcel => parcel.copies_of(b)) >= 0
-  prove copies_in(plan.loose, a) <= 1 and copies_in(plan.loose, b) <= 1
   plot_changes(plan.loose, item.chunk, trimmings, after.loose, a, b)
 }
 
@@ -86,6 +81,7 @@ proof fn boxes_gain(
     == any item in posed(rest, pose) { item.chunk.bricks.has(a) and item.chunk.bricks.has(b) }
 }
 
+// No other chunk on the plot has a brick of the one that's held, so no other is affected.
 proof fn plot_changes(
   before: [Chunk],
   held: Chunk,
