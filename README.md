@@ -94,7 +94,7 @@ The brief left these open, so they were decided here or by the owner:
 - A chunk that's too large for the box can be slid, raised and lowered until one end or the other is
   flush with a wall, the floor or the rim. One that's too tall keeps its height as it slides.
   Picking it up, turning it or opening another box centers it, and one that's too tall then stands
-  on the floor.
+  on the floor. The view follows a chunk that's lowered through the floor.
 
 **Asking the postmaster**
 
@@ -150,6 +150,18 @@ These hold for any house and any series of moves.
   It finds that just when the work has no broken joint and no box, or is the best that it's compared
   with. That this is the house's latest best, and that a yes was about this work, are only tested.
 
+**Trims**
+
+- A held brick counts as tinted just when one of its cells is outside the box or in another chunk.
+  A trim is offered just when there's such a brick. It's disabled just when no brick would be left
+  or the rest is too heavy, for the true reason and by the true weight, and then it changes nothing.
+- A trim leaves just the tinted bricks on the plot, and puts the rest in the open box, in the pose
+  that they were held in. Nothing else moves, nothing is held afterward, and the attempt and its
+  mark stay the same. That the rest goes in the box is checked at each trim, which would otherwise
+  stop with an error and change nothing.
+- It breaks as many joints as it said, and adds to the bill exactly the price that it gave, plus the
+  postage if the box is new. One Undo brings back the work just as it was, and so its bill.
+
 **Bills and scores**
 
 - A house has one joint for each pair of bricks that touch, and no others. The bill is the postage
@@ -204,7 +216,11 @@ never ends.
   that's cut short at every length.
 - Undo and redo, against a plain list of plans for each house, and that two tabs which take turns
   stay in step.
-- That a chunk is packed just as it was held.
+- That a chunk is packed just as it was held, how far one that's too large can be moved, and that a
+  whole house then stays in the picture, as it's first seen.
+- That a trim which is offered always goes in the box, the count of bricks that it gives, and that
+  its box is open afterward. Trims in long random games on each house are audited cell by cell. Page
+  tests trim by mouse, keys and touch, in two tabs, and with a quote or a mark.
 - Which bricks the saw takes off, the pieces that are listed for a cut, and that Find a fit finds a
   place whenever there is one.
 - Reading the blueprints, and a delivery's timing.
@@ -231,7 +247,7 @@ which no test checks.
 |-|-|
 | rules/ | Bricks, chunks, boxes, the plan, the bill and the quote, with their claims |
 | search/ | The saw's cuts, finding a fit, and the postmaster, who searches when the page is built and when he's asked |
-| play/ | The workshop, the hand, aiming a tool, attempts, the save and the delivery's timetable, as plain values |
+| play/ | The workshop, the hand, the trim, aiming a tool, attempts, the save and the delivery's timetable, as plain values |
 | drawing/ | Three dimensions flattened to lists of shapes, and the canvas that paints them |
 | state/, views/ | The page's vars and handlers, and its markup |
 
