@@ -27,7 +27,7 @@ fn hold(tab: BrowserTab, weight: Str, box: Str) {
 }
 
 fn lower(tab: BrowserTab, times: Int) {
-  for _ in 0..times { tab.click("Lower") }
+  for _ in 0..times { tab.click(role(:button, "Lower")) }
 }
 
 test "the roof is trimmed into a flat, as one step that's saved" {
