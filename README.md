@@ -121,83 +121,87 @@ The brief left these open, so they were decided here or by the owner:
 
 ## What's proved
 
-These hold for any house and any series of moves.
+The game's rules are proved, for any house and any series of moves. The page that uses them is only
+tested. That includes whether each click reaches the right rule with the right bricks, whether the
+answer is shown, and whether the browser keeps the save and gives it back. The proofs take the tables
+of boxes and materials as given, and say nothing about a step that stops with an error or never ends.
+
+A *shipment* is a packing that leaves nothing on the plot.
 
 **Bricks and chunks**
 
 - No cut, rejoining, packing or unpacking loses, doubles or makes up a brick, or changes the house.
   In a shipment, each of the house's bricks is in exactly one box, once.
-- However a chunk's bricks are divided in two, a brick on one side lies face to face with one on the
-  other. Face to face means that they don't overlap, and have cells that are one step apart.
+- Each chunk is joined face to face. However its bricks are divided in two, a brick on one side
+  shares some of a face with one on the other.
 - A chunk is turned as one piece, and never mirrored. That doesn't change a brick's size, or which
   bricks touch or overlap.
 
 **Boxes**
 
-- No cell of a chunk is outside its box, no cell is filled by two chunks, and the weight is within
-  the limit. A brick weighs its cells times its material's weight. No box is empty.
+- Nothing sticks out of a box, no two chunks overlap, and the weight is within the limit. A brick
+  weighs its cells times its material's weight. No box is empty.
 - A chunk that meets those conditions is never refused, and the reason for a refusal is a true one.
 
 **Moves**
 
 - A house starts with every joint whole.
-- A cut breaks the joints on the plot between the bricks that it names and the rest, and no others.
-  The bill goes up by just the joints that were counted for its quote, at the house's price.
+- A cut breaks the joints on the plot between the chosen bricks and the rest, and no others. The bill
+  goes up by just the joints that were counted beforehand, at the house's price.
 - Rejoining mends all the joints between the chosen chunks and no others, and breaks none.
-- Packing moves the chunk that was asked for into that box, in that pose. Unpacking brings the chunk
-  that was asked for, or all of a box's, back to the plot whole. Neither moves anything else.
-- The page starts over or reopens only after a yes, or after finding that the work wouldn't be lost.
-  It finds that just when the work has no broken joint and no box, or is the best that it's compared
-  with. That this is the house's latest best, and that a yes was about this work, are only tested.
+- Packing puts the chosen chunk in the chosen box, turned and placed as asked. Unpacking brings the
+  chosen chunk, or all of a box's, back to the plot whole. Neither moves anything else.
+- Start over and Reopen go ahead without a yes only if the work has no broken joint and no box, or is
+  the same as your best. That it's compared with your latest best, and that a yes was about this work,
+  are only tested.
 
 **Trims**
 
-- A held brick counts as tinted just when one of its cells is outside the box or in another chunk.
-  A trim is offered just when there's such a brick. It's disabled just when no brick would be left
-  or the rest is too heavy, for the true reason and by the true weight, and then it changes nothing.
-- A trim leaves just the tinted bricks on the plot, and puts the rest in the open box, in the pose
-  that they were held in. Nothing else moves, nothing is held afterward, and the attempt and its
-  mark stay the same. That the rest goes in the box is checked at each trim, which would otherwise
-  stop with an error and change nothing.
+- A held brick counts as tinted just when part of it is outside the box or in another chunk. A trim is
+  offered just when there's such a brick.
+- It's disabled just when no brick would be left or the rest is too heavy. Then it gives the true
+  reason and the true excess weight, and changes nothing.
+- A trim leaves just the tinted bricks on the plot, and puts the rest in the open box, as they were
+  held. Nothing else moves, and nothing is held afterward. That the rest fits is checked at each trim,
+  which would otherwise stop with an error and change nothing.
 - It breaks as many joints as it said, and adds to the bill exactly the price that it gave, plus the
   postage if the box is new. One Undo brings back the work just as it was, and so its bill.
+- It doesn't begin a new attempt. That it never counts as help is only tested.
 
 **Bills and scores**
 
 - A house has one joint for each pair of bricks that touch, and no others. The bill is the postage
   of each box, plus the price of each joint whose bricks aren't in one chunk.
-- A shipment has no chunk left on the plot. A house's score to beat and its best are the bills of
-  shipments of that very house, whatever the search did or the browser saved. That the postmaster's
-  notes leave no chunk behind is checked each time that they're read, and a saved best that does
-  leave one is ignored.
-- An unhelped mailing is written down as its house's best just when there's no best or it's cheaper.
-  That changes no other house's best.
+- The score to beat and your best are the bills of shipments of that very house, whatever the search
+  did or the browser saved. Both are checked for leftover chunks each time that they're read, and a
+  saved best that has one is ignored, with no notice.
+- After an unhelped mailing, that house has a best that's no dearer than the mailing. Recording a best
+  replaces only a dearer one, and changes no other house's. That nothing else changes or loses a best
+  is only tested.
+- A delivery lists just the shipment's parcels. What's been paid is never more than the bill, and is
+  the bill once every parcel has come and every joint is mended.
+
+**Saving**
+
 - A move is saved just when it starts from the work that's saved for that house. That changes no
   other house's work, and no best.
-- A saved move reads back as it was. After an unhelped mailing its house has a best, which is no
-  dearer than that mailing or the best before it. Both rest on a check at every save, which reads
-  the packing back first, and stops with an error if it differs.
-- A delivery lists just the shipment's parcels. What's been paid is never more than the bill, and is
-  the bill once every parcel has come and the mason has passed every brick.
+- Work and bests are written down in a form that gives the same packing back. That's checked at each
+  save, which stops with an error if it differs.
 
 **Quotes and help**
 
-- A quote is the bill of a shipment of the same house, in which every joint that you broke is still
-  broken, and every chunk that you packed is in the same box, in the same pose. Making its moves in
-  order ends at that very shipment. That the search's moves finish the house is checked at each
-  question, and that he always finds a quote is only tested.
-- A saved quote is only offered for the work that it's read for, and at the total that it was saved
-  with. A move never swaps it for another, and leaves it in the save only if it's still true.
-- A quote is saved only for the work that's saved, and that changes no work, mark or best.
-- The page shows or makes none of his moves until its request to mark the attempt has been granted.
-  Granting it marks that attempt and no other, and no move changes a mark.
-- A mailing in a marked attempt changes nothing in the save, and there's no other way to record a
-  best. That the page names the right attempt, and that a star follows the best, are only tested.
-
-Apart from the claims in app.stet, the proofs stop at plain values, in rules/, search/ and play/.
-They don't say that the page passes the right house, bricks or pose to a rule, or shows its answer.
-They take the tables of boxes and materials as given, and say nothing about a call that panics or
-never ends.
+- A quote is the bill of a shipment of the same house. Every joint that you broke is still broken in
+  it, and every chunk that you packed lies as it did. Its moves, made in order, end at that shipment.
+  That his moves finish the house is checked each time that he's asked. That he always finds a quote,
+  and that Do it and Finish for me make just his moves, are only tested.
+- A saved quote is offered only if it's true of your work as it stands, and at the total that he gave.
+  A move either leaves it true or withdraws it.
+- A quote is saved only if the work hasn't changed, and that changes no work, mark or best.
+- Marking an attempt "With help" marks no other, and saving a move changes no mark.
+- The rule for mailing records nothing if the save says that the attempt was helped. The rest of "a
+  helped mailing never changes a best or a star" is only tested: that his help really marks the
+  attempt, that the mark lasts, that a best is set in no other way, and that a star follows the best.
+  A mark can be lost if the save is cleared or damaged, as REVIEWS.md shows.
 
 ## What's only tested
 
