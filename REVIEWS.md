@@ -65,3 +65,62 @@ into 30 and 49 kg, and packs each chunk in its own crate, for $158. The save is 
   windows, down to 844×390, a delivery's picture and total could both be seen.
 - Four kinds of slip at each character of a real save, given to the save's reader. No slip inside one
   work or best cost another.
+
+## 2027-01-09, at 5676190
+
+This looked where the review above didn't, and mostly at the pictures, the sounds and touch. Two bugs
+were found, both in ordinary play. Neither loses work or gets a bill wrong. All that follows was seen
+on the built page, in Chromium, where touch, the pen and other keyboards were emulated.
+
+### Bug 3: bricks that run into another chunk can lose their tint, or vanish, once they're turned
+
+- **Input.** With no save, at 1366×768, make the roof cut, hold the roof in a new flat, and Trim and
+  pack. Hold the 13 kg chunk in that flat: it's pink all along the front. Click Spin twice.
+- **Right answer.** It still lies in the packed tiles, so it's still pink there. README.md says that
+  a held chunk's bricks are tinted if any part of them runs into another chunk, and the tint is how
+  the player sees what a trim would break off.
+- **What happened.** The packed tiles were painted over it. Only the chimney and a corner of one
+  gable stayed pink, while the trim still read "Nothing would be left to pack".
+- **A whole chunk can vanish.** After the same trim, chisel off the chimney's top brick, hold it in
+  the flat, and press Up and Right. Its top shows pink. Spin it twice. It's a cube in the same cell,
+  but now no pixel of it shows, though the caption says "It runs into another chunk". It comes and
+  goes as you walk round the box, and was missing from 6 of 16 angles.
+- **It also happens where a trim is on offer.** In the ticket's case 5, spin the roof twice. The trim
+  reads 4 bricks, 8 joints, $16, but the front tile is pink only where it's clear of the packed end.
+  Unturned, the overlap is pink too.
+
+### Bug 4: on an upright tablet, one tap takes a chunk out and also turns it
+
+- **Input.** With no save, by touch at 768×1024, make the roof cut, and pack the roof in a new crate.
+  With the page scrolled to its top, tap the roof once near the crate's nearest bottom corner, at
+  (590, 484) in the window. No button is there.
+- **Right answer.** The roof is taken out and held as it lay, and "It fits", as after a tap at
+  (590, 440). README.md says that a finger works as well as a mouse.
+- **What happened.** The same tap also pressed Roll, which had just appeared under the finger. The
+  roof stood on end, with "It sticks out", and a $10 trim on offer. That was so for taps of 30 to 250
+  ms, and at 800×1280 too, at (615, 495). A little to the right, the tap presses Raise. Undo puts the
+  roof back. It wasn't seen at 360×740, 390×844, 844×390 or 1024×768.
+
+### For the owner to decide
+
+- **Should a pen see a cut's price first?** A finger needs two taps to cut. A pen that doesn't hover,
+  and slips one pixel as it taps, made the roof cut at its first tap.
+- **Should the keys for walking round work with AltGr or Option?** Many keyboards need one of those
+  for `[`, `]`, `{` and `}`. `[` and `{` did nothing with Ctrl and Alt down, and nor did `[` with Alt.
+  No other key walks round. With a Cyrillic layout, Ctrl+Z undoes, but the C key doesn't trim.
+- **Should a quote outlast an Undo after asking again?** On the untouched cottage, Ask ($129), Show a
+  move, Do it, and Ask again ($123). Undo takes back his move, and leaves no quote. README.md says
+  that a quote stands while his moves are undone, but this move wasn't part of the newer quote.
+- **Are 1,000 steps to undo enough?** After 1,012 moves, Undo stopped 12 short. README.md says that
+  the steps last until the page is closed, and gives no limit.
+
+### What was tried, and held
+
+- The amounts in the ticket's eight cases.
+- A whole delivery of each house in real time, in windows from 360×640 to 1130×630. The running total
+  matched its rows and stayed in sight, and the real tones gave one thud a parcel and one cheer.
+- 120 chunks from all four houses, turned, lowered and slid at random in each size of box. Just one
+  reached the edge of the picture.
+- Two fingers, a canceled touch, the right and middle buttons, a drag that ends outside the picture,
+  and Ctrl+C. None cuts or trims.
+- Leaving the page and coming Back after another tab's move, dark mode, and forced colors.
