@@ -1,8 +1,8 @@
 import json
 import test_tabs { BrowserTab, css, open_tab }
 import ../helpers {
-  bill, click_front, go_ahead, is_marked, mail_and_repack, open_packed, open_with, question,
-  save_unheard, start_over,
+  ask, bill, click_front, cut_roof, go_ahead, is_marked, mail_and_repack, open_packed, open_with,
+  question, save_unheard, start_over, storage_key,
 }
 import ../rules/catalog { Job }
 import ../rules/plan_note { note_of }
@@ -75,4 +75,56 @@ test "Reopen begins a new attempt, even from helped work that's just the best pa
   expect question(tab) == "" and not is_marked(tab) and tab.is_disabled("Reopen")
   tab.click("Undo")
   expect is_marked(tab) and bill(tab)[2] == "$157"
+}
+
+// Makes the roof cut, and has him finish the cottage for $122.
+fn finish_with_help(tab: BrowserTab) {
+  cut_roof(tab)
+  ask(tab)
+  tab.click("Finish for me")
+  expect bill(tab)[2] == "$122" and is_marked(tab)
+}
+
+fn expect_no_best_from_mailing(tab: BrowserTab) {
+  mail_and_repack(tab)
+  expect tab.count(css(".best")) == 0 and tab.count(css(".is-beaten")) == 0
+}
+
+test "his packing is still marked when Undo brings it back into a cleared or ruined save" {
+  tab = open_tab("/")
+  finish_with_help(tab)
+  tab.store(:local, storage_key, each<Text?>(none, `{"job":`))
+  expect bill(tab)[2] == "$0" and not is_marked(tab)
+  tab.click("Undo")
+  expect bill(tab)[2] == "$122" and is_marked(tab)
+  tab.reload()
+  expect bill(tab)[2] == "$122" and is_marked(tab)
+  expect_no_best_from_mailing(tab)
+}
+
+test "his packing earns no best in a tab that hasn't heard that the save was cleared" {
+  tab = open_tab("/")
+  finish_with_help(tab)
+  tab.store(:local, storage_key, none, is_heard: false)
+  expect_no_best_from_mailing(tab)
+}
+
+test "my own cut stays mine when Undo brings it back into a cleared save" {
+  tab = open_tab("/")
+  if each(false, true) { tab.click("Start over") }
+  cut_roof(tab)
+  tab.store(:local, storage_key, none)
+  tab.click("Undo")
+  expect bill(tab)[2] == "$22" and not is_marked(tab)
+}
+
+test "my own cut stays mine though the tab slept while the save was cleared and then helped" {
+  tab = open_tab("/")
+  cut_roof(tab)
+  elsewhere = open_tab("/", browser: "another")
+  finish_with_help(elsewhere)
+  tab.store(:local, storage_key, elsewhere.stored(:local, storage_key))
+  expect bill(tab)[2] == "$122" and is_marked(tab)
+  tab.click("Undo")
+  expect bill(tab)[2] == "$22" and not is_marked(tab)
 }
