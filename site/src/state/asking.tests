@@ -168,14 +168,22 @@ fn Model.start_over(edit self) {
   @helped.push(false)
 }
 
-test "through any play, both tabs show each attempt's mark, and his moves keep to his quote" {
-  set_time_limit(120s)
-  var rng = random.new(each(0..3)), model = Model {}
+// The work is kept, as another attempt that counts as helped.
+fn Model.doubt(edit self) {
+  total = copy @steps[@at].0
+  if @helped[@attempt()] { @steps[@at].1 = @helped.size } else { @add(total, @helped.size) }
+  @helped.push(true)
+}
+
+// Plays in one tab while another watches. If `is_save_at_risk`, it's cleared and damaged too.
+fn play_at_random(seed: u8, is_save_at_risk: Bool) {
+  var rng = random.new(seed), model = Model {}
   (tab, watcher) = (open_tab("/"), open_tab("/"))
   for _ in 0..30 {
     (attempt, total, quote) = (model.attempt(), bill(tab)[2], quoted(tab))
     has_moves = quote != "" and moves_left(tab) > 0
-    match rng.below(9) {
+    saved = tab.stored(:local, storage_key) else ""
+    match rng.below(if is_save_at_risk { 13 } else { 9 }) {
       0 => {
         for key in ["right", "enter"] { tab.press_in(css("#house"), key) }
         if bill(tab)[2] != total { model.add(bill(tab)[2], attempt) }
@@ -204,6 +212,18 @@ test "through any play, both tabs show each attempt's mark, and his moves keep t
         model.add(bill(tab)[2], attempt)
         model.helped[attempt] = true
       }
+      9 => {
+        tab.store(:local, storage_key, if rng.below(2) == 0 { none } else { saved.first_bytes(9) })
+        model.start_over()
+      }
+      10 if total != "$0" and saved.contains(`"helped"`) => {
+        tab.store(:local, storage_key, saved.replace(`"helped"`, `"helpxd"`))
+        model.doubt()
+      }
+      10 | 11 | 12 => {
+        tab.press("ctrl+z")
+        model.at = max(model.at - 1, 0)
+      }
       else => if tab.is_enabled("Mail it") { mail_and_repack(tab) } else { ask(tab) }
     }
 
@@ -213,4 +233,14 @@ test "through any play, both tabs show each attempt's mark, and his moves keep t
       expect quoted(it) == quoted(tab) and it.count(css(".best")) == 0
     }
   }
+}
+
+test "through any play, both tabs show each attempt's mark, and his moves keep to his quote" {
+  set_time_limit(120s)
+  play_at_random(u8(each(0..3)), false)
+}
+
+test "every step keeps its own mark, whenever the save is cleared or its marks are damaged" {
+  set_time_limit(120s)
+  play_at_random(u8(each(0..6)), true)
 }
