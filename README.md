@@ -115,6 +115,8 @@ The brief left these open, so they were decided here or by the owner:
 - Start over and Reopen each begin a new attempt. If that changes neither the work nor the mark, it
   isn't a step to undo. An attempt is marked "With help", from its start to its end, once he has
   shown or made a move in it. A quote alone isn't help.
+- Work that Undo or Redo brings back has the mark that it had, even if the save has since been cleared
+  or damaged. Your own work stays yours.
 - A save from before there were marks is unhelped. Work whose mark is damaged is kept, and counts as
   helped. A saved quote that's damaged or no longer true is dropped. Neither gets a notice. Damage
   that leaves a save looking like an older one does lose its marks.
@@ -197,11 +199,12 @@ A *shipment* is a packing that leaves nothing on the plot.
 - A saved quote is offered only if it's true of your work as it stands, and at the total that he gave.
   A move either leaves it true or withdraws it.
 - A quote is saved only if the work hasn't changed, and that changes no work, mark or best.
-- Marking an attempt "With help" marks no other, and saving a move changes no mark.
-- The rule for mailing records nothing if the save says that the attempt was helped. The rest of "a
-  helped mailing never changes a best or a star" is only tested: that his help really marks the
-  attempt, that the mark lasts, that a best is set in no other way, and that a star follows the best.
-  A mark can be lost if the save is cleared or damaged, as REVIEWS.md shows.
+- Marking an attempt "With help" marks no other. Saving a move loses no mark, and adds none but the
+  one that the tab has for that work. A tab that takes in the save's marks keeps those that it had.
+- The rule for mailing records nothing if the tab or the save says that the attempt was helped. The
+  rest of "a helped mailing never changes a best or a star" is only tested: that his help really marks
+  the attempt, that the mark lasts, that a best is set in no other way, and that a star follows the
+  best.
 
 ## What's only tested
 
@@ -211,7 +214,7 @@ A *shipment* is a packing that leaves nothing on the plot.
   charges nothing for a last chunk that fits. His quotes for generated work are audited the same way.
 - That a quote stands through his moves, Undo and Redo, and that other changes withdraw it, even
   while he thinks. Each attempt's mark is compared with a plain model, in two tabs, through random
-  play. Damaged marks and quotes are tried with a slip at each character.
+  play in which the save is also cleared and damaged. Damaged marks and quotes are tried with a slip at each character.
 - That the check at a save always passes, and that a packing comes back from the browser's text.
   That's tried on each house after generated moves, as are the words of each cut's quote and each
   rejoining's refund.

@@ -11,7 +11,7 @@ import ./notes { Notes }
 
 with test_tabs
 
-const helped_once = Attempts { current: 0, helped: [true] }
+const helped_once = Attempts(0, is_helped: true)
 
 // The cottage is packed for $118, which would earn a star.
 fn open_helped() -> BrowserTab {
@@ -127,4 +127,44 @@ test "my own cut stays mine though the tab slept while the save was cleared and 
   expect bill(tab)[2] == "$122" and is_marked(tab)
   tab.click("Undo")
   expect bill(tab)[2] == "$22" and not is_marked(tab)
+}
+
+test "help in another tab marks the steps of a house that's put aside, though the save then goes" {
+  (tab, other) = (open_tab("/"), open_tab("/"))
+  cut_roof(tab)
+  tab.click("Toll Gate")
+  ask(other)
+  other.click("Show a move")
+  tab.store(:local, storage_key, none)
+  for next in ["Wren Cottage", "Undo"] { tab.click(next) }
+  expect bill(tab)[2] == "$22" and is_marked(tab)
+}
+
+test "a tab that only watched has the attempt marked from its start, and not the one after a clearing" {
+  (tab, watcher) = (open_tab("/"), open_tab("/"))
+  finish_with_help(tab)
+  tab.store(:local, storage_key, none)
+  tab.click("Undo")
+  for (total, is_helped) in [("$0", false), ("$122", true), ("$22", true), ("$0", true)] {
+    watcher.click("Undo")
+    for it in [tab, watcher] { expect bill(it)[2] == total and is_marked(it) == is_helped }
+  }
+}
+
+test "a save whose attempts were numbered from 0 keeps its marks" {
+  (current, is_helped) = each((0, true), (1, false), (2, true))
+  text = json.fill(
+    `{"job":"cottage","attempts":{"cottage":{"current":?,"helped":[true,false]}},"under_way":{"cottage":?},"best":{},"lost":[],"quotes":{}}`,
+    current,
+    note_of(postmaster.pack(Job.cottage.house(), 0).plan),
+  )
+
+  // The second is damaged, but not in its marks.
+  tab = open_with(text + each("", "x"))
+  expect bill(tab)[2] == "$157" and is_marked(tab) == is_helped and tab.count(css(".notice")) == 0
+  start_over(tab)
+  expect not is_marked(tab)
+  tab.click("Undo")
+  tab.reload()
+  expect bill(tab)[2] == "$157" and is_marked(tab) == is_helped
 }

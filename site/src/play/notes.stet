@@ -7,11 +7,11 @@ import ../rules/plan_note { PlanNote, note_of }
 import ../rules/quote { Quote }
 import ../rules/quote_note { QuoteNote }
 import ../rules/shipment { Shipment }
-import ./attempts { Attempts, Work, first_attempt }
+import ./attempts { Attempts, Work }
 import ./loss { Loss }
 
 // The maps go by the job's name. `best` has the cheapest packing that was ever mailed.
-pub data Notes is Json {
+pub data Notes {
   job: Job = :cottage,
   // This is written before the work, so a save that's cut short never has work without its mark.
   attempts: Map<Text, Attempts> = Map(),
@@ -22,20 +22,27 @@ pub data Notes is Json {
   quotes: Map<Text, QuoteNote> = Map(),
 }
 
+pub Notes is Json { is_saved = true }
+
 pub fn Notes.plan_for(self, job: Job) -> Plan {
   claim result.house == Frozen.of(job.house())
 
   if @under_way.get(job.name) is some(note) { note.restore(job.house()) } else { Plan(job.house()) }
 }
 
-pub fn Notes.attempts_at(self, job: Job) -> Attempts { @attempts.get(job.name) else first_attempt }
+// It's none until the house has been worked on. Work from before there were marks is attempt 0.
+pub fn Notes.attempts_at(self, job: Job) -> Attempts? {
+  if @attempts.get(job.name) is some(attempts) { return attempts }
+  if @under_way.has(job.name) { Attempts(0) } else { none }
+}
 
-pub fn Notes.work_for(self, job: Job) -> Work {
-  Work { plan: @plan_for(job), attempt: @attempts_at(job).current }
+// The first tab to work on a house gives its first attempt a number.
+pub fn Notes.has_work(self, job: Job, work: Work) -> Bool {
+  @plan_for(job) == work.plan and (@attempts_at(job)?.current else work.attempt) == work.attempt
 }
 
 pub fn Notes.is_helped(self, job: Job, attempt: Int) -> Bool {
-  @attempts_at(job).is_helped(attempt)
+  @attempts_at(job) is some(attempts) and attempts.is_helped(attempt)
 }
 
 pub fn Notes.quote_for(self, job: Job, plan: Plan) -> Quote? {
@@ -64,32 +71,33 @@ pub fn Notes.save_quote(edit self, job: Job, quote: Quote) -> Bool {
 // Marks the attempt, before he shows or makes a move of this quote. Returns false if another tab
 // has moved on from it.
 pub fn Notes.accept_help(edit self, job: Job, attempt: Int, quote: Quote) -> Bool {
-  spec work = (old self).work_for(job)
   claim result
-    == (work == Work { plan: quote.work, attempt }
+    == ((old self).has_work(job, Work { plan: quote.work, attempt })
       and (old self).quote_for(job, quote.work) == quote)
   claim if result { @is_helped(job, attempt) } else { identical(self, old self) }
 
   // No other attempt's mark changes, and nor does any work, quote or best.
-  claim every house: Job {
-    @attempts_at(house).current == (old self).attempts_at(house).current and every other: Int {
-      (house == job and other == attempt)
-        or @is_helped(house, other) == (old self).is_helped(house, other)
-    }
+  claim if result { @attempts_at(job)?.current == attempt }
+  claim every other: Int {
+    other == attempt or @is_helped(job, other) == (old self).is_helped(job, other)
+  }
+
+  claim every other: Job {
+    other == job or @attempts_at(other) == (old self).attempts_at(other)
   }
 
   claim identical(self, Notes { ..old self, attempts: @attempts })
 
-  if @work_for(job) != (Work { plan: quote.work, attempt }) { return false }
+  if not @has_work(job, Work { plan: quote.work, attempt }) { return false }
   if @quote_for(job, quote.work) != quote { return false }
-  var attempts = @attempts_at(job)
-  if not attempts.is_helped(attempt) { attempts.helped[attempt] = true }
+  var attempts = @attempts_at(job) else Attempts(attempt)
+  attempts.go_to(attempt, true)
   @attempts[job.name] = attempts
   true
 }
 
 // How the work came to change. Only Undo and Redo may go back through the postmaster's moves.
-pub type Cause = move | undo_or_redo | new_attempt
+pub type Cause = move | undo_or_redo
 
 fn Notes.quote_outlasts(self, job: Job, before: Work, after: Work, cause: Cause) -> Bool {
   if after.plan == before.plan { return true }
@@ -100,9 +108,17 @@ fn Notes.quote_outlasts(self, job: Job, before: Work, after: Work, cause: Cause)
 }
 
 // Saves a move from `before` to `after`. Returns false if another tab has moved on from `before`.
-pub fn Notes.save_move(edit self, job: Job, before: Work, after: Work, cause: Cause) -> Bool {
+// `is_helped` is the mark that the tab has for `after`, which the save may have lost.
+pub fn Notes.save_move(
+  edit self,
+  job: Job,
+  before: Work,
+  after: Work,
+  cause: Cause,
+  is_helped: Bool,
+) -> Bool {
   // Nobody saves over work that they haven't seen.
-  claim result == ((old self).work_for(job) == before)
+  claim result == (old self).has_work(job, before)
   claim if result {
     @under_way.get(job.name) == note_of(after.plan)
   } else {
@@ -110,7 +126,9 @@ pub fn Notes.save_move(edit self, job: Job, before: Work, after: Work, cause: Ca
   }
 
   // What was saved is what the player comes back to.
-  claim if result { @work_for(job) == after }
+  claim if result {
+    @plan_for(job) == after.plan and @attempts_at(job)?.current == after.attempt
+  }
 
   // No other house's work changes, and nor does any best.
   claim every other: Job {
@@ -135,19 +153,22 @@ pub fn Notes.save_move(edit self, job: Job, before: Work, after: Work, cause: Ca
     @quote_for(job, after.plan) is not none
   }
 
-  // No move changes a mark, though a new attempt begins without one.
-  spec earlier = (old self).attempts_at(job)
-  claim @attempts_at(job).helped
-    == if result and cause == :new_attempt { earlier.helped + [false] } else { earlier.helped }
+  // The work is saved with its mark. No mark is lost, and no other is gained.
+  claim every attempt: Int {
+    @is_helped(job, attempt)
+      == ((old self).is_helped(job, attempt) or (result and is_helped and attempt == after.attempt))
+  }
+
   claim every other: Job {
     other == job or @attempts_at(other) == (old self).attempts_at(other)
   }
 
-  if @work_for(job) != before { return false }
+  if not @has_work(job, before) { return false }
+  var attempts = @attempts_at(job) else Attempts(before.attempt)
+  attempts.go_to(after.attempt, is_helped)
+  @attempts[job.name] = attempts
   if not @quote_outlasts(job, before, after, cause) { _ = @quotes.swap_remove(job.name) }
   @under_way[job.name] = checked_note(job, after.plan)
-  attempts = if cause == :new_attempt { @attempts_at(job).and_another() } else { @attempts_at(job) }
-  @attempts[job.name] = Attempts { ..attempts, current: after.attempt }
   true
 }
 
@@ -166,16 +187,17 @@ pub fn Notes.best_for(self, job: Job) -> Shipment? {
   Shipment.of((try @best.get(job.name)).restore(job.house()))
 }
 
-// Takes note of a mailing, unless its attempt was helped. Returns whether it was.
-pub fn Notes.mail(edit self, job: Job, attempt: Int, mailed: Shipment) -> Bool {
-  claim result == (old self).is_helped(job, attempt)
+// Takes note of a mailing, unless the tab or the save has its attempt as helped. Returns whether
+// either has.
+pub fn Notes.mail(edit self, job: Job, attempt: Int, is_helped: Bool, mailed: Shipment) -> Bool {
+  claim result == (is_helped or (old self).is_helped(job, attempt))
   claim if result {
     identical(self, old self)
   } else {
     @best_for(job) is some(now) and now.bill().total <= mailed.bill().total
   }
 
-  if @is_helped(job, attempt) { return true }
+  if is_helped or @is_helped(job, attempt) { return true }
   @record(job, mailed)
   false
 }

@@ -33,7 +33,7 @@ pub fn read_notes(text: Str) -> Notes {
   has_marks = written_at(text, ["attempts"]) is :found(_)
   for job in Job.all {
     written = written_at(text, ["attempts", job.name])
-    if written.decode<Attempts>() is some(attempts) {
+    if written.attempts() is some(attempts) {
       notes.attempts[job.name] = attempts
     } else if has_marks and written is not :absent and notes.under_way.has(job.name) {
       notes.attempts[job.name] = unknown_attempts
@@ -53,6 +53,12 @@ type Written = found(Text) | absent | unknown
 
 fn Written.decode<T: Json>(self) -> T? {
   if self is :found(text) { json.try_decode<T>(text) } else { none }
+}
+
+// These have had two forms, which are only told apart inside the notes.
+fn Written.attempts(self) -> Attempts? {
+  :found(text) = self else return none
+  json.try_decode<Notes>(`{"attempts":{"house":` + text + "}}")?.attempts.get("house")
 }
 
 fn written_at(text: Str, path: [Str]) -> Written {

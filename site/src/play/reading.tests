@@ -120,17 +120,23 @@ test "a loss that hasn't been dismissed outlasts more damage, and a damaged list
 fn with_marks() -> Notes {
   var notes = read_notes(save_of(places))
   for job in Job.all {
-    notes.attempts[job.name] = Attempts {
-      current: Int(job),
-      helped: List.filled(Int(job) + 1, job == :bakery),
-    }
+    var attempts = Attempts(10)
+    for more in 0..=Int(job) { attempts.go_to(11 + more, job == :bakery) }
+    notes.attempts[job.name] = attempts
   }
 
   notes
 }
 
+// The text of one house's marks, or of them all, as it is in the save.
+fn marks_in(text: Str, path: [Str]) -> Text {
+  :found(marks) = written_at(text, path) else panic("there are no marks")
+  expect text.contains(marks)
+  marks
+}
+
 fn helped_houses(notes: Notes) -> List<Job> {
-  Job.all.filter(job => notes.is_helped(job, notes.attempts_at(job).current))
+  Job.all.filter(job => notes.attempts_at(job) is some(it) and it.is_helped(it.current))
 }
 
 test "a save from before there were marks is unhelped, however it's cut short" {
@@ -149,7 +155,8 @@ test "wherever a save is cut short, the work that's kept has its own mark" {
 
 test "whichever character of a mark is dropped or changed, it stays, and nothing else is lost" {
   saved = with_marks()
-  (text, entry) = (json.encode(saved), json.encode(saved.attempts["bakery"]))
+  text = json.encode(saved)
+  entry = marks_in(text, ["attempts", "bakery"])
   for at in 0..entry.size {
     for slip in ["", "x", "7", "\{", "}", "]", ",", "\""] {
       notes = read_notes(text.replace(entry, entry[..at] + slip + entry[at + 1..]))
@@ -161,7 +168,8 @@ test "whichever character of a mark is dropped or changed, it stays, and nothing
 
 test "if the marks can't be read at all, every house's work counts as helped" {
   saved = with_marks()
-  notes = read_notes(json.encode(saved).replace(json.encode(saved.attempts), each("7", "x", "[]")))
+  text = json.encode(saved)
+  notes = read_notes(text.replace(marks_in(text, ["attempts"]), each("7", "x", "[]")))
   expect helped_houses(notes) == Job.all and Notes { ..notes, attempts: saved.attempts } == saved
 }
 

@@ -58,7 +58,7 @@ test "a trim that's just the postmaster's next cut and packing keeps his quote, 
   moves = moves_toward(Shipment.of(shop.plan) else panic("a chunk is left"), stages[0].plan)
   var notes = Notes {}
   expect Quote.of(stages[0].plan, moves) is some(quote) and notes.save_quote(:cottage, quote)
-  expect notes.save_move(:cottage, stages[0], stages[1], :move)
+  expect notes.save_move(:cottage, stages[0], stages[1], :move, false)
   expect notes.quote_for(:cottage, stages[1].plan)?.moves == moves[2..]
   expect not notes.is_helped(:cottage, 0)
 }

@@ -20,6 +20,9 @@ pub type Workshop {
   // The postmaster's move. It outlasts a change of tool, so that it can be copied by hand.
   pub readonly shown: Move? = none,
   history: undo.History<Work> = undo.History<Work>.new(),
+  // Whether each attempt that this tab has seen in the save was helped. The steps to undo need
+  // these even once the save has lost them.
+  marks: Map<Int, Bool> = Map(),
 }
   claim @history.max_steps > 0
 
@@ -28,6 +31,19 @@ pub fn Workshop.new(plan: Plan, attempt: Int = 0) -> Workshop {
 }
 
 pub fn Workshop.work(self) -> Work { Work { plan: @plan, attempt: @attempt } }
+
+pub fn Workshop.is_helped(self) -> Bool { @has_mark(@attempt) }
+
+fn Workshop.has_mark(self, attempt: Int) -> Bool { @marks.get(attempt) == true }
+
+pub fn Workshop.note_marks(edit self, saved: Attempts) {
+  // Whatever the save says, no mark is lost, and none is made up.
+  claim every attempt: Int {
+    @has_mark(attempt) == ((old self).has_mark(attempt) or saved.is_helped(attempt))
+  }
+
+  for attempt, is_helped in saved.helped { @marks[attempt] = is_helped or @has_mark(attempt) }
+}
 
 fn first_box(plan: Plan) -> Destination {
   if plan.parcels.is_empty() { :new_box(:crate) } else { :parcel(0) }
@@ -178,10 +194,10 @@ fn Workshop.open_box_of(edit self, move: Move) {
   }
 }
 
-// Going to another attempt is only a step to undo if there's something to see: other work, or a
-// mark.
-pub fn Workshop.replace_work(edit self, next: Work, attempts: Attempts) {
-  if next.plan != @plan or attempts.is_helped(@attempt) or attempts.is_helped(next.attempt) {
+// Going to another attempt is only a step to undo if there's something to see: other work, or
+// another mark.
+fn Workshop.replace_work(edit self, next: Work) {
+  if next.plan != @plan or @has_mark(next.attempt) != @is_helped() {
     @history.record(@work())
     @take_up(next)
   } else {
@@ -189,14 +205,25 @@ pub fn Workshop.replace_work(edit self, next: Work, attempts: Attempts) {
   }
 }
 
-// This and `reopen` go on to the newest of the attempts.
-pub fn Workshop.start_over(edit self, attempts: Attempts) {
-  @replace_work(Work { plan: Plan(copy @plan.house), attempt: attempts.newest() }, attempts)
+// Goes on to the work that's saved. If the save has no attempt at this house, `new_attempt` begins.
+pub fn Workshop.catch_up(edit self, plan: Plan, saved: Attempts?, new_attempt: Int) {
+  if saved is some(attempts) {
+    @note_marks(attempts)
+
+    // Another tab has been first to work on the untouched house, and has used its own number.
+    if not @marks.has(@attempt) { @attempt = attempts.helped.keys()[0] }
+  }
+
+  @replace_work(Work { plan, attempt: saved?.current else new_attempt })
+}
+
+pub fn Workshop.start_over(edit self, new_attempt: Int) {
+  @replace_work(Work { plan: Plan(copy @plan.house), attempt: new_attempt })
   @drop_everything()
 }
 
-pub fn Workshop.reopen(edit self, best: Shipment, attempts: Attempts) {
-  @replace_work(Work { plan: best.plan, attempt: attempts.newest() }, attempts)
+pub fn Workshop.reopen(edit self, best: Shipment, new_attempt: Int) {
+  @replace_work(Work { plan: best.plan, attempt: new_attempt })
   @open = first_box(@plan)
 }
 

@@ -2,7 +2,6 @@ import ../rules/blueprint { little_wall }
 import ../rules/plan { loose_ids }
 import ../rules/parcel { BoxSize }
 import ../rules/space { Axis }
-import ./attempts { first_attempt }
 
 test "the chisel breaks off the bricks that are still marked" {
   var shop = Workshop(Plan(little_wall()))
@@ -14,14 +13,14 @@ test "the chisel breaks off the bricks that are still marked" {
 test "a cut that changes nothing isn't a step to undo" {
   var shop = Workshop(Plan(little_wall()))
   shop.cut([0, 1, 2, 3, 4])
-  shop.start_over(first_attempt)
+  shop.start_over(1)
   expect not shop.can_undo()
 }
 
 test "starting over can be undone and redone" {
   var shop = Workshop(Plan(little_wall()))
   shop.cut([4])
-  shop.start_over(first_attempt)
+  shop.start_over(1)
   shop.undo()
   expect loose_ids(shop.plan) == [[0, 1, 2, 3], [4]]
   shop.redo()
@@ -98,7 +97,7 @@ fn take_step(edit shop: Workshop, step: Step) {
     :empty_box => shop.empty_box()
     :undo => shop.undo()
     :redo => shop.redo()
-    :start_over => shop.start_over(first_attempt)
+    :start_over => shop.start_over(1)
   }
 }
 

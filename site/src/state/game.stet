@@ -40,15 +40,21 @@ pub var job = @saved.value.job
 pub var shop = saved_shop(@job)
 
 fn saved_shop(house: Job) -> Workshop {
-  Workshop(@saved.value.plan_for(house), attempt: @saved.value.attempts_at(house).current)
+  attempts = @saved.value.attempts_at(house)
+    else return Workshop(Plan(house.house()), attempt: new_attempt())
+  var opened = Workshop(@saved.value.plan_for(house), attempt: attempts.current)
+  opened.note_marks(attempts)
+  opened
 }
+
+fn new_attempt() -> Int { Random.below(1_000_000_000_000) }
 
 // The other houses that this tab has had open, with their steps to undo.
 var put_aside = Map<Job, Workshop>()
 
 pub live plan = @shop.plan
 pub live bill = bill_for(@plan)
-pub live is_helped = @saved.value.is_helped(@job, @shop.attempt)
+pub live is_helped = @shop.is_helped()
 pub live rival = rival_for(@job)
 pub live loose_mesh = @plan.loose.flat_map(chunk => mesh_of(@plan.house, chunk))
 pub live packed_mesh = @plan.packed().flat_map(item => mesh_of(@plan.house, item.chunk))
@@ -70,27 +76,35 @@ pub fn choose(next: Job) {
   save(it => it.job = next)
 }
 
-live saved_work = @saved.value.work_for(@job)
+live saved_plan = @saved.value.plan_for(@job)
+live saved_attempts = @saved.value.attempts_at(@job)
 
 // Takes in what another tab has done to this house. That's a step to undo, so what it replaces
 // isn't lost either. The slot's `on.outside_change` won't do, since it can run in the middle of a
 // save, and would take back the move that's being saved.
 task catch_up {
-  restart on @saved_work
+  restart on @saved_plan, @saved_attempts
 
-  if @saved_work != @shop.work() {
-    @shop.replace_work(@saved_work, @saved.value.attempts_at(@job))
+  @shop.catch_up(@saved_plan, @saved_attempts, new_attempt())
+}
+
+// A house that's put aside takes in marks at once, since the save may lose them before it's opened.
+task note_marks {
+  restart on @saved.value.attempts
+
+  for house, edit aside in @put_aside {
+    if @saved.value.attempts_at(house) is some(attempts) { aside.note_marks(attempts) }
   }
 }
 
 pub fn work(change: fn(edit Workshop), cause: Cause = :move) {
   before = @shop.work()
   change(edit @shop)
-  (worked_on, after) = (copy @job, @shop.work())
+  (worked_on, after, has_mark) = (copy @job, @shop.work(), @shop.is_helped())
   if after == before { return }
 
   // A tab that was asleep doesn't hear of other tabs' work until it tries to save.
-  if not save(it => it.save_move(worked_on, before, after, cause)) {
+  if not save(it => it.save_move(worked_on, before, after, cause, has_mark)) {
     toasts.show(changed_elsewhere)
     return
   }
@@ -122,10 +136,10 @@ pub fn accept_help(given: Quote) -> Bool {
   is_accepted
 }
 
-// Returns whether the mailing was helped. That's as the save has it, since this tab may have slept.
+// Returns whether the mailing was helped. The save has a say too, since this tab may have slept.
 pub fn mail(mailed: Shipment) -> Bool {
-  (mailed_job, attempt) = (copy @job, copy @shop.attempt)
-  save(it => it.mail(mailed_job, attempt, mailed))
+  (mailed_job, attempt, has_mark) = (copy @job, copy @shop.attempt, @shop.is_helped())
+  save(it => it.mail(mailed_job, attempt, has_mark, mailed))
 }
 
 pub table Replacement | verb: Str    | outcome: Str {
@@ -134,7 +148,9 @@ pub table Replacement | verb: Str    | outcome: Str {
 }
 
 // The work and the best as they're saved, and as they were when a replacement was last asked for.
-live saved_house = (@saved_work, @best)
+live saved_house =
+  (Work { plan: @saved_plan, attempt: @saved_attempts?.current else @shop.attempt }, @best)
+
 var asked_about: (Work, Shipment?)? = none
 
 pub action replace_work(way: Replacement) {
@@ -155,13 +171,13 @@ pub action replace_work(way: Replacement) {
     @saved.read_again()
   }
 
-  attempts = @saved.value.attempts_at(@job).and_another()
+  attempt = new_attempt()
   if @asked_about != @saved_house {
     toasts.show(changed_elsewhere)
   } else if way == :start_over {
-    work(it => it.start_over(attempts), cause: :new_attempt)
+    work(it => it.start_over(attempt))
   } else if copy @best is some(mailed) {
-    work(it => it.reopen(mailed, attempts), cause: :new_attempt)
+    work(it => it.reopen(mailed, attempt))
   }
 }
 
