@@ -1,8 +1,9 @@
 import test_tabs { BoundingBox, BrowserTab, css, open_blank_tab, open_tab, role, wait }
+import ../drawing/camera { Camera }
 import ../drawing/vector { vector }
 import ../helpers {
   ask, bill, click_front, cut_roof, is_marked, mail_and_repack, new_box, pick_up, quoted,
-  saw_in_three, storage_key, is_inside, on_front, pixel_of, save_unheard,
+  saw_in_three, storage_key, is_inside, on_front, on_house, pixel_of, save_unheard,
 }
 
 import ../play/reading { read_notes }
@@ -312,4 +313,64 @@ test "a tab that slept through another's move can't trim over it" {
   save_unheard(tab, it => it.under_way.clear())
   tab.click(trim_button)
   expect bill(tab)[2] == "$0" and tab.has_text(css(".toast"), "in another tab")
+}
+
+// Whether the tint shows at this place in the open box.
+fn is_pink(tab: BrowserTab, view: Camera, place: Vector) -> Bool {
+  wait(300ms)
+  (left, top) = pixel_of(tab, css("#box"), view.project(place))
+  color = tab.color_at(css("#box canvas"), left, top)
+  color.r > color.g + 60 and color.b > color.g + 15
+}
+
+// The roof's lowest tiles fill a flat, and 13 kg of it are left on the plot.
+fn with_roof_in_flat() -> BrowserTab {
+  tab = open_tab("/")
+  cut_roof(tab)
+  hold(tab, "33 kg", "New flat")
+  tab.click(trim_button)
+  expect bill(tab)[2] == "$50"
+  tab
+}
+
+test "a chunk that's spun inside packed tiles is still pink there" {
+  tab = with_roof_in_flat()
+  pick_up(tab, "13 kg")
+  for _ in 0..2 { tab.click("Spin") }
+  view = bench_scene.camera_for(:flat, saved_cottage(tab).loose[1], bench_scene.first_orbit)
+  for x in [0.2, 2.6, 4.6] { expect is_pink(tab, view, vector(x, 1.2, 0.2)) }
+}
+
+test "a single brick inside packed tiles shows pink after each spin, and from all round the box" {
+  tab = with_roof_in_flat()
+  tab.click("Chisel")
+  (x, y) = on_house(tab, :cottage, vector(3.5, 2.0, 5.6))
+  tab.point_at(css("#house"), x, y)
+  tab.pointer_down()
+  tab.pointer_up()
+  tab.click("Break off: 1 joint, $2")
+  expect bill(tab)[2] == "$52"
+  pick_up(tab, "1×1×1")
+  for key in ["up", "right"] { tab.press(key) }
+  var standing = bench_scene.first_orbit
+  for key in List.filled(4, "s") + List.filled(16, "[") {
+    tab.press(key)
+    if key == "[" { standing.drag(50.0, 0.0) }
+    expect is_pink(tab, bench_scene.camera_for(:flat, none, standing), vector(1.5, 1.5, 1.0))
+  }
+}
+
+test "the tint shows where a trim's bricks lie inside a packed chunk" {
+  tab = open_tab("/")
+  saw_in_three(tab)
+  hold(tab, "30 kg", "New crate")
+  tab.click("Pack it")
+  expect bill(tab)[2] == "$78"
+  pick_up(tab, "33 kg")
+  for _ in 0..2 { tab.click("Spin") }
+  expect terms(tab) == "4 bricks, 8 joints, $16"
+  view = bench_scene.camera_for(:crate, saved_cottage(tab).loose[1], bench_scene.first_orbit)
+  for x in [0.5, 1.5] { expect is_pink(tab, view, vector(x, 0.35, 0.35)) }
+  tab.click(trim_button)
+  expect bill(tab)[2] == "$94" and open_box(tab) == ["1. Crate 50 of 56 kg"]
 }
