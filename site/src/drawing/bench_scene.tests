@@ -1,8 +1,15 @@
+import random
 import ../play/hand { Hand }
 import ../rules/catalog { Job }
 import ../rules/chunk { chunks_of }
-import ../rules/parcel { Parcel }
+import ../rules/parcel { Packed, Parcel }
 import ../rules/turn { all_turns }
+import ../search/rivals { rival_for }
+import ./facet { brick_at, facets_of }
+import ./mesh { mesh_of }
+import ./placement { Placement }
+import ./shape { Color }
+import ./vector { Spot }
 
 test "each box is in the picture from every side" (size: BoxSize, dx: i16, dy: i16) {
   var orbit = first_orbit
@@ -33,4 +40,52 @@ test "a whole house and its box stay in the picture, however far it's slid and l
       }
     }
   }
+}
+
+// The solid color that's painted last at this spot.
+fn color_at(shapes: [Shape], spot: Spot) -> Color? {
+  for shape in reverse shapes {
+    if shape is :polygon(corners, color) and color.alpha == 1.0 and spot.is_within(corners) {
+      return color
+    }
+  }
+
+  none
+}
+
+fn seen(job: Job, items: [Packed], camera: Camera) -> List<Facet> {
+  house = job.house()
+  items.flat_map(
+    it => facets_of(mesh_of(house, it.chunk), camera, placement: Placement.of(it.pose))
+  )
+}
+
+test "wherever the tint would show in an empty box, it shows in a packed one" {
+  job = each(Job.all)
+  boxes = rival_for(job).plan.parcels
+  var rng = random.new(Int(job)), tinted_spots = 0
+  for turn in all_turns {
+    at = rng.below(boxes.size)
+    (box, other) = (boxes[at], boxes[(at + 1) % boxes.size])
+    var hand = Hand { chunk: other.items[rng.below(other.items.size)].chunk, turn }
+    hand.slide_to(rng.below(7) - 2, rng.below(6) - 2, box)
+    hand.raise(rng.below(6) - 4, box)
+    orbit = Orbit { yaw: 6.3 * rng.float(), pitch: 0.12 + 1.28 * rng.float() }
+    camera = camera_for(box.size, hand.chunk, orbit)
+    (packed, held) = (seen(job, box.items, camera), seen(job, [hand.item()], camera))
+    tinted = hand.misplaced(box)
+    tint = Highlight { bricks: tinted, color: misfit_color }
+    (alone, among) =
+      (picture(box.size, camera, held, [tint]), picture(box.size, camera, packed + held, [tint]))
+
+    for _ in 0..200 {
+      spot = Spot { x: 300.0 * (rng.float() - 0.5), y: 300.0 * (rng.float() - 0.5) }
+      if brick_at(held, spot) is some(id) and tinted.has(id) {
+        tinted_spots += 1
+        expect color_at(among, spot) == color_at(alone, spot)
+      }
+    }
+  }
+
+  expect tinted_spots > 200
 }
