@@ -38,6 +38,7 @@ keeps your work and your best packing of each house.
 - A helped mailing never changes a best or a star.
 - A trim adds to your bill exactly the price that it gave, plus the postage if the box is new.
 - One Undo brings back your work and your bill just as they were before a trim.
+- Packed bricks never hide a held chunk's tint.
 
 The brief left these open, so they were decided here or by the owner:
 
@@ -84,6 +85,8 @@ The brief left these open, so they were decided here or by the owner:
 - A held chunk's bricks are tinted if any part of them sticks out of the box or runs into another
   chunk. While some are, Trim and pack gives the bricks that would come off, the joints that would
   break, and their price. Pack it and Find a fit never trim.
+- Tinted bricks show through whatever is packed, even from behind it. The held chunk's own bricks can
+  still hide them.
 - It breaks off just the tinted bricks, which stay on the plot, and packs the rest in the open box,
   just where it's held. If the rest falls into several chunks, they're all packed. What was in the
   box doesn't move. Afterward that box is open, and nothing is held.
@@ -228,6 +231,8 @@ A *shipment* is a packing that leaves nothing on the plot.
 - That a trim which is offered always goes in the box, the count of bricks that it gives, and that
   its box is open afterward. Trims in long random games on each house are audited cell by cell. Page
   tests trim by mouse, keys and touch, in two tabs, and with a quote or a mark.
+- That packed bricks never hide the tint. That's tried on chunks of each house, in all 24 turns and
+  from random angles, and page tests read the pink pixels.
 - Which bricks the saw takes off, the pieces that are listed for a cut, and that Find a fit finds a
   place whenever there is one.
 - Reading the blueprints, and a delivery's timing.

@@ -3,7 +3,7 @@ import ../rules/chunk { Chunk }
 import ../rules/parcel { BoxSize }
 import ./camera { Camera, Orbit }
 import ./carton { Carton }
-import ./facet { Facet, Highlight, layers_of }
+import ./facet { Facet, Highlight, brought_forward, layers_of }
 import ./garden { patch }
 import ./shape { Shape, back_to_front, ink, picture_size, rgb }
 import ./vector { Vector, center_of }
@@ -11,7 +11,7 @@ import ./vector { Vector, center_of }
 pub const first_orbit = Orbit { yaw: 0.55, pitch: 0.55 }
 
 pub const dim_color = rgb(0x3a4450)
-pub const misfit_color = rgb(0xff0a78)
+const misfit_color = rgb(0xff0a78)
 
 // The view only draws back for a chunk that's far too large, and doesn't change as that's turned.
 // If the chunk is `depth` cells below the floor, the view follows it most of the way down.
@@ -28,16 +28,30 @@ pub fn camera_for(size: BoxSize, held: Chunk?, orbit: Orbit, depth: F64 = 0.0) -
   Camera(orbit, target, picture_size / span)
 }
 
+// The held bricks in `misfits` are tinted. They show through whatever is packed, and through any
+// `glow`, so only the held chunk itself can hide them.
 pub fn picture(
   size: BoxSize,
   camera: Camera,
-  facets: [Facet],
-  highlights: [Highlight],
+  packed: [Facet],
+  held: [Facet],
+  misfits: [Int],
+  highlights: [Highlight] = [],
+  glow: [Shape] = [],
 ) -> List<Shape> {
+  tint = Highlight { bricks: misfits, color: misfit_color }
+  shown_through: List<Shape> = if misfits.is_empty() or packed.is_empty() {
+    []
+  } else {
+    [brought_forward(held, tint)]
+  }
+
   carton = Carton { size }
   shadow = [0.12, 0.24, 0.36].map(margin => patch(camera, size.room(), margin, ink.faded(0.06)))
   shadow
     + carton.far_side(camera)
-    + back_to_front(layers_of(facets, highlights: highlights))
+    + back_to_front(layers_of(packed + held, highlights: highlights + [tint]))
+    + glow
+    + shown_through
     + carton.near_side(camera)
 }

@@ -22,7 +22,7 @@ test "each box is in the picture from every side" (size: BoxSize, dx: i16, dy: i
 }
 
 test "an empty box has a floor, and two far walls with flaps, and nothing else that hides its inside" {
-  shapes = picture(:crate, camera_for(:crate, none, first_orbit), [], [])
+  shapes = picture(:crate, camera_for(:crate, none, first_orbit), [], [], [])
   expect shapes.count(shape => shape is :polygon(_, color) and color.alpha == 1.0) == 5
 }
 
@@ -48,6 +48,10 @@ fn color_at(shapes: [Shape], spot: Spot) -> Color? {
     if shape is :polygon(corners, color) and color.alpha == 1.0 and spot.is_within(corners) {
       return color
     }
+
+    if shape is :clipped(outlines, inner) and outlines.any(it => spot.is_within(it)) {
+      return color_at(inner, spot)
+    }
   }
 
   none
@@ -60,7 +64,7 @@ fn seen(job: Job, items: [Packed], camera: Camera) -> List<Facet> {
   )
 }
 
-test "wherever the tint would show in an empty box, it shows in a packed one" {
+test "wherever the tint would show in an empty box, it shows in a packed one, and all else is by depth" {
   job = each(Job.all)
   boxes = rival_for(job).plan.parcels
   var rng = random.new(Int(job)), tinted_spots = 0
@@ -74,15 +78,17 @@ test "wherever the tint would show in an empty box, it shows in a packed one" {
     camera = camera_for(box.size, hand.chunk, orbit)
     (packed, held) = (seen(job, box.items, camera), seen(job, [hand.item()], camera))
     tinted = hand.misplaced(box)
-    tint = Highlight { bricks: tinted, color: misfit_color }
     (alone, among) =
-      (picture(box.size, camera, held, [tint]), picture(box.size, camera, packed + held, [tint]))
+      (picture(box.size, camera, [], held, tinted), picture(box.size, camera, packed, held, tinted))
 
+    untinted = picture(box.size, camera, packed, held, [])
     for _ in 0..200 {
       spot = Spot { x: 300.0 * (rng.float() - 0.5), y: 300.0 * (rng.float() - 0.5) }
       if brick_at(held, spot) is some(id) and tinted.has(id) {
         tinted_spots += 1
         expect color_at(among, spot) == color_at(alone, spot)
+      } else {
+        expect color_at(among, spot) == color_at(untinted, spot)
       }
     }
   }

@@ -47,8 +47,7 @@ fn paint_shape(pen: CanvasRenderingContext2D, shape: Shape) {
   pen.begin_path()
   match shape {
     :polygon(corners, color) => {
-      for corner in corners { pen.line_to(corner.x, corner.y) }
-      pen.close_path()
+      add_outline(pen, corners)
       fill(pen, color)
 
       // A hairline of the same color hides the gap that shows between two smoothed edges.
@@ -63,7 +62,20 @@ fn paint_shape(pen: CanvasRenderingContext2D, shape: Shape) {
       pen.arc(center.x, center.y, radius, 0, tau)
       fill(pen, color)
     }
+    :clipped(outlines, shapes) => {
+      for outline in outlines { add_outline(pen, outline) }
+      pen.save()
+      pen.clip()
+      for inner in shapes { paint_shape(pen, inner) }
+      pen.restore()
+    }
   }
+}
+
+fn add_outline(pen: CanvasRenderingContext2D, corners: [Spot]) {
+  pen.move_to(corners[0].x, corners[0].y)
+  for corner in corners[1..] { pen.line_to(corner.x, corner.y) }
+  pen.close_path()
 }
 
 fn fill(pen: CanvasRenderingContext2D, color: Color) {

@@ -2,8 +2,9 @@
 import ./camera { Camera }
 import ./finish { Patch }
 import ./mesh { Border, Face }
+import ./outline { clockwise, uncovered }
 import ./placement { Placement, unmoved }
-import ./shape { Color, Layer, Shape, ink, rgb }
+import ./shape { Color, Layer, Shape, back_to_front, ink, rgb }
 import ./vector { Spot }
 
 pub data Seam { from: Spot, to: Spot, border: Border }
@@ -55,6 +56,26 @@ pub fn brick_at(facets: [Facet], spot: Spot) -> Int? {
 pub fn seen_through(scene: [Facet], wanted: [Facet], color: Color) -> List<Shape> {
   if wanted.any(facet => brick_at(scene, facet.middle()) == facet.brick) { return [] }
   wanted.map(facet => Shape.polygon(facet.areas[0].0, color.lit(facet.light).faded(0.55)))
+}
+
+// The highlighted bricks, to be painted over a scene wherever the rest of these facets leave them in
+// sight.
+pub fn brought_forward(facets: [Facet], highlight: Highlight) -> Shape {
+  wanted = facets.filter(facet => highlight.bricks.has(facet.brick))
+  others = facets.filter(facet => not highlight.bricks.has(facet.brick))
+  in_sight = wanted.flat_map(facet => facet.parts_in_sight(others))
+  :clipped(in_sight, back_to_front(layers_of(wanted, highlights: [highlight])))
+}
+
+fn Facet.parts_in_sight(self, others: [Facet]) -> List<List<Spot>> {
+  var parts: List<List<Spot>> = [clockwise(@areas[0].0)]
+  for other in others {
+    if other.nearness <= @nearness { continue }
+    cover = clockwise(other.areas[0].0)
+    parts = parts.flat_map(part => uncovered(part, cover))
+  }
+
+  parts
 }
 
 fn Facet.middle(self) -> Spot {

@@ -36,6 +36,8 @@ pub type Shape =
   | polygon(corners: List<Spot>, color: Color)
   | line(from: Spot, to: Spot, color: Color, width: F64)
   | disc(center: Spot, radius: F64, color: Color)
+  // Shapes that show only inside some outlines. Those go clockwise, so that none cancels another.
+  | clipped(outlines: List<List<Spot>>, shapes: List<Shape>)
 
 pub fn faded(shapes: [Shape], opacity: F64) -> List<Shape> {
   if opacity <= 0.0 { return [] }
@@ -43,6 +45,7 @@ pub fn faded(shapes: [Shape], opacity: F64) -> List<Shape> {
     :polygon(corners, color) => Shape.polygon(corners, color.faded(opacity))
     :line(from, to, color, width) => Shape.line(from, to, color.faded(opacity), width)
     :disc(center, radius, color) => Shape.disc(center, radius, color.faded(opacity))
+    :clipped(outlines, inner) => Shape.clipped(outlines, faded(inner, opacity))
   })
 }
 

@@ -54,27 +54,33 @@ pub live target: Chunk? = match @pointing {
 }
 
 // What's already packed is dimmed while a chunk is held, so that the held one stands out.
-live highlights: List<Highlight> = match @hand {
-  some(it) => [
-    Highlight {
-      bricks: @parcel.items.flat_map(item => item.chunk.ids()),
-      color: bench_scene.dim_color,
-    },
-    Highlight { bricks: it.misplaced(@parcel), color: bench_scene.misfit_color },
-  ]
-  none => [Highlight { bricks: @target?.ids() else [], color: aim_color }]
+live highlight = if @hand is none {
+  Highlight { bricks: @target?.ids() else [], color: aim_color }
+} else {
+  Highlight {
+    bricks: @parcel.items.flat_map(item => item.chunk.ids()),
+    color: bench_scene.dim_color,
+  }
 }
 
-live facets = @packed_facets + @held_facets
+live misfits: List<Int> = @hand?.misplaced(@parcel) else []
 
 // The postmaster may put a chunk where others shut it in.
 live glow = if game.shown_move is some(:pack(_, _, _)) {
-  seen_through(@facets, @held_facets, shown_color)
+  seen_through(@packed_facets + @held_facets, @held_facets, shown_color)
 } else {
   []
 }
 
-pub live picture = bench_scene.picture(@parcel.size, @camera, @facets, @highlights) + @glow
+pub live picture = bench_scene.picture(
+  @parcel.size,
+  @camera,
+  @packed_facets,
+  @held_facets,
+  @misfits,
+  highlights: [@highlight],
+  glow: @glow,
+)
 
 pub live caption: Text = match @hand {
   some(it) => match @parcel.misfit(it.item()) {
