@@ -299,6 +299,55 @@ test "damage that a tab hasn't heard of costs it nothing else, and isn't dismiss
   expect best(tab) == ["$129"] and tab.stored(:local, "{storage_key}.unread") == later
 }
 
+// Three crates as both the cottage's work and its best, with one slip after the given name.
+fn open_with_slip(after: Str, sound: Str, slip: Str) -> BrowserTab {
+  tab = open_tab("/")
+  pack_in_three_crates(tab)
+  mail_and_repack(tab)
+  text = tab.stored(:local, storage_key) else panic("nothing is saved")
+  at = text.find_bytes(after) else panic("that name isn't in the save")
+  expect text[at..].contains(sound)
+  tab.store(:local, storage_key, text[..at] + text[at..].replace_first(sound, slip))
+  tab.reload()
+  tab
+}
+
+// The notice stays through a reload, and doesn't come back once it's dismissed.
+fn expect_lasting_notice(tab: BrowserTab, names: Str, total: Str, bests: [Text]) {
+  for is_dismissed in [false, false, true] {
+    if is_dismissed { tab.click("Dismiss") }
+    tab.reload()
+    expect notice(tab) == if is_dismissed { [] } else { notice_of(names) }
+    expect bill(tab)[2] == total and best(tab) == bests
+  }
+}
+
+test "a best is named when one wrong letter loses it, or makes it break the rules" {
+  set_time_limit(120s)
+  all = "Wren Cottage's best, Toll Gate's best, The Bakery's best, Old Chapel's best"
+  (sound, slip, names) = each<(Str, Str, Str)>(
+    (`"best"`, `"bxst"`, all),
+    (`"cottage"`, `"cottaje"`, all),
+    (`"boxes"`, `"boxxs"`, "Wren Cottage's best"),
+    (`"shift"`, `"shifx"`, "Wren Cottage's best"),
+    (`"z":-3`, `"z":-7`, "Wren Cottage's best"),
+  )
+  expect_lasting_notice(open_with_slip(`"best"`, sound, slip), names, "$158", [])
+}
+
+test "work is named when one wrong letter loses any of it, and keeps what it can" {
+  set_time_limit(120s)
+  all = "Wren Cottage's work, Toll Gate's work, The Bakery's work, Old Chapel's work"
+  (sound, slip, names, total) = each<(Str, Str, Str, Str)>(
+    (`"under_way"`, `"under_wxy"`, all, "$0"),
+    (`"cottage"`, `"cottaje"`, all, "$0"),
+    (`"boxes"`, `"boxxs"`, "Wren Cottage's work", "$0"),
+    (`"shift"`, `"shifx"`, "Wren Cottage's work", "$118"),
+    (`"z":-3`, `"z":-7`, "Wren Cottage's work", "$118"),
+  )
+  expect_lasting_notice(open_with_slip(`"under_way"`, sound, slip), names, total, ["$158"])
+}
+
 type Occasion = chalking | holding_in_new_box | holding_in_packed_box | delivered
 
 test "choosing the house, the tool or the box that's already chosen changes nothing" {
