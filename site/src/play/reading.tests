@@ -1,8 +1,10 @@
 import json { Sample }
 import ../rules/catalog { Job }
 import ../rules/parcel { BoxSize }
-import ../rules/plan_note { BoxNote, ChunkNote, PlanNote }
+import ../rules/plan { Plan }
+import ../rules/plan_note { BoxNote, ChunkNote, PlanNote, note_of }
 import ../rules/pose { Pose }
+import ../search/rivals { rival_for }
 
 // One house's work or its best. Each has a note that's like no other's.
 data Place { job: Job, is_best: Bool }
@@ -191,4 +193,69 @@ test "whichever character of a quote is dropped or changed, nothing else is lost
       expect notes == saved
     }
   }
+}
+
+// The cottage has a best and half-packed work, the toll gate has only a cut, and the bakery only a
+// best.
+fn real_save() -> Notes {
+  var notes = Notes {}, work = copy rival_for(:cottage).plan, cut = Plan(Job.toll_gate.house())
+  work.unpack_parcel(1)
+  cut.break_off([0])
+  for (job, plan) in [(Job.cottage, work), (Job.toll_gate, cut)] {
+    notes.under_way[job.name] = note_of(plan)
+    notes.attempts[job.name] = Attempts(4711)
+  }
+
+  for job in [Job.cottage, Job.bakery] { notes.record(job, rival_for(job)) }
+  notes
+}
+
+// The same work and bests as the page has written them at one time or another.
+fn in_each_form(notes: Notes) -> List<Text> {
+  [
+    json.fill(`{"job":"cottage","under_way":?,"best":?}`, notes.under_way, notes.best),
+    json.fill(`{"job":"cottage","under_way":?,"best":?,"lost":[]}`, notes.under_way, notes.best),
+    json.encode(notes),
+  ]
+}
+
+// What the player comes back to.
+fn Place.packing(self, notes: Notes) -> Plan? {
+  if @is_best { notes.best_for(@job)?.plan } else { notes.plan_for(@job) }
+}
+
+// Each way that the character at `at` can be dropped, changed, or have another put before it.
+fn slips_at(text: Str, at: Int) -> List<Text> {
+  wrong: List<Text> = ["x", "y", "1", "-", "\{", "}", "[", "]", ",", ":", "\""]
+  [text[..at] + text[at + 1..]]
+    + wrong.flat_map(it => [text[..at] + it + text[at + 1..], text[..at] + it + text[at..]])
+}
+
+fn without_numbers(text: Str) -> List<u8> {
+  text.bytes.filter(it => not it.is_digit() and it != '-')
+}
+
+test "whichever character of a save slips, each work and best is as it was, or is named" {
+  set_time_limit(120s)
+  saved = real_save()
+  text = in_each_form(saved)[each(0, 2)]
+  for at in 0..text.size {
+    for damaged in slips_at(text, at) {
+      notes = read_notes(damaged)
+      for place in places {
+        if notes.lost.has(place.loss()) or place.find(notes) == place.find(saved) { continue }
+
+        // There's no telling if a number has changed, and the text is just that of another packing.
+        other = place.packing(notes) else panic("a best has gone without a notice")
+        expect without_numbers(damaged) == without_numbers(text)
+        expect damaged.contains(json.encode(note_of(other)))
+      }
+    }
+  }
+}
+
+test "an undamaged save, old or new, comes back whole and with no notice" {
+  saved = real_save()
+  notes = read_notes(each(in_each_form(saved)))
+  expect notes.lost.is_empty() and places.all(it => it.packing(notes) == it.packing(saved))
 }
