@@ -39,6 +39,7 @@ keeps your work and your best packing of each house.
 - A trim adds to your bill exactly the price that it gave, plus the postage if the box is new.
 - One Undo brings back your work and your bill just as they were before a trim.
 - Packed bricks never hide a held chunk's tint.
+- No work or best is lost to one wrong letter in the save without a notice.
 
 The brief left these open, so they were decided here or by the owner:
 
@@ -67,10 +68,14 @@ The brief left these open, so they were decided here or by the owner:
   through such a move, its next one is set aside, and it shows the house as it now stands. A
   browser has no lock on what it saves, so of two moves within a few milliseconds, one may be lost.
 - Each house's work, each house's best and the choice of house are read on their own, even from a
-  save that's garbled or cut short. Work that can't be read starts afresh, a best is dropped, and a
-  choice of house opens the cottage. The damaged text is set aside in the browser at the next save,
-  and isn't offered.
-- A notice names each work and best that was lost, or says that all four houses start afresh. Where
+  save that's garbled or cut short. Damaged work keeps what can be read and is legal, a damaged best
+  is dropped, and a damaged choice of house opens the cottage. The damaged text is set aside in the
+  browser at the next save, and isn't offered.
+- One rule finds damage: a work or a best is sound only if it's just what the page would write for a
+  legal packing, under the names that the page uses. Its limit is damage that leaves a save which the
+  page could have written, such as a changed digit that gives another legal packing, or an entry
+  that's removed whole. That gets no notice.
+- A notice names each damaged work and best, or says that all four houses start afresh. Where
   the damage hides whether a house had one, it's named too. The notice stays, through reloads and
   in every tab, until it's dismissed.
 - An aimed cut, or chalk, lists each piece that it would make, with its measures, its weight and its
@@ -179,7 +184,7 @@ A *shipment* is a packing that leaves nothing on the plot.
   of each box, plus the price of each joint whose bricks aren't in one chunk.
 - The score to beat and your best are the bills of shipments of that very house, whatever the search
   did or the browser saved. Both are checked for leftover chunks each time that they're read, and a
-  saved best that has one is ignored, with no notice.
+  saved best that has one is ignored.
 - After an unhelped mailing, that house has a best that's no dearer than the mailing. Recording a best
   replaces only a dearer one, and changes no other house's. That nothing else changes or loses a best
   is only tested.
@@ -224,6 +229,8 @@ A *shipment* is a packing that leaves nothing on the plot.
 - That damage to one saved entry costs no other, and that the notice names what was lost. That's
   tried with generated values in an entry's place, a slip at each of its characters, and a save
   that's cut short at every length.
+- That each work and best comes back as it was or is named, with a character dropped, changed or added
+  at each place in a save, and that an undamaged save of any age gets no notice.
 - Undo and redo, against a plain list of plans for each house, and that two tabs which take turns
   stay in step.
 - That a chunk is packed just as it was held, how far one that's too large can be moved, and that a

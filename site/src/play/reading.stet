@@ -2,17 +2,45 @@
 // the choice of house stand alone, so damage to one costs no other.
 import json { Json }
 import ../rules/catalog { Job }
-import ../rules/plan_note { PlanNote }
+import ../rules/plan_note { PlanNote, note_of }
 import ../rules/quote_note { QuoteNote }
 import ./attempts { Attempts, unknown_attempts }
 import ./loss { Loss }
 import ./notes { Notes }
 
-// Returns none if any of the text is damaged.
-pub fn read_intact(text: Str) -> Notes? { json.try_decode<Notes>(text) }
-
+// A work or a best is damaged unless it's just what the page would write for a legal packing.
 pub fn read_notes(text: Str) -> Notes {
-  if read_intact(text) is some(intact) { return intact }
+  var notes = read_entries(text)
+  for entry in Loss.all() {
+    edit kept = if entry.kind == :work { notes.under_way } else { notes.best }
+    note = copy kept.get(entry.house.name) else continue
+    plan = note.restore(entry.house.house())
+    if note_of(plan) == note and (entry.kind == :work or plan.loose.is_empty()) { continue }
+    if entry.kind == :work {
+      kept[entry.house.name] = note_of(plan)
+    } else {
+      _ = kept.swap_remove(entry.house.name)
+    }
+
+    if not notes.lost.has(entry) { notes.lost.push(entry) }
+  }
+
+  notes
+}
+
+pub fn is_damaged(text: Str) -> Bool { decode_exactly<Notes>(text) != read_notes(text) }
+
+// It's none if the text has a name that doesn't belong there.
+fn decode_exactly<T: Json + Owned>(text: Str) -> T? {
+  json.decode_strict<T>(text) catch _ { return none }
+}
+
+// The entries as they're written, before the rules have seen them.
+fn read_entries(text: Str) -> Notes {
+  if decode_exactly<Notes>(text) is some(intact)
+      and are_known(intact.attempts.keys() + intact.under_way.keys() + intact.best.keys(), 1) {
+    return intact
+  }
 
   var notes = Notes {
     job: written_at(text, ["job"]).decode<Job>() else :cottage,
@@ -21,11 +49,16 @@ pub fn read_notes(text: Str) -> Notes {
 
   for entry in Loss.all() {
     written = written_at(text, [entry.kind.field, entry.house.name])
-    if written.decode<PlanNote>() is some(note) {
+    if written is :found(found) and decode_exactly<PlanNote>(found) is some(note) {
       edit kept = if entry.kind == :work { notes.under_way } else { notes.best }
       kept[entry.house.name] = note
     } else if written is not :absent {
       notes.lost.push(entry)
+
+      // Work that has a wrong name in it keeps what it can.
+      if entry.kind == :work and written.decode<PlanNote>() is some(rest) {
+        notes.under_way[entry.house.name] = rest
+      }
     }
   }
 
@@ -48,7 +81,8 @@ pub fn read_notes(text: Str) -> Notes {
   notes
 }
 
-// What's at one place in a save. It's unknown if the part that would hold it is damaged.
+// What's at one place in a save. If nothing is found, it's only absent where the part that would
+// hold it is whole, since it may be there under a wrong name.
 type Written = found(Text) | absent | unknown
 
 fn Written.decode<T: Json>(self) -> T? {
@@ -64,9 +98,8 @@ fn Written.attempts(self) -> Attempts? {
 fn written_at(text: Str, path: [Str]) -> Written {
   doc = json.parse(text) catch _ { return search(text, path) }
   var node = doc.root()
-  for name in path {
-    if node.as_object() is none { return :unknown }
-    node = node.get(name) else return :absent
+  for depth, name in path {
+    node = node.get(name) else return if is_whole(node.json(), depth) { :absent } else { :unknown }
   }
 
   :found(node.json())
@@ -82,10 +115,15 @@ const names_at_depth: List<List<Text>> = [
 fn search(text: Str, path: [Str]) -> Written {
   var part = text
   for depth, name in path {
-    part = part.cut_text(label(name)).1 else {
-      return if is_object(first_value(part)) { :absent } else { :unknown }
+    value = first_value(part)
+    (before, some(after)) = part.cut_text(label(name)) else {
+      return if is_whole(value, depth) { :absent } else { :unknown }
     }
 
+    // What lies past the end of a whole part may belong to the next one, whose name is garbled.
+    goes_on = names_at_depth[depth].any(it => part[value.size..].starts_with(",{label(it)}"))
+    if before.size >= value.size and is_whole(value, depth) and not goes_on { return :unknown }
+    part = after
     for other in names_at_depth[depth] { part = part.cut_text(label(other)).0 }
   }
 
@@ -94,7 +132,12 @@ fn search(text: Str, path: [Str]) -> Written {
 
 fn label(name: Str) -> Text { "\"{name}\":" }
 
-fn is_object(text: Str) -> Bool { json.try_decode<Map<Text, json.RawJson>>(text) is not none }
+fn are_known(names: [Text], depth: Int) -> Bool { names.all(it => names_at_depth[depth].has(it)) }
+
+fn is_whole(text: Str, depth: Int) -> Bool {
+  json.try_decode<Map<Text, json.RawJson>>(text) is some(members)
+    and are_known(members.keys(), depth)
+}
 
 // The text up to where its first value ends. No string in a save has a comma or a bracket.
 fn first_value(text: Str) -> Str {

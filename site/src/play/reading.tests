@@ -5,8 +5,10 @@ import ../rules/plan { Plan }
 import ../rules/plan_note { BoxNote, ChunkNote, PlanNote, note_of }
 import ../rules/pose { Pose }
 import ../search/rivals { rival_for }
+import ./workshop { Workshop }
 
-// One house's work or its best. Each has a note that's like no other's.
+// One house's work or its best. Each has a note that's like no other's. Those notes are too short
+// to be legal, so the tests that use them stop before the rules.
 data Place { job: Job, is_best: Bool }
 
 const places =
@@ -37,16 +39,17 @@ fn save_of(filled: [Place]) -> Text {
 }
 
 // Reads a save in which `entry` stands for one place's note, and expects all the rest to be there.
-// That one is named as lost just if it isn't there.
+// That one is named as lost just if it isn't there, or has a wrong name in it.
 fn read_around(damaged: Place, entry: Str, others: [Place]) -> Notes {
   text = save_of(others + [damaged] + others.reversed()).replace(json.encode(damaged.note()), entry)
-  notes = read_notes(text)
+  notes = read_entries(text)
   expect notes.job == :bakery
   for place in places.filter(it => it != damaged) {
     expect place.find(notes) == if others.has(place) { some(place.note()) } else { none }
   }
 
-  expect notes.lost.has(damaged.loss()) == (damaged.find(notes) is none)
+  has_wrong_name = json.try_decode<PlanNote>(entry) != decode_exactly<PlanNote>(entry)
+  expect notes.lost.has(damaged.loss()) == (damaged.find(notes) is none or has_wrong_name)
   notes
 }
 
@@ -57,7 +60,13 @@ test "whatever value takes one entry's place, every other entry is kept" (
 ) {
   entry = value.tree().json()
   notes = read_around(damaged, entry, others)
-  expect damaged.find(notes) == json.try_decode<PlanNote>(entry)
+  expect damaged.find(notes)
+    == if damaged.is_best {
+      decode_exactly<PlanNote>(entry)
+    } else {
+      json.try_decode<PlanNote>(entry)
+    }
+
   expect notes.lost.all(loss => loss == damaged.loss())
 }
 
@@ -74,7 +83,7 @@ test "whichever character of an entry is dropped or changed, every other entry i
 
 test "whatever value takes the place of the choice of house, every entry is kept" (value: Sample) {
   choice = value.tree().json()
-  notes = read_notes(save_of(places).replace_first(`"bakery"`, choice))
+  notes = read_entries(save_of(places).replace_first(`"bakery"`, choice))
   expect notes.job == (json.try_decode<Job>(choice) else :cottage)
   expect places.all(place => place.find(notes) == place.note()) and notes.lost.is_empty()
 }
@@ -82,7 +91,7 @@ test "whatever value takes the place of the choice of house, every entry is kept
 test "wherever a save is cut short, the entries before the cut are kept, and the rest are named" {
   text = save_of(places)
   for size in 0..text.size {
-    notes = read_notes(text[..size])
+    notes = read_entries(text[..size])
     for place in places {
       is_whole = text[..size].contains(json.encode(place.note()))
       expect place.find(notes) == if is_whole { some(place.note()) } else { none }
@@ -95,32 +104,32 @@ test "a house with nothing saved is named only where there's no telling" {
   work = Place { job: :chapel, is_best: false }
   bests = places.filter(it => it.is_best).map(it => it.loss())
   text = save_of([work])
-  expect read_notes(text + "x").lost.is_empty()
-  expect read_notes(`{"job": 7}`).lost.is_empty()
+  expect read_entries(text + "x").lost.is_empty()
+  expect read_entries(`{"job": 7}`).lost.is_empty()
   for garbled in [text.replace(`"best":{}`, `"best":7`), Text(text.cut_text(`"best"`).0)] {
-    notes = read_notes(garbled)
+    notes = read_entries(garbled)
     expect notes.lost == bests and work.find(notes) == work.note()
   }
 
-  for junk in ["", "null", "[]", "7", "<html>"] { expect read_notes(junk).lost == Loss.all() }
+  for junk in ["", "null", "[]", "7", "<html>"] { expect read_entries(junk).lost == Loss.all() }
 }
 
 test "a loss that hasn't been dismissed outlasts more damage, and a damaged list costs nothing" {
   (earlier, later) = (places[0], places[7])
   first = read_around(earlier, "7", places)
   text = json.encode(first)
-  expect read_notes(text) == first
+  expect read_entries(text) == first
   for entry in ["7", "x"] {
-    notes = read_notes(text.replace(json.encode(later.note()), entry))
+    notes = read_entries(text.replace(json.encode(later.note()), entry))
     expect notes.lost == [earlier.loss(), later.loss()]
   }
 
-  expect read_notes(text.replace(`"work"`, "7")) == Notes { ..first, lost: [] }
+  expect read_entries(text.replace(`"work"`, "7")) == Notes { ..first, lost: [] }
 }
 
 // A save in which every house has work and a best, and only the bakery's work is helped.
 fn with_marks() -> Notes {
-  var notes = read_notes(save_of(places))
+  var notes = read_entries(save_of(places))
   for job in Job.all {
     var attempts = Attempts(10)
     for more in 0..=Int(job) { attempts.go_to(11 + more, job == :bakery) }
@@ -143,13 +152,13 @@ fn helped_houses(notes: Notes) -> List<Job> {
 
 test "a save from before there were marks is unhelped, however it's cut short" {
   text = save_of(places)
-  for size in 0..=text.size { expect helped_houses(read_notes(text[..size])).is_empty() }
+  for size in 0..=text.size { expect helped_houses(read_entries(text[..size])).is_empty() }
 }
 
 test "wherever a save is cut short, the work that's kept has its own mark" {
   text = json.encode(with_marks())
   for size in 0..=text.size {
-    notes = read_notes(text[..size])
+    notes = read_entries(text[..size])
     expect helped_houses(notes).all(job => job == :bakery)
     if notes.under_way.has("bakery") { expect helped_houses(notes) == [:bakery] }
   }
@@ -161,7 +170,7 @@ test "whichever character of a mark is dropped or changed, it stays, and nothing
   entry = marks_in(text, ["attempts", "bakery"])
   for at in 0..entry.size {
     for slip in ["", "x", "7", "\{", "}", "]", ",", "\""] {
-      notes = read_notes(text.replace(entry, entry[..at] + slip + entry[at + 1..]))
+      notes = read_entries(text.replace(entry, entry[..at] + slip + entry[at + 1..]))
       expect helped_houses(notes) == [:bakery]
       expect Notes { ..notes, attempts: saved.attempts } == saved
     }
@@ -171,7 +180,7 @@ test "whichever character of a mark is dropped or changed, it stays, and nothing
 test "if the marks can't be read at all, every house's work counts as helped" {
   saved = with_marks()
   text = json.encode(saved)
-  notes = read_notes(text.replace(marks_in(text, ["attempts"]), each("7", "x", "[]")))
+  notes = read_entries(text.replace(marks_in(text, ["attempts"]), each("7", "x", "[]")))
   expect helped_houses(notes) == Job.all and Notes { ..notes, attempts: saved.attempts } == saved
 }
 
@@ -188,25 +197,26 @@ test "whichever character of a quote is dropped or changed, nothing else is lost
   (text, entry) = (json.encode(saved), json.encode(saved.quotes["bakery"]))
   for at in 0..entry.size {
     for slip in ["", "x", "7", "\{", "}", "]", ",", "\""] {
-      var notes = read_notes(text.replace(entry, entry[..at] + slip + entry[at + 1..]))
+      var notes = read_entries(text.replace(entry, entry[..at] + slip + entry[at + 1..]))
       notes.quotes["bakery"] = saved.quotes["bakery"]
       expect notes == saved
     }
   }
 }
 
-// The cottage has a best and half-packed work, the toll gate has only a cut, and the bakery only a
-// best.
-fn real_save() -> Notes {
-  var notes = Notes {}, work = copy rival_for(:cottage).plan, cut = Plan(Job.toll_gate.house())
-  work.unpack_parcel(1)
-  cut.break_off([0])
-  for (job, plan) in [(Job.cottage, work), (Job.toll_gate, cut)] {
-    notes.under_way[job.name] = note_of(plan)
+// The cottage has a best. Each of these houses has work, in which one brick is packed.
+fn real_save(under_way: [Job]) -> Notes {
+  var notes = Notes {}
+  notes.record(:cottage, rival_for(:cottage))
+  for job in under_way {
+    var shop = Workshop(Plan(job.house()))
+    shop.cut([0])
+    shop.pick_up(0)
+    shop.pack()
+    notes.under_way[job.name] = note_of(shop.plan)
     notes.attempts[job.name] = Attempts(4711)
   }
 
-  for job in [Job.cottage, Job.bakery] { notes.record(job, rival_for(job)) }
   notes
 }
 
@@ -224,11 +234,14 @@ fn Place.packing(self, notes: Notes) -> Plan? {
   if @is_best { notes.best_for(@job)?.plan } else { notes.plan_for(@job) }
 }
 
-// Each way that the character at `at` can be dropped, changed, or have another put before it.
-fn slips_at(text: Str, at: Int) -> List<Text> {
-  wrong: List<Text> = ["x", "y", "1", "-", "\{", "}", "[", "]", ",", ":", "\""]
-  [text[..at] + text[at + 1..]]
-    + wrong.flat_map(it => [text[..at] + it + text[at + 1..], text[..at] + it + text[at..]])
+// Each time it's called, a test goes on once for every wrong character, and once for none.
+fn each_wrong_character() -> Text {
+  each<Text>("", "x", "y", "1", "-", "\{", "}", "[", "]", ",", ":", "\"")
+}
+
+// The text with `wrong` in the place of the character at `at`, and with it just before that.
+fn slips_at(text: Str, at: Int, wrong: Str) -> List<Text> {
+  [text[..at] + wrong + text[at + 1..], text[..at] + wrong + text[at..]]
 }
 
 fn without_numbers(text: Str) -> List<u8> {
@@ -237,10 +250,11 @@ fn without_numbers(text: Str) -> List<u8> {
 
 test "whichever character of a save slips, each work and best is as it was, or is named" {
   set_time_limit(120s)
-  saved = real_save()
-  text = in_each_form(saved)[each(0, 2)]
+  (form, under_way) = each<(Int, List<Job>)>((0, [:toll_gate]), (2, [:cottage, :toll_gate]))
+  (saved, wrong) = (real_save(under_way), each_wrong_character())
+  text = in_each_form(saved)[form]
   for at in 0..text.size {
-    for damaged in slips_at(text, at) {
+    for damaged in slips_at(text, at, wrong) {
       notes = read_notes(damaged)
       for place in places {
         if notes.lost.has(place.loss()) or place.find(notes) == place.find(saved) { continue }
@@ -255,7 +269,7 @@ test "whichever character of a save slips, each work and best is as it was, or i
 }
 
 test "an undamaged save, old or new, comes back whole and with no notice" {
-  saved = real_save()
+  saved = real_save(Job.all)
   notes = read_notes(each(in_each_form(saved)))
   expect notes.lost.is_empty() and places.all(it => it.packing(notes) == it.packing(saved))
 }

@@ -1,11 +1,12 @@
 // Which house is being moved, how far that has got, and what's kept between visits.
+import json
 import storage
 import widgets/dialog
 import widgets/toasts
 import ../drawing/mesh { mesh_of }
 import ../play/attempts { Work }
 import ../play/notes { Cause, Notes, would_be_lost }
-import ../play/reading { read_intact, read_notes }
+import ../play/reading { is_damaged, read_notes }
 import ../play/workshop { Workshop }
 import ../rules/bill { bill_for }
 import ../rules/catalog { Job }
@@ -21,9 +22,10 @@ const save_key = "mail-me-a-house"
 live saved = storage.slot(save_key, Notes {}, from_text: read_notes)
 pub live lost = @saved.value.lost
 
-// To the slot, text that's read in part isn't unread, so it has to be set aside here.
+// To the slot, text that's read in part isn't unread, so it has to be set aside here. Looking for
+// damage takes a while, so that's skipped for the text that this tab would have written.
 fn save<R: Owned>(change: pure fn(edit Notes) -> R) -> R {
-  if Storage.get(:local, save_key) is some(text) and read_intact(text) is none {
+  if Storage.get(:local, save_key) is some(text) and text != json.encode(@saved.value) and is_damaged(text) {
     _ = Storage.set(:local, "{save_key}.unread", text)
   }
 
