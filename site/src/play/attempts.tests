@@ -2,7 +2,7 @@ import json
 import test_tabs { BrowserTab, css, open_tab }
 import ../helpers {
   ask, bill, click_front, cut_roof, go_ahead, is_marked, mail_and_repack, open_packed, open_with,
-  question, save_unheard, start_over, storage_key,
+  pack_in_three_crates, question, save_unheard, start_over, storage_key,
 }
 import ../rules/catalog { Job }
 import ../rules/plan_note { note_of }
@@ -167,4 +167,30 @@ test "a save whose attempts were numbered from 0 keeps its marks" {
   tab.click("Undo")
   tab.reload()
   expect bill(tab)[2] == "$157" and is_marked(tab) == is_helped
+}
+
+test "his packing is still marked after one slip in the name of the marks, or of its house there" {
+  tab = open_tab("/")
+  finish_with_help(tab)
+  text = tab.stored(:local, storage_key) else panic("nothing is saved")
+  for slip in [`"attemptz":{"cottage"`, `"attempts"{"cottage"`, `"attempts":{"cottaje"`] {
+    damaged = text.replace(`"attempts":{"cottage"`, slip)
+    expect damaged != text
+    tab.store(:local, storage_key, damaged)
+    tab.reload()
+    expect bill(tab)[2] == "$122" and is_marked(tab) and tab.count(css(".notice")) == 0
+    expect_no_best_from_mailing(tab)
+  }
+}
+
+test "an undamaged save from before there were marks has no mark or notice, and mails as a best" {
+  tab = open_tab("/")
+  pack_in_three_crates(tab)
+  saved = json.decode<Notes>(tab.stored(:local, storage_key) else panic("nothing is saved"))
+  older = json.fill(`{"job":"cottage","under_way":?,"best":{},"lost":[]}`, saved.under_way)
+  tab.store(:local, storage_key, older)
+  tab.reload()
+  expect not is_marked(tab) and tab.count(css(".notice")) == 0
+  mail_and_repack(tab)
+  expect tab.texts(css(".best b")) == ["$158"]
 }
