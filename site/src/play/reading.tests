@@ -273,3 +273,26 @@ test "an undamaged save, old or new, comes back whole and with no notice" {
   notes = read_notes(each(in_each_form(saved)))
   expect notes.lost.is_empty() and places.all(it => it.packing(notes) == it.packing(saved))
 }
+
+test "whichever character of a save slips, helped work stays helped, and mine is only in doubt if the marks were hit" {
+  set_time_limit(120s)
+  var saved = real_save([:cottage, :toll_gate])
+  saved.attempts["cottage"].go_to(815, true)
+  (text, wrong) = (json.encode(saved), each_wrong_character())
+  marks_end = text.find_bytes(`"cottage":{"loose"`) else panic("there's no work")
+  for at in 0..text.size {
+    for damaged in slips_at(text, at, wrong) {
+      notes = read_entries(damaged)
+      if notes.under_way.has("cottage") { expect helped_houses(notes).has(:cottage) }
+      if at >= marks_end { expect not helped_houses(notes).has(:toll_gate) }
+    }
+  }
+}
+
+test "however much is lost from the start of a save, helped work that's kept stays helped" {
+  text = json.encode(with_marks())
+  for at in 0..text.size {
+    notes = read_entries(text[at..])
+    if notes.under_way.has("bakery") { expect helped_houses(notes).has(:bakery) }
+  }
+}
