@@ -125,9 +125,10 @@ The brief left these open, so they were decided here or by the owner:
   shown or made a move in it. A quote alone isn't help.
 - Work that Undo or Redo brings back has the mark that it had, even if the save has since been cleared
   or damaged. Your own work stays yours.
-- A save from before there were marks is unhelped. Work whose mark is damaged is kept, and counts as
-  helped. A saved quote that's damaged or no longer true is dropped. Neither gets a notice. Damage
-  that leaves a save looking like an older one does lose its marks.
+- An undamaged save from before there were marks is unhelped. Work whose mark is put in doubt by
+  damage is kept, and counts as helped. A saved quote that's damaged or no longer true is dropped.
+  Neither gets a notice. Marks have the same limit as work: if they're removed whole or rewritten,
+  and leave a save that reads as a sound one, it's believed.
 
 ## What's proved
 

@@ -62,13 +62,12 @@ fn read_entries(text: Str) -> Notes {
     }
   }
 
-  // A save from before there were marks has no such part, and its work is unhelped.
-  has_marks = written_at(text, ["attempts"]) is :found(_)
+  may_have_marks = not is_from_before_marks(text)
   for job in Job.all {
     written = written_at(text, ["attempts", job.name])
     if written.attempts() is some(attempts) {
       notes.attempts[job.name] = attempts
-    } else if has_marks and written is not :absent and notes.under_way.has(job.name) {
+    } else if may_have_marks and written is not :absent and notes.under_way.has(job.name) {
       notes.attempts[job.name] = unknown_attempts
     }
 
@@ -79,6 +78,13 @@ fn read_entries(text: Str) -> Notes {
   }
 
   notes
+}
+
+// Those went straight from the choice of house to the work, and had no quotes. So damage further on
+// puts no mark in doubt.
+fn is_from_before_marks(text: Str) -> Bool {
+  Job.all.any(job => text.starts_with("\{{label("job")}\"{job.name}\",{label("under_way")}"))
+    and not text.contains(label("quotes"))
 }
 
 // What's at one place in a save. If nothing is found, it's only absent where the part that would
