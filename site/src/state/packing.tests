@@ -374,3 +374,34 @@ test "the tint shows where a trim's bricks lie inside a packed chunk" {
   tab.click(trim_button)
   expect bill(tab)[2] == "$94" and open_box(tab) == ["1. Crate 50 of 56 kg"]
 }
+
+fn touch(tab: BrowserTab, target: Str, x: F64, y: F64) {
+  tab.finger_down(target, x, y)
+  tab.finger_up()
+}
+
+// The roof is packed in a crate by touch, and the page is at its top.
+fn with_roof_in_crate(width: Int, height: Int) -> BrowserTab {
+  tab = open_blank_tab()
+  tab.add_touch_screen()
+  tab.resize(width, height)
+  tab.visit("/")
+  (x, y) = on_front(tab, 1.0, 2.9)
+  for _ in 0..2 { touch(tab, css("#house"), x, y) }
+  for next in [css(".chunk", showing: "33 kg"), "Pack it"] { tab.tap(next) }
+  tab.reload()
+  expect bill(tab)[2] == "$62"
+  tab
+}
+
+fn caption_of(tab: BrowserTab) -> Text { tab.texts(css(".bench .caption p"))[0] }
+
+test "a tap that takes the roof out doesn't also press Roll, which appears under the finger" {
+  (width, height, x, y) = each((768, 1024, 590.0, 484.0), (800, 1280, 615.0, 495.0))
+  tab = with_roof_in_crate(width, height)
+  box = tab.bounding_box(css("#box"))
+  touch(tab, css("#box"), x - box.x, y - box.y)
+  expect caption_of(tab) == "It fits." and bill(tab)[2] == "$22"
+  tab.tap("Roll")
+  expect terms(tab) == "3 bricks, 5 joints, $10"
+}
