@@ -57,6 +57,7 @@ The brief left these open, so they were decided here or by the owner:
   closes and replaces nothing.
 - All through a delivery, the picture, the newest charge and the total are in sight. Earlier charges
   scroll up out of the way. A window under about 620 pixels high may still have to be scrolled.
+- A tap never presses a button that wasn't there when the finger came down.
 - With an empty plot, its caption says that everything is packed. A focus ring goes round a control
   or a picture, and never round the page.
 - A move that leaves more joints broken cracks. Other moves and landing parcels thud, and a finished
@@ -251,6 +252,7 @@ A *shipment* is a packing that leaves nothing on the plot.
   taking out a chunk and turning each picture, and watch deliveries of up to 66 boxes at 1366×768
   and 390×844. The later houses' expected totals are those of the postmaster's search, so they have
   to be updated if that changes.
+- That a button which comes under a finger isn't pressed, at three sizes of window.
 - The postmaster's counter, by mouse, keys and touch, and that the bill and each shown move are in
   sight at 390×844.
 - Which noise is played for each move, landing and finished delivery, and that none is with the

@@ -1,5 +1,6 @@
 // A game in which a brick house is broken into chunks, packed in boxes, and mailed to the next
 // town.
+import browser
 import widgets/dialog
 import widgets/toasts
 import widgets/tooltips
@@ -16,6 +17,7 @@ import ./views/masthead { Masthead }
 import ./views/notice { Notice }
 import ./views/plot { Plot }
 import ./views/receipt { Receipt }
+import ./views/taps { guard_buttons }
 
 with Speaker = BrowserSpeaker {}
 
@@ -41,7 +43,7 @@ spec fn may_replace(shop: Workshop) -> Bool {
 }
 
 view Page() {
-  <div class="app light" on.keydown={keys.press(event)}>
+  <div class="app light" on.mount={guard_buttons(element)} on.keydown={keys.press(event)}>
     <Masthead/>
     <Notice/>
     <main>

@@ -1,5 +1,5 @@
 import test_tabs { BrowserTab, css, open_blank_tab, role, wait }
-import ../helpers { bill, cut_roof }
+import ../helpers { cut_roof }
 
 with test_tabs
 
