@@ -291,3 +291,26 @@ test "another house's saved work, and a reopened best, open on their first box t
   tab.click("Reopen")
   expect open_box(tab) == ["1. Crate"] and scales(tab) == "55 of 56 kg"
 }
+
+fn open_box_and_weight(tab: BrowserTab) -> (Text, Text) { (open_box(tab)[0], scales(tab)) }
+
+test "the open box stays open through Undo and Redo, whatever its number becomes" {
+  tab = open_tab("/")
+  pack_in_three_crates(tab)
+  for next in ["1. Crate", "Empty this box"] { tab.click(next) }
+  expect bill(tab)[2] == "$118"
+  for next in ["2. Crate", "Undo"] { tab.click(next) }
+  expect open_box_and_weight(tab) == ("3. Crate", "49 of 56 kg")
+  for next in ["2. Crate", "Redo"] { tab.click(next) }
+  expect open_box_and_weight(tab) == ("1. Crate", "30 of 56 kg")
+  for next in ["Undo", "1. Crate", "Redo"] { tab.click(next) }
+  expect open_box_and_weight(tab) == ("New crate", "0 of 56 kg")
+}
+
+test "the open box stays open when another tab empties an earlier one" {
+  (tab, other) = (open_tab("/"), open_tab("/"))
+  pack_in_three_crates(tab)
+  tab.click("2. Crate")
+  for next in ["1. Crate", "Empty this box"] { other.click(next) }
+  expect open_box_and_weight(tab) == ("1. Crate", "30 of 56 kg")
+}
