@@ -1,3 +1,4 @@
+import random
 import ../rules/blueprint { little_wall }
 import ../rules/plan { loose_ids }
 import ../rules/parcel { BoxSize }
@@ -147,4 +148,76 @@ test "a chunk is packed in the open box just as it was held" (steps: List<Step>,
   }
 
   expect shop.plan == before
+}
+
+// A plan, and a name for each of its boxes that lasts as long as the box does.
+data Named { plan: Plan, names: List<Int> = [] }
+
+fn Named.name_of(self, open: Destination) -> Int? {
+  if open is :parcel(index) { @names[index] } else { none }
+}
+
+fn Named.open_any(self, edit shop: Workshop, choice: Int) {
+  count = @names.size
+  shop.open_box(
+    if choice % (count + 1) < count {
+      :parcel(Size(choice % (count + 1)))
+    } else {
+      :new_box(BoxSize.all[choice % 2])
+    }
+  )
+}
+
+// Runs a change that the player didn't make in the open box, and that leads to `next`.
+fn expect_same_box(edit shop: Workshop, now: Named, next: Named, change: fn(edit Workshop)) {
+  (name, size) = (now.name_of(shop.open), shop.parcel().size)
+  change(edit shop)
+  expect shop.plan == next.plan
+  expect shop.open
+    == if name is some(it) and next.names.find(it) is some(index) {
+      Destination.parcel(index)
+    } else {
+      Destination.new_box(size)
+    }
+}
+
+test "through Undo, Redo and another tab's moves, the open box is the same box, or a new one" {
+  var rng = random.new(each(0..20)), singles = Plan(little_wall())
+  for id in 0..5 { singles.break_off([id]) }
+  var shop = Workshop(singles), watcher = Workshop(singles)
+  var steps: List<Named> = [Named { plan: singles }], at = 0
+  for turn in 0..200 {
+    now = copy steps[at]
+    now.open_any(edit shop, rng.below(60))
+    now.open_any(edit watcher, rng.below(60))
+    (open, choice, id) = (copy shop.open, rng.below(10), rng.below(5))
+    match choice {
+      0 | 1 => if at > 0 {
+        at -= 1
+        expect_same_box(edit shop, now, steps[at], it => it.undo())
+      }
+      2 | 3 => if at < steps.size - 1 {
+        at += 1
+        expect_same_box(edit shop, now, steps[at], it => it.redo())
+      }
+      4 => shop.empty_box()
+      5 | 6 => shop.take_out(id)
+      else => {
+        shop.pick_up(id)
+        shop.pack()
+      }
+    }
+
+    // A move can only add a box at the end, or take away the one that was open.
+    if shop.plan != steps[at].plan {
+      var names = copy now.names
+      if shop.plan.parcels.size > names.size { names.push(turn) }
+      if shop.plan.parcels.size < names.size { names.retain(it => it != now.name_of(open)) }
+      steps.truncate(at + 1)
+      steps.push(Named { plan: shop.plan, names })
+      at += 1
+    }
+
+    expect_same_box(edit watcher, now, steps[at], it => it.catch_up(shop.plan, none, 0))
+  }
 }
