@@ -83,6 +83,9 @@ The brief left these open, so they were decided here or by the owner:
   cheapest box. Past six pieces, those that read alike are counted together.
 - A packed box gives its weight and its limit. Saved work, and a reopened best, open on their first
   packed box.
+- Through Undo, Redo and another tab's move, the open box stays open, whatever its number becomes. If
+  it has gone, a new box of its size opens. After several moves at once, a box counts as the same one
+  if it still has a chunk that it had.
 - Where the bill is below the pictures, as on a phone, a bar at the foot of the window keeps your
   bill, the score to beat and the postmaster in sight. A shown move scrolls its picture into sight.
 
@@ -234,7 +237,7 @@ A *shipment* is a packing that leaves nothing on the plot.
 - That each work and best comes back as it was or is named, with a character dropped, changed or added
   at each place in a save, and that an undamaged save of any age gets no notice.
 - Undo and redo, against a plain list of plans for each house, and that two tabs which take turns
-  stay in step.
+  stay in step. That the open box stays the same one, against a model that names each box.
 - That a chunk is packed just as it was held, how far one that's too large can be moved, and that a
   whole house then stays in the picture, as it's first seen.
 - That a trim which is offered always goes in the box, the count of bricks that it gives, and that

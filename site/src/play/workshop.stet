@@ -58,10 +58,21 @@ fn Workshop.change(edit self, make_change: fn(edit Plan)) {
 
 // What was marked or held may be gone from the new plan, and so may the box that was open.
 fn Workshop.take_up(edit self, work: Work) {
-  open_size = @parcel().size
+  @open = same_box(@parcel(), @plan, work.plan)
   (@plan, @attempt) = (work.plan, work.attempt)
   @clear_up()
-  if @plan.parcel_at(@open) is none { @open = :new_box(open_size) }
+}
+
+// Finds one of a plan's boxes in the next, or else gives a new one of its size. A box's number may
+// change, so it's known by the first of its chunks that was packed already.
+fn same_box(box: Parcel, plan: Plan, next: Plan) -> Destination {
+  packed = plan.packed().map(item => item.chunk)
+  found = next.parcels.find_where(parcel => {
+    first = parcel.items.first_where(item => packed.has(item.chunk)) else return false
+    parcel.size == box.size and box.items.any(item => item.chunk == first.chunk)
+  })
+
+  if found is some(index) { :parcel(index) } else { :new_box(box.size) }
 }
 
 pub fn Workshop.drop_everything(edit self) { (@marked, @hand) = ([], none) }
@@ -106,10 +117,8 @@ pub fn Workshop.pick_up(edit self, id: Int) {
 
 // Unpacks the chunk that has this brick from the open box, and holds it just where it lay.
 pub fn Workshop.take_out(edit self, id: Int) {
-  parcel = @parcel()
-  item = parcel.items.first_where(it => it.chunk.has(id)) else return
+  item = @parcel().items.first_where(it => it.chunk.has(id)) else return
   @change(it => it.unpack(id))
-  if parcel.items.size == 1 { @open = :new_box(parcel.size) }
   @hand = Hand.holding(item)
 }
 
@@ -161,7 +170,6 @@ fn Workshop.keep_packing(edit self, next: Plan) {
 
 pub fn Workshop.empty_box(edit self) {
   :parcel(index) = copy @open else return
-  @open = :new_box(@parcel().size)
   @change(it => it.unpack_parcel(index))
 }
 
