@@ -100,7 +100,8 @@ The brief left these open, so they were decided here or by the owner:
   just where it's held. If the rest falls into several chunks, they're all packed. What was in the
   box doesn't move. Afterward that box is open, and nothing is held.
 - It's disabled if every brick is tinted, or if the rest would be too heavy for the box. Then it
-  gives the reason in place of the price.
+  gives the reason in place of the price. While a chunk is too heavy but can be trimmed, the caption
+  gives what the rest of that chunk would weigh.
 - It's one step to undo, cracks once, and is never help. It withdraws a quote, unless it comes to
   just the postmaster's next moves.
 - A chunk that's too large for the box can be slid, raised and lowered until one end or the other is

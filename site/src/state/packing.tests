@@ -405,3 +405,35 @@ test "a tap that takes the roof out doesn't also press Roll, which appears under
   tab.tap("Roll")
   expect terms(tab) == "3 bricks, 5 joints, $10"
 }
+
+test "a chunk that's too heavy gives the weight of the rest, just while it can be trimmed" {
+  tab = open_tab("/")
+  tab.resize(each(1366, 1304, 768, 390), 844)
+  hold(tab, "112 kg", "New crate")
+  expect caption_of(tab) == "Too heavy by 56 kg." and tab.is_disabled(trim_button)
+  expect terms(tab) == "The rest is too heavy by 23 kg"
+  before = layout(tab)
+  lower(tab, 3)
+  expect terms(tab) == "25 bricks, 11 joints, $22"
+  expect caption_of(tab) == "The rest would weigh 33 kg." and layout(tab) == before
+  words = css(".bench .caption p")
+  expect is_inside(tab.bounding_box(words), tab.bounding_box(css(".bench .caption")))
+  expect not tab.overflows_horizontally(words)
+}
+
+test "with nothing to trim, the excess weight counts what's in the box already" {
+  tab = with_roof_in_flat()
+  pick_up(tab, "13 kg")
+  expect tab.is_disabled(trim_button) and caption_of(tab) == "Too heavy by 3 kg."
+}
+
+test "the weight of the rest leaves out what's in the box already" {
+  tab = open_tab("/")
+  saw_in_three(tab)
+  hold(tab, "30 kg", "New crate")
+  tab.click("Pack it")
+  pick_up(tab, "33 kg")
+  expect caption_of(tab) == "The rest would weigh 19 kg."
+  tab.click(trim_button)
+  expect open_box(tab) == ["1. Crate 49 of 56 kg"]
+}

@@ -74,7 +74,7 @@ test "a box counts what's in it against its weight limit" {
   pick_up(tab, "33 kg")
   tab.click("Pack it")
   pick_up(tab, "30 kg")
-  expect status(tab) == "Too heavy by 7 kg." and scales(tab) == "63 of 56 kg"
+  expect status(tab) == "The rest would weigh 15 kg." and scales(tab) == "63 of 56 kg"
   new_box(tab, "New crate")
   tab.click("Pack it")
   expect tab.texts(css(".parcels span")) == ["1. Crate", "2. Crate"]
@@ -193,6 +193,14 @@ table Stamp | name: Str    | label: Str  | kilos: Int | postage: Int {
   crate     | "New crate"  | "1. Crate"  | 56         | 40
 }
 
+// The cottage without its door is 110 kg, and can be trimmed into a flat or a long box.
+table too_heavy_for(stamp: Stamp) -> Str {
+  :packet => "Too heavy by 96 kg."
+  :flat   => "The rest would weigh 26 kg."
+  :long   => "The rest would weigh 9 kg."
+  :crate  => "Too heavy by 54 kg."
+}
+
 test "each stamp opens the box that it names, with that weight limit and that postage" {
   tab = open_tab("/")
   hold_door(tab)
@@ -200,7 +208,7 @@ test "each stamp opens the box that it names, with that weight limit and that po
   for stamp in Stamp.all {
     new_box(tab, stamp.name)
     pick_up(tab, "110 kg")
-    expect status(tab) == "Too heavy by {110 - stamp.kilos} kg."
+    expect status(tab) == too_heavy_for(stamp) and scales(tab) == "110 of {stamp.kilos} kg"
     pick_up(tab, "1×1×2")
     for next in ["Find a fit", "Pack it"] { tab.click(next) }
     expect scales(tab) == "2 of {stamp.kilos} kg" and bill(tab)[0] == "${stamp.postage}"
