@@ -27,6 +27,9 @@ moves, make them one by one, or make them all, but then that attempt can't be yo
 A finger or the keyboard works as well as a mouse, and "How to play" lists the keys. The browser
 keeps your work and your best packing of each house.
 
+A pen counts as a mouse. Letter keys need a Latin layout, and the keys for walking round don't work
+with Alt, AltGr or Option.
+
 ## The rules
 
 - Every brick travels in exactly one box.
@@ -62,12 +65,13 @@ The brief left these open, so they were decided here or by the owner:
   or a picture, and never round the page.
 - A move that leaves more joints broken cracks. Other moves and landing parcels thud, and a finished
   delivery cheers. With the sound off nothing plays, though a noise that has begun dies away.
-- Each house has its own steps to undo, which include Start over and Reopen. They last until the
-  page is closed or reloaded. Chalk isn't saved, and goes when the tool or the house is changed, a
-  chunk is picked up or a move is made.
+- Each house has its own steps to undo, which include Start over and Reopen. Undo keeps a house's last
+  1,000 steps, until the page is closed or reloaded. Chalk isn't saved, and goes when the tool or the
+  house is changed, a chunk is picked up or a move is made.
 - Tabs share the work on each house, and another tab's move is a step to undo. If a tab has slept
   through such a move, its next one is set aside, and it shows the house as it now stands. A
-  browser has no lock on what it saves, so of two moves within a few milliseconds, one may be lost.
+  browser has no lock on what it saves, so of two tabs' moves within a few milliseconds, one may be
+  lost.
 - Each house's work, each house's best and the choice of house are read on their own, even from a
   save that's garbled or cut short. Damaged work keeps what can be read and is legal, a damaged best
   is dropped, and a damaged choice of house opens the cottage. The damaged text is set aside in the
@@ -118,7 +122,8 @@ The brief left these open, so they were decided here or by the owner:
   costs nothing more. Asking again never raises a quote that stands.
 - A quote stands while his moves are made, undone or redone, through reloads and in every tab. Any
   other change to that house's work withdraws it, even while he thinks. A look at another house
-  doesn't, and nor does a Start over that leaves the work as it is.
+  doesn't, and nor does a Start over that leaves the work as it is. Undoing a move from before the
+  latest quote may withdraw it.
 - By hand, his moves have to be made in his order. A chunk may be turned another way, if it fills
   the same cells of the same box. Taking his move back with Rejoin, or by taking the chunk out, is
   another change.
