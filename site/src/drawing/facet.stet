@@ -58,8 +58,8 @@ pub fn seen_through(scene: [Facet], wanted: [Facet], color: Color) -> List<Shape
   wanted.map(facet => Shape.polygon(facet.areas[0].0, color.lit(facet.light).faded(0.55)))
 }
 
-// The highlighted bricks, to be painted over a scene wherever the rest of these facets leave them in
-// sight.
+// The highlighted bricks, to be painted over a scene wherever the rest of these facets leave them
+// in sight.
 pub fn brought_forward(facets: [Facet], highlight: Highlight) -> Shape {
   wanted = facets.filter(facet => highlight.bricks.has(facet.brick))
   others = facets.filter(facet => not highlight.bricks.has(facet.brick))

@@ -30,7 +30,9 @@ fn right_part(outline: [Spot], from: Spot, to: Spot) -> List<Spot> {
     next = outline[(i + 1) % outline.size]
     (here, there) = (rightness(corner, from, to), rightness(next, from, to))
     if here > 0.0 { part.push(corner) }
-    if (here > 0.0) != (there > 0.0) { part.push(corner + (next - corner) * (here / (here - there))) }
+    if (here > 0.0) != (there > 0.0) {
+      part.push(corner + (next - corner) * (here / (here - there)))
+    }
   }
 
   part

@@ -25,7 +25,9 @@ pub live lost = @saved.value.lost
 // To the slot, text that's read in part isn't unread, so it has to be set aside here. Looking for
 // damage takes a while, so that's skipped for the text that this tab would have written.
 fn save<R: Owned>(change: pure fn(edit Notes) -> R) -> R {
-  if Storage.get(:local, save_key) is some(text) and text != json.encode(@saved.value) and is_damaged(text) {
+  if Storage.get(:local, save_key) is some(text)
+      and text != json.encode(@saved.value)
+      and is_damaged(text) {
     _ = Storage.set(:local, "{save_key}.unread", text)
   }
 
