@@ -172,6 +172,8 @@ A *shipment* is a packing that leaves nothing on the plot.
 - Rejoining mends all the joints between the chosen chunks and no others, and breaks none.
 - Packing puts the chosen chunk in the chosen box, turned and placed as asked. Unpacking brings the
   chosen chunk, or all of a box's, back to the plot whole. Neither moves anything else.
+- The box that's found in the open box's place, after a change, has its size, and is either new or has
+  one of its chunks. That it's the same box whenever that's still there is only tested.
 - Start over and Reopen go ahead without a yes only if the work has no broken joint and no box, or is
   the same as your best. That it's compared with your latest best, and that a yes was about this work,
   are only tested.

@@ -1,6 +1,7 @@
 // All that the player has done to one house, and is in the middle of doing.
 import extra/undo
 import ../rules/bill { bill_for }
+import ../rules/chunk { Chunk }
 import ../rules/parcel { Packed, Parcel }
 import ../rules/plan { Destination, Plan, is_trimmed }
 import ../rules/quote { Move, Quote, after }
@@ -66,14 +67,21 @@ fn Workshop.take_up(edit self, work: Work) {
 // Finds one of a plan's boxes in the next, or else gives a new one of its size. A box's number may
 // change, so it's known by the first of its chunks that was packed already.
 fn same_box(box: Parcel, plan: Plan, next: Plan) -> Destination {
-  packed = plan.packed().map(item => item.chunk)
-  found = next.parcels.find_where(parcel => {
-    first = parcel.items.first_where(item => packed.has(item.chunk)) else return false
-    parcel.size == box.size and box.items.any(item => item.chunk == first.chunk)
-  })
+  // It's never swapped for a box of another size, or for one that has none of its chunks.
+  claim next.parcel_at(result) is some(open)
+    and open.size == box.size
+    and (open.items.is_empty() or any item in open.items { holds(box, item.chunk) })
 
-  if found is some(index) { :parcel(index) } else { :new_box(box.size) }
+  for index, parcel in next.parcels {
+    first =
+      parcel.items.first_where(item => plan.parcels.any(it => holds(it, item.chunk))) else continue
+    if parcel.size == box.size and holds(box, first.chunk) { return :parcel(index) }
+  }
+
+  :new_box(box.size)
 }
+
+fn holds(box: Parcel, chunk: Chunk) -> Bool { box.items.any(item => item.chunk == chunk) }
 
 pub fn Workshop.drop_everything(edit self) { (@marked, @hand) = ([], none) }
 
