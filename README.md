@@ -88,8 +88,8 @@ The brief left these open, so they were decided here or by the owner:
 - A packed box gives its weight and its limit. Saved work, and a reopened best, open on their first
   packed box.
 - Through Undo, Redo and another tab's move, the open box stays open, whatever its number becomes. If
-  it has gone, a new box of its size opens. After several moves at once, a box counts as the same one
-  if it still has a chunk that it had.
+  it has gone, a new box of its size opens. A box is known by its chunks, so it counts as gone if all
+  of them were taken out while the tab slept or had another house open.
 - Where the bill is below the pictures, as on a phone, a bar at the foot of the window keeps your
   bill, the score to beat and the postmaster in sight. A shown move scrolls its picture into sight.
 
@@ -137,8 +137,8 @@ The brief left these open, so they were decided here or by the owner:
   or damaged. Your own work stays yours.
 - An undamaged save from before there were marks is unhelped. Work whose mark is put in doubt by
   damage is kept, and counts as helped. A saved quote that's damaged or no longer true is dropped.
-  Neither gets a notice. Marks have the same limit as work: if they're removed whole or rewritten,
-  and leave a save that reads as a sound one, it's believed.
+  Neither gets a notice. Marks have the same limit as work: damage that leaves a save which the page
+  could have written, as when the marks are removed whole, can't be found.
 
 ## What's proved
 
@@ -235,7 +235,8 @@ A *shipment* is a packing that leaves nothing on the plot.
   charges nothing for a last chunk that fits. His quotes for generated work are audited the same way.
 - That a quote stands through his moves, Undo and Redo, and that other changes withdraw it, even
   while he thinks. Each attempt's mark is compared with a plain model, in two tabs, through random
-  play in which the save is also cleared and damaged. Damaged marks and quotes are tried with a slip at each character.
+  play in which the save is also cleared and damaged. Damaged marks and quotes are tried with a slip
+  at each character.
 - That the check at a save always passes, and that a packing comes back from the browser's text.
   That's tried on each house after generated moves, as are the words of each cut's quote and each
   rejoining's refund.
