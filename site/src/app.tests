@@ -1,8 +1,9 @@
 import json
 import test_tabs { BrowserTab, css, open_tab, wait }
 import ./helpers {
-  bill, click_front, deliver, glimpse, pick_up, mail_and_repack, open_packed, open_with,
-  pack_in_three_crates, save_unheard, go_ahead, start_over, storage_key,
+  best, bill, chalk_door, click_front, cut_roof, deliver, glimpse, go_ahead, mail_and_repack,
+  open_packed, open_with, pack_in_three_crates, pick_up, save_unheard, saved_text, start_over,
+  storage_key,
 }
 import ./play/notes { Notes }
 import ./rules/catalog { Job }
@@ -11,8 +12,6 @@ import ./search/postmaster
 import ./search/rivals { rival_for }
 
 with test_tabs
-
-fn best(tab: BrowserTab) -> List<Text> { tab.texts(css(".best b")) }
 
 fn best_of_each(tab: BrowserTab) -> List<Text> {
   Job.all.map(job => {
@@ -168,7 +167,7 @@ test "work in one tab doesn't wipe out a score from another" {
   pack_in_three_crates(first)
   first.click("Mail it")
   second.click("Start over")
-  click_front(second, 1.0, 2.9)
+  cut_roof(second)
   expect bill(second) == ["$0", "$22", "$22"]
   second.reload()
   expect bill(second) == ["$0", "$22", "$22"] and best(second) == ["$158"]
@@ -239,7 +238,7 @@ fn four_bests() -> Notes {
 fn with_damaged_chapel() -> Text {
   tab = open_tab("/", browser: "another")
   pack_in_three_crates(tab)
-  saved = json.decode<Notes>(tab.stored(:local, storage_key) else panic("nothing is saved"))
+  saved = json.decode<Notes>(saved_text(tab))
   tab.close()
   chapel = `{"boxes":[{"size":"packet","chunks":[{"bricks":[0],"pose":{"shift":{"x":1000,"y":0,"z":0}}}]}]}`
   json.fill(
@@ -279,7 +278,7 @@ test "a damaged best is dropped and named, and a damaged choice of house opens t
   castle = json.encode(four_bests()).replace(`"job":"cottage"`, `"job":"castle"`)
   tab = open_with(castle.replace(sound, turned))
   expect tab.texts(css(".letter b")) == ["Wren Cottage"]
-  click_front(tab, 1.0, 2.9)
+  cut_roof(tab)
   tab.reload()
   expect bill(tab)[2] == "$22" and best_of_each(tab) == ["$129", "$248", "none", "$298"]
   expect notice(tab) == notice_of("The Bakery's best")
@@ -304,7 +303,7 @@ fn open_with_slip(after: Str, sound: Str, slip: Str) -> BrowserTab {
   tab = open_tab("/")
   pack_in_three_crates(tab)
   mail_and_repack(tab)
-  text = tab.stored(:local, storage_key) else panic("nothing is saved")
+  text = saved_text(tab)
   at = text.find_bytes(after) else panic("that name isn't in the save")
   expect text[at..].contains(sound)
   tab.store(:local, storage_key, text[..at] + text[at..].replace_first(sound, slip))
@@ -358,8 +357,7 @@ test "choosing the house, the tool or the box that's already chosen changes noth
   match occasion {
     :chalking => {
       start_over(tab)
-      tab.click("Chisel")
-      click_front(tab, 2.5, 1.0)
+      chalk_door(tab)
       choices += ["Chisel", css(".stamp[aria-pressed=true]")]
     }
     :holding_in_new_box | :holding_in_packed_box => {
@@ -414,7 +412,7 @@ test "the sound stays off once it's turned off" {
   tab = open_tab("/")
   tab.click("Turn the sound off")
   tab.reload()
-  click_front(tab, 1.0, 2.9)
+  cut_roof(tab)
   expect tab.is_visible("Turn the sound on") and bill(tab) == ["$0", "$22", "$22"]
 }
 

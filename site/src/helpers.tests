@@ -34,9 +34,22 @@ pub fn open_packed(job: Job) -> BrowserTab {
   tab
 }
 
+// Opens the page on a touch screen. `window` is its width and its height.
+pub fn open_touch_screen(window: (Int, Int)? = none, browser: Str = "tab") -> BrowserTab {
+  tab = open_blank_tab(browser: browser)
+  tab.add_touch_screen()
+  if window is some((width, height)) { tab.resize(width, height) }
+  tab.visit("/")
+  tab
+}
+
+pub fn saved_text(tab: BrowserTab) -> Text {
+  tab.stored(:local, storage_key) else panic("nothing is saved")
+}
+
 // Changes what's saved, as another tab would have just before this one's next step.
 pub fn save_unheard(tab: BrowserTab, change: fn(edit Notes)) {
-  var saved = json.decode<Notes>(tab.stored(:local, storage_key) else panic("nothing is saved"))
+  var saved = json.decode<Notes>(saved_text(tab))
   change(edit saved)
   tab.store(:local, storage_key, json.encode(saved), is_heard: false)
 }
@@ -80,13 +93,35 @@ pub fn point_at_front(tab: BrowserTab, x: F64, z: F64) {
 }
 
 pub fn click_front(tab: BrowserTab, x: F64, z: F64) {
-  point_at_front(tab, x, z)
+  (left, top) = on_front(tab, x, z)
+  click_at(tab, css("#house"), left, top)
+}
+
+pub fn click_at(tab: BrowserTab, target: Str, x: F64, y: F64) {
+  tab.point_at(target, x, y)
   tab.pointer_down()
   tab.pointer_up()
 }
 
+pub fn touch(tab: BrowserTab, target: Str, x: F64, y: F64) {
+  tab.finger_down(target, x, y)
+  tab.finger_up()
+}
+
 // The postage, the mortar and the total.
 pub fn bill(tab: BrowserTab) -> List<Text> { tab.texts(css(".receipt dd")) }
+
+// The open house's best, which is empty if it has none.
+pub fn best(tab: BrowserTab) -> List<Text> { tab.texts(css(".best b")) }
+
+pub fn bench_caption(tab: BrowserTab) -> Text { tab.texts(css(".bench .caption p"))[0] }
+
+pub fn scales(tab: BrowserTab) -> Text { tab.texts(css(".scales"))[0] }
+
+// The words on the open box's button, such as "1. Flat 20 of 30 kg".
+pub fn open_box(tab: BrowserTab) -> Text {
+  tab.texts(css(".bench [aria-pressed=true]")).join(" and ")
+}
 
 // Whether the bill, running or final, says that it was helped.
 pub fn is_marked(tab: BrowserTab) -> Bool { tab.texts(css(".receipt .badge")) == ["With help"] }
@@ -122,6 +157,16 @@ pub fn saw_in_three(tab: BrowserTab) {
   click_front(tab, 1.9, 0.5)
 }
 
+pub fn chalk_door(tab: BrowserTab) {
+  tab.click("Chisel")
+  click_front(tab, 2.5, 1.0)
+}
+
+pub fn chisel_off_door(tab: BrowserTab) {
+  chalk_door(tab)
+  tab.click("Break off: 5 joints, $10")
+}
+
 pub fn pick_up(tab: BrowserTab, measures: Str) {
   tab.click(css(".chunk", showing: measures))
   wait(300ms)
@@ -129,12 +174,17 @@ pub fn pick_up(tab: BrowserTab, measures: Str) {
 
 pub fn new_box(tab: BrowserTab, name: Str) { tab.click(css(".stamp", showing: name)) }
 
+// Holds a chunk in a new box.
+pub fn hold(tab: BrowserTab, measures: Str, box: Str) {
+  new_box(tab, box)
+  pick_up(tab, measures)
+}
+
 // This comes to $120 in postage and $38 in mortar. The roof is packed first.
 pub fn pack_in_three_crates(tab: BrowserTab) {
   saw_in_three(tab)
   for weight in ["33 kg", "30 kg", "49 kg"] {
-    new_box(tab, "New crate")
-    pick_up(tab, weight)
+    hold(tab, weight, "New crate")
     tab.click("Pack it")
   }
 }

@@ -1,8 +1,8 @@
 import json
 import test_tabs { BrowserTab, css, open_tab }
 import ../helpers {
-  ask, bill, click_front, cut_roof, go_ahead, is_marked, mail_and_repack, open_packed, open_with,
-  pack_in_three_crates, question, save_unheard, start_over, storage_key,
+  ask, best, bill, cut_roof, is_marked, mail_and_repack, open_packed, open_with,
+  pack_in_three_crates, question, save_unheard, saved_text, start_over, storage_key,
 }
 import ../rules/catalog { Job }
 import ../rules/plan_note { note_of }
@@ -51,7 +51,7 @@ test "help that a tab slept through still keeps its mailing from being a best" {
 test "Undo and Redo bring back each attempt's own mark, in every tab" {
   (tab, other) = (open_helped(), open_tab("/"))
   start_over(tab)
-  click_front(tab, 1.0, 2.9)
+  cut_roof(tab)
   for (who, button, total) in [
     (other, "Undo", "$0"),
     (other, "Undo", "$118"),
@@ -172,7 +172,7 @@ test "a save whose attempts were numbered from 0 keeps its marks" {
 test "his packing is still marked after one slip in the name of the marks, or of its house there" {
   tab = open_tab("/")
   finish_with_help(tab)
-  text = tab.stored(:local, storage_key) else panic("nothing is saved")
+  text = saved_text(tab)
   for slip in [`"attemptz":{"cottage"`, `"attempts"{"cottage"`, `"attempts":{"cottaje"`] {
     damaged = text.replace(`"attempts":{"cottage"`, slip)
     expect damaged != text
@@ -186,11 +186,11 @@ test "his packing is still marked after one slip in the name of the marks, or of
 test "an undamaged save from before there were marks has no mark or notice, and mails as a best" {
   tab = open_tab("/")
   pack_in_three_crates(tab)
-  saved = json.decode<Notes>(tab.stored(:local, storage_key) else panic("nothing is saved"))
+  saved = json.decode<Notes>(saved_text(tab))
   older = json.fill(`{"job":"cottage","under_way":?,"best":{},"lost":[]}`, saved.under_way)
   tab.store(:local, storage_key, older)
   tab.reload()
   expect not is_marked(tab) and tab.count(css(".notice")) == 0
   mail_and_repack(tab)
-  expect tab.texts(css(".best b")) == ["$158"]
+  expect best(tab) == ["$158"]
 }

@@ -1,8 +1,8 @@
 import random
-import test_tabs { BrowserTab, css, open_tab, wait }
+import test_tabs { css, open_tab, wait }
 import ../helpers {
-  ask, go_ahead, question, mail_and_repack, bill, click_front, dollars, glimpse, is_marked,
-  moves_left, open_on, open_packed, open_with, pick_up, quoted, save_unheard, saw_in_three,
+  ask, best, bill, chalk_door, click_front, cut_roof, dollars, go_ahead, is_marked, mail_and_repack,
+  moves_left, open_on, open_packed, question, quoted, save_unheard, saved_text, saw_in_three,
   storage_key,
 }
 import ../rules/plan_note { note_of }
@@ -45,8 +45,7 @@ test "there's nothing to ask about once everything is packed" {
 
 test "asking leaves the chalk where it is" {
   tab = open_tab("/")
-  tab.click("Chisel")
-  click_front(tab, 2.5, 1.0)
+  chalk_door(tab)
   ask(tab)
   expect quoted(tab) == "$129" and tab.is_visible("Break off: 5 joints, $10")
 }
@@ -73,7 +72,7 @@ test "any other change withdraws the quote, and taking that back doesn't restore
 
 test "a change while he thinks withdraws the question, from either tab, even if it's undone" {
   (tab, other) = (open_tab("/"), open_tab("/"))
-  click_front(tab, 1.0, 2.9)
+  cut_roof(tab)
   tab.click("Ask the postmaster")
   expect tab.is_visible("The postmaster is thinking…")
   who = if each(false, true) { tab } else { other }
@@ -85,7 +84,7 @@ test "a change while he thinks withdraws the question, from either tab, even if 
 
 test "he goes on thinking about one house while another is worked on" {
   tab = open_tab("/")
-  click_front(tab, 1.0, 2.9)
+  cut_roof(tab)
   for next in ["Ask the postmaster", "Toll Gate"] { tab.click(next) }
   for key in ["right", "enter"] { tab.press_in(css("#house"), key) }
   wait(3s)
@@ -96,7 +95,7 @@ test "he goes on thinking about one house while another is worked on" {
 
 test "a tab that slept through a change gets no quote for the old work" {
   tab = open_tab("/")
-  click_front(tab, 1.0, 2.9)
+  cut_roof(tab)
   tab.click("Ask the postmaster")
   save_unheard(tab, it => it.under_way["cottage"] = note_of(Plan(Job.cottage.house())))
   wait(3s)
@@ -110,7 +109,7 @@ test "a saved quote that's damaged or no longer true is dropped, and costs nothi
   tab = open_on(:cottage, work)
   ask(tab)
   save_unheard(tab, it => it.record(:cottage, rival_for(:cottage)))
-  text = tab.stored(:local, storage_key) else panic("nothing is saved")
+  text = saved_text(tab)
   for (sound, damaged) in [
     (`"total":129`, `"total":129`),
     (`"total":129`, `"total":120`),
@@ -123,7 +122,7 @@ test "a saved quote that's damaged or no longer true is dropped, and costs nothi
     tab.store(:local, storage_key, text.replace(sound, damaged))
     tab.reload()
     expect quoted(tab) == if damaged == sound { "$129" } else { "" }
-    expect bill(tab)[2] == "$120" and tab.texts(css(".best b")) == ["$129"]
+    expect bill(tab)[2] == "$120" and best(tab) == ["$129"]
     expect tab.count(css(".notice")) == 0 and not is_marked(tab)
   }
 }

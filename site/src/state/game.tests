@@ -1,8 +1,8 @@
 import random
 import test_tabs { BrowserTab, css, open_tab, wait }
 import ../helpers {
-  bill, click_front, mail_and_repack, open_packed, pack_in_three_crates, pick_up, save_unheard,
-  glimpse, go_ahead, question, start_over,
+  bill, chalk_door, click_front, cut_roof, glimpse, go_ahead, mail_and_repack, open_packed,
+  pack_in_three_crates, pick_up, question, save_unheard, scales, start_over,
 }
 import ../rules/plan { Plan }
 import ../rules/plan_note { note_of }
@@ -188,7 +188,7 @@ test "a stray click on Start over or Reopen, and then a reload, loses no work" {
   if button == "Reopen" {
     mail_and_repack(tab)
     tab.click("Start over")
-    click_front(tab, 1.0, 2.9)
+    cut_roof(tab)
   }
 
   before = bill(tab)
@@ -227,12 +227,12 @@ test "nothing is asked about an untouched house or the best packing, but a new a
     expect question(tab) == "" and bill(tab)[2] == total
   }
 
-  click_front(tab, 1.0, 2.9)
+  cut_roof(tab)
   pick_up(tab, "33 kg")
   tab.click("Reopen")
   expect asks_about(tab, "Wren Cottage", "$22")
   tab.click("Keep my work")
-  expect bill(tab)[2] == "$22" and tab.texts(css(".scales")) == ["33 of 56 kg"]
+  expect bill(tab)[2] == "$22" and scales(tab) == "33 of 56 kg"
   tab.click("Reopen")
   go_ahead(tab)
   expect bill(tab)[2] == "$158"
@@ -249,10 +249,9 @@ test "no key works behind the question, and keeping the work keeps the chalk or 
   tab = open_packed(:cottage)
   mail_and_repack(tab)
   tab.click("Start over")
-  click_front(tab, 1.0, 2.9)
+  cut_roof(tab)
   if each(false, true) {
-    tab.click("Chisel")
-    click_front(tab, 2.5, 1.0)
+    chalk_door(tab)
   } else {
     pick_up(tab, "33 kg")
     for key in ["s", "shift+up"] { tab.press(key) }
@@ -281,7 +280,7 @@ test "no key works behind the question, and keeping the work keeps the chalk or 
 
 test "the question closes when another tab changes that house, but not another house" {
   (first, second) = (open_tab("/"), open_tab("/"))
-  click_front(first, 1.0, 2.9)
+  cut_roof(first)
   first.click("Start over")
   second.click("Toll Gate")
   saw_once(second)

@@ -1,6 +1,6 @@
 import test_tabs { BrowserTab, css, open_tab, role, wait }
 import ../helpers {
-  bill, deliver, glimpse, is_marked, moves_left, quoted, open_packed, pack_in_three_crates,
+  bill, deliver, glimpse, is_marked, moves_left, open_packed, pack_in_three_crates, quoted, scales,
   start_over,
 }
 import ../rules/catalog { Job }
@@ -32,7 +32,7 @@ test "each tool can be chosen and used from the keyboard" {
   tab.click("Break off: 4 joints, $8")
   tab.focus(css("#house"))
   for key in ["4", "right", "enter"] { tab.press(key) }
-  expect tab.texts(css(".scales")) == ["4 of 56 kg"]
+  expect scales(tab) == "4 of 56 kg"
   for key in ["3", "right"] { tab.press(key) }
   expect tab.is_visible("Rejoin these chunks: 4 joints, $8 back")
   tab.press("enter")

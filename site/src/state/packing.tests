@@ -1,9 +1,10 @@
-import test_tabs { BoundingBox, BrowserTab, css, open_blank_tab, open_tab, role, wait }
+import test_tabs { BoundingBox, BrowserTab, css, open_tab, role, wait }
 import ../drawing/camera { Camera }
 import ../drawing/vector { vector }
 import ../helpers {
-  ask, bill, click_front, cut_roof, is_marked, mail_and_repack, new_box, pick_up, quoted,
-  saw_in_three, storage_key, is_inside, on_front, on_house, pixel_of, save_unheard,
+  ask, bench_caption, best, bill, chisel_off_door, click_at, cut_roof, hold, is_inside, is_marked,
+  mail_and_repack, new_box, on_front, on_house, open_box, open_touch_screen, pick_up, pixel_of,
+  quoted, save_unheard, saved_text, saw_in_three, touch,
 }
 
 import ../play/reading { read_notes }
@@ -20,13 +21,6 @@ fn plot(tab: BrowserTab) -> List<Text> { tab.texts(css(".chunk span")) }
 
 fn boxes(tab: BrowserTab) -> List<Text> { tab.texts(css(".parcels button")) }
 
-fn open_box(tab: BrowserTab) -> List<Text> { tab.texts(css(".bench [aria-pressed=true]")) }
-
-fn hold(tab: BrowserTab, weight: Str, box: Str) {
-  new_box(tab, box)
-  pick_up(tab, weight)
-}
-
 fn lower(tab: BrowserTab, times: Int) {
   for _ in 0..times { tab.click(role(:button, "Lower")) }
 }
@@ -38,7 +32,7 @@ test "the roof is trimmed into a flat, as one step that's saved" {
   hold(tab, "33 kg", "New flat")
   expect terms(tab) == "6 bricks, 7 joints, $14"
   tab.click(trim_button)
-  expect open_box(tab) == ["1. Flat 20 of 30 kg"] and bill(tab) == ["$14", "$36", "$50"]
+  expect open_box(tab) == "1. Flat 20 of 30 kg" and bill(tab) == ["$14", "$36", "$50"]
   expect plot(tab) == ["5×4×3, 79 kg", "5×2×2, 13 kg"] and not tab.is_visible("Put back")
   tab.press("ctrl+z")
   expect bill(tab) == ["$0", "$22", "$22"] and boxes(tab).is_empty()
@@ -59,21 +53,21 @@ test "two trims and a packing mail the whole cottage, as my own best" {
   }
 
   tab.click(trim_button)
-  expect open_box(tab) == ["1. Crate 33 of 56 kg"] and plot(tab) == ["5×4×3, 79 kg"]
+  expect open_box(tab) == "1. Crate 33 of 56 kg" and plot(tab) == ["5×4×3, 79 kg"]
   expect bill(tab)[2] == "$62"
 
   hold(tab, "79 kg", "New flat")
   lower(tab, 2)
   expect terms(tab) == "17 bricks, 14 joints, $28"
   tab.click(trim_button)
-  expect open_box(tab) == ["2. Flat 29 of 30 kg"] and bill(tab)[2] == "$104"
+  expect open_box(tab) == "2. Flat 29 of 30 kg" and bill(tab)[2] == "$104"
 
   hold(tab, "5×4×2, 50 kg", "New crate")
   expect tab.is_visible("It fits.") and not tab.is_visible(trim_button)
   tab.click("Pack it")
   mail_and_repack(tab)
   expect bill(tab) == ["$94", "$50", "$144"] and not is_marked(tab)
-  expect tab.texts(css(".best b")) == ["$144"]
+  expect best(tab) == ["$144"]
 }
 
 test "a trim breaks off the bricks that run into a packed chunk" {
@@ -86,20 +80,16 @@ test "a trim breaks off the bricks that run into a packed chunk" {
   pick_up(tab, "33 kg")
   expect terms(tab) == "3 bricks, 5 joints, $10"
   tab.click(trim_button)
-  expect open_box(tab) == ["1. Crate 49 of 56 kg"] and bill(tab)[2] == "$88"
+  expect open_box(tab) == "1. Crate 49 of 56 kg" and bill(tab)[2] == "$88"
   expect plot(tab) == ["4×4×3, 49 kg", "3×4×2, 14 kg"]
   expect saved_cottage(tab).parcels[0].items[0] == end
 }
 
-fn saved_cottage(tab: BrowserTab) -> Plan {
-  read_notes(tab.stored(:local, storage_key) else panic("nothing is saved")).plan_for(:cottage)
-}
+fn saved_cottage(tab: BrowserTab) -> Plan { read_notes(saved_text(tab)).plan_for(:cottage) }
 
 test "a trim that would leave nothing is disabled, and its key does nothing" {
   tab = open_tab("/")
-  tab.click("Chisel")
-  click_front(tab, 2.5, 1.0)
-  tab.click("Break off: 5 joints, $10")
+  chisel_off_door(tab)
   hold(tab, "1×1×2", "New flat")
   tab.press("c")
   expect tab.is_disabled(trim_button) and terms(tab) == "Nothing would be left to pack"
@@ -139,7 +129,7 @@ fn in_packet(tab: BrowserTab, x: F64, y: F64, z: F64) -> (F64, F64) {
 }
 
 fn expect_gable_in_packet(tab: BrowserTab) {
-  expect open_box(tab) == ["1. Packet 9 of 14 kg"] and bill(tab)[2] == "$43"
+  expect open_box(tab) == "1. Packet 9 of 14 kg" and bill(tab)[2] == "$43"
   expect plot(tab) == ["5×4×3, 79 kg", "5×4×2, 24 kg"]
 }
 
@@ -187,16 +177,9 @@ test "the keys alone trim the roof into a packet" {
 }
 
 test "a finger trims the roof into a packet on a phone" {
-  tab = open_blank_tab()
-  tab.add_touch_screen()
-  tab.resize(390, 844)
-  tab.visit("/")
+  tab = open_touch_screen(window: (390, 844))
   (x, y) = on_front(tab, 1.0, 2.9)
-  for _ in 0..2 {
-    tab.finger_down(css("#house"), x, y)
-    tab.finger_up()
-  }
-
+  for _ in 0..2 { touch(tab, css("#house"), x, y) }
   for next in [css(".chunk", showing: "33 kg"), css(".stamp-packet")] { tab.tap(next) }
   tab.tap("Lower")
   wait(300ms)
@@ -251,7 +234,7 @@ test "nothing moves when the trim appears, and a double click on it does no more
     tab.pointer_up()
   }
 
-  expect bill(tab) == ["$40", "$38", "$78"] and open_box(tab) == ["1. Crate 20 of 56 kg"]
+  expect bill(tab) == ["$40", "$38", "$78"] and open_box(tab) == "1. Crate 20 of 56 kg"
 }
 
 test "the keys go on working when the trim that has the focus is disabled" {
@@ -345,9 +328,7 @@ test "a single brick inside packed tiles shows pink after each spin, and from al
   tab = with_roof_in_flat()
   tab.click("Chisel")
   (x, y) = on_house(tab, :cottage, vector(3.5, 2.0, 5.6))
-  tab.point_at(css("#house"), x, y)
-  tab.pointer_down()
-  tab.pointer_up()
+  click_at(tab, css("#house"), x, y)
   tab.click("Break off: 1 joint, $2")
   expect bill(tab)[2] == "$52"
   pick_up(tab, "1×1×1")
@@ -372,20 +353,12 @@ test "the tint shows where a trim's bricks lie inside a packed chunk" {
   view = bench_scene.camera_for(:crate, saved_cottage(tab).loose[1], bench_scene.first_orbit)
   for x in [0.5, 1.5] { expect is_pink(tab, view, vector(x, 0.35, 0.35)) }
   tab.click(trim_button)
-  expect bill(tab)[2] == "$94" and open_box(tab) == ["1. Crate 50 of 56 kg"]
-}
-
-fn touch(tab: BrowserTab, target: Str, x: F64, y: F64) {
-  tab.finger_down(target, x, y)
-  tab.finger_up()
+  expect bill(tab)[2] == "$94" and open_box(tab) == "1. Crate 50 of 56 kg"
 }
 
 // The roof is packed in a crate by touch, and the page is at its top.
 fn with_roof_in_crate(width: Int, height: Int) -> BrowserTab {
-  tab = open_blank_tab()
-  tab.add_touch_screen()
-  tab.resize(width, height)
-  tab.visit("/")
+  tab = open_touch_screen(window: (width, height))
   (x, y) = on_front(tab, 1.0, 2.9)
   for _ in 0..2 { touch(tab, css("#house"), x, y) }
   for next in [css(".chunk", showing: "33 kg"), "Pack it"] { tab.tap(next) }
@@ -394,14 +367,12 @@ fn with_roof_in_crate(width: Int, height: Int) -> BrowserTab {
   tab
 }
 
-fn caption_of(tab: BrowserTab) -> Text { tab.texts(css(".bench .caption p"))[0] }
-
 test "a tap that takes the roof out doesn't also press Roll, which appears under the finger" {
   (width, height, x, y) = each((768, 1024, 590.0, 484.0), (800, 1280, 615.0, 495.0))
   tab = with_roof_in_crate(width, height)
   box = tab.bounding_box(css("#box"))
   touch(tab, css("#box"), x - box.x, y - box.y)
-  expect caption_of(tab) == "It fits." and bill(tab)[2] == "$22"
+  expect bench_caption(tab) == "It fits." and bill(tab)[2] == "$22"
   tab.tap("Roll")
   expect terms(tab) == "3 bricks, 5 joints, $10"
 }
@@ -410,12 +381,12 @@ test "a chunk that's too heavy gives the weight of the rest, just while it can b
   tab = open_tab("/")
   tab.resize(each(1366, 1304, 768, 390), 844)
   hold(tab, "112 kg", "New crate")
-  expect caption_of(tab) == "Too heavy by 56 kg." and tab.is_disabled(trim_button)
+  expect bench_caption(tab) == "Too heavy by 56 kg." and tab.is_disabled(trim_button)
   expect terms(tab) == "The rest is too heavy by 23 kg"
   before = layout(tab)
   lower(tab, 3)
   expect terms(tab) == "25 bricks, 11 joints, $22"
-  expect caption_of(tab) == "The rest would weigh 33 kg." and layout(tab) == before
+  expect bench_caption(tab) == "The rest would weigh 33 kg." and layout(tab) == before
   words = css(".bench .caption p")
   expect is_inside(tab.bounding_box(words), tab.bounding_box(css(".bench .caption")))
   expect not tab.overflows_horizontally(words)
@@ -424,7 +395,7 @@ test "a chunk that's too heavy gives the weight of the rest, just while it can b
 test "with nothing to trim, the excess weight counts what's in the box already" {
   tab = with_roof_in_flat()
   pick_up(tab, "13 kg")
-  expect tab.is_disabled(trim_button) and caption_of(tab) == "Too heavy by 3 kg."
+  expect tab.is_disabled(trim_button) and bench_caption(tab) == "Too heavy by 3 kg."
 }
 
 test "the weight of the rest leaves out what's in the box already" {
@@ -433,7 +404,7 @@ test "the weight of the rest leaves out what's in the box already" {
   hold(tab, "30 kg", "New crate")
   tab.click("Pack it")
   pick_up(tab, "33 kg")
-  expect caption_of(tab) == "The rest would weigh 19 kg."
+  expect bench_caption(tab) == "The rest would weigh 19 kg."
   tab.click(trim_button)
-  expect open_box(tab) == ["1. Crate 49 of 56 kg"]
+  expect open_box(tab) == "1. Crate 49 of 56 kg"
 }

@@ -1,5 +1,5 @@
-import test_tabs { BrowserTab, becomes_true, css, open_tab, wait }
-import ../helpers { ask, bill, click_front, cut_roof, new_box, open_packed, pick_up, start_over }
+import test_tabs { becomes_true, css, open_tab, wait }
+import ../helpers { ask, bill, click_front, cut_roof, hold, open_packed, pick_up, start_over }
 
 shared type FakeSpeaker { heard: List<Noise> = [] }
 
@@ -26,8 +26,7 @@ test "cuts crack, packings and landings thud and the end cheers, unless the soun
   }
 
   for weight in ["33 kg", "30 kg", "49 kg"] {
-    new_box(tab, "New crate")
-    pick_up(tab, weight)
+    hold(tab, weight, "New crate")
     expect heard().is_empty()
     tab.click("Pack it")
     expect heard() == thud
@@ -73,7 +72,7 @@ test "turning the sound off silences every tab, through a reload too" {
   tab.click("Turn the sound off")
   start_over(other)
   tab.reload()
-  click_front(tab, 1.0, 2.9)
+  cut_roof(tab)
   expect bill(tab)[2] == "$22" and heard().is_empty()
 }
 
@@ -92,8 +91,7 @@ test "a trim cracks once, and one that's disabled is silent" {
   tab.press("c")
   expect heard().is_empty()
   cut_roof(tab)
-  new_box(tab, "New flat")
-  pick_up(tab, "33 kg")
+  hold(tab, "33 kg", "New flat")
   expect heard() == [:crack]
   tab.click("Trim and pack")
   wait(1s)

@@ -1,8 +1,8 @@
 import json
 import test_tabs { BoundingBox, BrowserTab, TestColor, becomes_true, css, open_tab, wait }
 import ../helpers {
-  is_inside, bill, is_door, open_packed, open_with, pack_in_three_crates, pixel_of, saw_in_three,
-  save_unheard,
+  bill, is_door, is_inside, new_box, open_packed, open_with, pack_in_three_crates, pick_up,
+  pixel_of, save_unheard, saw_in_three,
 }
 import ../drawing/vector { vector }
 import ../play/loss { Loss }
@@ -38,7 +38,7 @@ test "nothing can be mailed while a brick is left behind" {
   tab = open_tab("/")
   saw_in_three(tab)
   expect tab.is_disabled("Mail it") and tab.is_visible("0 of 35 bricks packed")
-  helpers.pick_up(tab, "33 kg")
+  pick_up(tab, "33 kg")
   tab.click("Pack it")
   expect tab.is_disabled("Mail it") and tab.is_visible("10 of 35 bricks packed")
 }

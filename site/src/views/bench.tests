@@ -2,15 +2,11 @@ import test_tabs { BrowserTab, css, open_tab, wait }
 import ../drawing/bench_scene
 import ../drawing/vector { vector }
 import ../helpers {
-  bill, click_front, is_door, mail_and_repack, pack_in_three_crates, new_box, on_front, open_packed,
-  pick_up, pixel_of, saw_in_three,
+  bench_caption, bill, chisel_off_door, click_front, hold, is_door, mail_and_repack, new_box,
+  on_front, open_box, open_packed, pack_in_three_crates, pick_up, pixel_of, saw_in_three, scales,
 }
 
 with test_tabs
-
-fn status(tab: BrowserTab) -> Text { tab.texts(css(".bench .caption p"))[0] }
-
-fn scales(tab: BrowserTab) -> Text { tab.texts(css(".scales"))[0] }
 
 // Where a place in an open crate is on the canvas.
 fn in_crate(tab: BrowserTab, x: F64, y: F64, z: F64) -> (F64, F64) {
@@ -31,9 +27,7 @@ fn shows_door(tab: BrowserTab, x: F64, y: F64, z: F64) -> Bool {
 }
 
 fn hold_door(tab: BrowserTab) {
-  tab.click("Chisel")
-  click_front(tab, 2.5, 1.0)
-  tab.click("Break off: 5 joints, $10")
+  chisel_off_door(tab)
   pick_up(tab, "1×1×2")
 }
 
@@ -42,9 +36,9 @@ test "the whole cottage fits no box, and can't be packed" {
 
   // That's 37 cells of clay, 29 of tile, 4 of window, 2 of door and 1 of stone.
   expect tab.texts(css(".chunk span")) == ["5×4×6, 112 kg"] and tab.is_visible("Fits no box")
-  expect status(tab) == "Nothing on the plot fits a box yet. Cut it smaller."
+  expect bench_caption(tab) == "Nothing on the plot fits a box yet. Cut it smaller."
   pick_up(tab, "112 kg")
-  expect status(tab) == "Too heavy by 56 kg." and tab.is_disabled("Pack it")
+  expect bench_caption(tab) == "Too heavy by 56 kg." and tab.is_disabled("Pack it")
   tab.click("Find a fit")
   expect tab.has_text(css(".toast"), "It won't go in this box any way round.")
   tab.click("Put back")
@@ -55,11 +49,11 @@ test "the roof fits a crate only when it's the right way round" {
   tab = open_tab("/")
   saw_in_three(tab)
   expect tab.texts(css(".chunk span")) == ["2×4×3, 30 kg", "4×4×3, 49 kg", "5×4×3, 33 kg"]
-  expect not tab.is_visible("Fits no box") and status(tab).starts_with("Pick up a chunk")
+  expect not tab.is_visible("Fits no box") and bench_caption(tab).starts_with("Pick up a chunk")
   pick_up(tab, "33 kg")
-  expect status(tab) == "It fits." and tab.count(css(".stamp.is-too-small")) == 3
+  expect bench_caption(tab) == "It fits." and tab.count(css(".stamp.is-too-small")) == 3
   tab.click("Spin")
-  expect status(tab) == "It sticks out." and tab.is_disabled("Pack it")
+  expect bench_caption(tab) == "It sticks out." and tab.is_disabled("Pack it")
   tab.click("Tip")
   tab.click("Find a fit")
   expect bill(tab) == ["$0", "$38", "$38"]
@@ -74,7 +68,7 @@ test "a box counts what's in it against its weight limit" {
   pick_up(tab, "33 kg")
   tab.click("Pack it")
   pick_up(tab, "30 kg")
-  expect status(tab) == "The rest would weigh 15 kg." and scales(tab) == "63 of 56 kg"
+  expect bench_caption(tab) == "The rest would weigh 15 kg." and scales(tab) == "63 of 56 kg"
   new_box(tab, "New crate")
   tab.click("Pack it")
   expect tab.texts(css(".parcels span")) == ["1. Crate", "2. Crate"]
@@ -177,10 +171,10 @@ test "a brick that runs into another chunk is shown in pink" {
   tab.click("Break off: 3 joints, $6")
   pick_up(tab, "1×1×1")
   tab.press("left")
-  expect status(tab) == "It fits."
+  expect bench_caption(tab) == "It fits."
   tab.click("Lower")
   wait(300ms)
-  expect status(tab) == "It runs into another chunk." and tab.is_disabled("Pack it")
+  expect bench_caption(tab) == "It runs into another chunk." and tab.is_disabled("Pack it")
   (x, y) = in_crate(tab, 0.3, 0.0, 1.3)
   color = tab.color_at(css("#box canvas"), x, y)
   expect color.r > color.g + 40 and color.b > color.g + 40
@@ -206,9 +200,8 @@ test "each stamp opens the box that it names, with that weight limit and that po
   hold_door(tab)
   expect tab.count(css(".stamp.is-too-small")) == 0
   for stamp in Stamp.all {
-    new_box(tab, stamp.name)
-    pick_up(tab, "110 kg")
-    expect status(tab) == too_heavy_for(stamp) and scales(tab) == "110 of {stamp.kilos} kg"
+    hold(tab, "110 kg", stamp.name)
+    expect bench_caption(tab) == too_heavy_for(stamp) and scales(tab) == "110 of {stamp.kilos} kg"
     pick_up(tab, "1×1×2")
     for next in ["Find a fit", "Pack it"] { tab.click(next) }
     expect scales(tab) == "2 of {stamp.kilos} kg" and bill(tab)[0] == "${stamp.postage}"
@@ -277,30 +270,28 @@ test "the keys turn and lower a chunk as the buttons do" {
   expect shows_door(tab, 0.5, 1.7, 1.0) and not shows_door(tab, 1.7, 0.0, 0.5)
 }
 
-fn open_box(tab: BrowserTab) -> List<Text> { tab.texts(css(".bench [aria-pressed=true] span")) }
+const new_crate = "New crate $40 5×4×3, 56 kg"
 
 test "packed boxes give their weights, and saved work opens on the first" {
   tab = open_tab("/")
   tab.reload()
-  expect open_box(tab) == ["New crate"]
+  expect open_box(tab) == new_crate
   pack_in_three_crates(tab)
   tab.reload()
   expect tab.texts(css(".parcels button"))
     == ["1. Crate 33 of 56 kg", "2. Crate 30 of 56 kg", "3. Crate 49 of 56 kg"]
-  expect open_box(tab) == ["1. Crate"] and scales(tab) == "33 of 56 kg"
+  expect open_box(tab) == "1. Crate 33 of 56 kg" and scales(tab) == "33 of 56 kg"
 }
 
 test "another house's saved work, and a reopened best, open on their first box too" {
   tab = open_packed(:toll_gate)
-  expect open_box(tab) == ["1. Crate"] and scales(tab) == "55 of 56 kg"
+  expect open_box(tab) == "1. Crate 55 of 56 kg" and scales(tab) == "55 of 56 kg"
   mail_and_repack(tab)
   tab.click("Start over")
-  expect open_box(tab) == ["New crate"]
+  expect open_box(tab) == new_crate
   tab.click("Reopen")
-  expect open_box(tab) == ["1. Crate"] and scales(tab) == "55 of 56 kg"
+  expect open_box(tab) == "1. Crate 55 of 56 kg" and scales(tab) == "55 of 56 kg"
 }
-
-fn open_box_and_weight(tab: BrowserTab) -> (Text, Text) { (open_box(tab)[0], scales(tab)) }
 
 test "the open box stays open through Undo and Redo, whatever its number becomes" {
   tab = open_tab("/")
@@ -308,11 +299,11 @@ test "the open box stays open through Undo and Redo, whatever its number becomes
   for next in ["1. Crate", "Empty this box"] { tab.click(next) }
   expect bill(tab)[2] == "$118"
   for next in ["2. Crate", "Undo"] { tab.click(next) }
-  expect open_box_and_weight(tab) == ("3. Crate", "49 of 56 kg")
+  expect open_box(tab) == "3. Crate 49 of 56 kg" and scales(tab) == "49 of 56 kg"
   for next in ["2. Crate", "Redo"] { tab.click(next) }
-  expect open_box_and_weight(tab) == ("1. Crate", "30 of 56 kg")
+  expect open_box(tab) == "1. Crate 30 of 56 kg" and scales(tab) == "30 of 56 kg"
   for next in ["Undo", "1. Crate", "Redo"] { tab.click(next) }
-  expect open_box_and_weight(tab) == ("New crate", "0 of 56 kg")
+  expect open_box(tab) == new_crate and scales(tab) == "0 of 56 kg"
 }
 
 test "the open box stays open when another tab empties an earlier one" {
@@ -320,5 +311,5 @@ test "the open box stays open when another tab empties an earlier one" {
   pack_in_three_crates(tab)
   tab.click("2. Crate")
   for next in ["1. Crate", "Empty this box"] { other.click(next) }
-  expect open_box_and_weight(tab) == ("1. Crate", "30 of 56 kg")
+  expect open_box(tab) == "1. Crate 30 of 56 kg" and scales(tab) == "30 of 56 kg"
 }

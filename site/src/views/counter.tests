@@ -1,8 +1,8 @@
-import test_tabs { BoundingBox, BrowserTab, css, open_blank_tab, open_tab, wait }
+import test_tabs { BoundingBox, BrowserTab, css, open_tab, wait }
 import ../helpers {
-  ask, is_inside, pack_in_three_crates, open_packed, bill, click_front, dollars, glimpse, go_ahead,
-  is_marked, mail_and_repack, moves_left, new_box, open_on, pick_up, question, quoted, save_unheard,
-  saw_in_three,
+  ask, best, bill, cut_roof, dollars, glimpse, go_ahead, hold, is_inside, is_marked,
+  mail_and_repack, moves_left, open_box, open_on, open_packed, open_touch_screen,
+  pack_in_three_crates, pick_up, question, quoted, save_unheard, saw_in_three,
 }
 import ../rules/catalog { Job }
 import ../search/finishing { brick_by_brick }
@@ -12,8 +12,6 @@ import ../search/rivals { rival_for }
 with test_tabs
 
 fn next_move(tab: BrowserTab) -> Text { tab.texts(css(".next-move")).join("") }
-
-fn best(tab: BrowserTab) -> List<Text> { tab.texts(css(".best b")) }
 
 test "following his moves on the cottage ends at his quote, and earns no best" {
   tab = open_tab("/")
@@ -53,7 +51,7 @@ test "a last brick is held in one of my packets, and can be packed by hand" {
   expect moves_left(tab) == 1
   tab.click("Show a move")
   expect next_move(tab) == "Next, pack 1×1×1, 2 kg in box 1." and tab.is_visible("It fits.")
-  expect tab.texts(css(".bench [aria-pressed=true] span")) == ["1. Packet"]
+  expect open_box(tab) == "1. Packet 4 of 14 kg"
   tab.click("Pack it")
   expect bill(tab)[2] == "$472" and is_marked(tab) and not tab.is_visible("Ask the postmaster")
   tab.click("Undo")
@@ -84,8 +82,7 @@ test "a quote alone leaves a best my own, and each attempt keeps its own mark" {
   mortar = dollars(tab.texts(css(".quote"))[0].words().list()[5])
   expect dollars(quoted(tab)) <= 158 and mortar >= 38
   for weight in ["33 kg", "30 kg", "49 kg"] {
-    new_box(tab, "New crate")
-    pick_up(tab, weight)
+    hold(tab, weight, "New crate")
     tab.click("Pack it")
   }
 
@@ -135,7 +132,7 @@ test "starting over on an untouched house drops the mark and the lit cut, and Un
 
 test "two tabs share the quote and the mark, and a rejoining in one withdraws it from both" {
   (first, second) = (open_tab("/"), open_tab("/"))
-  click_front(first, 1.0, 2.9)
+  cut_roof(first)
   pick_up(first, "33 kg")
   first.press("s")
   wait(1s)
@@ -226,10 +223,7 @@ fn middle_of(box: BoundingBox) -> (F64, F64) {
 
 test "a finger can follow all of his moves on a phone, and each is brought into sight" {
   set_time_limit(120s)
-  tab = open_blank_tab()
-  tab.add_touch_screen()
-  tab.resize(390, 844)
-  tab.visit("/")
+  tab = open_touch_screen(window: (390, 844))
   tab.tap("Old Chapel")
 
   // A second tap on Ask can't land on an offer of help.

@@ -1,9 +1,9 @@
 import random
-import test_tabs { BrowserTab, css, open_blank_tab, open_tab }
+import test_tabs { BrowserTab, css, open_tab }
 import ../drawing/vector { Vector, vector }
 import ../helpers {
-  bill, click_front, is_door, on_front, on_house, open_packed, point_at_front, start_over,
-  pack_in_three_crates,
+  bill, chalk_door, click_at, click_front, cut_roof, is_door, on_front, on_house, open_packed,
+  open_touch_screen, pack_in_three_crates, point_at_front, start_over, touch,
 }
 import ../rules/catalog { Job }
 import ../rules/space { point }
@@ -19,7 +19,7 @@ test "the saw quotes a price for the roof, and then charges it" {
   expect bill(tab) == ["$0", "$0", "$0"]
   point_at_front(tab, 1.0, 2.9)
   expect caption(tab) == "Saw off 25 bricks: 11 joints, $22"
-  click_front(tab, 1.0, 2.9)
+  cut_roof(tab)
   expect bill(tab) == ["$0", "$22", "$22"]
   expect tab.texts(css(".receipt dt small")) == ["0 boxes", "11 joints at $2"]
 }
@@ -28,7 +28,7 @@ test "a cut is drawn as a dark crack" {
   tab = open_tab("/")
   (x, y) = on_front(tab, 1.0, 3.0)
   expect tab.color_at(css("#house canvas"), x, y).r > 180
-  click_front(tab, 1.0, 2.9)
+  cut_roof(tab)
   expect tab.color_at(css("#house canvas"), x, y).r < 80
 }
 
@@ -47,8 +47,7 @@ test "dragging walks round the house, and doesn't cut it" {
 
 test "the chisel takes out the door, and rejoining puts it back" {
   tab = open_tab("/")
-  tab.click("Chisel")
-  click_front(tab, 2.5, 1.0)
+  chalk_door(tab)
 
   // The door has a brick and a window on each side, and a stone on top.
   tab.click("Break off: 5 joints, $10")
@@ -64,8 +63,7 @@ test "the chisel takes out the door, and rejoining puts it back" {
 
 test "chalk marks are wiped when another tool is chosen" {
   tab = open_tab("/")
-  tab.click("Chisel")
-  click_front(tab, 2.5, 1.0)
+  chalk_door(tab)
   expect tab.is_visible("Break off: 5 joints, $10")
   tab.click("Saw")
   expect not tab.is_visible("Break off: 5 joints, $10")
@@ -73,20 +71,16 @@ test "chalk marks are wiped when another tool is chosen" {
 
 test "chalk marks stay when the chisel is chosen again" {
   tab = open_tab("/")
-  tab.click("Chisel")
-  click_front(tab, 2.5, 1.0)
+  chalk_door(tab)
   tab.click("Chisel")
   expect tab.is_visible("Break off: 5 joints, $10")
 }
 
 test "a finger sees the price at its first tap, and cuts at its second" {
-  tab = open_blank_tab()
-  tab.add_touch_screen()
-  tab.visit("/")
+  tab = open_touch_screen()
   (x, y) = on_front(tab, 1.0, 2.9)
   for total in ["$0", "$22"] {
-    tab.finger_down(css("#house"), x, y)
-    tab.finger_up()
+    touch(tab, css("#house"), x, y)
     expect bill(tab)[2] == total
   }
 }
@@ -105,22 +99,16 @@ test "the saw can be worked from the keyboard" {
 
 test "a double click makes one cut" {
   tab = open_tab("/")
-  click_front(tab, 1.0, 2.9)
+  cut_roof(tab)
   tab.pointer_down()
   tab.pointer_up()
   expect bill(tab) == ["$0", "$22", "$22"]
 }
 
-fn click_at(tab: BrowserTab, x: F64, y: F64) {
-  tab.point_at(css("#house"), x, y)
-  tab.pointer_down()
-  tab.pointer_up()
-}
-
 test "a double click makes one cut, though the mouse slips a pixel" {
   tab = open_tab("/")
   (x, y) = on_front(tab, 1.0, 2.9)
-  for slip in [0.0, 1.0] { click_at(tab, x + slip, y) }
+  for slip in [0.0, 1.0] { click_at(tab, css("#house"), x + slip, y) }
   expect bill(tab) == ["$0", "$22", "$22"]
 }
 
@@ -145,7 +133,7 @@ test "wherever it lands and however it slips, a double click does what one click
     slipped = (x + F64(rng.below(9) - 4), y + F64(rng.below(9) - 4))
     bills = [[(x, y)][..], [(x, y), slipped][..]].map(clicks => {
       tab.hover(tool)
-      for (left, top) in clicks { click_at(tab, left, top) }
+      for (left, top) in clicks { click_at(tab, css("#house"), left, top) }
       after = bill(tab)
       if after != before { tab.press("ctrl+z") }
       after
@@ -159,27 +147,20 @@ test "wherever it lands and however it slips, a double click does what one click
 }
 
 test "a touch that's interrupted cuts nothing, and the next one still works" {
-  tab = open_blank_tab()
-  tab.add_touch_screen()
-  tab.visit("/")
+  tab = open_touch_screen()
   (x, y) = on_front(tab, 1.0, 2.9)
-  tab.finger_down(css("#house"), x, y)
-  tab.finger_up()
+  touch(tab, css("#house"), x, y)
   tab.finger_down(css("#house"), x, y)
   tab.cancel_touch()
   expect bill(tab)[2] == "$0"
-  tab.finger_down(css("#house"), x, y)
-  tab.finger_up()
+  touch(tab, css("#house"), x, y)
   expect bill(tab)[2] == "$22"
 }
 
 test "a finger that moves to another line sees that price too, before it cuts" {
-  tab = open_blank_tab()
-  tab.add_touch_screen()
-  tab.visit("/")
+  tab = open_touch_screen()
   for (x, y) in [on_front(tab, 1.0, 2.9), on_front(tab, 1.9, 0.5)] {
-    tab.finger_down(css("#house"), x, y)
-    tab.finger_up()
+    touch(tab, css("#house"), x, y)
     expect caption(tab).starts_with("Saw off") and bill(tab)[2] == "$0"
   }
 }
@@ -244,7 +225,7 @@ test "an aimed cut gives each piece that it would make" {
   point_at_front(tab, 1.0, 2.9)
   expect caption(tab).ends_with("$22") and tab.bounding_box(css("#house")) == picture
   expect pieces(tab) == ["5×4×3, 79 kg, fits no box", "5×4×3, 33 kg, crate"]
-  click_front(tab, 1.0, 2.9)
+  cut_roof(tab)
   expect pieces(tab).is_empty()
   point_at_front(tab, 1.9, 0.5)
   expect caption(tab).ends_with("$16")

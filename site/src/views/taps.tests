@@ -1,5 +1,5 @@
-import test_tabs { BrowserTab, css, open_blank_tab, role, wait }
-import ../helpers { cut_roof }
+import test_tabs { BrowserTab, css, role, wait }
+import ../helpers { cut_roof, open_touch_screen, touch }
 
 with test_tabs
 
@@ -17,10 +17,7 @@ fn make(tab: BrowserTab, change: Change) {
 
 // The roof is cut, and the house has the focus.
 fn open_before(width: Int, height: Int, browser: Str) -> BrowserTab {
-  tab = open_blank_tab(browser: browser)
-  tab.add_touch_screen()
-  tab.resize(width, height)
-  tab.visit("/")
+  tab = open_touch_screen(window: (width, height), browser: browser)
   cut_roof(tab)
   tab.focus(css("#house"))
   tab
@@ -46,7 +43,6 @@ test "a button that comes under a finger isn't pressed until the next tap, in an
   tab.finger_up()
   expect tab.screen() == before
 
-  tab.finger_down(css(".app"), x, y)
-  tab.finger_up()
+  touch(tab, css(".app"), x, y)
   expect tab.screen() != before
 }
