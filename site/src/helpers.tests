@@ -114,6 +114,14 @@ pub fn bill(tab: BrowserTab) -> List<Text> { tab.texts(css(".receipt dd")) }
 // The open house's best, which is empty if it has none.
 pub fn best(tab: BrowserTab) -> List<Text> { tab.texts(css(".best b")) }
 
+// Opens each house in turn, and ends on the last.
+pub fn best_of_each(tab: BrowserTab) -> List<Text> {
+  Job.all.map(job => {
+    tab.click(job.title)
+    best(tab).first() else "none"
+  })
+}
+
 pub fn bench_caption(tab: BrowserTab) -> Text { tab.texts(css(".bench .caption p"))[0] }
 
 pub fn scales(tab: BrowserTab) -> Text { tab.texts(css(".scales"))[0] }

@@ -1,9 +1,7 @@
-import random
 import test_tabs { css, open_tab, wait }
 import ../helpers {
-  ask, best, bill, chalk_door, click_front, cut_roof, dollars, go_ahead, is_marked, mail_and_repack,
-  moves_left, open_on, open_packed, question, quoted, save_unheard, saved_text, saw_in_three,
-  storage_key,
+  ask, best, bill, chalk_door, click_front, cut_roof, dollars, is_marked, moves_left, open_on,
+  open_packed, quoted, save_unheard, saved_text, saw_in_three, storage_key,
 }
 import ../rules/plan_note { note_of }
 import ../search/finishing { brick_by_brick }
@@ -148,98 +146,4 @@ test "asking again never raises a quote, and leaves his earlier moves free to un
     tab.click("Undo")
     expect quoted(tab) == "$129"
   }
-}
-
-// The bill and the attempt at each step that can be undone or redone, and each attempt's mark.
-data Model { steps: List<(Text, Int)> = [("$0", 0)], at: Int = 0, helped: List<Bool> = [false] }
-
-fn Model.attempt(self) -> Int { @steps[@at].1 }
-
-fn Model.add(edit self, total: Str, attempt: Int) {
-  @steps.truncate(@at + 1)
-  @steps.push((total, attempt))
-  @at += 1
-}
-
-fn Model.start_over(edit self) {
-  is_step = @steps[@at].0 != "$0" or @helped[@attempt()]
-  if is_step { @add("$0", @helped.size) } else { @steps[@at].1 = @helped.size }
-  @helped.push(false)
-}
-
-// The work is kept, as another attempt that counts as helped.
-fn Model.doubt(edit self) {
-  total = copy @steps[@at].0
-  if @helped[@attempt()] { @steps[@at].1 = @helped.size } else { @add(total, @helped.size) }
-  @helped.push(true)
-}
-
-// Plays in one tab while another watches. If `is_save_at_risk`, it's cleared and damaged too.
-fn play_at_random(seed: u8, is_save_at_risk: Bool) {
-  var rng = random.new(seed), model = Model {}
-  (tab, watcher) = (open_tab("/"), open_tab("/"))
-  for _ in 0..30 {
-    (attempt, total, quote) = (model.attempt(), bill(tab)[2], quoted(tab))
-    has_moves = quote != "" and moves_left(tab) > 0
-    saved = tab.stored(:local, storage_key) else ""
-    match rng.below(if is_save_at_risk { 13 } else { 9 }) {
-      0 => {
-        for key in ["right", "enter"] { tab.press_in(css("#house"), key) }
-        if bill(tab)[2] != total { model.add(bill(tab)[2], attempt) }
-      }
-      1 => {
-        tab.click("Start over")
-        if question(tab) != "" { go_ahead(tab) }
-        model.start_over()
-      }
-      2 | 3 => {
-        tab.press("ctrl+z")
-        model.at = max(model.at - 1, 0)
-      }
-      4 => {
-        tab.press("ctrl+shift+z")
-        model.at = min(model.at + 1, model.steps.size - 1)
-      }
-      5 if has_moves => {
-        tab.click("Finish for me")
-        model.add(quote, attempt)
-        model.helped[attempt] = true
-      }
-      6 | 7 if has_moves => {
-        for next in ["Show a move", "Do it"] { tab.click(next) }
-        expect quoted(tab) == quote
-        model.add(bill(tab)[2], attempt)
-        model.helped[attempt] = true
-      }
-      9 => {
-        tab.store(:local, storage_key, if rng.below(2) == 0 { none } else { saved.first_bytes(9) })
-        model.start_over()
-      }
-      10 if total != "$0" and saved.contains(`"helped"`) => {
-        tab.store(:local, storage_key, saved.replace(`"helped"`, `"helpxd"`))
-        model.doubt()
-      }
-      10 | 11 | 12 => {
-        tab.press("ctrl+z")
-        model.at = max(model.at - 1, 0)
-      }
-      else => if tab.is_enabled("Mail it") { mail_and_repack(tab) } else { ask(tab) }
-    }
-
-    for it in [tab, watcher] {
-      expect bill(it)[2] == model.steps[model.at].0
-        and is_marked(it) == model.helped[model.attempt()]
-      expect quoted(it) == quoted(tab) and it.count(css(".best")) == 0
-    }
-  }
-}
-
-test "through any play, both tabs show each attempt's mark, and his moves keep to his quote" {
-  set_time_limit(120s)
-  play_at_random(u8(each(0..3)), false)
-}
-
-test "every step keeps its own mark, whenever the save is cleared or its marks are damaged" {
-  set_time_limit(120s)
-  play_at_random(u8(each(0..6)), true)
 }

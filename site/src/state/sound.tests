@@ -97,3 +97,11 @@ test "a trim cracks once, and one that's disabled is silent" {
   wait(1s)
   expect heard() == [:crack]
 }
+
+test "the sound stays off once it's turned off" {
+  tab = open_tab("/")
+  tab.click("Turn the sound off")
+  tab.reload()
+  cut_roof(tab)
+  expect tab.is_visible("Turn the sound on") and bill(tab) == ["$0", "$22", "$22"]
+}
