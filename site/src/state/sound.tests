@@ -1,5 +1,7 @@
 import test_tabs { becomes_true, css, open_tab, wait }
-import ../helpers { ask, bill, click_front, cut_roof, hold, open_packed, pick_up, start_over }
+import ../helpers {
+  ask, bill, click_front, cut_roof, hold, open_packed, pick_up, start_over, trim_button,
+}
 
 shared type FakeSpeaker { heard: List<Noise> = [] }
 
@@ -93,7 +95,7 @@ test "a trim cracks once, and one that's disabled is silent" {
   cut_roof(tab)
   hold(tab, "33 kg", "New flat")
   expect heard() == [:crack]
-  tab.click("Trim and pack")
+  tab.click(trim_button)
   wait(1s)
   expect heard() == [:crack]
 }

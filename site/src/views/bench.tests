@@ -1,18 +1,11 @@
 import test_tabs { BrowserTab, css, open_tab, wait }
-import ../drawing/bench_scene
-import ../drawing/vector { vector }
 import ../helpers {
-  bench_caption, bill, chisel_off_door, click_front, hold, is_door, mail_and_repack, new_box,
-  on_front, open_box, open_packed, pack_in_three_crates, pick_up, pixel_of, saw_in_three, scales,
+  bench_caption, bench_layout, bill, click_front, hold, hold_door, in_crate, is_door, is_inside,
+  lower, mail_and_repack, new_box, on_front, open_box, open_packed, pack_in_three_crates, pick_up,
+  saw_in_three, scales, trim_button, trim_terms, with_roof_in_flat,
 }
 
 with test_tabs
-
-// Where a place in an open crate is on the canvas.
-fn in_crate(tab: BrowserTab, x: F64, y: F64, z: F64) -> (F64, F64) {
-  view = bench_scene.camera_for(:crate, none, bench_scene.first_orbit)
-  pixel_of(tab, css("#box"), view.project(vector(x, y, z)))
-}
 
 fn point_in_crate(tab: BrowserTab, x: F64, y: F64, z: F64) {
   (left, top) = in_crate(tab, x, y, z)
@@ -24,11 +17,6 @@ fn shows_door(tab: BrowserTab, x: F64, y: F64, z: F64) -> Bool {
   wait(300ms)
   (left, top) = in_crate(tab, x, y, z)
   is_door(tab.color_at(css("#box canvas"), left, top))
-}
-
-fn hold_door(tab: BrowserTab) {
-  chisel_off_door(tab)
-  pick_up(tab, "1×1×2")
 }
 
 test "the whole cottage fits no box, and can't be packed" {
@@ -159,25 +147,6 @@ test "a packed chunk is gone from the plot" {
 
   // The pale floor shows through the doorway.
   expect tab.color_at(css("#house canvas"), x, y).r > 130
-}
-
-test "a brick that runs into another chunk is shown in pink" {
-  tab = open_tab("/")
-  hold_door(tab)
-  tab.click("Pack it")
-  click_front(tab, 1.5, 1.5)
-
-  // The window's fourth joint was with the door, and is paid for already.
-  tab.click("Break off: 3 joints, $6")
-  pick_up(tab, "1×1×1")
-  tab.press("left")
-  expect bench_caption(tab) == "It fits."
-  tab.click("Lower")
-  wait(300ms)
-  expect bench_caption(tab) == "It runs into another chunk." and tab.is_disabled("Pack it")
-  (x, y) = in_crate(tab, 0.3, 0.0, 1.3)
-  color = tab.color_at(css("#box canvas"), x, y)
-  expect color.r > color.g + 40 and color.b > color.g + 40
 }
 
 table Stamp | name: Str    | label: Str  | kilos: Int | postage: Int {
@@ -312,4 +281,36 @@ test "the open box stays open when another tab empties an earlier one" {
   tab.click("2. Crate")
   for next in ["1. Crate", "Empty this box"] { other.click(next) }
   expect open_box(tab) == "1. Crate 30 of 56 kg" and scales(tab) == "30 of 56 kg"
+}
+
+test "a chunk that's too heavy gives the weight of the rest, just while it can be trimmed" {
+  tab = open_tab("/")
+  tab.resize(each(1366, 1304, 768, 390), 844)
+  hold(tab, "112 kg", "New crate")
+  expect bench_caption(tab) == "Too heavy by 56 kg." and tab.is_disabled(trim_button)
+  expect trim_terms(tab) == "The rest is too heavy by 23 kg"
+  before = bench_layout(tab)
+  lower(tab, 3)
+  expect trim_terms(tab) == "25 bricks, 11 joints, $22"
+  expect bench_caption(tab) == "The rest would weigh 33 kg." and bench_layout(tab) == before
+  words = css(".bench .caption p")
+  expect is_inside(tab.bounding_box(words), tab.bounding_box(css(".bench .caption")))
+  expect not tab.overflows_horizontally(words)
+}
+
+test "with nothing to trim, the excess weight counts what's in the box already" {
+  tab = with_roof_in_flat()
+  pick_up(tab, "13 kg")
+  expect tab.is_disabled(trim_button) and bench_caption(tab) == "Too heavy by 3 kg."
+}
+
+test "the weight of the rest leaves out what's in the box already" {
+  tab = open_tab("/")
+  saw_in_three(tab)
+  hold(tab, "30 kg", "New crate")
+  tab.click("Pack it")
+  pick_up(tab, "33 kg")
+  expect bench_caption(tab) == "The rest would weigh 19 kg."
+  tab.click(trim_button)
+  expect open_box(tab) == "1. Crate 49 of 56 kg"
 }

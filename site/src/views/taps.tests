@@ -1,5 +1,5 @@
 import test_tabs { BrowserTab, css, role, wait }
-import ../helpers { cut_roof, open_touch_screen, touch }
+import ../helpers { bench_caption, bill, cut_roof, on_front, open_touch_screen, touch, trim_terms }
 
 with test_tabs
 
@@ -45,4 +45,25 @@ test "a button that comes under a finger isn't pressed until the next tap, in an
 
   touch(tab, css(".app"), x, y)
   expect tab.screen() != before
+}
+
+// The roof is packed in a crate by touch, and the page is at its top.
+fn with_roof_in_crate(width: Int, height: Int) -> BrowserTab {
+  tab = open_touch_screen(window: (width, height))
+  (x, y) = on_front(tab, 1.0, 2.9)
+  for _ in 0..2 { touch(tab, css("#house"), x, y) }
+  for next in [css(".chunk", showing: "33 kg"), "Pack it"] { tab.tap(next) }
+  tab.reload()
+  expect bill(tab)[2] == "$62"
+  tab
+}
+
+test "a tap that takes the roof out doesn't also press Roll, which appears under the finger" {
+  (width, height, x, y) = each((768, 1024, 590.0, 484.0), (800, 1280, 615.0, 495.0))
+  tab = with_roof_in_crate(width, height)
+  box = tab.bounding_box(css("#box"))
+  touch(tab, css("#box"), x - box.x, y - box.y)
+  expect bench_caption(tab) == "It fits." and bill(tab)[2] == "$22"
+  tab.tap("Roll")
+  expect trim_terms(tab) == "3 bricks, 5 joints, $10"
 }
