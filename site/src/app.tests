@@ -1,8 +1,9 @@
 import json
 import test_tabs { css, open_tab, wait }
 import ./helpers {
-  best, best_of_each, bill, chalk_door, click_front, cut_roof, deliver, glimpse, go_ahead,
-  mail_and_repack, open_packed, open_with, pack_in_three_crates, pick_up, save_unheard, start_over,
+  bench_caption, best, best_of_each, bill, chalk_door, click_front, cut_roof, deliver, glimpse,
+  go_ahead, mail_and_repack, open_packed, open_with, pack_each_in_a_crate, pack_in_three_crates,
+  pick_up, plot_caption, save_unheard, saw_in_three, start_over,
 }
 import ./play/notes { Notes }
 import ./rules/catalog { Job }
@@ -23,6 +24,20 @@ test "each house keeps its own work, through a reload too" {
   expect bill(tab) == ["$120", "$38", "$158"] and tab.is_enabled("Mail it")
 }
 
+test "each panel says what there is to do, before and after the last chunk is packed" {
+  tab = open_tab("/")
+  saw_in_three(tab)
+  tab.hover(css(".chunk", showing: "33 kg"))
+  expect plot_caption(tab) == "Pick up this chunk of 10 bricks"
+  pack_each_in_a_crate(tab)
+  tab.hover(css("h1"))
+  expect bench_caption(tab) == "Every brick is packed. Mail it, or repack for less."
+  tab.hover(css("#box"))
+  expect bench_caption(tab) == "Click to take this chunk out."
+  expect tab.texts(css(".chunks")) == ["Nothing is left on the plot."]
+  expect tab.texts(css(".answer")) == ["There's nothing left to ask the postmaster about."]
+}
+
 // What the saw's first cut from the top costs. Each takes off a ridge or the top of a chimney.
 table first_cut(job: Job) -> (Str, Str) {
   :cottage   => ("Saw off 1 brick: 1 joint, $2", "$2")
@@ -37,7 +52,7 @@ test "a cut is quoted at its own house's price, and is saved for that house alon
   tab = open_tab("/")
   tab.click(job.title)
   tab.press_in(css("#house"), "right")
-  expect tab.texts(css(".plot .caption p")) == [quote]
+  expect plot_caption(tab) == quote
   tab.press("enter")
   tab.reload()
   expect bill(tab) == ["$0", price, price]

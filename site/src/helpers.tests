@@ -159,6 +159,8 @@ pub fn chisel_off_door(tab: BrowserTab) {
   tab.click("Break off: 5 joints, $10")
 }
 
+pub fn plot_caption(tab: BrowserTab) -> Text { tab.texts(css(".plot .caption p"))[0] }
+
 // Packing and trimming
 
 pub fn pick_up(tab: BrowserTab, measures: Str) {
@@ -183,13 +185,18 @@ pub fn lower(tab: BrowserTab, times: Int) {
   for _ in 0..times { tab.click(role(:button, "Lower")) }
 }
 
-// This comes to $120 in postage and $38 in mortar. The roof is packed first.
-pub fn pack_in_three_crates(tab: BrowserTab) {
-  saw_in_three(tab)
+// Packs the chunks that `saw_in_three` makes, with the roof first.
+pub fn pack_each_in_a_crate(tab: BrowserTab) {
   for weight in ["33 kg", "30 kg", "49 kg"] {
     hold(tab, weight, "New crate")
     tab.click("Pack it")
   }
+}
+
+// This comes to $120 in postage and $38 in mortar.
+pub fn pack_in_three_crates(tab: BrowserTab) {
+  saw_in_three(tab)
+  pack_each_in_a_crate(tab)
 }
 
 pub const trim_button = "Trim and pack"

@@ -1,5 +1,6 @@
 import random
 import ../rules/blueprint { little_wall }
+import ../rules/catalog { Job }
 import ../rules/plan { loose_ids }
 import ../rules/parcel { BoxSize }
 import ../rules/space { Axis }
@@ -26,6 +27,21 @@ test "starting over can be undone and redone" {
   expect loose_ids(shop.plan) == [[0, 1, 2, 3], [4]]
   shop.redo()
   expect loose_ids(shop.plan) == [[0, 1, 2, 3, 4]]
+}
+
+test "Undo goes back through the last 1,000 moves, and no further" {
+  var shop = Workshop(Plan(Job.cottage.house()))
+  chimney_top = 34
+  for move in 0..1001 {
+    if move % 2 == 0 { shop.cut([chimney_top]) } else { shop.rejoin([0, chimney_top]) }
+  }
+
+  for _ in 0..1000 {
+    expect shop.can_undo()
+    shop.undo()
+  }
+
+  expect not shop.can_undo() and bill_for(shop.plan).total == 2
 }
 
 // The wall's two ends are in a packet and a long box, and the packet is open.

@@ -147,3 +147,15 @@ test "asking again never raises a quote, and leaves his earlier moves free to un
     expect quoted(tab) == "$129"
   }
 }
+
+test "undoing a move from before a cheaper quote withdraws that quote, and keeps the mark" {
+  tab = open_tab("/")
+  ask(tab)
+  expect quoted(tab) == "$129"
+  for next in ["Show a move", "Do it"] { tab.click(next) }
+  expect bill(tab)[2] == "$26" and quoted(tab) == "$129"
+  ask(tab)
+  expect quoted(tab) == "$123"
+  tab.click("Undo")
+  expect bill(tab)[2] == "$0" and is_marked(tab) and quoted(tab) == ""
+}

@@ -1,9 +1,11 @@
 import test_tabs { BrowserTab, css, open_tab, wait }
 import ../helpers {
-  bench_caption, bench_layout, bill, click_front, hold, hold_door, in_crate, is_door, is_inside,
-  lower, mail_and_repack, new_box, on_front, open_box, open_packed, pack_in_three_crates, pick_up,
-  saw_in_three, scales, trim_button, trim_terms, with_roof_in_flat,
+  bench_caption, bench_layout, bill, chisel_off_door, click_at, click_front, hold, hold_door,
+  in_crate, is_door, is_inside, lower, mail_and_repack, new_box, on_front, open_box, open_packed,
+  pack_in_three_crates, pick_up, saved_cottage, saw_in_three, scales, trim_button, trim_terms,
+  with_roof_in_flat,
 }
+import ../rules/space { point }
 
 with test_tabs
 
@@ -80,6 +82,20 @@ test "a held chunk is dragged across the box, packed with a click, and taken out
     tab.pointer_up()
     expect bill(tab)[0] == postage and shows_door(tab, 3.5, 2.0, 1.0)
   }
+}
+
+test "a click on the floor of the box moves the held chunk there, and doesn't pack it" {
+  tab = open_tab("/")
+  chisel_off_door(tab)
+  hold(tab, "1×1×2", "New crate")
+  expect shows_door(tab, 0.5, 0.0, 1.0)
+  (x, y) = in_crate(tab, 3.5, 2.5, 0.0)
+  click_at(tab, css("#box"), x, y)
+  expect shows_door(tab, 3.5, 2.0, 1.0) and not shows_door(tab, 0.5, 0.0, 1.0)
+  expect bench_caption(tab) == "It fits." and bill(tab)[2] == "$10"
+  tab.click("Pack it")
+  expect bill(tab)[2] == "$50"
+  expect saved_cottage(tab).parcels[0].taken().map(door => door.low) == [point(3, 2, 0)]
 }
 
 test "a chunk is drawn as it's raised and turned" {
@@ -281,6 +297,19 @@ test "the open box stays open when another tab empties an earlier one" {
   tab.click("2. Crate")
   for next in ["1. Crate", "Empty this box"] { other.click(next) }
   expect open_box(tab) == "1. Crate 30 of 56 kg" and scales(tab) == "30 of 56 kg"
+}
+
+test "the open box is found again, or a new one opens, after a look at another house" {
+  (tab, other) = (open_tab("/"), open_tab("/"))
+  pack_in_three_crates(tab)
+  tab.click("2. Crate")
+  expect open_box(tab) == "2. Crate 30 of 56 kg"
+  for (open, total) in [("1. Crate 30 of 56 kg", "$118"), (new_crate, "$78")] {
+    tab.click("Toll Gate")
+    for next in ["1. Crate", "Empty this box"] { other.click(next) }
+    tab.click("Wren Cottage")
+    expect open_box(tab) == open and bill(tab)[2] == total
+  }
 }
 
 test "a chunk that's too heavy gives the weight of the rest, just while it can be trimmed" {

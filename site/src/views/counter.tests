@@ -1,7 +1,7 @@
 import test_tabs { BoundingBox, BrowserTab, css, open_tab, wait }
 import ../helpers {
-  ask, best, bill, cut_roof, dollars, glimpse, go_ahead, hold, is_inside, is_marked,
-  mail_and_repack, moves_left, open_box, open_on, open_packed, open_touch_screen,
+  ask, best, bill, cut_roof, dollars, glimpse, go_ahead, is_inside, is_marked, mail_and_repack,
+  moves_left, open_box, open_on, open_packed, open_touch_screen, pack_each_in_a_crate,
   pack_in_three_crates, pick_up, question, quoted, save_unheard, saw_in_three,
 }
 import ../rules/catalog { Job }
@@ -81,11 +81,7 @@ test "a quote alone leaves a best my own, and each attempt keeps its own mark" {
   ask(tab)
   mortar = dollars(tab.texts(css(".quote"))[0].words().list()[5])
   expect dollars(quoted(tab)) <= 158 and mortar >= 38
-  for weight in ["33 kg", "30 kg", "49 kg"] {
-    hold(tab, weight, "New crate")
-    tab.click("Pack it")
-  }
-
+  pack_each_in_a_crate(tab)
   mail_and_repack(tab)
   expect best(tab) == ["$158"]
   tab.click("Start over")

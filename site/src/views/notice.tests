@@ -17,6 +17,21 @@ fn naming(names: Str) -> List<Text> {
   ["Part of your save couldn't be read, and has been lost: {names}."]
 }
 
+// Three crates as the cottage's best, just as players have it in their browsers. Don't have the
+// code write this: it's here to fail if the saved form changes, even in the order of a chunk's
+// bricks.
+const old_save = `{"job":"cottage","under_way":{},"best":{"cottage":{"loose":[],"boxes":[{"size":"crate","chunks":[{"bricks":[25,26,27,28,29,30,31,32,33,34],"pose":{"turn":{"x":0,"y":0,"z":0},"shift":{"x":0,"y":0,"z":-3}}}]},{"size":"crate","chunks":[{"bricks":[0,3,8,9,5,12,17,20,14,22],"pose":{"turn":{"x":0,"y":0,"z":0},"shift":{"x":0,"y":0,"z":0}}}]},{"size":"crate","chunks":[{"bricks":[1,2,10,18,4,11,19,7,13,21,6,16,24,15,23],"pose":{"turn":{"x":0,"y":0,"z":0},"shift":{"x":-1,"y":0,"z":0}}}]}]}}}`
+
+test "a best that an earlier page saved comes back, with no notice" {
+  tab = open_with(old_save)
+  expect bill(tab)[2] == "$0" and best(tab) == ["$158"] and notice(tab).is_empty()
+}
+
+test "a best whose bricks are in an order that the page wouldn't write is dropped and named" {
+  tab = open_with(old_save.replace("[0,3,8,", "[0,8,3,"))
+  expect best(tab).is_empty() and notice(tab) == naming("Wren Cottage's best")
+}
+
 test "a save that can't be read gives a fresh cottage, and says so" {
   expect notice(open_tab("/", browser: "new")).is_empty()
   tab = open_with(`{"job": "castle"`)

@@ -3,14 +3,12 @@ import test_tabs { BrowserTab, css, open_tab }
 import ../drawing/vector { Vector, vector }
 import ../helpers {
   bill, chalk_door, click_at, click_front, cut_roof, is_door, on_front, on_house, open_packed,
-  open_touch_screen, pack_in_three_crates, point_at_front, start_over, touch,
+  open_touch_screen, pack_in_three_crates, pick_up, plot_caption, point_at_front, start_over, touch,
 }
 import ../rules/catalog { Job }
 import ../rules/space { point }
 
 with test_tabs
-
-fn caption(tab: BrowserTab) -> Text { tab.texts(css(".plot .caption p"))[0] }
 
 // The cottage's roof has three joints with the front wall, four with the back, and two with each
 // side.
@@ -18,7 +16,7 @@ test "the saw quotes a price for the roof, and then charges it" {
   tab = open_tab("/")
   expect bill(tab) == ["$0", "$0", "$0"]
   point_at_front(tab, 1.0, 2.9)
-  expect caption(tab) == "Saw off 25 bricks: 11 joints, $22"
+  expect plot_caption(tab) == "Saw off 25 bricks: 11 joints, $22"
   cut_roof(tab)
   expect bill(tab) == ["$0", "$22", "$22"]
   expect tab.texts(css(".receipt dt small")) == ["0 boxes", "11 joints at $2"]
@@ -76,6 +74,26 @@ test "chalk marks stay when the chisel is chosen again" {
   expect tab.is_visible("Break off: 5 joints, $10")
 }
 
+test "chalk is wiped by a look at another house, by picking up a chunk and by a reload" {
+  tab = open_tab("/")
+  offer = "Break off: 5 joints, $10"
+  chalk_door(tab)
+  expect tab.is_visible(offer)
+  for next in ["Toll Gate", "Wren Cottage"] { tab.click(next) }
+  expect not tab.is_visible(offer)
+
+  chalk_door(tab)
+  expect tab.is_visible(offer)
+  pick_up(tab, "112 kg")
+  tab.click("Put back")
+  expect not tab.is_visible(offer)
+
+  chalk_door(tab)
+  expect tab.is_visible(offer) and tab.is_disabled("Undo")
+  tab.reload()
+  expect not tab.is_visible(offer) and bill(tab)[2] == "$0" and tab.is_disabled("Undo")
+}
+
 test "a finger sees the price at its first tap, and cuts at its second" {
   tab = open_touch_screen()
   (x, y) = on_front(tab, 1.0, 2.9)
@@ -91,7 +109,7 @@ test "the saw can be worked from the keyboard" {
   tab.press("right")
 
   // The first cut takes off the top of the chimney.
-  expect caption(tab) == "Saw off 1 brick: 1 joint, $2"
+  expect plot_caption(tab) == "Saw off 1 brick: 1 joint, $2"
   tab.press("enter")
   tab.press("enter")
   expect bill(tab) == ["$0", "$2", "$2"]
@@ -161,7 +179,7 @@ test "a finger that moves to another line sees that price too, before it cuts" {
   tab = open_touch_screen()
   for (x, y) in [on_front(tab, 1.0, 2.9), on_front(tab, 1.9, 0.5)] {
     touch(tab, css("#house"), x, y)
-    expect caption(tab).starts_with("Saw off") and bill(tab)[2] == "$0"
+    expect plot_caption(tab).starts_with("Saw off") and bill(tab)[2] == "$0"
   }
 }
 
@@ -181,7 +199,7 @@ test "each house is drawn as itself, and the chisel finds its door" {
     (x, y) = on_house(tab, job, door_of(job))
     expect is_door(tab.color_at(css("#house canvas"), x, y))
     tab.point_at(css("#house"), x, y)
-    expect caption(tab) == "This door weighs 2 kg"
+    expect plot_caption(tab) == "This door weighs 2 kg"
   }
 }
 
@@ -192,11 +210,11 @@ test "with an empty plot, the caption says that everything is packed, until a bo
   pack_in_three_crates(tab)
   for key in ["1", "2", "3", "4"] {
     tab.press(key)
-    expect caption(tab) == all_packed
+    expect plot_caption(tab) == all_packed
   }
 
   tab.click("Empty this box")
-  expect caption(tab) == "Click a chunk to take it to the box."
+  expect plot_caption(tab) == "Click a chunk to take it to the box."
 }
 
 test "on every house, a tool's hint shows just while there's something on the plot" {
@@ -207,14 +225,14 @@ test "on every house, a tool's hint shows just while there's something on the pl
     tab.click(button)
     for tool in Tool.all {
       tab.click(tool.label)
-      expect caption(tab) == if is_empty { all_packed } else { tool.hint }
+      expect plot_caption(tab) == if is_empty { all_packed } else { tool.hint }
     }
   }
 
   // Nor is there anything to aim at.
   tab.press_in(css("#house"), "right")
   tab.hover(css("#house"))
-  expect caption(tab) == all_packed
+  expect plot_caption(tab) == all_packed
 }
 
 fn pieces(tab: BrowserTab) -> List<Text> { tab.texts(css(".pieces li")) }
@@ -223,12 +241,12 @@ test "an aimed cut gives each piece that it would make" {
   tab = open_tab("/")
   picture = tab.bounding_box(css("#house"))
   point_at_front(tab, 1.0, 2.9)
-  expect caption(tab).ends_with("$22") and tab.bounding_box(css("#house")) == picture
+  expect plot_caption(tab).ends_with("$22") and tab.bounding_box(css("#house")) == picture
   expect pieces(tab) == ["5×4×3, 79 kg, fits no box", "5×4×3, 33 kg, crate"]
   cut_roof(tab)
   expect pieces(tab).is_empty()
   point_at_front(tab, 1.9, 0.5)
-  expect caption(tab).ends_with("$16")
+  expect plot_caption(tab).ends_with("$16")
   expect pieces(tab) == ["2×4×3, 30 kg, crate", "4×4×3, 49 kg, crate"]
 }
 
