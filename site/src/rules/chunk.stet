@@ -72,7 +72,8 @@ pub fn chunks_of(bricks: [Brick]) -> List<Chunk> {
   chunks
 }
 
-// Takes out the first brick, and all that are joined to it.
+// Takes out the first brick, and all that are joined to it. The order in which it finds them is
+// part of the saved form, so changing it would make players' saves read as damaged (see `note_of`).
 fn take_chunk(edit rest: List<Brick>) -> Chunk {
   require not rest.is_empty()
   claim every brick: Brick {

@@ -10,6 +10,9 @@ pub data ChunkNote is Json { bricks: List<Int>, pose: Pose }
 pub data BoxNote is Json { size: BoxSize, chunks: List<ChunkNote> }
 pub data PlanNote is Json { loose: List<List<Int>> = [], boxes: List<BoxNote> = [] }
 
+// The order of each list here is part of the saved form, down to a chunk's bricks, which are as
+// `take_chunk` found them. `read_notes` takes a note for damaged unless this would write just the
+// same, so even sorting the ids would drop every best that players have saved.
 pub fn note_of(plan: Plan) -> PlanNote {
   PlanNote {
     loose: plan.loose.map(chunk => chunk.ids()),
