@@ -8,7 +8,7 @@ import ../rules/quote { Quote }
 import ../rules/quote_note { QuoteNote }
 import ../rules/shipment { Shipment }
 import ./attempts { Attempts, Work }
-import ./loss { Loss }
+import ./entry { Entry }
 
 // The maps go by the job's name. `best` has the cheapest packing that was ever mailed.
 pub data Notes {
@@ -18,7 +18,7 @@ pub data Notes {
   under_way: Map<Text, PlanNote> = Map(),
   best: Map<Text, PlanNote> = Map(),
   // The entries that couldn't be read, until the player has dismissed the notice of them.
-  lost: List<Loss> = [],
+  lost: List<Entry> = [],
   quotes: Map<Text, QuoteNote> = Map(),
 }
 

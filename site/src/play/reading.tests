@@ -7,129 +7,123 @@ import ../rules/pose { Pose }
 import ../search/rivals { rival_for }
 import ./workshop { Workshop }
 
-// One house's work or its best. Each has a note that's like no other's. Those notes are too short
-// to be legal, so the tests that use them stop before the rules.
-data Place { job: Job, is_best: Bool }
+const entries = Entry.all()
 
-const places =
-  Job.all.flat_map(job => [Place { job, is_best: false }, Place { job, is_best: true }])
-
-fn Place.note(self) -> PlanNote {
-  chunk = ChunkNote { bricks: [Int(@job), if @is_best { 8 } else { 9 }], pose: Pose {} }
+// Each entry has a note that's like no other's. Those notes are too short to be legal, so the tests
+// that use them stop before the rules.
+fn Entry.note(self) -> PlanNote {
+  chunk = ChunkNote { bricks: [Int(@house), if @kind == :best { 8 } else { 9 }], pose: Pose {} }
   PlanNote { loose: [[5, 6], [7]], boxes: [BoxNote { size: BoxSize.crate, chunks: [chunk] }] }
 }
 
-fn Place.loss(self) -> Loss {
-  Loss { house: @job, kind: if @is_best { :best } else { :work } }
-}
-
-fn Place.find(self, notes: Notes) -> PlanNote? {
-  if @is_best { notes.best.get(@job.name) } else { notes.under_way.get(@job.name) }
+fn Entry.find(self, notes: Notes) -> PlanNote? {
+  if @kind == :best { notes.best.get(@house.name) } else { notes.under_way.get(@house.name) }
 }
 
 // The text as the page has always written it, with the bakery as the choice of house.
-fn save_of(filled: [Place]) -> Text {
+fn save_of(filled: [Entry]) -> Text {
   var work = Map<Text, PlanNote>(), best = Map<Text, PlanNote>()
-  for place in filled {
-    edit notes = if place.is_best { best } else { work }
-    notes[place.job.name] = place.note()
+  for entry in filled {
+    edit notes = if entry.kind == :best { best } else { work }
+    notes[entry.house.name] = entry.note()
   }
 
   json.fill(`{"job":"bakery","under_way":?,"best":?}`, work, best)
 }
 
-// Reads a save in which `entry` stands for one place's note, and expects all the rest to be there.
-// That one is named as lost just if it isn't there, or has a wrong name in it.
-fn read_around(damaged: Place, entry: Str, others: [Place]) -> Notes {
-  text = save_of(others + [damaged] + others.reversed()).replace(json.encode(damaged.note()), entry)
-  notes = read_entries(text)
+// Reads a save in which `written` stands for one entry's note, and expects all the rest to be
+// there. That one is named as lost just if it isn't there, or has a wrong name in it.
+fn read_around(damaged: Entry, written: Str, others: [Entry]) -> Notes {
+  text =
+    save_of(others + [damaged] + others.reversed()).replace(json.encode(damaged.note()), written)
+  notes = read_as_written(text)
   expect notes.job == :bakery
-  for place in places.filter(it => it != damaged) {
-    expect place.find(notes) == if others.has(place) { some(place.note()) } else { none }
+  for entry in entries.filter(it => it != damaged) {
+    expect entry.find(notes) == if others.has(entry) { some(entry.note()) } else { none }
   }
 
-  has_wrong_name = json.try_decode<PlanNote>(entry) != decode_exactly<PlanNote>(entry)
-  expect notes.lost.has(damaged.loss()) == (damaged.find(notes) is none or has_wrong_name)
+  has_wrong_name = json.try_decode<PlanNote>(written) != decode_exactly<PlanNote>(written)
+  expect notes.lost.has(damaged) == (damaged.find(notes) is none or has_wrong_name)
   notes
 }
 
 test "whatever value takes one entry's place, every other entry is kept" (
-  damaged: Place,
+  damaged: Entry,
   value: Sample,
-  others: List<Place>,
+  others: List<Entry>,
 ) {
-  entry = value.tree().json()
-  notes = read_around(damaged, entry, others)
+  written = value.tree().json()
+  notes = read_around(damaged, written, others)
   expect damaged.find(notes)
-    == if damaged.is_best {
-      decode_exactly<PlanNote>(entry)
+    == if damaged.kind == :best {
+      decode_exactly<PlanNote>(written)
     } else {
-      json.try_decode<PlanNote>(entry)
+      json.try_decode<PlanNote>(written)
     }
 
-  expect notes.lost.all(loss => loss == damaged.loss())
+  expect notes.lost.all(it => it == damaged)
 }
 
 test "whichever character of an entry is dropped or changed, every other entry is kept" {
-  damaged = each(places)
-  entry = json.encode(damaged.note())
-  for at in 0..entry.size {
+  damaged = each(entries)
+  written = json.encode(damaged.note())
+  for at in 0..written.size {
     for slip in ["", "x", "7", "\{", "}", "]", ",", "\""] {
-      notes = read_around(damaged, entry[..at] + slip + entry[at + 1..], places)
-      expect notes.lost.all(loss => loss == damaged.loss())
+      notes = read_around(damaged, written[..at] + slip + written[at + 1..], entries)
+      expect notes.lost.all(it => it == damaged)
     }
   }
 }
 
 test "whatever value takes the place of the choice of house, every entry is kept" (value: Sample) {
   choice = value.tree().json()
-  notes = read_entries(save_of(places).replace_first(`"bakery"`, choice))
+  notes = read_as_written(save_of(entries).replace_first(`"bakery"`, choice))
   expect notes.job == (json.try_decode<Job>(choice) else :cottage)
-  expect places.all(place => place.find(notes) == place.note()) and notes.lost.is_empty()
+  expect entries.all(entry => entry.find(notes) == entry.note()) and notes.lost.is_empty()
 }
 
 test "wherever a save is cut short, the entries before the cut are kept, and the rest are named" {
-  text = save_of(places)
+  text = save_of(entries)
   for size in 0..text.size {
-    notes = read_entries(text[..size])
-    for place in places {
-      is_whole = text[..size].contains(json.encode(place.note()))
-      expect place.find(notes) == if is_whole { some(place.note()) } else { none }
-      expect notes.lost.has(place.loss()) == not is_whole
+    notes = read_as_written(text[..size])
+    for entry in entries {
+      is_whole = text[..size].contains(json.encode(entry.note()))
+      expect entry.find(notes) == if is_whole { some(entry.note()) } else { none }
+      expect notes.lost.has(entry) == not is_whole
     }
   }
 }
 
 test "a house with nothing saved is named only where there's no telling" {
-  work = Place { job: :chapel, is_best: false }
-  bests = places.filter(it => it.is_best).map(it => it.loss())
+  work = Entry { house: :chapel, kind: :work }
+  bests = entries.filter(it => it.kind == :best)
   text = save_of([work])
-  expect read_entries(text + "x").lost.is_empty()
-  expect read_entries(`{"job": 7}`).lost.is_empty()
+  expect read_as_written(text + "x").lost.is_empty()
+  expect read_as_written(`{"job": 7}`).lost.is_empty()
   for garbled in [text.replace(`"best":{}`, `"best":7`), Text(text.cut_text(`"best"`).0)] {
-    notes = read_entries(garbled)
+    notes = read_as_written(garbled)
     expect notes.lost == bests and work.find(notes) == work.note()
   }
 
-  for junk in ["", "null", "[]", "7", "<html>"] { expect read_entries(junk).lost == Loss.all() }
+  for junk in ["", "null", "[]", "7", "<html>"] { expect read_as_written(junk).lost == Entry.all() }
 }
 
 test "a loss that hasn't been dismissed outlasts more damage, and a damaged list costs nothing" {
-  (earlier, later) = (places[0], places[7])
-  first = read_around(earlier, "7", places)
+  (earlier, later) = (entries[0], entries[7])
+  first = read_around(earlier, "7", entries)
   text = json.encode(first)
-  expect read_entries(text) == first
-  for entry in ["7", "x"] {
-    notes = read_entries(text.replace(json.encode(later.note()), entry))
-    expect notes.lost == [earlier.loss(), later.loss()]
+  expect read_as_written(text) == first
+  for written in ["7", "x"] {
+    notes = read_as_written(text.replace(json.encode(later.note()), written))
+    expect notes.lost == [earlier, later]
   }
 
-  expect read_entries(text.replace(`"work"`, "7")) == Notes { ..first, lost: [] }
+  expect read_as_written(text.replace(`"work"`, "7")) == Notes { ..first, lost: [] }
 }
 
 // A save in which every house has work and a best, and only the bakery's work is helped.
 fn with_marks() -> Notes {
-  var notes = read_entries(save_of(places))
+  var notes = read_as_written(save_of(entries))
   for job in Job.all {
     var attempts = Attempts(10)
     for more in 0..=Int(job) { attempts.go_to(11 + more, job == :bakery) }
@@ -140,8 +134,8 @@ fn with_marks() -> Notes {
 }
 
 // The text of one house's marks, or of them all, as it is in the save.
-fn marks_in(text: Str, path: [Str]) -> Text {
-  :found(marks) = written_at(text, path) else panic("there are no marks")
+fn marks_in(text: Str, written: Written) -> Text {
+  :found(marks) = written else panic("there are no marks")
   expect text.contains(marks)
   marks
 }
@@ -151,14 +145,16 @@ fn helped_houses(notes: Notes) -> List<Job> {
 }
 
 test "a save from before there were marks is unhelped, however it's cut short" {
-  text = save_of(places)
-  for size in 0..=text.size { expect helped_houses(read_entries(text[..size])).is_empty() }
+  text = save_of(entries)
+  for size in 0..=text.size {
+    expect helped_houses(read_as_written(text[..size])).is_empty()
+  }
 }
 
 test "wherever a save is cut short, the work that's kept has its own mark" {
   text = json.encode(with_marks())
   for size in 0..=text.size {
-    notes = read_entries(text[..size])
+    notes = read_as_written(text[..size])
     expect helped_houses(notes).all(job => job == :bakery)
     if notes.under_way.has("bakery") { expect helped_houses(notes) == [:bakery] }
   }
@@ -167,10 +163,10 @@ test "wherever a save is cut short, the work that's kept has its own mark" {
 test "whichever character of a mark is dropped or changed, it stays, and nothing else is lost" {
   saved = with_marks()
   text = json.encode(saved)
-  entry = marks_in(text, ["attempts", "bakery"])
-  for at in 0..entry.size {
+  written = marks_in(text, find_for_house(text, "attempts", :bakery))
+  for at in 0..written.size {
     for slip in ["", "x", "7", "\{", "}", "]", ",", "\""] {
-      notes = read_entries(text.replace(entry, entry[..at] + slip + entry[at + 1..]))
+      notes = read_as_written(text.replace(written, written[..at] + slip + written[at + 1..]))
       expect helped_houses(notes) == [:bakery]
       expect Notes { ..notes, attempts: saved.attempts } == saved
     }
@@ -180,7 +176,8 @@ test "whichever character of a mark is dropped or changed, it stays, and nothing
 test "if the marks can't be read at all, every house's work counts as helped" {
   saved = with_marks()
   text = json.encode(saved)
-  notes = read_entries(text.replace(marks_in(text, ["attempts"]), each("7", "x", "[]")))
+  marks = marks_in(text, find_field(text, "attempts"))
+  notes = read_as_written(text.replace(marks, each("7", "x", "[]")))
   expect helped_houses(notes) == Job.all and Notes { ..notes, attempts: saved.attempts } == saved
 }
 
@@ -188,16 +185,16 @@ test "whichever character of a quote is dropped or changed, nothing else is lost
   var saved = with_marks()
   for job in Job.all {
     saved.quotes[job.name] = QuoteNote {
-      from: places[0].note(),
+      from: entries[0].note(),
       moves: [:cut([1]), :pack(1, :parcel(0), Pose {})],
       total: Int(job),
     }
   }
 
-  (text, entry) = (json.encode(saved), json.encode(saved.quotes["bakery"]))
-  for at in 0..entry.size {
+  (text, written) = (json.encode(saved), json.encode(saved.quotes["bakery"]))
+  for at in 0..written.size {
     for slip in ["", "x", "7", "\{", "}", "]", ",", "\""] {
-      var notes = read_entries(text.replace(entry, entry[..at] + slip + entry[at + 1..]))
+      var notes = read_as_written(text.replace(written, written[..at] + slip + written[at + 1..]))
       notes.quotes["bakery"] = saved.quotes["bakery"]
       expect notes == saved
     }
@@ -230,8 +227,8 @@ fn in_each_form(notes: Notes) -> List<Text> {
 }
 
 // What the player comes back to.
-fn Place.packing(self, notes: Notes) -> Plan? {
-  if @is_best { notes.best_for(@job)?.plan } else { notes.plan_for(@job) }
+fn Entry.packing(self, notes: Notes) -> Plan? {
+  if @kind == :best { notes.best_for(@house)?.plan } else { notes.plan_for(@house) }
 }
 
 // Each time it's called, a test goes on once for every wrong character, and once for none.
@@ -256,11 +253,11 @@ test "whichever character of a save slips, each work and best is as it was, or i
   for at in 0..text.size {
     for damaged in slips_at(text, at, wrong) {
       notes = read_notes(damaged)
-      for place in places {
-        if notes.lost.has(place.loss()) or place.find(notes) == place.find(saved) { continue }
+      for entry in entries {
+        if notes.lost.has(entry) or entry.find(notes) == entry.find(saved) { continue }
 
         // There's no telling if a number has changed, and the text is just that of another packing.
-        other = place.packing(notes) else panic("a best has gone without a notice")
+        other = entry.packing(notes) else panic("a best has gone without a notice")
         expect without_numbers(damaged) == without_numbers(text)
         expect damaged.contains(json.encode(note_of(other)))
       }
@@ -271,7 +268,7 @@ test "whichever character of a save slips, each work and best is as it was, or i
 test "an undamaged save, old or new, comes back whole and with no notice" {
   saved = real_save(Job.all)
   notes = read_notes(each(in_each_form(saved)))
-  expect notes.lost.is_empty() and places.all(it => it.packing(notes) == it.packing(saved))
+  expect notes.lost.is_empty() and entries.all(it => it.packing(notes) == it.packing(saved))
 }
 
 test "whichever character of a save slips, helped work stays helped, and mine is only in doubt if the marks were hit" {
@@ -282,7 +279,7 @@ test "whichever character of a save slips, helped work stays helped, and mine is
   marks_end = text.find_bytes(`"cottage":{"loose"`) else panic("there's no work")
   for at in 0..text.size {
     for damaged in slips_at(text, at, wrong) {
-      notes = read_entries(damaged)
+      notes = read_as_written(damaged)
       if notes.under_way.has("cottage") { expect helped_houses(notes).has(:cottage) }
       if at >= marks_end { expect not helped_houses(notes).has(:toll_gate) }
     }
@@ -292,7 +289,7 @@ test "whichever character of a save slips, helped work stays helped, and mine is
 test "however much is lost from the start of a save, helped work that's kept stays helped" {
   text = json.encode(with_marks())
   for at in 0..text.size {
-    notes = read_entries(text[at..])
+    notes = read_as_written(text[at..])
     if notes.under_way.has("bakery") { expect helped_houses(notes).has(:bakery) }
   }
 }

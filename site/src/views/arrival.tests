@@ -5,7 +5,7 @@ import ../helpers {
   pixel_of, save_unheard, saw_in_three,
 }
 import ../drawing/vector { vector }
-import ../play/loss { Loss }
+import ../play/entry { Entry }
 import ../play/notes { Notes }
 import ../play/workshop { Workshop }
 import ../rules/catalog { Job }
@@ -304,7 +304,7 @@ test "they're in sight in a delivery that's watched from the final bill, under a
   set_time_limit(120s)
   screen = each(Screen.all)
   tab = open_packed(:chapel)
-  save_unheard(tab, it => it.lost = Loss.all()[1..])
+  save_unheard(tab, it => it.lost = Entry.all()[1..])
   tab.reload()
   tab.resize(screen.width, screen.height)
   for next in ["Mail it", "Skip to the bill", "Watch the postmaster's packing"] { tab.click(next) }

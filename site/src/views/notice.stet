@@ -1,4 +1,4 @@
-import ../play/loss { notice_of }
+import ../play/entry { notice_of }
 import ../state/game
 
 // Says what a damaged save has cost, until it's dismissed.
