@@ -7,4 +7,5 @@ test "attempts are saved in the form that players' browsers have, with the oldes
   attempts.go_to(26, false)
   notes.attempts["cottage"] = attempts
   expect json.encode(notes) == text and json.decode<Notes>(text) == notes
+  expect json.decode<Notes>(text).attempts["cottage"].first() == 77
 }

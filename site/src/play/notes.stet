@@ -42,7 +42,7 @@ pub fn Notes.has_work(self, job: Job, work: Work) -> Bool {
 }
 
 pub fn Notes.is_helped(self, job: Job, attempt: Int) -> Bool {
-  @attempts_at(job) is some(attempts) and attempts.is_helped(attempt)
+  @attempts_at(job) is some(attempts) and attempts.marks.is_helped(attempt)
 }
 
 pub fn Notes.quote_for(self, job: Job, plan: Plan) -> Quote? {

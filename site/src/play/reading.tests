@@ -141,7 +141,7 @@ fn marks_in(text: Str, written: Written) -> Text {
 }
 
 fn helped_houses(notes: Notes) -> List<Job> {
-  Job.all.filter(job => notes.attempts_at(job) is some(it) and it.is_helped(it.current))
+  Job.all.filter(job => notes.attempts_at(job) is some(it) and it.marks.is_helped(it.current))
 }
 
 test "a save from before there were marks is unhelped, however it's cut short" {

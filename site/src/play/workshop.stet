@@ -8,6 +8,7 @@ import ../rules/quote { Move, Quote, after }
 import ../rules/shipment { Shipment }
 import ./attempts { Attempts, Work }
 import ./hand { Hand }
+import ./marks { Marks, no_marks }
 import ./trim { Trim, costs_its_price, postage_for }
 
 pub type Workshop {
@@ -21,9 +22,9 @@ pub type Workshop {
   // The postmaster's move. It outlasts a change of tool, so that it can be copied by hand.
   pub readonly shown: Move? = none,
   history: undo.History<Work> = undo.History<Work>.new(),
-  // Whether each attempt that this tab has seen in the save was helped. The steps to undo need
-  // these even once the save has lost them.
-  marks: Map<Int, Bool> = Map(),
+  // This tab's copy of the save's marks, which the steps to undo need even once the save has lost
+  // them. Help is marked in the save first, and comes here only through `take_in_marks`.
+  marks: Marks = no_marks,
 }
   claim @history.max_steps > 0
 
@@ -33,18 +34,7 @@ pub fn Workshop.new(plan: Plan, attempt: Int = 0) -> Workshop {
 
 pub fn Workshop.work(self) -> Work { Work { plan: @plan, attempt: @attempt } }
 
-pub fn Workshop.is_helped(self) -> Bool { @has_mark(@attempt) }
-
-fn Workshop.has_mark(self, attempt: Int) -> Bool { @marks.get(attempt) == true }
-
-pub fn Workshop.note_marks(edit self, saved: Attempts) {
-  // Whatever the save says, no mark is lost, and none is made up.
-  claim every attempt: Int {
-    @has_mark(attempt) == ((old self).has_mark(attempt) or saved.is_helped(attempt))
-  }
-
-  for attempt, is_helped in saved.helped { @marks[attempt] = is_helped or @has_mark(attempt) }
-}
+pub fn Workshop.is_helped(self) -> Bool { @marks.is_helped(@attempt) }
 
 fn first_box(plan: Plan) -> Destination {
   if plan.parcels.is_empty() { :new_box(:crate) } else { :parcel(0) }
@@ -213,7 +203,7 @@ fn Workshop.open_box_of(edit self, move: Move) {
 // Going to another attempt is only a step to undo if there's something to see: other work, or
 // another mark.
 fn Workshop.replace_work(edit self, next: Work) {
-  if next.plan != @plan or @has_mark(next.attempt) != @is_helped() {
+  if next.plan != @plan or @marks.is_helped(next.attempt) != @is_helped() {
     @history.record(@work())
     @take_up(next)
   } else {
@@ -221,13 +211,31 @@ fn Workshop.replace_work(edit self, next: Work) {
   }
 }
 
+// A workshop takes in the save's marks when it's made from the save, and then whenever they change:
+// by `catch_up` while it's open, and by this alone while it's put aside.
+pub fn Workshop.take_in_marks(edit self, saved: Attempts) {
+  // Whatever the save says, no mark is lost, and none is made up.
+  claim every attempt: Int {
+    @marks.is_helped(attempt) == ((old @marks).is_helped(attempt) or saved.marks.is_helped(attempt))
+  }
+
+  @marks.take_in(saved.marks)
+}
+
+pub fn Workshop.from_save(plan: Plan, saved: Attempts) -> Workshop {
+  var shop = Workshop(plan, attempt: saved.current)
+  shop.take_in_marks(saved)
+  shop
+}
+
 // Goes on to the work that's saved. If the save has no attempt at this house, `new_attempt` begins.
 pub fn Workshop.catch_up(edit self, plan: Plan, saved: Attempts?, new_attempt: Int) {
   if saved is some(attempts) {
-    @note_marks(attempts)
+    @take_in_marks(attempts)
 
-    // Another tab has been first to work on the untouched house, and has used its own number.
-    if not @marks.has(@attempt) { @attempt = attempts.helped.keys()[0] }
+    // Each tab draws its own number for an untouched house. If this one's was never saved, another
+    // tab began the work, and the untouched house belongs to the attempt that it began.
+    if not @marks.knows(@attempt) { @attempt = attempts.first() }
   }
 
   @replace_work(Work { plan, attempt: saved?.current else new_attempt })

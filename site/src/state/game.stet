@@ -46,9 +46,7 @@ pub var shop = saved_shop(@job)
 fn saved_shop(house: Job) -> Workshop {
   attempts = @saved.value.attempts_at(house)
     else return Workshop(Plan(house.house()), attempt: new_attempt())
-  var opened = Workshop(@saved.value.plan_for(house), attempt: attempts.current)
-  opened.note_marks(attempts)
-  opened
+  Workshop.from_save(@saved.value.plan_for(house), attempts)
 }
 
 fn new_attempt() -> Int { Random.below(1_000_000_000_000) }
@@ -93,22 +91,22 @@ task catch_up {
 }
 
 // A house that's put aside takes in marks at once, since the save may lose them before it's opened.
-task note_marks {
+task take_in_marks {
   restart on @saved.value.attempts
 
   for house, edit aside in @put_aside {
-    if @saved.value.attempts_at(house) is some(attempts) { aside.note_marks(attempts) }
+    if @saved.value.attempts_at(house) is some(attempts) { aside.take_in_marks(attempts) }
   }
 }
 
 pub fn work(change: fn(edit Workshop), cause: Cause = :move) {
   before = @shop.work()
   change(edit @shop)
-  (worked_on, after, has_mark) = (copy @job, @shop.work(), @shop.is_helped())
+  (worked_on, after, is_marked) = (copy @job, @shop.work(), @shop.is_helped())
   if after == before { return }
 
   // A tab that was asleep doesn't hear of other tabs' work until it tries to save.
-  if not save(it => it.save_move(worked_on, before, after, cause, has_mark)) {
+  if not save(it => it.save_move(worked_on, before, after, cause, is_marked)) {
     toasts.show(changed_elsewhere)
     return
   }
@@ -142,8 +140,8 @@ pub fn accept_help(given: Quote) -> Bool {
 
 // Returns whether the mailing was helped. The save has a say too, since this tab may have slept.
 pub fn mail(mailed: Shipment) -> Bool {
-  (mailed_job, attempt, has_mark) = (copy @job, copy @shop.attempt, @shop.is_helped())
-  save(it => it.mail(mailed_job, attempt, has_mark, mailed))
+  (mailed_job, attempt, is_marked) = (copy @job, copy @shop.attempt, @shop.is_helped())
+  save(it => it.mail(mailed_job, attempt, is_marked, mailed))
 }
 
 pub table Replacement | verb: Str    | outcome: Str {
