@@ -1,12 +1,8 @@
 // Which house is being moved, how far that has got, and what's kept between visits.
-import json
-import storage
 import widgets/dialog
-import widgets/toasts
 import ../drawing/mesh { mesh_of }
 import ../play/attempts { Work }
 import ../play/notes { Cause, Notes, would_be_lost }
-import ../play/reading { is_damaged, read_notes }
 import ../play/workshop { Workshop }
 import ../rules/bill { bill_for }
 import ../rules/catalog { Job }
@@ -14,39 +10,17 @@ import ../rules/plan { Plan }
 import ../rules/quote { Quote }
 import ../rules/shipment { Shipment }
 import ../search/rivals { rival_for }
+import ./saving
 import ./sound
 
-const changed_elsewhere = "This house was changed in another tab. Here is how it stands now."
-const save_key = "mail-me-a-house"
-
-live saved = storage.slot(save_key, Notes {}, from_text: read_notes)
-pub live lost = @saved.value.lost
-
-// To the slot, text that's read in part isn't unread, so it has to be set aside here. Looking for
-// damage takes a while, so that's skipped for the text that this tab would have written.
-fn save<R: Owned>(change: pure fn(edit Notes) -> R) -> R {
-  if Storage.get(:local, save_key) is some(text)
-      and text != json.encode(@saved.value)
-      and is_damaged(text) {
-    _ = Storage.set(:local, "{save_key}.unread", text)
-  }
-
-  @saved.change(change)
-}
-
-pub fn dismiss_losses() {
-  shown = copy @lost
-  save(it => it.lost.retain(loss => not shown.has(loss)))
-}
-
 // Each tab chooses its own house, but they all share the work on it.
-pub var job = @saved.value.job
+pub var job = saving.saved.job
 pub var shop = saved_shop(@job)
 
 fn saved_shop(house: Job) -> Workshop {
-  attempts = @saved.value.attempts_at(house)
+  attempts = saving.saved.attempts_at(house)
     else return Workshop(Plan(house.house()), attempt: new_attempt())
-  Workshop.from_save(@saved.value.plan_for(house), attempts)
+  Workshop.from_save(saving.saved.plan_for(house), attempts)
 }
 
 fn new_attempt() -> Int { Random.below(1_000_000_000_000) }
@@ -62,7 +36,7 @@ pub live loose_mesh = @plan.loose.flat_map(chunk => mesh_of(@plan.house, chunk))
 pub live packed_mesh = @plan.packed().flat_map(item => mesh_of(@plan.house, item.chunk))
 
 // This leaves out the work that's under way, so that the bests aren't restored again at each cut.
-live records = Notes { best: @saved.value.best }
+live records = Notes { best: saving.saved.best }
 pub live best = @records.best_for(@job)
 
 pub live beaten = Job.all.filter(
@@ -75,11 +49,11 @@ pub fn choose(next: Job) {
   @put_aside[@job] = @shop
   @job = next
   @shop = @put_aside.swap_remove(next) else saved_shop(next)
-  save(it => it.job = next)
+  saving.change(it => it.job = next)
 }
 
-live saved_plan = @saved.value.plan_for(@job)
-live saved_attempts = @saved.value.attempts_at(@job)
+live saved_plan = saving.saved.plan_for(@job)
+live saved_attempts = saving.saved.attempts_at(@job)
 
 // Takes in what another tab has done to this house. That's a step to undo, so what it replaces
 // isn't lost either. The slot's `on.outside_change` won't do, since it can run in the middle of a
@@ -92,10 +66,10 @@ task catch_up {
 
 // A house that's put aside takes in marks at once, since the save may lose them before it's opened.
 task take_in_marks {
-  restart on @saved.value.attempts
+  restart on saving.saved.attempts
 
   for house, edit aside in @put_aside {
-    if @saved.value.attempts_at(house) is some(attempts) { aside.take_in_marks(attempts) }
+    if saving.saved.attempts_at(house) is some(attempts) { aside.take_in_marks(attempts) }
   }
 }
 
@@ -104,10 +78,7 @@ pub fn work(change: fn(edit Workshop), cause: Cause = :move) {
   change(edit @shop)
   (worked_on, after, is_marked) = (copy @job, @shop.work(), @shop.is_helped())
   if after == before { return }
-
-  // A tab that was asleep doesn't hear of other tabs' work until it tries to save.
-  if not save(it => it.save_move(worked_on, before, after, cause, is_marked)) {
-    toasts.show(changed_elsewhere)
+  if not saving.try_change(it => it.save_move(worked_on, before, after, cause, is_marked)) {
     return
   }
 
@@ -119,29 +90,27 @@ pub fn work(change: fn(edit Workshop), cause: Cause = :move) {
 pub fn undo() { work(it => it.undo(), cause: :undo_or_redo) }
 pub fn redo() { work(it => it.redo(), cause: :undo_or_redo) }
 
-pub live quote = @saved.value.quote_for(@job, @plan)
+pub live quote = saving.saved.quote_for(@job, @plan)
 
 // The move that he has shown, for as long as it's the next in his quote.
 pub live shown_move = if @shop.shown == @quote?.moves.first() { @shop.shown } else { none }
 
-pub fn saved_plan_for(house: Job) -> Plan { @saved.value.plan_for(house) }
+pub fn saved_plan_for(house: Job) -> Plan { saving.saved.plan_for(house) }
 
 pub fn save_quote(house: Job, given: Quote) {
-  if not save(it => it.save_quote(house, given)) { toasts.show(changed_elsewhere) }
+  _ = saving.try_change(it => it.save_quote(house, given))
 }
 
 // The mark is saved first, since even a move that can't be saved is left among the steps to undo.
 pub fn accept_help(given: Quote) -> Bool {
   (house, attempt) = (copy @job, copy @shop.attempt)
-  is_accepted = save(it => it.accept_help(house, attempt, given))
-  if not is_accepted { toasts.show(changed_elsewhere) }
-  is_accepted
+  saving.try_change(it => it.accept_help(house, attempt, given))
 }
 
 // Returns whether the mailing was helped. The save has a say too, since this tab may have slept.
 pub fn mail(mailed: Shipment) -> Bool {
   (mailed_job, attempt, is_marked) = (copy @job, copy @shop.attempt, @shop.is_helped())
-  save(it => it.mail(mailed_job, attempt, is_marked, mailed))
+  saving.change(it => it.mail(mailed_job, attempt, is_marked, mailed))
 }
 
 pub table Replacement | verb: Str    | outcome: Str {
@@ -159,7 +128,7 @@ pub action replace_work(way: Replacement) {
   skip if running
 
   // A tab that was asleep may have missed a change, both before the question and while it shows.
-  @saved.read_again()
+  saving.read_again()
   @asked_about = (@shop.work(), @best)
   if would_be_lost(@shop.plan, @best) {
     is_agreed = await dialog.confirm(
@@ -170,12 +139,12 @@ pub action replace_work(way: Replacement) {
       is_destructive: true,
     )
     if not is_agreed { return }
-    @saved.read_again()
+    saving.read_again()
   }
 
   attempt = new_attempt()
   if @asked_about != @saved_house {
-    toasts.show(changed_elsewhere)
+    saving.tell_of_other_tab()
   } else if way == :start_over {
     work(it => it.start_over(attempt))
   } else if copy @best is some(mailed) {
@@ -188,6 +157,6 @@ task withdraw_question {
 
   if replace_work.running and @asked_about != @saved_house {
     replace_work.stop()
-    toasts.show(changed_elsewhere)
+    saving.tell_of_other_tab()
   }
 }
