@@ -9,6 +9,7 @@ import ./play/workshop { Workshop }
 import ./state/game
 import ./state/keys
 import ./state/mailing
+import ./state/quotes
 import ./state/sound { BrowserSpeaker, Speaker }
 import ./views/arrival { Arrival }
 import ./views/bench { Bench }
@@ -34,9 +35,9 @@ claim never uses Workshop.replace_work except [Workshop.start_over, Workshop.reo
 claim never uses Notes.record except [Notes.mail]
 
 // The postmaster shows or makes no move until its attempt has been marked as helped.
-claim before Workshop.show(_, _) { game.accept_help returned true }
-claim before Workshop.make(_, _) { game.accept_help returned true }
-claim before Workshop.finish(_, _) { game.accept_help returned true }
+claim before Workshop.show(_, _) { quotes.accept_help returned true }
+claim before Workshop.make(_, _) { quotes.accept_help returned true }
+claim before Workshop.finish(_, _) { quotes.accept_help returned true }
 
 spec fn may_replace(shop: Workshop) -> Bool {
   dialog.confirm returned true or would_be_lost(shop.plan) returned false

@@ -4,6 +4,8 @@ import ../rules/plan { Plan }
 import ../search/finishing { Thinking }
 import ./cutting
 import ./game
+import ./quotes
+import ./saving
 
 // On a slow device he stops short, so as to answer well within three seconds.
 const longest_thought = 1.5s
@@ -28,10 +30,10 @@ pub action ask() {
   }
 
   _ = @asked.swap_remove(job)
-  game.save_quote(job, thinking.quote())
+  quotes.save_quote(job, thinking.quote())
 }
 
-live overtaken = @asked.keys().filter(job => game.saved_plan_for(job) != @asked[job])
+live overtaken = @asked.keys().filter(job => saving.saved.plan_for(job) != @asked[job])
 
 // This doesn't wait for his next round, since the change might have been undone by then.
 task withdraw_questions {
@@ -41,23 +43,23 @@ task withdraw_questions {
 }
 
 pub fn show_move() {
-  quote = copy game.quote else return
+  quote = copy quotes.quote else return
   move = quote.moves.first() else return
-  if not game.accept_help(quote) { return }
+  if not quotes.accept_help(quote) { return }
   game.work(it => it.show(move))
   cutting.look_away()
   Window.scroll_into_view(if move is :cut(_) { "house" } else { "box" })
 }
 
 pub fn make_move() {
-  (some(quote), some(move)) = (copy game.quote, copy game.shown_move) else return
-  if not game.accept_help(quote) { return }
+  (some(quote), some(move)) = (copy quotes.quote, copy quotes.shown_move) else return
+  if not quotes.accept_help(quote) { return }
   game.work(it => it.make(move))
   show_move()
 }
 
 pub fn finish() {
-  quote = copy game.quote else return
-  if quote.moves.is_empty() or not game.accept_help(quote) { return }
+  quote = copy quotes.quote else return
+  if quote.moves.is_empty() or not quotes.accept_help(quote) { return }
   game.work(it => it.finish(quote))
 }

@@ -7,6 +7,7 @@ import ../drawing/vector { Spot }
 import ../play/aim { Aim, Tool, aim_at, all_aims }
 import ../play/pieces { pieces_of }
 import ./game
+import ./quotes
 
 // The aim is worked out afresh from this, so it can't outlive the chunk that it was about.
 type Pointing = nowhere | at(Spot) | just_clicked(Spot) | nth(Int) | shelved(Int)
@@ -31,7 +32,7 @@ pub live target: Aim? = match @pointing {
   :shelved(id) => game.plan.loose_chunk_with(id).map(chunk => Aim.lift(chunk.id()))
 }
 
-pub live shown_cut: List<Int> = if game.shown_move is some(:cut(ids)) { ids } else { [] }
+pub live shown_cut: List<Int> = if quotes.shown_move is some(:cut(ids)) { ids } else { [] }
 
 // The bricks whose price is showing.
 live to_cut: List<Int> = match @target {

@@ -2,14 +2,14 @@
 import widgets/dialog
 import ../drawing/mesh { mesh_of }
 import ../play/attempts { Work }
-import ../play/notes { Cause, Notes, would_be_lost }
+import ../play/notes { Cause, would_be_lost }
 import ../play/workshop { Workshop }
 import ../rules/bill { bill_for }
 import ../rules/catalog { Job }
 import ../rules/plan { Plan }
-import ../rules/quote { Quote }
 import ../rules/shipment { Shipment }
 import ../search/rivals { rival_for }
+import ./bests
 import ./saving
 import ./sound
 
@@ -34,14 +34,6 @@ pub live is_helped = @shop.is_helped()
 pub live rival = rival_for(@job)
 pub live loose_mesh = @plan.loose.flat_map(chunk => mesh_of(@plan.house, chunk))
 pub live packed_mesh = @plan.packed().flat_map(item => mesh_of(@plan.house, item.chunk))
-
-// This leaves out the work that's under way, so that the bests aren't restored again at each cut.
-live records = Notes { best: saving.saved.best }
-pub live best = @records.best_for(@job)
-
-pub live beaten = Job.all.filter(
-  it => @records.best_for(it) is some(mailed) and mailed.bill().total < rival_for(it).bill().total
-)
 
 pub fn choose(next: Job) {
   if next == @job { return }
@@ -90,29 +82,6 @@ pub fn work(change: fn(edit Workshop), cause: Cause = :move) {
 pub fn undo() { work(it => it.undo(), cause: :undo_or_redo) }
 pub fn redo() { work(it => it.redo(), cause: :undo_or_redo) }
 
-pub live quote = saving.saved.quote_for(@job, @plan)
-
-// The move that he has shown, for as long as it's the next in his quote.
-pub live shown_move = if @shop.shown == @quote?.moves.first() { @shop.shown } else { none }
-
-pub fn saved_plan_for(house: Job) -> Plan { saving.saved.plan_for(house) }
-
-pub fn save_quote(house: Job, given: Quote) {
-  _ = saving.try_change(it => it.save_quote(house, given))
-}
-
-// The mark is saved first, since even a move that can't be saved is left among the steps to undo.
-pub fn accept_help(given: Quote) -> Bool {
-  (house, attempt) = (copy @job, copy @shop.attempt)
-  saving.try_change(it => it.accept_help(house, attempt, given))
-}
-
-// Returns whether the mailing was helped. The save has a say too, since this tab may have slept.
-pub fn mail(mailed: Shipment) -> Bool {
-  (mailed_job, attempt, is_marked) = (copy @job, copy @shop.attempt, @shop.is_helped())
-  saving.change(it => it.mail(mailed_job, attempt, is_marked, mailed))
-}
-
 pub table Replacement | verb: Str    | outcome: Str {
   start_over          | "Start over" | "the house as it first stood"
   reopen              | "Reopen"     | "your best packing"
@@ -120,7 +89,7 @@ pub table Replacement | verb: Str    | outcome: Str {
 
 // The work and the best as they're saved, and as they were when a replacement was last asked for.
 live saved_house =
-  (Work { plan: @saved_plan, attempt: @saved_attempts?.current else @shop.attempt }, @best)
+  (Work { plan: @saved_plan, attempt: @saved_attempts?.current else @shop.attempt }, bests.best)
 
 var asked_about: (Work, Shipment?)? = none
 
@@ -129,8 +98,8 @@ pub action replace_work(way: Replacement) {
 
   // A tab that was asleep may have missed a change, both before the question and while it shows.
   saving.read_again()
-  @asked_about = (@shop.work(), @best)
-  if would_be_lost(@shop.plan, @best) {
+  @asked_about = (@shop.work(), bests.best)
+  if would_be_lost(@shop.plan, bests.best) {
     is_agreed = await dialog.confirm(
       "Give up your work on {@job.title}?",
       detail: "Its bill stands at ${@bill.total}. It would be replaced by {way.outcome}.",
@@ -147,7 +116,7 @@ pub action replace_work(way: Replacement) {
     saving.tell_of_other_tab()
   } else if way == :start_over {
     work(it => it.start_over(attempt))
-  } else if copy @best is some(mailed) {
+  } else if copy bests.best is some(mailed) {
     work(it => it.reopen(mailed, attempt))
   }
 }

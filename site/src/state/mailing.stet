@@ -3,6 +3,7 @@ import ../drawing/delivery_scene { Scene }
 import ../play/delivery { Delivery }
 import ../rules/catalog { Job }
 import ../rules/shipment { Shipment }
+import ./bests
 import ./game
 import ./sound
 
@@ -51,7 +52,7 @@ task make_noise {
 pub fn mail() {
   if @mailed is not none { return }
   shipment = Shipment.of(game.plan) else return
-  @is_helped = game.mail(shipment)
+  @is_helped = bests.record_mailing(shipment)
   @mailed = shipment
   @orbit = delivery_scene.first_orbit
   watch(:player)

@@ -12,6 +12,7 @@ import ../rules/parcel { Parcel }
 import ../rules/space { Axis, Point }
 import ../search/fitting { fits_some_box }
 import ./game
+import ./quotes
 
 // Where a drag of the held chunk began, and where its corner was then.
 data Grip { place: Vector, corner: Point }
@@ -66,7 +67,7 @@ live highlight = if @hand is none {
 live misfits: List<Int> = @hand?.misplaced(@parcel) else []
 
 // The postmaster may put a chunk where others shut it in.
-live glow = if game.shown_move is some(:pack(_, _, _)) {
+live glow = if quotes.shown_move is some(:pack(_, _, _)) {
   seen_through(@packed_facets + @held_facets, @held_facets, shown_color)
 } else {
   []

@@ -5,12 +5,13 @@ import ../play/comparison { standing }
 import ../rules/quote { Quote }
 import ../state/asking
 import ../state/game
+import ../state/quotes
 import ./mark { WithHelp }
 
 pub view Counter() {
   <section class="counter" aria-label="The postmaster" tabindex="-1">
     <div class="answer" role="status">
-      if game.quote is some(quote) {
+      if quotes.quote is some(quote) {
         <Answer quote={quote}/>
       } else if asking.is_thinking {
         <p>"The postmaster is thinking…"</p>
@@ -24,7 +25,7 @@ pub view Counter() {
     </div>
     <Scores/>
     if not game.plan.loose.is_empty() {
-      if game.quote is not none { <Offers/> }
+      if quotes.quote is not none { <Offers/> }
       <button class="ask" aria-busy={asking.is_thinking} on.click={asking.ask()}>
         <Icon name={icons.concierge_bell}/>"Ask the postmaster"
       </button>
@@ -51,7 +52,7 @@ view Answer(quote: Quote) {
   </p>
   <p>
     <b class="moves-left">"{quote.moves.size.with_noun("move", "moves")} left."</b>
-    if game.shown_move is some(move) {
+    if quotes.shown_move is some(move) {
       <span class="next-move">" Next, {describe_move(move, game.plan)}."</span>
     } else if not game.is_helped and not quote.moves.is_empty() {
       <span class="muted">" With his help, this can't be your best."</span>
@@ -63,8 +64,8 @@ view Offers() {
   <div class="offers">
     <button on.click={asking.show_move()}>"Show a move"</button>
     <button
-      class.primary={game.shown_move is not none}
-      disabled={game.shown_move is none}
+      class.primary={quotes.shown_move is not none}
+      disabled={quotes.shown_move is none}
       on.click={asking.make_move()}
     >
       "Do it"

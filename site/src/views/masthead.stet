@@ -1,6 +1,7 @@
 import icons { Icon }
 import widgets/tabs
 import ../rules/catalog { Job }
+import ../state/bests
 import ../state/game
 import ../state/mailing
 import ../state/sound
@@ -59,7 +60,7 @@ view JobName(job: Job) {
     and mailing.mailed is not none
     and mailing.sender == :player
     and not mailing.is_over
-  live is_beaten = game.beaten.has(job) and not @is_in_the_post
+  live is_beaten = bests.beaten.has(job) and not @is_in_the_post
 
   <span class="job" class.is-beaten={@is_beaten}>
     {job.title}

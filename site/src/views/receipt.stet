@@ -1,5 +1,6 @@
 // The running bill, beside the postmaster's.
 import icons { Icon }
+import ../state/bests
 import ../state/game
 import ../state/mailing
 import ./mark { WithHelp }
@@ -38,7 +39,7 @@ pub view Receipt() {
       </div>
     </dl>
     <p class="postmark">"To beat" <b>"${game.rival.bill().total}"</b> "Postmaster"</p>
-    if game.best is some(best) {
+    if bests.best is some(best) {
       <p class="best">
         <span>"Your best: " <b>"${best.bill().total}"</b></span>
         <button
