@@ -149,6 +149,12 @@ pub fn saw_in_three(tab: BrowserTab) {
   click_front(tab, 1.9, 0.5)
 }
 
+// Makes the first of the saw's cuts, if anything on the plot can be cut.
+pub fn saw_once(tab: BrowserTab) {
+  tab.press_in(css("#house"), "right")
+  tab.press("enter")
+}
+
 pub fn chalk_door(tab: BrowserTab) {
   tab.click("Chisel")
   click_front(tab, 2.5, 1.0)

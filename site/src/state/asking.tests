@@ -1,7 +1,7 @@
 import test_tabs { css, open_tab, wait }
 import ../helpers {
   ask, best, bill, chalk_door, click_front, cut_roof, dollars, is_marked, moves_left, open_on,
-  open_packed, quoted, save_unheard, saved_text, saw_in_three, storage_key,
+  open_packed, quoted, save_unheard, saved_text, saw_in_three, saw_once, storage_key,
 }
 import ../rules/plan_note { note_of }
 import ../search/finishing { brick_by_brick }
@@ -84,7 +84,7 @@ test "he goes on thinking about one house while another is worked on" {
   tab = open_tab("/")
   cut_roof(tab)
   for next in ["Ask the postmaster", "Toll Gate"] { tab.click(next) }
-  for key in ["right", "enter"] { tab.press_in(css("#house"), key) }
+  saw_once(tab)
   wait(3s)
   expect quoted(tab) == "" and bill(tab)[2] == "$20"
   tab.click("Wren Cottage")

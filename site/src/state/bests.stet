@@ -16,6 +16,6 @@ pub live beaten = Job.all.filter(
 
 // Returns whether the mailing was helped. The save has a say too, since this tab may have slept.
 pub fn record_mailing(mailed: Shipment) -> Bool {
-  (mailed_job, attempt, is_marked) = (copy game.job, copy game.shop.attempt, game.shop.is_helped())
-  saving.change(it => it.mail(mailed_job, attempt, is_marked, mailed))
+  (mailed_job, attempt, is_helped) = (copy game.job, copy game.shop.attempt, game.shop.is_helped())
+  saving.change(it => it.mail(mailed_job, attempt, is_helped, mailed))
 }

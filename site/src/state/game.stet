@@ -1,15 +1,12 @@
-// Which house is being moved, how far that has got, and what's kept between visits.
-import widgets/dialog
+// This tab's workshops: which house is open, the moves that are made on it, and keeping them in
+// step with the save.
 import ../drawing/mesh { mesh_of }
-import ../play/attempts { Work }
-import ../play/notes { Cause, would_be_lost }
+import ../play/notes { Cause }
 import ../play/workshop { Workshop }
 import ../rules/bill { bill_for }
 import ../rules/catalog { Job }
 import ../rules/plan { Plan }
-import ../rules/shipment { Shipment }
 import ../search/rivals { rival_for }
-import ./bests
 import ./saving
 import ./sound
 
@@ -23,7 +20,7 @@ fn saved_shop(house: Job) -> Workshop {
   Workshop.from_save(saving.saved.plan_for(house), attempts)
 }
 
-fn new_attempt() -> Int { Random.below(1_000_000_000_000) }
+pub fn new_attempt() -> Int { Random.below(1_000_000_000_000) }
 
 // The other houses that this tab has had open, with their steps to undo.
 var put_aside = Map<Job, Workshop>()
@@ -44,8 +41,8 @@ pub fn choose(next: Job) {
   saving.change(it => it.job = next)
 }
 
-live saved_plan = saving.saved.plan_for(@job)
-live saved_attempts = saving.saved.attempts_at(@job)
+pub live saved_plan = saving.saved.plan_for(@job)
+pub live saved_attempts = saving.saved.attempts_at(@job)
 
 // Takes in what another tab has done to this house. That's a step to undo, so what it replaces
 // isn't lost either. The slot's `on.outside_change` won't do, since it can run in the middle of a
@@ -81,51 +78,3 @@ pub fn work(change: fn(edit Workshop), cause: Cause = :move) {
 
 pub fn undo() { work(it => it.undo(), cause: :undo_or_redo) }
 pub fn redo() { work(it => it.redo(), cause: :undo_or_redo) }
-
-pub table Replacement | verb: Str    | outcome: Str {
-  start_over          | "Start over" | "the house as it first stood"
-  reopen              | "Reopen"     | "your best packing"
-}
-
-// The work and the best as they're saved, and as they were when a replacement was last asked for.
-live saved_house =
-  (Work { plan: @saved_plan, attempt: @saved_attempts?.current else @shop.attempt }, bests.best)
-
-var asked_about: (Work, Shipment?)? = none
-
-pub action replace_work(way: Replacement) {
-  skip if running
-
-  // A tab that was asleep may have missed a change, both before the question and while it shows.
-  saving.read_again()
-  @asked_about = (@shop.work(), bests.best)
-  if would_be_lost(@shop.plan, bests.best) {
-    is_agreed = await dialog.confirm(
-      "Give up your work on {@job.title}?",
-      detail: "Its bill stands at ${@bill.total}. It would be replaced by {way.outcome}.",
-      accept: way.verb,
-      decline: "Keep my work",
-      is_destructive: true,
-    )
-    if not is_agreed { return }
-    saving.read_again()
-  }
-
-  attempt = new_attempt()
-  if @asked_about != @saved_house {
-    saving.tell_of_other_tab()
-  } else if way == :start_over {
-    work(it => it.start_over(attempt))
-  } else if copy bests.best is some(mailed) {
-    work(it => it.reopen(mailed, attempt))
-  }
-}
-
-task withdraw_question {
-  restart on @saved_house
-
-  if replace_work.running and @asked_about != @saved_house {
-    replace_work.stop()
-    saving.tell_of_other_tab()
-  }
-}

@@ -3,7 +3,7 @@ import random
 import test_tabs { BrowserTab, css, open_tab }
 import ../helpers {
   ask, best, bill, cut_roof, go_ahead, is_marked, mail_and_repack, moves_left, open_packed,
-  open_with, pack_in_three_crates, question, quoted, save_unheard, saved_text, start_over,
+  open_with, pack_in_three_crates, question, quoted, save_unheard, saved_text, saw_once, start_over,
   storage_key,
 }
 import ../play/attempts { Attempts }
@@ -232,7 +232,7 @@ fn play_at_random(seed: u8, is_save_at_risk: Bool) {
     saved = tab.stored(:local, storage_key) else ""
     match rng.below(if is_save_at_risk { 13 } else { 9 }) {
       0 => {
-        for key in ["right", "enter"] { tab.press_in(css("#house"), key) }
+        saw_once(tab)
         if bill(tab)[2] != total { model.add(bill(tab)[2], attempt) }
       }
       1 => {

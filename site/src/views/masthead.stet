@@ -4,6 +4,7 @@ import ../rules/catalog { Job }
 import ../state/bests
 import ../state/game
 import ../state/mailing
+import ../state/replacing
 import ../state/sound
 import ./help { Help }
 
@@ -39,7 +40,7 @@ pub view Masthead() {
         label="Start over"
         icon={icons.rotate_ccw}
         disabled={@is_mailed}
-        on.click={game.replace_work(:start_over)}
+        on.click={replacing.replace_work(:start_over)}
       />
       <IconButton
         label={if sound.is_muted { "Turn the sound on" } else { "Turn the sound off" }}

@@ -3,6 +3,7 @@ import icons { Icon }
 import ../state/bests
 import ../state/game
 import ../state/mailing
+import ../state/replacing
 import ./mark { WithHelp }
 
 pub view Receipt() {
@@ -45,7 +46,7 @@ pub view Receipt() {
         <button
           class="link"
           disabled={best.plan == game.plan and not game.is_helped}
-          on.click={game.replace_work(:reopen)}
+          on.click={replacing.replace_work(:reopen)}
         >
           "Reopen"
         </button>
