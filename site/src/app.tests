@@ -40,13 +40,13 @@ table first_cut(job: Job) -> (Str, Str) {
   :chapel    => ("Saw off 1 brick: 1 joint, $2", "$2")
 }
 
-test "a cut is quoted at its own house's price, and is saved for that house alone" {
+test "a cut is offered at its own house's price, and is saved for that house alone" {
   job = each(Job.all)
-  (quote, price) = first_cut(job)
+  (offer, price) = first_cut(job)
   tab = open_tab("/")
   tab.click(job.title)
   tab.press_in(css("#house"), "right")
-  expect plot_caption(tab) == quote
+  expect plot_caption(tab) == offer
   tab.press("enter")
   tab.reload()
   expect bill(tab) == ["$0", price, price]

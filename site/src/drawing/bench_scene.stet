@@ -11,7 +11,7 @@ import ./vector { Vector, center_of }
 pub const first_orbit = Orbit { yaw: 0.55, pitch: 0.55 }
 
 pub const dim_color = rgb(0x3a4450)
-const misfit_color = rgb(0xff0a78)
+const tint_color = rgb(0xff0a78)
 
 // The view only draws back for a chunk that's far too large, and doesn't change as that's turned.
 // If the chunk is `depth` cells below the floor, the view follows it most of the way down.
@@ -28,19 +28,19 @@ pub fn camera_for(size: BoxSize, held: Chunk?, orbit: Orbit, depth: F64 = 0.0) -
   Camera(orbit, target, picture_size / span)
 }
 
-// The held bricks in `misfits` are tinted. They show through whatever is packed, and through any
-// `glow`, so only the held chunk itself can hide them.
+// The held bricks that are `tinted` show through whatever is packed, and through any `glow`, so
+// only the held chunk itself can hide them.
 pub fn picture(
   size: BoxSize,
   camera: Camera,
   packed: [Facet],
   held: [Facet],
-  misfits: [Int],
+  tinted: [Int],
   highlights: [Highlight] = [],
   glow: [Shape] = [],
 ) -> List<Shape> {
-  tint = Highlight { bricks: misfits, color: misfit_color }
-  shown_through: List<Shape> = if misfits.is_empty() or packed.is_empty() {
+  tint = Highlight { bricks: tinted, color: tint_color }
+  in_front: List<Shape> = if tinted.is_empty() or packed.is_empty() {
     []
   } else {
     [brought_forward(held, tint)]
@@ -52,6 +52,6 @@ pub fn picture(
     + carton.far_side(camera)
     + back_to_front(layers_of(packed + held, highlights: highlights + [tint]))
     + glow
-    + shown_through
+    + in_front
     + carton.near_side(camera)
 }

@@ -77,7 +77,7 @@ test "wherever the tint would show in an empty box, it shows in a packed one, an
     orbit = Orbit { yaw: 6.3 * rng.float(), pitch: 0.12 + 1.28 * rng.float() }
     camera = camera_for(box.size, hand.chunk, orbit)
     (packed, held) = (seen(job, box.items, camera), seen(job, [hand.item()], camera))
-    tinted = hand.misplaced(box)
+    tinted = hand.tinted(box)
     (alone, among) =
       (picture(box.size, camera, [], held, tinted), picture(box.size, camera, packed, held, tinted))
 

@@ -13,11 +13,11 @@ pub table Tool | label: Str | hint: Str {
   lift         | "Pick up"  | "Click a chunk to take it to the box."
 }
 
-pub type Aim = cut(List<Int>) | mark(Int) | rejoin(Int, Int) | lift(Int)
+pub type Aim = cut(List<Int>) | chalk(Int) | rejoin(Int, Int) | lift(Int)
 
 pub fn aim_at(tool: Tool, plan: Plan, facets: [Facet], spot: Spot) -> Aim? {
   id = try facet.brick_at(facets, spot)
-  if tool == :chisel { return :mark(id) }
+  if tool == :chisel { return :chalk(id) }
   chunk = try plan.loose_chunk_with(id)
   if tool == :lift { return :lift(chunk.id()) }
 
@@ -41,7 +41,7 @@ pub fn aim_at(tool: Tool, plan: Plan, facets: [Facet], spot: Spot) -> Aim? {
 pub fn all_aims(tool: Tool, plan: Plan) -> List<Aim> {
   match tool {
     :saw => plan.loose.flat_map(saw.cuts_of).map(ids => Aim.cut(ids))
-    :chisel => plan.loose.flat_map(chunk => chunk.ids()).sorted().map(id => Aim.mark(id))
+    :chisel => plan.loose.flat_map(chunk => chunk.ids()).sorted().map(id => Aim.chalk(id))
     :lift => plan.loose.map(chunk => Aim.lift(chunk.id()))
     :rejoin => {
       var aims = List<Aim>()
@@ -65,7 +65,7 @@ fn rejoining(plan: Plan, first: Int, second: Int) -> Aim? {
 pub fn Aim.bricks(self, plan: Plan) -> List<Int> {
   match self {
     :cut(ids) => ids
-    :mark(id) => [id]
+    :chalk(id) => [id]
     :lift(id) => ids_with(plan, id)
     :rejoin(a, b) => ids_with(plan, a) + ids_with(plan, b)
   }
@@ -75,8 +75,8 @@ fn ids_with(plan: Plan, id: Int) -> List<Int> { plan.loose_chunk_with(id)?.ids()
 
 pub fn Aim.describe(self, plan: Plan) -> Text {
   match self {
-    :cut(ids) => "Saw off {ids.size.with_noun("brick", "bricks")}: {quote(plan, ids)}"
-    :mark(id) =>
+    :cut(ids) => "Saw off {ids.size.with_noun("brick", "bricks")}: {price_of_cut(plan, ids)}"
+    :chalk(id) =>
       "This {plan.house.bricks[id].material.noun} weighs {plan.house.bricks[id].kilos()} kg"
     :lift(id) => "Pick up this chunk of {ids_with(plan, id).size.with_noun("brick", "bricks")}"
     :rejoin(a, b) => {
@@ -93,7 +93,7 @@ pub fn Aim.describe(self, plan: Plan) -> Text {
 // One of the postmaster's moves, as in "pack 2×1×1, 4 kg in a new packet, $9".
 pub fn describe_move(move: Move, plan: Plan) -> Text {
   match move {
-    :cut(ids) => "break off {ids.size.with_noun("brick", "bricks")}: {quote(plan, ids)}"
+    :cut(ids) => "break off {ids.size.with_noun("brick", "bricks")}: {price_of_cut(plan, ids)}"
     :pack(id, destination, _) => {
       chunk = plan.loose_chunk_with(id) else panic("his chunk isn't on the plot")
       box = match destination {
@@ -107,7 +107,7 @@ pub fn describe_move(move: Move, plan: Plan) -> Text {
 }
 
 // What it would cost to break these bricks off, as in "3 joints, $6".
-pub fn quote(plan: Plan, ids: [Int]) -> Text {
+pub fn price_of_cut(plan: Plan, ids: [Int]) -> Text {
   joints_and_price(plan, saw.joints_broken_by(plan, ids).size)
 }
 

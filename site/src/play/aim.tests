@@ -24,11 +24,11 @@ test "the saw follows the nearest mortar round the brick that's pointed at" {
 
 test "the chisel finds the nearest brick, and not one behind it" {
   plan = Plan(blueprint.read("bbb\naaa", 1))
-  expect aim(:chisel, plan, 2.5, 0.9) == :mark(0)
+  expect aim(:chisel, plan, 2.5, 0.9) == :chalk(0)
 }
 
 test "the chisel names a brick's material and its weight" {
-  expect Aim.mark(1).describe(Plan(blueprint.read("ass", 1))) == "This stone weighs 6 kg"
+  expect Aim.chalk(1).describe(Plan(blueprint.read("ass", 1))) == "This stone weighs 6 kg"
 }
 
 test "only a crack between two loose chunks can be rejoined" {

@@ -78,7 +78,7 @@ fn Hand.is_clear(self, parcel: Parcel) -> Bool {
 
 // The bricks that stick out of the box, or are inside another chunk. One that does both is named
 // once.
-pub fn Hand.misplaced(self, parcel: Parcel) -> List<Int> {
+pub fn Hand.tinted(self, parcel: Parcel) -> List<Int> {
   claim every id: Int {
     result.has(id) == any brick in @chunk.bricks {
       brick.id == id and not parcel.is_free(@item().pose.place(brick))

@@ -23,14 +23,14 @@ test "a chunk that's turned finds the floor" {
 
 test "the bricks that don't fit are named" {
   var hand = Hand { chunk: chunk_from("abcd") }
-  expect hand.misplaced(started_packet()).sorted() == [0, 1, 3]
+  expect hand.tinted(started_packet()).sorted() == [0, 1, 3]
   expect not hand.find_fit(started_packet())
   hand.raise(1, started_packet())
-  expect hand.misplaced(started_packet()) == [3]
+  expect hand.tinted(started_packet()) == [3]
 }
 
 test "a brick that both sticks out and runs into another chunk is named once" {
-  expect Hand { chunk: chunk_from("aaaa") }.misplaced(started_packet()) == [0]
+  expect Hand { chunk: chunk_from("aaaa") }.tinted(started_packet()) == [0]
 }
 
 test "the buttons can reach all 24 turns" {
@@ -49,10 +49,10 @@ test "the buttons can reach all 24 turns" {
   expect hands.size == 24
 }
 
-test "no brick is marked just when the box takes the chunk" (size: BoxSize, turns: List<Axis>) {
+test "no brick is tinted just when the box takes the chunk" (size: BoxSize, turns: List<Axis>) {
   var hand = Hand { chunk: chunk_from("rrq rpp") }
   for axis in turns { hand.turn_about(axis, Parcel(size)) }
-  expect hand.misplaced(Parcel(size)).is_empty() == (Parcel(size).misfit(hand.item()) is none)
+  expect hand.tinted(Parcel(size)).is_empty() == (Parcel(size).misfit(hand.item()) is none)
 }
 
 // This is 5×4×4, and a packet is 3×2×2.

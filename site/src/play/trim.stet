@@ -16,7 +16,7 @@ pub type Trim = ready(off: List<Int>, joints: Int, price: Int) | nothing_left | 
 
 // It's none if no brick is tinted.
 pub fn Trim.of(plan: Plan, parcel: Parcel, hand: Hand) -> Trim? {
-  spec tinted = hand.misplaced(parcel)
+  spec tinted = hand.tinted(parcel)
   spec kilos_left = hand.chunk.bricks.filter(it => not tinted.has(it.id)).sum(it => it.kilos())
   spec is_any_left = any brick in hand.chunk.bricks { not tinted.has(brick.id) }
   claim (result is none) == tinted.is_empty()
@@ -37,7 +37,7 @@ pub fn Trim.of(plan: Plan, parcel: Parcel, hand: Hand) -> Trim? {
     none => true
   }
 
-  off = hand.misplaced(parcel)
+  off = hand.tinted(parcel)
   if off.is_empty() { return none }
   rest = hand.chunk.bricks.filter(brick => not off.has(brick.id))
   if rest.is_empty() { return :nothing_left }

@@ -15,7 +15,7 @@ pub type Workshop {
   pub readonly plan: Plan,
   pub readonly attempt: Int,
   // The loose bricks that are chalked for the chisel.
-  pub readonly marked: List<Int> = [],
+  pub readonly chalked: List<Int> = [],
   // The box that's open on the bench. A new one costs nothing until something is packed in it.
   pub readonly open: Destination,
   pub readonly hand: Hand? = none,
@@ -47,7 +47,7 @@ fn Workshop.change(edit self, make_change: fn(edit Plan)) {
   @take_up(work)
 }
 
-// What was marked or held may be gone from the new plan, and so may the box that was open.
+// What was chalked or held may be gone from the new plan, and so may the box that was open.
 fn Workshop.take_up(edit self, work: Work) {
   @open = same_box(@parcel(), @plan, work.plan)
   (@plan, @attempt) = (work.plan, work.attempt)
@@ -73,7 +73,7 @@ fn same_box(box: Parcel, plan: Plan, next: Plan) -> Destination {
 
 fn holds(box: Parcel, chunk: Chunk) -> Bool { box.items.any(item => item.chunk == chunk) }
 
-pub fn Workshop.drop_everything(edit self) { (@marked, @hand) = ([], none) }
+pub fn Workshop.drop_everything(edit self) { (@chalked, @hand) = ([], none) }
 
 pub fn Workshop.clear_up(edit self) {
   @drop_everything()
@@ -84,11 +84,11 @@ pub fn Workshop.cut(edit self, ids: [Int]) { @change(it => it.break_off(ids)) }
 
 pub fn Workshop.rejoin(edit self, ids: [Int]) { @change(it => it.rejoin(ids)) }
 
-pub fn Workshop.toggle_mark(edit self, id: Int) {
-  if @marked.has(id) { @marked.retain(other => other != id) } else { @marked.push(id) }
+pub fn Workshop.toggle_chalk(edit self, id: Int) {
+  if @chalked.has(id) { @chalked.retain(other => other != id) } else { @chalked.push(id) }
 }
 
-pub fn Workshop.cut_marked(edit self) { @cut(copy @marked) }
+pub fn Workshop.cut_chalked(edit self) { @cut(copy @chalked) }
 
 pub fn Workshop.parcel(self) -> Parcel {
   @plan.parcel_at(@open) else panic("the open box has gone")
@@ -109,7 +109,7 @@ pub fn Workshop.handle(edit self, move: fn(edit Hand, Parcel)) {
 // Picks up the loose chunk that has this brick.
 pub fn Workshop.pick_up(edit self, id: Int) {
   chunk = @plan.loose_chunk_with(id) else return
-  (@marked, @hand) = ([], Hand { chunk })
+  (@chalked, @hand) = ([], Hand { chunk })
   @handle((edit hand, parcel) => hand.settle(parcel))
 }
 
@@ -175,7 +175,7 @@ pub fn Workshop.empty_box(edit self) {
 pub fn Workshop.show(edit self, move: Move) {
   @shown = move
   if move is :pack(id, destination, pose) and @plan.loose_chunk_with(id) is some(chunk) {
-    (@marked, @open, @hand) = ([], destination, Hand.holding(Packed { chunk, pose }))
+    (@chalked, @open, @hand) = ([], destination, Hand.holding(Packed { chunk, pose }))
   }
 }
 

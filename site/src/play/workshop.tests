@@ -5,11 +5,11 @@ import ../rules/plan { loose_ids }
 import ../rules/parcel { BoxSize }
 import ../rules/space { Axis }
 
-test "the chisel breaks off the bricks that are still marked" {
+test "the chisel breaks off the bricks that are still chalked" {
   var shop = Workshop(Plan(little_wall()))
-  for id in [4, 0, 1, 0] { shop.toggle_mark(id) }
-  shop.cut_marked()
-  expect loose_ids(shop.plan) == [[0, 2, 3], [1, 4]] and shop.marked.is_empty()
+  for id in [4, 0, 1, 0] { shop.toggle_chalk(id) }
+  shop.cut_chalked()
+  expect loose_ids(shop.plan) == [[0, 2, 3], [1, 4]] and shop.chalked.is_empty()
 }
 
 test "a cut that changes nothing isn't a step to undo" {
@@ -82,7 +82,7 @@ type BrickId = Int where 0 <= it <= 4
 type Step =
   | cut(BrickId)
   | rejoin(BrickId, BrickId)
-  | mark(BrickId)
+  | chalk(BrickId)
   | pick_up(BrickId)
   | take_out(BrickId)
   | new_box(BoxSize)
@@ -101,7 +101,7 @@ fn take_step(edit shop: Workshop, step: Step) {
   match step {
     :cut(id) => shop.cut([id])
     :rejoin(a, b) => shop.rejoin([a, b])
-    :mark(id) => shop.toggle_mark(id)
+    :chalk(id) => shop.toggle_chalk(id)
     :pick_up(id) => shop.pick_up(id)
     :take_out(id) => shop.take_out(id)
     :new_box(size) => shop.open_box(:new_box(size))

@@ -63,8 +63,8 @@ pub fn joints_broken_by(plan: Plan, ids: [Int]) -> List<Joint> {
   )
 }
 
-// The player pays for just the joints that were quoted, and a cut adds no postage.
-pub proof fn costs_its_quote(plan: Plan, ids: [Int]) {
+// The player pays for just the joints that were counted beforehand, and a cut adds no postage.
+pub proof fn costs_its_price(plan: Plan, ids: [Int]) {
   spec after = after_cut(plan, ids)
   claim bill_for(after).broken_joints
     == bill_for(plan).broken_joints + joints_broken_by(plan, ids).size

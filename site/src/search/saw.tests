@@ -14,12 +14,15 @@ test "each way to saw a wall is listed once" {
   expect cuts_of(Plan(little_wall()).loose[0]) == [[2, 3, 4], [4], [1, 4], [1, 3, 4], [2]]
 }
 
-test "a cut is quoted at what it adds to the bill" (earlier: [Bool; 12], next: [Bool; 12]) {
+test "a cut adds to the bill just the joints that were counted" (
+  earlier: [Bool; 12],
+  next: [Bool; 12],
+) {
   var plan = Plan(blueprint.read("aabbcc abbaab bbccaa aabb..", 1))
   ids = plan.house.bricks.map(brick => Int(brick.id))
   plan.break_off(ids.filter(id => earlier[id]))
   cut = ids.filter(id => next[id])
-  quoted = bill_for(plan).broken_joints + joints_broken_by(plan, cut).size
+  counted = bill_for(plan).broken_joints + joints_broken_by(plan, cut).size
   plan.break_off(cut)
-  expect bill_for(plan).broken_joints == quoted
+  expect bill_for(plan).broken_joints == counted
 }

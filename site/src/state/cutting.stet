@@ -37,7 +37,7 @@ pub live shown_cut: List<Int> = if quotes.shown_move is some(:cut(ids)) { ids } 
 // The bricks whose price is showing.
 live to_cut: List<Int> = match @target {
   some(:cut(ids)) => ids
-  else => if game.shop.marked.is_empty() { @shown_cut } else { game.shop.marked }
+  else => if game.shop.chalked.is_empty() { @shown_cut } else { game.shop.chalked }
 }
 
 pub live pieces = pieces_of(game.plan, @to_cut)
@@ -45,7 +45,7 @@ pub live pieces = pieces_of(game.plan, @to_cut)
 live highlights: List<Highlight> = [
   Highlight { bricks: game.shop.hand?.chunk.ids() else [], color: white },
   Highlight { bricks: @shown_cut, color: plot_scene.shown_color },
-  Highlight { bricks: game.shop.marked, color: plot_scene.chalk },
+  Highlight { bricks: game.shop.chalked, color: plot_scene.chalk },
   Highlight { bricks: @target?.bricks(game.plan) else [], color: plot_scene.aim_color },
 ]
 
@@ -93,14 +93,14 @@ pub fn step(by: Int) {
 
 pub fn use_target() {
   aim = copy @target else return
-  if aim is not :mark(_) { @pointing = :nowhere }
+  if aim is not :chalk(_) { @pointing = :nowhere }
   use(aim)
 }
 
 fn use(aim: Aim) {
   game.work(it => match aim {
     :cut(ids) => it.cut(ids)
-    :mark(id) => it.toggle_mark(id)
+    :chalk(id) => it.toggle_chalk(id)
     :rejoin(a, b) => it.rejoin([a, b])
     :lift(id) => it.pick_up(id)
   })

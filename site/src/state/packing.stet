@@ -25,14 +25,14 @@ var pointing = Pointing.nowhere
 var grip: Grip? = none
 
 // The held chunk's id and where it's drawn, which trails a little behind where it really is.
-var shown: (Int, Placement)? = none
-var shown_depth = 0.0
+var drawn: (Int, Placement)? = none
+var drawn_depth = 0.0
 
 pub live parcel = game.shop.parcel()
 live hand = game.shop.hand
 pub live held: Chunk? = @hand?.chunk
 pub live offered_trim = game.shop.offered_trim()
-live camera = bench_scene.camera_for(@parcel.size, @held, @orbit, depth: @shown_depth)
+live camera = bench_scene.camera_for(@parcel.size, @held, @orbit, depth: @drawn_depth)
 
 live packed_meshes = @parcel.items.map(item => (mesh_of(game.plan.house, item.chunk), item.pose))
 
@@ -41,7 +41,7 @@ live packed_facets =
 
 live held_mesh = if @held is some(chunk) { mesh_of(game.plan.house, chunk) } else { [] }
 
-live held_facets = if @shown is some((id, placement)) and @held?.id() == id {
+live held_facets = if @drawn is some((id, placement)) and @held?.id() == id {
   facets_of(@held_mesh, @camera, placement: placement)
 } else {
   []
@@ -64,7 +64,7 @@ live highlight = if @hand is none {
   }
 }
 
-live misfits: List<Int> = @hand?.misplaced(@parcel) else []
+live tinted: List<Int> = @hand?.tinted(@parcel) else []
 
 // The postmaster may put a chunk where others shut it in.
 live glow = if quotes.shown_move is some(:pack(_, _, _)) {
@@ -78,7 +78,7 @@ pub live picture = bench_scene.picture(
   @camera,
   @packed_facets,
   @held_facets,
-  @misfits,
+  @tinted,
   highlights: [@highlight],
   glow: @glow,
 )
@@ -117,22 +117,22 @@ task glide {
   restart on @hand
 
   now_held = copy @hand else {
-    (@shown, @shown_depth) = (none, 0.0)
+    (@drawn, @drawn_depth) = (none, 0.0)
     return
   }
 
   (id, pivot) = (now_held.chunk.id(), center_of(now_held.chunk.bounds()))
   to = Placement.of(now_held.item().pose)
-  from = if @shown is some((last_id, last)) and last_id == id { copy last } else { to.shifted(up) }
-  (from_depth, to_depth) = (copy @shown_depth, F64(now_held.depth()))
+  from = if @drawn is some((last_id, last)) and last_id == id { copy last } else { to.shifted(up) }
+  (from_depth, to_depth) = (copy @drawn_depth, F64(now_held.depth()))
 
-  @shown = (id, from)
+  @drawn = (id, from)
   start = await Window.next_frame()
   var share = 0.0
   while share < 1.0 {
     share = eased(await Window.next_frame(), start, start + glide_ms)
-    @shown = (id, from.toward(to, pivot, share))
-    @shown_depth = from_depth + (to_depth - from_depth) * share
+    @drawn = (id, from.toward(to, pivot, share))
+    @drawn_depth = from_depth + (to_depth - from_depth) * share
   }
 }
 

@@ -1,6 +1,6 @@
 // The left-hand panel, where the house is cut up.
 import icons { Icon }
-import ../play/aim { Tool, quote }
+import ../play/aim { Tool, price_of_cut }
 import ../state/cutting
 import ../state/game
 import ../state/keys
@@ -17,8 +17,8 @@ table icon_for(tool: Tool) -> icons.Drawing {
 pub view Plot() {
   live hint: Text = if game.plan.loose.is_empty() {
     "Everything is packed."
-  } else if not cutting.shown_cut.is_empty() and game.shop.marked.is_empty() {
-    "His cut is lit in purple: {quote(game.plan, cutting.shown_cut)}"
+  } else if not cutting.shown_cut.is_empty() and game.shop.chalked.is_empty() {
+    "His cut is lit in purple: {price_of_cut(game.plan, cutting.shown_cut)}"
   } else {
     cutting.tool.hint
   }
@@ -53,9 +53,9 @@ pub view Plot() {
       <p role="status" class.is-aimed={cutting.target is not none}>
         {cutting.target?.describe(game.plan) else @hint}
       </p>
-      if not game.shop.marked.is_empty() {
-        <button class="primary" on.click={game.work(it => it.cut_marked())}>
-          "Break off: {quote(game.plan, game.shop.marked)}"
+      if not game.shop.chalked.is_empty() {
+        <button class="primary" on.click={game.work(it => it.cut_chalked())}>
+          "Break off: {price_of_cut(game.plan, game.shop.chalked)}"
         </button>
       }
     </div>

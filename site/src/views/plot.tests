@@ -12,7 +12,7 @@ with test_tabs
 
 // The cottage's roof has three joints with the front wall, four with the back, and two with each
 // side.
-test "the saw quotes a price for the roof, and then charges it" {
+test "the saw gives a price for the roof, and then charges it" {
   tab = open_tab("/")
   expect bill(tab) == ["$0", "$0", "$0"]
   point_at_front(tab, 1.0, 2.9)
@@ -59,7 +59,7 @@ test "the chisel takes out the door, and rejoining puts it back" {
   expect bill(tab) == ["$0", "$0", "$0"]
 }
 
-test "chalk marks are wiped when another tool is chosen" {
+test "chalk is wiped when another tool is chosen" {
   tab = open_tab("/")
   chalk_door(tab)
   expect tab.is_visible("Break off: 5 joints, $10")
@@ -67,7 +67,7 @@ test "chalk marks are wiped when another tool is chosen" {
   expect not tab.is_visible("Break off: 5 joints, $10")
 }
 
-test "chalk marks stay when the chisel is chosen again" {
+test "chalk stays when the chisel is chosen again" {
   tab = open_tab("/")
   chalk_door(tab)
   tab.click("Chisel")
