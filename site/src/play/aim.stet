@@ -4,7 +4,7 @@ import ../drawing/vector { Spot }
 import ../rules/plan { Plan }
 import ../rules/quote { Move }
 import ../search/saw
-import ./pieces { size_and_weight }
+import ./pieces { joints_and_price, size_and_weight }
 
 pub table Tool | label: Str | hint: Str {
   saw          | "Saw"      | "Point at a line of mortar and click to saw along it. Drag to walk round the house."
@@ -85,7 +85,7 @@ pub fn Aim.describe(self, plan: Plan) -> Text {
         joint => (one.has(joint.first) and other.has(joint.second))
           or (other.has(joint.first) and one.has(joint.second))
       )
-      "Rejoin these chunks: {joints_and_price(plan, count)} back"
+      "Rejoin these chunks: {joints_and_price(count, count * plan.house.joint_price)} back"
     }
   }
 }
@@ -108,9 +108,6 @@ pub fn describe_move(move: Move, plan: Plan) -> Text {
 
 // What it would cost to break these bricks off, as in "3 joints, $6".
 pub fn price_of_cut(plan: Plan, ids: [Int]) -> Text {
-  joints_and_price(plan, saw.joints_broken_by(plan, ids).size)
-}
-
-fn joints_and_price(plan: Plan, count: Int) -> Text {
-  "{count.with_noun("joint", "joints")}, ${count * plan.house.joint_price}"
+  count = saw.joints_broken_by(plan, ids).size
+  joints_and_price(count, count * plan.house.joint_price)
 }

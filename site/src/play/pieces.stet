@@ -1,4 +1,4 @@
-// What a cut would leave, in words.
+// What a cut would cost and leave, in words.
 import ../rules/chunk { Chunk }
 import ../rules/plan { Plan }
 import ../rules/space { Point }
@@ -8,6 +8,10 @@ import ../search/fitting { cheapest_box }
 const most_listed_singly = 6
 
 pub data Piece { words: Text, fits_a_box: Bool }
+
+pub fn joints_and_price(joints: Int, price: Int) -> Text {
+  "{joints.with_noun("joint", "joints")}, ${price}"
+}
 
 pub fn measures(size: Point) -> Text { "{size.x}×{size.y}×{size.z}" }
 

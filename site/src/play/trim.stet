@@ -8,11 +8,15 @@ import ../rules/plan { Destination, Plan, id_names_one_brick, is_put_in, is_trim
 import ../rules/pose { Pose }
 import ../search/saw
 import ./hand { Hand }
+import ./pieces { joints_and_price }
 
 part proofs/trim
 
+pub type Trim = ready(Terms) | nothing_left | too_heavy(by: Int)
+
 // `off` has the bricks that would come off, and `price` is for mending the joints that would break.
-pub type Trim = ready(off: List<Int>, joints: Int, price: Int) | nothing_left | too_heavy(by: Int)
+// `kilos_left` is what the rest of the chunk weighs.
+pub data Terms { off: List<Int>, joints: Int, price: Int, kilos_left: Int }
 
 // It's none if no brick is tinted.
 pub fn Trim.of(plan: Plan, parcel: Parcel, hand: Hand) -> Trim? {
@@ -20,8 +24,8 @@ pub fn Trim.of(plan: Plan, parcel: Parcel, hand: Hand) -> Trim? {
   spec kilos_left = hand.chunk.bricks.filter(it => not tinted.has(it.id)).sum(it => it.kilos())
   spec is_any_left = any brick in hand.chunk.bricks { not tinted.has(brick.id) }
   claim (result is none) == tinted.is_empty()
-  claim if result is some(:ready(off, _, _)) {
-    every id in off { hand.chunk.has(id) }
+  claim if result is some(:ready(terms)) {
+    every id in terms.off { hand.chunk.has(id) }
   }
 
   // The reason for disabling it is a true one, and it's disabled whenever there's a reason.
@@ -29,9 +33,10 @@ pub fn Trim.of(plan: Plan, parcel: Parcel, hand: Hand) -> Trim? {
     some(:nothing_left) => not is_any_left
     some(:too_heavy(by)) =>
       is_any_left and by > 0 and parcel.kilos() + kilos_left == parcel.size.most_kilos + by
-    some(:ready(off, joints, price)) => joints == saw.joints_broken_by(plan, off).size
-      and price == joints * plan.house.joint_price
-      and off == tinted
+    some(:ready(terms)) => terms.joints == saw.joints_broken_by(plan, terms.off).size
+      and terms.price == terms.joints * plan.house.joint_price
+      and terms.off == tinted
+      and terms.kilos_left == kilos_left
       and is_any_left
       and parcel.kilos() + kilos_left <= parcel.size.most_kilos
     none => true
@@ -41,17 +46,18 @@ pub fn Trim.of(plan: Plan, parcel: Parcel, hand: Hand) -> Trim? {
   if off.is_empty() { return none }
   rest = hand.chunk.bricks.filter(brick => not off.has(brick.id))
   if rest.is_empty() { return :nothing_left }
-  prove rest.sum(brick => brick.kilos()) == kilos_left
-  excess = parcel.kilos() + rest.sum(brick => brick.kilos()) - parcel.size.most_kilos
+  kilos = rest.sum(brick => brick.kilos())
+  prove kilos == kilos_left
+  excess = parcel.kilos() + kilos - parcel.size.most_kilos
   if excess > 0 { return :too_heavy(excess) }
   joints = saw.joints_broken_by(plan, off).size
-  :ready(off, joints, joints * plan.house.joint_price)
+  :ready(Terms { off, joints, price: joints * plan.house.joint_price, kilos_left: kilos })
 }
 
 pub fn Trim.describe(self) -> Text {
   match self {
-    :ready(off, joints, price) =>
-      "{off.size.with_noun("brick", "bricks")}, {joints.with_noun("joint", "joints")}, ${price}"
+    :ready(Terms { off, joints, price, .. }) =>
+      "{off.size.with_noun("brick", "bricks")}, {joints_and_price(joints, price)}"
     :nothing_left => "Nothing would be left to pack"
     :too_heavy(excess) => "The rest is too heavy by {excess} kg"
   }

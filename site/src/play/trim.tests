@@ -94,8 +94,10 @@ fn audit_trim(edit shop: Workshop, job: Job) -> Bool {
 
   joints = rest.sum(a => hand.chunk.bricks.count(b => tinted.has(b.id) and a.touches(b)))
   price = joints * job.house().joint_price
-  expect offer is some(:ready(off, said_joints, said_price))
-    and (off.size, Set.of(off), said_joints, said_price) == (tinted.size, tinted, joints, price)
+  expect offer is some(:ready(said))
+    and (said.off.size, Set.of(said.off)) == (tinted.size, tinted)
+    and (said.joints, said.price) == (joints, price)
+    and said.kilos_left == rest.sum(brick => brick.kilos())
   postage = if box.items.is_empty() { box.size.postage } else { 0 }
   expect bill_for(shop.plan).total == bill_for(before.plan).total + price + postage
 

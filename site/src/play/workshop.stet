@@ -134,25 +134,25 @@ pub fn Workshop.offered_trim(self) -> Trim? { Trim.of(@plan, @parcel(), try @han
 
 pub fn Workshop.trim(edit self) {
   claim @attempt == old @attempt
-  claim if (old self).offered_trim() is some(:ready(off, _, _)) {
+  claim if (old self).offered_trim() is some(:ready(terms)) {
     old @hand is some(hand)
-      and is_trimmed(old @plan, hand.item(), off, old @open, @plan)
+      and is_trimmed(old @plan, hand.item(), terms.off, old @open, @plan)
       and @hand is none
   } else {
     identical(self, old self)
   }
 
   // It adds just the price that it gave, and the postage of a new box. One Undo takes it all back.
-  claim if (old self).offered_trim() is some(:ready(_, joints, price)) {
-    bill_for(@plan).total == bill_for(old @plan).total + price + postage_for(old @open)
-      and bill_for(@plan).broken_joints == bill_for(old @plan).broken_joints + joints
+  claim if (old self).offered_trim() is some(:ready(terms)) {
+    bill_for(@plan).total == bill_for(old @plan).total + terms.price + postage_for(old @open)
+      and bill_for(@plan).broken_joints == bill_for(old @plan).broken_joints + terms.joints
       and undone(self) == (old self).work()
   }
 
-  (some(item), some(:ready(off, _, _))) = (@hand?.item(), @offered_trim()) else return
+  (some(item), some(:ready(terms))) = (@hand?.item(), @offered_trim()) else return
   var next = copy @plan
-  if not next.trim(item, off, @open) { panic("a trim that was offered doesn't fit") }
-  proof costs_its_price(@plan, item, off, @open, next)
+  if not next.trim(item, terms.off, @open) { panic("a trim that was offered doesn't fit") }
+  proof costs_its_price(@plan, item, terms.off, @open, next)
   @keep_packing(next)
 }
 

@@ -86,8 +86,8 @@ pub live picture = bench_scene.picture(
 pub live caption: Text = match @hand {
   some(it) => match @parcel.misfit(it.item()) {
     none => "It fits."
-    some(:too_heavy) if @offered_trim is some(:ready(off, _, _)) =>
-      "The rest would weigh {kilos_without(it.chunk, off)} kg."
+    some(:too_heavy) if @offered_trim is some(:ready(terms)) =>
+      "The rest would weigh {terms.kilos_left} kg."
     some(:too_heavy) =>
       "Too heavy by {@parcel.kilos() + it.chunk.kilos() - @parcel.size.most_kilos} kg."
     some(:sticks_out) => "It sticks out."
@@ -100,10 +100,6 @@ pub live caption: Text = match @hand {
   none if not game.plan.loose.any(fits_some_box) =>
     "Nothing on the plot fits a box yet. Cut it smaller."
   none => "Pick up a chunk from under the house, and turn it to fit."
-}
-
-fn kilos_without(chunk: Chunk, ids: [Int]) -> Int {
-  chunk.bricks.filter(brick => not ids.has(brick.id)).sum(brick => brick.kilos())
 }
 
 fn packed_chunk_at(spot: Spot) -> Chunk? {

@@ -80,7 +80,7 @@ view TrimButton(offer: Trim) {
     class="trim"
     aria-labelledby="trim-name"
     aria-describedby="trim-terms"
-    disabled={offer is not :ready(_, _, _)}
+    disabled={offer is not :ready(_)}
     on.click={packing.trim()}
   >
     <span id="trim-name">"Trim and pack"</span>
