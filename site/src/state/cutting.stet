@@ -6,11 +6,9 @@ import ../drawing/shape { white }
 import ../drawing/vector { Spot }
 import ../play/aim { Aim, Tool, aim_at, all_aims }
 import ../play/pieces { pieces_of }
+import ../play/pointing { Pointing }
 import ./game
 import ./quotes
-
-// The aim is worked out afresh from this, so it can't outlive the chunk that it was about.
-type Pointing = nowhere | at(Spot) | just_clicked(Spot) | nth(Int) | shelved(Int)
 
 // How far a mouse may slip between the halves of a double click, in the picture's units.
 const longest_slip = 10.0
@@ -85,11 +83,7 @@ pub fn tap(spot: Spot) {
   if not needs_preview and tapped is some(aim) { use(aim) }
 }
 
-pub fn step(by: Int) {
-  if @aims.is_empty() { return }
-  from = if @pointing is :nth(n) { n } else if by > 0 { -1 } else { 0 }
-  @pointing = :nth((from + by).floor_mod(@aims.size))
-}
+pub fn step(by: Int) { @pointing.step(by, @aims.size) }
 
 pub fn use_target() {
   aim = copy @target else return

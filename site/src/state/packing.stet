@@ -7,6 +7,7 @@ import ../drawing/placement { Placement, eased }
 import ../drawing/plot_scene { aim_color, shown_color }
 import ../drawing/vector { Spot, Vector, center_of, up }
 import ../play/hand { Hand }
+import ../play/pointing { Pointing }
 import ../rules/chunk { Chunk }
 import ../rules/parcel { Parcel }
 import ../rules/space { Axis, Point }
@@ -16,9 +17,6 @@ import ./quotes
 
 // Where a drag of the held chunk began, and where its corner was then.
 data Grip { place: Vector, corner: Point }
-
-// The pointer picks out a packed chunk by where it is, and the keys by its place in the box's list.
-type Pointing = nowhere | at(Spot) | nth(Int)
 
 var orbit = bench_scene.first_orbit
 var pointing = Pointing.nowhere
@@ -138,11 +136,7 @@ pub fn hover(spot: Spot?) {
   @pointing = if spot is some(it) { :at(it) } else { :nowhere }
 }
 
-pub fn step(by: Int) {
-  if @parcel.items.is_empty() { return }
-  from = if @pointing is :nth(n) { n } else if by > 0 { -1 } else { 0 }
-  @pointing = :nth((from + by).floor_mod(@parcel.items.size))
-}
+pub fn step(by: Int) { @pointing.step(by, @parcel.items.size) }
 
 pub fn take_out_target() {
   id = @target?.id() else return
