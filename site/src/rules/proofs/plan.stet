@@ -35,6 +35,5 @@ proof fn has_left_the_plot(plan: Plan, parcel: Parcel, item: Packed, brick: Bric
   require plan.parcels.has(parcel) and parcel.items.has(item) and item.chunk.bricks.has(brick)
   claim plan.house.bricks.has(brick) and copies_in(plan.loose, brick) == 0
 
-  prove every other in plan.parcels { other.copies_of(brick) >= 0 }
   prove plan.parcels.sum(other => other.copies_of(brick)) >= 1
 }
