@@ -47,7 +47,7 @@ pub fn Trim.of(plan: Plan, parcel: Parcel, hand: Hand) -> Trim? {
   rest = hand.chunk.bricks.filter(brick => not off.has(brick.id))
   if rest.is_empty() { return :nothing_left }
   kilos = rest.sum(brick => brick.kilos())
-  prove kilos == kilos_left
+  prove identical(rest, hand.chunk.bricks.filter(it => not tinted.has(it.id)))
   excess = parcel.kilos() + kilos - parcel.size.most_kilos
   if excess > 0 { return :too_heavy(excess) }
   joints = saw.joints_broken_by(plan, off).size
