@@ -139,8 +139,14 @@ pub fn is_inside(inner: BoundingBox, outer: BoundingBox) -> Bool {
 
 // Cutting
 
+// Where the saw is aimed to take off the cottage's roof, just under its eaves.
+pub fn on_roof_cut(tab: BrowserTab) -> (F64, F64) { on_front(tab, 1.0, 2.9) }
+
 // Saws the cottage's roof from its walls, which breaks 11 joints.
-pub fn cut_roof(tab: BrowserTab) { click_front(tab, 1.0, 2.9) }
+pub fn cut_roof(tab: BrowserTab) {
+  (x, y) = on_roof_cut(tab)
+  click_at(tab, css("#house"), x, y)
+}
 
 // Saws the cottage into its left end, its right end and its roof, which is their order on the
 // shelf. That breaks 19 joints.

@@ -2,8 +2,9 @@ import random
 import test_tabs { BrowserTab, css, open_tab }
 import ../drawing/vector { Vector, vector }
 import ../helpers {
-  bill, chalk_door, click_at, click_front, cut_roof, is_door, on_front, on_house, open_packed,
-  open_touch_screen, pack_in_three_crates, pick_up, plot_caption, point_at_front, start_over, touch,
+  bill, chalk_door, click_at, click_front, cut_roof, is_door, on_front, on_house, on_roof_cut,
+  open_packed, open_touch_screen, pack_in_three_crates, pick_up, plot_caption, point_at_front,
+  start_over, touch,
 }
 import ../rules/catalog { Job }
 import ../rules/space { point }
@@ -96,7 +97,7 @@ test "chalk is wiped by a look at another house, by picking up a chunk and by a 
 
 test "a finger sees the price at its first tap, and cuts at its second" {
   tab = open_touch_screen()
-  (x, y) = on_front(tab, 1.0, 2.9)
+  (x, y) = on_roof_cut(tab)
   for total in ["$0", "$22"] {
     touch(tab, css("#house"), x, y)
     expect bill(tab)[2] == total
@@ -125,7 +126,7 @@ test "a double click makes one cut" {
 
 test "a double click makes one cut, though the mouse slips a pixel" {
   tab = open_tab("/")
-  (x, y) = on_front(tab, 1.0, 2.9)
+  (x, y) = on_roof_cut(tab)
   for slip in [0.0, 1.0] { click_at(tab, css("#house"), x + slip, y) }
   expect bill(tab) == ["$0", "$22", "$22"]
 }
@@ -166,7 +167,7 @@ test "wherever it lands and however it slips, a double click does what one click
 
 test "a touch that's interrupted cuts nothing, and the next one still works" {
   tab = open_touch_screen()
-  (x, y) = on_front(tab, 1.0, 2.9)
+  (x, y) = on_roof_cut(tab)
   touch(tab, css("#house"), x, y)
   tab.finger_down(css("#house"), x, y)
   tab.cancel_touch()
@@ -177,7 +178,7 @@ test "a touch that's interrupted cuts nothing, and the next one still works" {
 
 test "a finger that moves to another line sees that price too, before it cuts" {
   tab = open_touch_screen()
-  for (x, y) in [on_front(tab, 1.0, 2.9), on_front(tab, 1.9, 0.5)] {
+  for (x, y) in [on_roof_cut(tab), on_front(tab, 1.9, 0.5)] {
     touch(tab, css("#house"), x, y)
     expect plot_caption(tab).starts_with("Saw off") and bill(tab)[2] == "$0"
   }

@@ -1,5 +1,7 @@
 import test_tabs { BrowserTab, css, role, wait }
-import ../helpers { bench_caption, bill, cut_roof, on_front, open_touch_screen, touch, trim_terms }
+import ../helpers {
+  bench_caption, bill, cut_roof, on_roof_cut, open_touch_screen, touch, trim_terms,
+}
 
 with test_tabs
 
@@ -50,7 +52,7 @@ test "a button that comes under a finger isn't pressed until the next tap, in an
 // The roof is packed in a crate by touch, and the page is at its top.
 fn with_roof_in_crate(width: Int, height: Int) -> BrowserTab {
   tab = open_touch_screen(window: (width, height))
-  (x, y) = on_front(tab, 1.0, 2.9)
+  (x, y) = on_roof_cut(tab)
   for _ in 0..2 { touch(tab, css("#house"), x, y) }
   for next in [css(".chunk", showing: "33 kg"), "Pack it"] { tab.tap(next) }
   tab.reload()

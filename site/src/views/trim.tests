@@ -4,7 +4,7 @@ import ../drawing/bench_scene
 import ../drawing/vector { vector }
 import ../helpers {
   ask, bench_layout, best, bill, chisel_off_door, cut_roof, hold, is_inside, is_marked, lower,
-  mail_and_repack, new_box, on_front, open_box, open_touch_screen, pick_up, pixel_of, quoted,
+  mail_and_repack, new_box, on_roof_cut, open_box, open_touch_screen, pick_up, pixel_of, quoted,
   save_unheard, saved_cottage, saw_in_three, touch, trim_button, trim_terms,
 }
 
@@ -165,7 +165,7 @@ test "the keys alone trim the roof into a packet" {
 
 test "a finger trims the roof into a packet on a phone" {
   tab = open_touch_screen(window: (390, 844))
-  (x, y) = on_front(tab, 1.0, 2.9)
+  (x, y) = on_roof_cut(tab)
   for _ in 0..2 { touch(tab, css("#house"), x, y) }
   for next in [css(".chunk", showing: "33 kg"), css(".stamp-packet")] { tab.tap(next) }
   tab.tap("Lower")
